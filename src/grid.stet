@@ -1,0 +1,38 @@
+// The squares that the game is played on. Each is drawn two characters wide, so the grid fills a
+// terminal of 80 columns.
+
+pub const columns = 40
+pub const rows = 17
+
+pub type Column = Int where 0 <= it < columns
+pub type Row = Int where 0 <= it < rows
+pub data Cell { x: Column, y: Row }
+
+pub table Direction | dx: Int | dy: Int {
+  north             | 0       | -1
+  east              | 1       | 0
+  south             | 0       | 1
+  west              | -1      | 0
+}
+
+// Returns none for a position that's off the grid.
+pub fn cell_at(x: Int, y: Int) -> Cell? { Cell { x: try Column.of(x), y: try Row.of(y) } }
+
+pub const all_cells: List<Cell> =
+  List.filled_by(columns * rows, i => { Cell { x: i % columns, y: i / columns } })
+
+// The cell's position in `all_cells`.
+pub fn Cell.index(self) -> Size { @y * columns + @x }
+
+pub fn Cell.neighbor(self, direction: Direction) -> Cell? {
+  cell_at(@x + direction.dx, @y + direction.dy)
+}
+
+test "the grid has edges" {
+  corner = Cell { x: 0, y: 0 }
+  expect corner.neighbor(:north) is none and corner.neighbor(:west) is none
+  expect corner.neighbor(:east) == Cell { x: 1, y: 0 }
+  expect Cell { x: 39, y: 16 }.neighbor(each(Direction.east, Direction.south)) is none
+}
+
+test "a cell's index finds it again" (cell: Cell) { expect all_cells[cell.index()] == cell }

@@ -1,0 +1,26 @@
+// What the screen shows, and what each key does.
+import extra/term_ui as ui
+import extra/tui { Key }
+import ./day { Day }
+import ./grid { Direction }
+import ./map_view
+
+table keys_for(direction: Direction) -> [Key; 3] {
+  :north => [:up, :char('w'), :char('k')]
+  :east  => [:right, :char('d'), :char('l')]
+  :south => [:down, :char('s'), :char('j')]
+  :west  => [:left, :char('a'), :char('h')]
+}
+
+// This runs again after every key, so it changes the state only inside `if ui.is_pressed(…)`.
+pub fn show(edit today: Day) {
+  ui.canvas(height: :fixed(grid.rows), (edit frame) => map_view.draw(edit frame, today))
+  ui.label("arrows walk   q quit")
+  for direction in Direction.all {
+    for key in keys_for(direction) {
+      if ui.is_pressed(key) { today.walk(direction) }
+    }
+  }
+
+  if ui.is_pressed(:char('q')) { ui.quit() }
+}

@@ -1,0 +1,15 @@
+// A Session runs the view with no terminal.
+import ./grid { Cell }
+
+fn screen_after(edit today: Day, keys: Str) -> Text {
+  var session = ui.Session.new((80, 24))
+  session.send_keys(keys)
+  session.render((edit provider) => with ui.View = edit provider { show(edit today) }).text()
+}
+
+test "arrows, WASD and HJKL all walk" {
+  var today = Day.new()
+  screen = screen_after(edit today, each("\x1b[C\x1b[C\x1b[A", "ddw", "llk"))
+  expect today.mother == Cell { x: 4, y: 7 }
+  expect screen.lines()[7].find('@') == 8
+}
