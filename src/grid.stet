@@ -28,6 +28,20 @@ pub fn Cell.neighbor(self, direction: Direction) -> Cell? {
   cell_at(@x + direction.dx, @y + direction.dy)
 }
 
+// The number of steps between two cells, with nothing in the way.
+pub fn Cell.steps_to(self, other: Cell) -> Size { (@x - other.x).abs() + (@y - other.y).abs() }
+
+// The square of the distance in a straight line.
+pub fn Cell.distance_squared(self, other: Cell) -> Size {
+  (across, down) = ((@x - other.x).abs(), (@y - other.y).abs())
+  across * across + down * down
+}
+
+// Whether the cells are the same, or share a side or a corner.
+pub fn Cell.touches(self, other: Cell) -> Bool {
+  (@x - other.x).abs() <= 1 and (@y - other.y).abs() <= 1
+}
+
 test "the grid has edges" {
   corner = Cell { x: 0, y: 0 }
   expect corner.neighbor(:north) is none and corner.neighbor(:west) is none

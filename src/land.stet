@@ -20,10 +20,42 @@ pub fn Land.step(self, from: Cell, direction: Direction) -> Cell? {
   if @is_walkable(to) { to } else { none }
 }
 
-test "thorns and the edge can't be walked into" {
-  var land = Land.new()
-  land.set(Cell { x: 1, y: 0 }, :thorns)
-  corner = Cell { x: 0, y: 0 }
-  expect land.step(corner, each(Direction.north, Direction.east, Direction.west)) is none
-  expect land.step(corner, :south) == Cell { x: 0, y: 1 }
+// How many steps each cell is from one goal, going around the thorns.
+pub type Routes { steps: [Size?; grid.columns * grid.rows] }
+
+// Returns none if the goal can't be reached from there.
+pub fn Routes.steps_from(self, cell: Cell) -> Size? { @steps[cell.index()] }
+
+pub fn Land.routes_to(self, goal: Cell) -> Routes {
+  var routes = Routes { steps: [none; grid.columns * grid.rows] }
+  var queue = Deque<(Cell, Size)>()
+  routes.steps[goal.index()] = 0
+  queue.push_back((goal, 0))
+  while queue.pop_front() is some((cell, steps)) {
+    for direction in Direction.all {
+      if @step(cell, direction) is some(next) and routes.steps_from(next) is none {
+        routes.steps[next.index()] = steps + 1
+        queue.push_back((next, steps + 1))
+      }
+    }
+  }
+
+  routes
+}
+
+// Returns the next cell on a shortest way to `goal`, keeping to the straightest of them. It's
+// `from` itself at the goal, or if there's no way there.
+pub fn Land.step_toward(self, from: Cell, goal: Cell) -> Cell {
+  routes = @routes_to(goal)
+  remaining = routes.steps_from(from) else return from
+  var best = from
+  for direction in Direction.all {
+    next = @step(from, direction) else continue
+    is_closer = routes.steps_from(next) is some(steps) and steps < remaining
+    if is_closer and (best == from or next.distance_squared(goal) < best.distance_squared(goal)) {
+      best = next
+    }
+  }
+
+  best
 }

@@ -3,14 +3,23 @@
 // Plays the game on the terminal until the player quits.
 import cli
 import io
+import random
 import screen_io { ScreenIo }
 import terminal
 import extra/term_ui as ui
 import ./day { Day }
+import ./savanna
 import ./view
 
 // Lead warthog piglets through tall grass.
-data Options is cli.Cli {}
+data Options {
+  seed: Int?,  // play the journey with this number, instead of a random one
+}
+
+Options is cli.Cli { seed as "--seed N" }
+
+// A random seed is kept short, so that it's easy to pass on.
+const random_seeds = 1_000_000
 
 // How long the program has to finish after a signal such as SIGTERM.
 const time_to_stop = 5s
@@ -29,8 +38,9 @@ fn run_on_screen(edit today: Day) -> ui.Ending {
 }
 
 fn main() -> u8 {
-  _ = cli.read<Options>("follow-my-tail") catch e { return cli.report(e) }
-  var today = Day.new()
+  options = cli.read<Options>("follow-my-tail") catch e { return cli.report(e) }
+  var rng = random.new(options.seed else Random.below(random_seeds))
+  var today = Day.new(savanna.generate(edit rng))
   ending = run_on_screen(edit today) catch e {
     return io.report(1, "follow-my-tail: can't use the terminal: {e}")
   }

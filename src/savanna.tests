@@ -1,0 +1,21 @@
+fn from_seed(seed: Int) -> Savanna {
+  var rng = random.new(seed)
+  generate(edit rng)
+}
+
+test "thorns never close off any ground" (seed: Int) {
+  Savanna { land, start, .. } = from_seed(seed)
+  routes = land.routes_to(start)
+  expect grid.all_cells.all(cell => land.is_walkable(cell) == (routes.steps_from(cell) is not none))
+}
+
+test "each stop is there, and most of the grass is long" (seed: Int) {
+  Savanna { land, start, roots, water, burrow } = from_seed(seed)
+  expect land.is_walkable(start)
+  expect land.at(roots) is :roots and land.at(water) is :water and land.at(burrow) is :burrow
+  expect grid.all_cells.count(cell => land.at(cell) is :long_grass) > grid.all_cells.size / 2
+}
+
+test "a seed always gives the same country, and another seed gives another" {
+  expect from_seed(1) == from_seed(1) and from_seed(1) != from_seed(2)
+}
