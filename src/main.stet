@@ -7,6 +7,7 @@ import random
 import screen_io { ScreenIo }
 import terminal
 import extra/term_ui as ui
+import ./app { App }
 import ./day { Day }
 import ./savanna
 import ./view
@@ -25,9 +26,9 @@ const random_seeds = 1_000_000
 const time_to_stop = 5s
 
 // Takes over the terminal, runs the view until it ends, and then puts the terminal back.
-fn run_on_screen(edit today: Day) -> ui.Ending {
+fn run_on_screen(edit state: App) -> ui.Ending {
   (ending, received) = terminal.full_screen(time_to_stop, screen => with ScreenIo = screen.io() {
-    ui.run(edit today, (edit draft, edit provider) => with ui.View = edit provider {
+    ui.run(edit state, (edit draft, edit provider) => with ui.View = edit provider {
       view.show(edit draft)
     })
   })
@@ -40,8 +41,8 @@ fn run_on_screen(edit today: Day) -> ui.Ending {
 fn main() -> u8 {
   options = cli.read<Options>("follow-my-tail") catch e { return cli.report(e) }
   var rng = random.new(options.seed else Random.below(random_seeds))
-  var today = Day.new(savanna.generate(edit rng))
-  ending = run_on_screen(edit today) catch e {
+  var state = App { today: Day.new(savanna.generate(edit rng)) }
+  ending = run_on_screen(edit state) catch e {
     return io.report(1, "follow-my-tail: can't use the terminal: {e}")
   }
 

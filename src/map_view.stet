@@ -3,30 +3,44 @@ import extra/tui { Frame, Style }
 import ./day { Day }
 import ./grid { Cell }
 import ./land { Ground }
+import ./sight { Tail }
 
-// Colors are numbers in the terminal's palette of 256.
-data Look { glyphs: [Str; 4], color: u8, background: u8 }
-
+// Colors are numbers in the terminal's palette of 256. Ground is lit where the mother can be seen
+// from.
 table look(ground: Ground) -> Look {
-  :long_grass  => Look { glyphs: [`" `, `"'`, ` "`, `,"`], color: 64, background: 233 }
-  :short_grass => Look { glyphs: [". ", "  ", " .", "  "], color: 101, background: 236 }
-  :thorns      => Look { glyphs: ["##", "##", "##", "##"], color: 95, background: 232 }
-  :roots       => Look { glyphs: ["%%", "%%", "%%", "%%"], color: 215, background: 94 }
-  :water       => Look { glyphs: ["~~", "~~", "~~", "~~"], color: 123, background: 25 }
-  :burrow      => Look { glyphs: ["()", "()", "()", "()"], color: 230, background: 130 }
+  :long_grass  => Look { glyphs: [`" `, `"'`, ` "`, `,"`], unlit: (64, 233), lit: (148, 22) }
+  :short_grass => Look { glyphs: [". ", "  ", " .", "  "], unlit: (101, 237), lit: (186, 101) }
+  :thorns      => landmark("##", 138, 232)
+  :roots       => landmark("%%", 16, 214)
+  :water       => landmark("~~", 231, 27)
+  :burrow      => landmark("()", 231, 130)
 }
 
-const mother_style = Style { color: :numbered(16), background: :numbered(231), bold: true }
+// Each pair is a color and its background.
+data Look { glyphs: [Str; 4], unlit: (u8, u8), lit: (u8, u8) }
 
-pub fn draw(edit frame: Frame, day: Day) {
-  for cell in grid.all_cells { draw_ground(edit frame, cell, day.land.at(cell)) }
-  put(edit frame, day.mother, "@ ", mother_style)
+fn landmark(glyph: Str, color: u8, background: u8) -> Look {
+  Look { glyphs: [glyph; 4], unlit: (color, background), lit: (color, background) }
 }
 
-fn draw_ground(edit frame: Frame, cell: Cell, ground: Ground) {
-  Look { glyphs, color, background } = look(ground)
-  style = Style { color: :numbered(color), background: :numbered(background) }
-  put(edit frame, cell, glyphs[scatter(cell) % glyphs.size], style)
+fn paint(colors: (u8, u8), bold: Bool = false) -> Style {
+  Style { color: :numbered(colors.0), background: :numbered(colors.1), bold }
+}
+
+table tail_glyph(tail: Tail) -> Str {
+  :raised  => "!"
+  :lowered => "_"
+}
+
+// `tail` is how the mother will hold her tail on the next step.
+pub fn draw(edit frame: Frame, day: Day, tail: Tail) {
+  for cell in grid.all_cells {
+    Look { glyphs, unlit, lit } = look(day.land.at(cell))
+    colors = if sight.sees(day.land, cell, day.mother, tail) { lit } else { unlit }
+    put(edit frame, cell, glyphs[scatter(cell) % glyphs.size], paint(colors))
+  }
+
+  put(edit frame, day.mother, "@{tail_glyph(tail)}", paint((16, 231), bold: true))
 }
 
 // A number that looks random, so that the grass doesn't grow in stripes.

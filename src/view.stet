@@ -1,7 +1,7 @@
 // What the screen shows, and what each key does.
 import extra/term_ui as ui
 import extra/tui { Key }
-import ./day { Day }
+import ./app { App }
 import ./grid { Direction }
 import ./map_view
 
@@ -13,14 +13,19 @@ table keys_for(direction: Direction) -> [Key; 3] {
 }
 
 // This runs again after every key, so it changes the state only inside `if ui.is_pressed(…)`.
-pub fn show(edit today: Day) {
-  ui.canvas(height: :fixed(grid.rows), (edit frame) => map_view.draw(edit frame, today))
-  ui.label("arrows walk   q quit")
+pub fn show(edit state: App) {
+  ui.canvas(
+    height: :fixed(grid.rows),
+    (edit frame) => map_view.draw(edit frame, state.today, state.tail),
+  )
+  ui.label("arrows walk   . wait   space tail   q quit")
   for direction in Direction.all {
     for key in keys_for(direction) {
-      if ui.is_pressed(key) { today.walk(direction) }
+      if ui.is_pressed(key) { state.play(:walk(direction)) }
     }
   }
 
+  if ui.is_pressed(:char('.')) { state.play(:wait) }
+  if ui.is_pressed(:char(' ')) { state.flip_tail() }
   if ui.is_pressed(:char('q')) { ui.quit() }
 }
