@@ -46,15 +46,17 @@ pub fn Land.routes_to(self, goal: Cell) -> Routes {
 // Returns the next cell on a shortest way to `goal`, keeping to the straightest of them. It's
 // `from` itself at the goal, or if there's no way there.
 pub fn Land.step_toward(self, from: Cell, goal: Cell) -> Cell {
+  claim result == from or (result.steps_to(from) == 1 and @is_walkable(result))
+
+  if from == goal { return from }
   routes = @routes_to(goal)
-  remaining = routes.steps_from(from) else return from
-  var best = from
+  var best = from, best_rank: (Size, Size)? = none
   for direction in Direction.all {
     next = @step(from, direction) else continue
-    is_closer = routes.steps_from(next) is some(steps) and steps < remaining
-    if is_closer and (best == from or next.distance_squared(goal) < best.distance_squared(goal)) {
-      best = next
-    }
+    steps = routes.steps_from(next) else continue
+    rank = (steps, next.distance_squared(goal))
+    if best_rank is some(other) and other <= rank { continue }
+    (best, best_rank) = (next, rank)
   }
 
   best

@@ -9,6 +9,7 @@ import terminal
 import extra/term_ui as ui
 import ./app { App }
 import ./day { Day }
+import ./piglet { Name }
 import ./savanna
 import ./view
 
@@ -41,7 +42,7 @@ fn run_on_screen(edit state: App) -> ui.Ending {
 fn main() -> u8 {
   options = cli.read<Options>("follow-my-tail") catch e { return cli.report(e) }
   var rng = random.new(options.seed else Random.below(random_seeds))
-  var state = App { today: Day.new(savanna.generate(edit rng)) }
+  var state = App { today: Day.new(savanna.generate(edit rng), Name.all) }
   ending = run_on_screen(edit state) catch e {
     return io.report(1, "follow-my-tail: can't use the terminal: {e}")
   }

@@ -40,6 +40,11 @@ pub fn draw(edit frame: Frame, day: Day, tail: Tail) {
     put(edit frame, cell, glyphs[scatter(cell) % glyphs.size], paint(colors))
   }
 
+  for piglet in day.piglets {
+    glyph = "{piglet.name.title[..1]}{tail_glyph(piglet.tail(day.tail))}"
+    put(edit frame, piglet.at, glyph, paint((16, 218), bold: true))
+  }
+
   put(edit frame, day.mother, "@{tail_glyph(tail)}", paint((16, 231), bold: true))
 }
 

@@ -1,0 +1,64 @@
+import ./grid { Cell }
+import ./helpers { at, land_of }
+import ./piglet { Name }
+
+fn litter(cells: [Cell]) -> List<Piglet> {
+  List.filled_by(cells.size, i => Piglet.new(Name.all[i], cells[i]))
+}
+
+// The mother walks along `track`, from its first cell.
+fn lead(edit piglets: [Piglet], land: Land, track: [Cell], tail: Tail) {
+  for i in 1..track.size {
+    advance(edit piglets, land, Leader { at: track[i], came_from: track[i - 1] }, tail)
+  }
+}
+
+fn cells(piglets: [Piglet]) -> List<Cell> { piglets.map(piglet => piglet.at) }
+
+test "piglets keep to their mother's track, in single file" {
+  var piglets = litter([at(4, 0), at(3, 0), at(2, 0), at(1, 0), at(0, 0)])
+  lead(edit piglets, Land.new(), [at(5, 0), at(6, 0), at(6, 1), at(6, 2), at(7, 2)], :raised)
+  expect cells(piglets) == [at(6, 2), at(6, 1), at(6, 0), at(5, 0), at(4, 0)]
+}
+
+test "they huddle around her when she waits" {
+  var piglets = litter([at(4, 5), at(3, 5), at(2, 5), at(1, 5), at(0, 5)])
+  lead(edit piglets, Land.new(), [at(5, 5); 9], :raised)
+  expect piglets.all(piglet => piglet.at.touches(at(5, 5)) and piglet.at != at(5, 5))
+  expect Set.of(cells(piglets)).size == 5
+}
+
+test "she changes places with a piglet that she walks into" {
+  var piglets = litter([at(4, 5)])
+  lead(edit piglets, Land.new(), [at(5, 5), at(4, 5)], :raised)
+  expect cells(piglets) == [at(5, 5)]
+}
+
+test "a sibling's tail leads a piglet that's too far away to see hers" {
+  var piglets = litter([at(1, 0), at(5, 0)])
+  lead(edit piglets, Land.new(), [at(9, 0), at(10, 0)], :raised)
+  expect cells(piglets) == [at(2, 0), at(6, 0)]
+  expect piglets[0].place_in_line == 2
+}
+
+test "two lost piglets don't follow each other" {
+  var piglets = litter([at(1, 0), at(3, 0)])
+  lead(edit piglets, Land.new(), [at(7, 0), at(8, 0)], :raised)
+  expect piglets.all(piglet => piglet.is_following())
+  lead(edit piglets, Land.new(), [at(20, 0), at(21, 0)], :raised)
+  expect not piglets.any(piglet => piglet.is_following())
+}
+
+test "a lowered tail is followed only where both are in the open" {
+  var piglets = litter([at(1, 0), at(0, 0), at(3, 1)])
+  lead(edit piglets, land_of(["....'"]), [at(2, 0), at(3, 0)], :lowered)
+  expect piglets.map(piglet => piglet.is_following()) == [true, true, false]
+  lead(edit piglets, land_of(["....'"]), [at(3, 0), at(4, 0)], :lowered)
+  expect not piglets.any(piglet => piglet.is_following())
+}
+
+test "thorns hide her tail" {
+  var piglets = litter([at(0, 1)])
+  lead(edit piglets, land_of([".#.", ".#.", ".#."]), [at(2, 1), at(3, 1)], :raised)
+  expect not piglets[0].is_following()
+}

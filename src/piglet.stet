@@ -1,0 +1,79 @@
+// One piglet: which tails it can follow, and how it keeps up with one.
+import ./grid { Cell }
+import ./land { Land }
+import ./sight { Tail }
+
+pub table Name | title: Str {
+  fig          | "Fig"
+  burr         | "Burr"
+  dash         | "Dash"
+  moss         | "Moss"
+  rue          | "Rue"
+}
+
+pub data Piglet {
+  name: Name,
+  at: Cell,
+  // 1 for the piglet that's right behind the mother, and none for one that has no tail to follow.
+  place_in_line: Size? = none,
+}
+
+// A warthog in the line, which has just taken its step.
+pub data Leader { at: Cell, came_from: Cell }
+
+// Piglets walk in single file, and huddle around a mother who stands still.
+pub type Formation = file | huddle
+
+pub fn Piglet.new(name: Name, at: Cell) -> Piglet { Piglet { name, at } }
+
+pub fn Piglet.is_following(self) -> Bool { @place_in_line is not none }
+
+// A piglet in the line copies its mother's tail, and one on its own keeps low.
+pub fn Piglet.tail(self, mothers: Tail) -> Tail {
+  if @is_following() { mothers } else { :lowered }
+}
+
+// Whether a piglet at `eye` can see the tail of a warthog at `leader`. Even from the next square,
+// long grass hides a lowered tail, though not the animal that it belongs to.
+pub fn can_follow(land: Land, eye: Cell, leader: Cell, tail: Tail) -> Bool {
+  is_in_the_open = land.at(eye) is not :long_grass and land.at(leader) is not :long_grass
+  (tail is :raised or is_in_the_open) and sight.sees(land, eye, leader, tail)
+}
+
+// Takes a step after one of the tails in `line`, which begins with the mother's.
+pub fn Piglet.follow(edit self, land: Land, line: [Leader], tail: Tail, formation: Formation) {
+  require line.any(leader => can_follow(land, @at, leader.at, tail))
+
+  in_sight = line.filter(leader => can_follow(land, @at, leader.at, tail))
+  leader = if formation is :file { in_sight[in_sight.size - 1] } else { in_sight[0] }
+  @at = step_after(land, @at, leader, line, formation)
+  @place_in_line = line.size
+}
+
+// Heads for the nearest free square beside the leader, going around the rest of the line.
+fn step_after(
+  land: Land,
+  from: Cell,
+  leader: Leader,
+  line: [Leader],
+  formation: Formation,
+) -> Cell {
+  var crowded = copy land
+  for other in line { crowded.set(other.at, :thorns) }
+  routes = crowded.routes_to(from)
+  spots = grid.all_cells.filter_map(cell => {
+    if not formation.is_beside(cell, leader.at) or not crowded.is_walkable(cell) { return none }
+    some((cell, try routes.steps_from(cell)))
+  })
+
+  // A tie goes to the square that the leader has just left, so the file keeps to one track.
+  nearest = spots.min_by(((cell, steps)) => (steps, cell.steps_to(leader.came_from)))
+  if nearest is some((spot, _)) { crowded.step_toward(from, spot) } else { from }
+}
+
+fn Formation.is_beside(self, cell: Cell, leader: Cell) -> Bool {
+  match self {
+    :file => cell.steps_to(leader) == 1
+    :huddle => cell.touches(leader)
+  }
+}
