@@ -15,6 +15,10 @@ pub fn advance(edit piglets: [Piglet], land: Land, mother: Leader, tail: Tail) {
     piglets[index].follow(land, line, tail, formation)
     line.push(Leader { at: piglets[index].at, came_from })
   }
+
+  for edit piglet in piglets {
+    if not piglet.is_following() { piglet.act_alone(land) }
+  }
 }
 
 // Of the piglets that see a tail in the line, the nearest is the next to join it. A file grows from

@@ -62,3 +62,52 @@ test "thorns hide her tail" {
   lead(edit piglets, land_of([".#.", ".#.", ".#."]), [at(2, 1), at(3, 1)], :raised)
   expect not piglets[0].is_following()
 }
+
+// A track that runs east along the top row.
+fn eastward(from: Int, to: Int) -> List<Cell> {
+  List.filled_by(to - from + 1, i => at(from + i, 0))
+}
+
+// Fig, Moss, Burr, Rue and Dash, in that order, after a walk behind their mother to (20, 0).
+fn after_a_walk() -> List<Piglet> {
+  var piglets = litter(eastward(0, 4).reversed())
+  lead(edit piglets, Land.new(), eastward(5, 20), :raised)
+  expect columns(piglets) == [19, 18, 17, 16, 15]
+  piglets
+}
+
+fn columns(piglets: [Piglet]) -> List<Int> { piglets.map(piglet => Int(piglet.at.x)) }
+
+test "when the tail drops, each piglet acts on its nature" {
+  var piglets = after_a_walk()
+  lead(edit piglets, Land.new(), eastward(20, 22), :lowered)
+  expect columns(piglets) == [19, 18, 15, 14, 17]
+  lead(edit piglets, Land.new(), eastward(22, 35), :lowered)
+  expect columns(piglets) == [19, 18, 14, 8, 20]
+}
+
+test "a glimpse of the tail starts a backtracker's count again" {
+  var piglets = after_a_walk()
+  lead(edit piglets, Land.new(), [at(20, 0); 4], :lowered)
+  expect piglets[2].at == at(14, 0)
+  lead(edit piglets, Land.new(), eastward(20, 21), :raised)
+  expect piglets[2].at == at(15, 0)
+  lead(edit piglets, Land.new(), [at(21, 0); 9], :lowered)
+  expect piglets[2].at == at(12, 0)
+}
+
+test "a backtracker goes back around corners, and no further than it has come" {
+  var piglets = [Piglet.new(:rue, at(0, 0))]
+  lead(edit piglets, Land.new(), [at(1, 0), at(2, 0), at(2, 1), at(2, 2)], :raised)
+  for expected in [at(2, 0), at(1, 0), at(0, 0), at(0, 0)] {
+    lead(edit piglets, Land.new(), [at(2, 2); 2], :lowered)
+    expect piglets[0].at == expected
+  }
+}
+
+test "the last sighting is a sibling's tail if the mother's was out of sight" {
+  var piglets = [Piglet.new(:fig, at(5, 0)), Piglet.new(:dash, at(1, 0))]
+  lead(edit piglets, Land.new(), eastward(9, 10), :raised)
+  lead(edit piglets, Land.new(), eastward(10, 20), :lowered)
+  expect columns(piglets) == [6, 6]
+}

@@ -1,14 +1,20 @@
-// One piglet: which tails it can follow, and how it keeps up with one.
+// One piglet: which tails it can follow, how it keeps up with one, and what it does without one.
 import ./grid { Cell }
 import ./land { Land }
 import ./sight { Tail }
 
-pub table Name | title: Str {
-  fig          | "Fig"
-  burr         | "Burr"
-  dash         | "Dash"
-  moss         | "Moss"
-  rue          | "Rue"
+// What a piglet does when it sees no tail.
+pub type Nature =
+  | freezes
+  | backtracks(steps: Size)  // goes back this far along its own footprints, and then lies still
+  | heads_for_last_sighting
+
+pub table Name | title: Str | nature: Nature {
+  fig          | "Fig"      | :freezes
+  moss         | "Moss"     | :freezes
+  burr         | "Burr"     | :backtracks(3)
+  rue          | "Rue"      | :backtracks(8)
+  dash         | "Dash"     | :heads_for_last_sighting
 }
 
 pub data Piglet {
@@ -16,6 +22,12 @@ pub data Piglet {
   at: Cell,
   // 1 for the piglet that's right behind the mother, and none for one that has no tail to follow.
   place_in_line: Size? = none,
+  // The squares that it has come through, oldest first.
+  footprints: List<Cell> = [],
+  // How far it has gone back since it last saw a tail.
+  steps_retraced: Size = 0,
+  // Where it last saw a tail. Of several, it remembers the one nearest the front of the line.
+  last_sighting: Cell,
 }
 
 // A warthog in the line, which has just taken its step.
@@ -24,7 +36,7 @@ pub data Leader { at: Cell, came_from: Cell }
 // Piglets walk in single file, and huddle around a mother who stands still.
 pub type Formation = file | huddle
 
-pub fn Piglet.new(name: Name, at: Cell) -> Piglet { Piglet { name, at } }
+pub fn Piglet.new(name: Name, at: Cell) -> Piglet { Piglet { name, at, last_sighting: at } }
 
 pub fn Piglet.is_following(self) -> Bool { @place_in_line is not none }
 
@@ -46,8 +58,27 @@ pub fn Piglet.follow(edit self, land: Land, line: [Leader], tail: Tail, formatio
 
   in_sight = line.filter(leader => can_follow(land, @at, leader.at, tail))
   leader = if formation is :file { in_sight[in_sight.size - 1] } else { in_sight[0] }
-  @at = step_after(land, @at, leader, line, formation)
+  next = step_after(land, @at, leader, line, formation)
+  if next != @at { @footprints.push(@at) }
+  @at = next
   @place_in_line = line.size
+  @steps_retraced = 0
+
+  // Its step may have brought a tail that's further ahead into view.
+  front = line.first_where(other => can_follow(land, next, other.at, tail)) else in_sight[0]
+  @last_sighting = front.at
+}
+
+// Takes a step with no tail to follow.
+pub fn Piglet.act_alone(edit self, land: Land) {
+  match @name.nature {
+    :freezes => {}
+    :backtracks(limit) => if @steps_retraced < limit and @footprints.pop() is some(footprint) {
+      @at = footprint
+      @steps_retraced += 1
+    }
+    :heads_for_last_sighting => @at = land.step_toward(@at, @last_sighting)
+  }
 }
 
 // Heads for the nearest free square beside the leader, going around the rest of the line.
