@@ -9,5 +9,5 @@
 2. A piglet that sees no tail does what its nature says and nothing else, so I can work out where it went.
 3. Hunters see by the same rule as we do. They never go after a warthog that they couldn't see.
 4. The head count is the piglets that I can see, and the screen never gives away one that I can't.
-5. Nobody jumps a square or walks through thorns, and no piglet vanishes unless a hunter reached it.
+5. Nobody outruns their pace or walks through thorns, and no piglet vanishes unless a hunter reached it.
 6. Every day's roots, water and burrow can be reached before dark.

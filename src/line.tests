@@ -21,6 +21,12 @@ test "piglets keep to their mother's track, in single file" {
   expect cells(piglets) == [at(6, 2), at(6, 1), at(6, 0), at(5, 0), at(4, 0)]
 }
 
+test "a straggler trots until it's back on her track" {
+  var piglets = litter([at(2, 1)])
+  lead(edit piglets, Land.new(), eastward(5, 10), :raised)
+  expect cells(piglets) == [at(9, 0)]
+}
+
 test "they huddle around her when she waits" {
   var piglets = litter([at(4, 5), at(3, 5), at(2, 5), at(1, 5), at(0, 5)])
   lead(edit piglets, Land.new(), [at(5, 5); 9], :raised)
@@ -35,9 +41,9 @@ test "she changes places with a piglet that she walks into" {
 }
 
 test "a sibling's tail leads a piglet that's too far away to see hers" {
-  var piglets = litter([at(1, 0), at(5, 0)])
+  var piglets = litter([at(2, 0), at(5, 0)])
   lead(edit piglets, Land.new(), [at(9, 0), at(10, 0)], :raised)
-  expect cells(piglets) == [at(2, 0), at(6, 0)]
+  expect cells(piglets) == [at(4, 0), at(7, 0)]
   expect piglets[0].place_in_line == 2
 }
 
@@ -91,9 +97,9 @@ test "a glimpse of the tail starts a backtracker's count again" {
   lead(edit piglets, Land.new(), [at(20, 0); 4], :lowered)
   expect piglets[2].at == at(14, 0)
   lead(edit piglets, Land.new(), eastward(20, 21), :raised)
-  expect piglets[2].at == at(15, 0)
+  expect piglets[2].at == at(16, 0)
   lead(edit piglets, Land.new(), [at(21, 0); 9], :lowered)
-  expect piglets[2].at == at(12, 0)
+  expect piglets[2].at == at(13, 0)
 }
 
 test "a backtracker goes back around corners, and no further than it has come" {
@@ -106,8 +112,8 @@ test "a backtracker goes back around corners, and no further than it has come" {
 }
 
 test "the last sighting is a sibling's tail if the mother's was out of sight" {
-  var piglets = [Piglet.new(:fig, at(5, 0)), Piglet.new(:dash, at(1, 0))]
+  var piglets = [Piglet.new(:fig, at(5, 0)), Piglet.new(:dash, at(2, 0))]
   lead(edit piglets, Land.new(), eastward(9, 10), :raised)
   lead(edit piglets, Land.new(), eastward(10, 20), :lowered)
-  expect columns(piglets) == [6, 6]
+  expect columns(piglets) == [7, 7]
 }

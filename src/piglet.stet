@@ -3,6 +3,10 @@ import ./grid { Cell }
 import ./land { Land }
 import ./sight { Tail }
 
+// A piglet that has fallen behind covers this many squares in a step. Otherwise a gap in the line
+// would stay open for as long as the mother kept walking.
+const trotting_pace = 2
+
 // What a piglet does when it sees no tail.
 pub type Nature =
   | freezes
@@ -58,14 +62,18 @@ pub fn Piglet.follow(edit self, land: Land, line: [Leader], tail: Tail, formatio
 
   in_sight = line.filter(leader => can_follow(land, @at, leader.at, tail))
   leader = if formation is :file { in_sight[in_sight.size - 1] } else { in_sight[0] }
-  next = step_after(land, @at, leader, line, formation)
-  if next != @at { @footprints.push(@at) }
-  @at = next
+  for _ in 0..trotting_pace {
+    next = step_after(land, @at, leader, line, formation)
+    if next == @at { break }
+    @footprints.push(@at)
+    @at = next
+  }
+
   @place_in_line = line.size
   @steps_retraced = 0
 
   // Its step may have brought a tail that's further ahead into view.
-  front = line.first_where(other => can_follow(land, next, other.at, tail)) else in_sight[0]
+  front = line.first_where(other => can_follow(land, @at, other.at, tail)) else in_sight[0]
   @last_sighting = front.at
 }
 
