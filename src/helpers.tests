@@ -1,6 +1,10 @@
 // Ways to set a scene, which the other tests share.
+import ./day { Day, Move }
 import ./grid { Cell }
 import ./land { Ground, Land }
+import ./piglet { Name }
+import ./savanna { Savanna }
+import ./sight { Tail }
 
 pub fn at(x: grid.Column, y: grid.Row) -> Cell { Cell { x, y } }
 
@@ -31,4 +35,30 @@ pub fn land_with(patches: [Patch], base: Ground) -> Land {
   for cell in grid.all_cells { result.set(cell, base) }
   for patch in patches { result.set(patch.spot.cell(), patch.ground) }
   result
+}
+
+// The mother starts at (5, 8).
+pub fn day_in_long_grass(litter: [Name] = Name.all) -> Day {
+  place = Savanna {
+    land: Land.new(),
+    start: at(5, 8),
+    roots: at(15, 2),
+    water: at(25, 14),
+    burrow: at(37, 8),
+  }
+
+  Day.new(place, litter)
+}
+
+table move_for(letter: Char) -> Move {
+  'n'  => :walk(:north)
+  'e'  => :walk(:east)
+  's'  => :walk(:south)
+  'w'  => :walk(:west)
+  else => :wait
+}
+
+// Each letter is a point of the compass, and `.` waits.
+pub fn walk(edit day: Day, moves: Str, tail: Tail) {
+  for letter in moves.chars { day.play(move_for(letter), tail) }
 }

@@ -1,12 +1,17 @@
-// Draws the land and the animals on it.
+// Draws the land and the animals on it, as far as the mother knows of them.
 import extra/tui { Frame, Style }
-import ./day { Day }
 import ./grid { Cell }
 import ./land { Ground }
+import ./outlook { Outlook }
+import ./palette { paint }
 import ./sight { Tail }
 
-// Colors are numbers in the terminal's palette of 256. Ground is lit where the mother can be seen
-// from.
+// Enough of the mother's track to cover the line, and as far as its last piglet may backtrack.
+const track_shown = 20
+
+// Each pair is a color and its background. Ground is lit where the mother can be seen from.
+data Look { glyphs: [Str; 4], unlit: (u8, u8), lit: (u8, u8) }
+
 table look(ground: Ground) -> Look {
   :long_grass  => Look { glyphs: [`" `, `"'`, ` "`, `,"`], unlit: (64, 233), lit: (148, 22) }
   :short_grass => Look { glyphs: [". ", "  ", " .", "  "], unlit: (101, 237), lit: (186, 101) }
@@ -16,15 +21,8 @@ table look(ground: Ground) -> Look {
   :burrow      => landmark("()", 231, 130)
 }
 
-// Each pair is a color and its background.
-data Look { glyphs: [Str; 4], unlit: (u8, u8), lit: (u8, u8) }
-
 fn landmark(glyph: Str, color: u8, background: u8) -> Look {
   Look { glyphs: [glyph; 4], unlit: (color, background), lit: (color, background) }
-}
-
-fn paint(colors: (u8, u8), bold: Bool = false) -> Style {
-  Style { color: :numbered(colors.0), background: :numbered(colors.1), bold }
 }
 
 table tail_glyph(tail: Tail) -> Str {
@@ -33,19 +31,29 @@ table tail_glyph(tail: Tail) -> Str {
 }
 
 // `tail` is how the mother will hold her tail on the next step.
-pub fn draw(edit frame: Frame, day: Day, tail: Tail) {
-  for cell in grid.all_cells {
-    Look { glyphs, unlit, lit } = look(day.land.at(cell))
-    colors = if sight.sees(day.land, cell, day.mother, tail) { lit } else { unlit }
-    put(edit frame, cell, glyphs[scatter(cell) % glyphs.size], paint(colors))
+pub fn draw(edit frame: Frame, known: Outlook, tail: Tail) {
+  for cell in grid.all_cells { draw_ground(edit frame, known, cell, tail) }
+  for piglet in known.missing {
+    put(edit frame, piglet.last_seen, "{piglet.name.title[..1].lower_ascii()}?", palette.remembered)
   }
 
-  for piglet in day.piglets {
-    glyph = "{piglet.name.title[..1]}{tail_glyph(piglet.tail(day.tail))}"
-    put(edit frame, piglet.at, glyph, paint((16, 218), bold: true))
+  for piglet in known.in_sight {
+    style = if piglet.is_following { palette.following } else { palette.alone }
+    put(edit frame, piglet.at, "{piglet.name.title[..1]}{tail_glyph(piglet.tail)}", style)
   }
 
-  put(edit frame, day.mother, "@{tail_glyph(tail)}", paint((16, 231), bold: true))
+  put(edit frame, known.mother, "@{tail_glyph(tail)}", palette.mother)
+}
+
+fn draw_ground(edit frame: Frame, known: Outlook, cell: Cell, tail: Tail) {
+  ground = known.land.at(cell)
+  Look { glyphs, unlit, lit } = look(ground)
+  (color, background) = if sight.sees(known.land, cell, known.mother, tail) { lit } else { unlit }
+  if ground is :long_grass | :short_grass and known.track.last_items(track_shown).has(cell) {
+    put(edit frame, cell, "::", paint((180, background)))
+  } else {
+    put(edit frame, cell, glyphs[scatter(cell) % glyphs.size], paint((color, background)))
+  }
 }
 
 // A number that looks random, so that the grass doesn't grow in stripes.

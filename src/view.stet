@@ -4,6 +4,8 @@ import extra/tui { Key }
 import ./app { App }
 import ./grid { Direction }
 import ./map_view
+import ./outlook { Outlook }
+import ./panels
 
 table keys_for(direction: Direction) -> [Key; 3] {
   :north => [:up, :char('w'), :char('k')]
@@ -14,10 +16,10 @@ table keys_for(direction: Direction) -> [Key; 3] {
 
 // This runs again after every key, so it changes the state only inside `if ui.is_pressed(…)`.
 pub fn show(edit state: App) {
-  ui.canvas(
-    height: :fixed(grid.rows),
-    (edit frame) => map_view.draw(edit frame, state.today, state.tail),
-  )
+  known = Outlook.new(state.today)
+  panels.header(known)
+  ui.canvas(height: :fixed(grid.rows), (edit frame) => map_view.draw(edit frame, known, state.tail))
+  panels.roster(known)
   ui.label("arrows walk   . wait   space tail   q quit")
   for direction in Direction.all {
     for key in keys_for(direction) {

@@ -1,9 +1,7 @@
 // A Session runs the view with no terminal.
-import ./day { Day }
-import ./helpers { at }
-import ./land { Land }
+import ./helpers { at, day_in_long_grass }
 
-fn in_long_grass() -> App { App { today: Day { land: Land.new(), mother: at(10, 8) } } }
+fn in_long_grass() -> App { App { today: day_in_long_grass() } }
 
 fn screen_after(edit state: App, keys: Str) -> Text {
   var session = ui.Session.new((80, 24))
@@ -14,8 +12,8 @@ fn screen_after(edit state: App, keys: Str) -> Text {
 test "arrows, WASD and HJKL all walk" {
   var state = in_long_grass()
   screen = screen_after(edit state, each("\x1b[C\x1b[C\x1b[A", "ddw", "llk"))
-  expect state.today.mother == at(12, 7)
-  expect screen.lines()[7].find('@') == 24
+  expect state.today.mother == at(7, 7)
+  expect screen.lines()[8].find('@') == 14
 }
 
 test "Space chooses the tail for the next step, and takes no time" {
@@ -25,4 +23,13 @@ test "Space chooses the tail for the next step, and takes no time" {
   _ = screen_after(edit state, ".")
   expect state.today.tail is :lowered
   expect screen_after(edit state, " ").contains("@!")
+}
+
+test "the screen counts and draws only the piglets in sight" {
+  var state = in_long_grass()
+  together = screen_after(edit state, "dddddddddd")
+  expect together.contains("Head count 5 of 5") and together.contains("R!")
+  scattered = screen_after(edit state, " ddd")
+  expect scattered.contains("Head count 0 of 5") and scattered.contains("unseen for 3")
+  expect scattered.contains("r?") and not scattered.contains("R_")
 }

@@ -1,0 +1,17 @@
+// The colors that the map and the panels share, as numbers in the terminal's palette of 256.
+import extra/tui { Style }
+
+// `colors` is a color and its background.
+pub fn paint(colors: (u8, u8), bold: Bool = false) -> Style {
+  Style { color: :numbered(colors.0), background: :numbered(colors.1), bold }
+}
+
+pub const mother = paint((16, 231), bold: true)
+pub const following = paint((16, 218), bold: true)
+pub const alone = paint((16, 226), bold: true)
+pub const remembered = paint((218, 238))
+
+pub const plain = Style {}
+pub const faint = Style { dim: true }
+pub const good = Style { color: :green, bold: true }
+pub const warning = Style { color: :yellow, bold: true }
