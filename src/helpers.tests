@@ -1,6 +1,7 @@
 // Ways to set a scene, which the other tests share.
 import ./day { Day, Move }
 import ./grid { Cell }
+import ./hunter { Hunter }
 import ./land { Ground, Land }
 import ./piglet { Name }
 import ./savanna { Savanna }
@@ -47,7 +48,7 @@ pub fn day_in_long_grass(litter: [Name] = Name.all) -> Day {
     burrow: at(37, 8),
   }
 
-  Day.new(place, litter)
+  Day.new(place, litter, day.full_strength)
 }
 
 table move_for(letter: Char) -> Move {
@@ -61,4 +62,9 @@ table move_for(letter: Char) -> Move {
 // Each letter is a point of the compass, and `.` waits.
 pub fn walk(edit day: Day, moves: Str, tail: Tail) {
   for letter in moves.chars { day.play(move_for(letter), tail) }
+}
+
+// A hunter that lies where it is until it notices something.
+pub fn lurker(cell: Cell) -> Hunter {
+  Hunter { ..Hunter.new(:leopard, cell, at(39, 0)), mood: :resting(1000) }
 }

@@ -42,7 +42,10 @@ fn run_on_screen(edit state: App) -> ui.Ending {
 fn main() -> u8 {
   options = cli.read<Options>("follow-my-tail") catch e { return cli.report(e) }
   var rng = random.new(options.seed else Random.below(random_seeds))
-  var state = App { today: Day.new(savanna.generate(edit rng), Name.all) }
+  var state = App {
+    today: Day.new(savanna.generate(edit rng, [:hyena]), Name.all, day.full_strength),
+  }
+
   ending = run_on_screen(edit state) catch e {
     return io.report(1, "follow-my-tail: can't use the terminal: {e}")
   }

@@ -1,9 +1,17 @@
 // Makes up the country for one day: a burrow at each end, with roots and water in between.
 import random { Rng }
 import ./grid { Cell }
+import ./hunter { Hunter, Species }
 import ./land { Ground, Land }
 
-pub data Savanna { land: Land, start: Cell, roots: Cell, water: Cell, burrow: Cell }
+pub data Savanna {
+  land: Land,
+  start: Cell,
+  roots: Cell,
+  water: Cell,
+  burrow: Cell,
+  hunters: List<Hunter> = [],
+}
 
 const lawn_count = 5
 const thicket_count = 22
@@ -11,7 +19,13 @@ const thicket_count = 22
 // The grass is short this far around each stop, as a squared distance.
 const clearing_size = 5
 
-pub fn generate(edit rng: Rng) -> Savanna {
+// Each hunter's beat crosses the way from north to south, within its own band of columns. The
+// first is far enough east that no hunter starts in sight of the family.
+const beats = [(18, 22), (28, 33), (13, 16), (23, 27)]
+
+pub fn generate(edit rng: Rng, species: [Species]) -> Savanna {
+  require species.size <= beats.size
+
   // One stop is in the north and one in the south, so that the way zigzags.
   is_north_first = rng.below(2) == 0
   first = stop_between(edit rng, 12, 16, is_north_first)
@@ -30,7 +44,29 @@ pub fn generate(edit rng: Rng) -> Savanna {
   make_stop(edit land, roots, :roots)
   make_stop(edit land, water, :water)
   make_stop(edit land, burrow, :burrow)
-  Savanna { land, start, roots, water, burrow }
+
+  var hunters = List<Hunter>()
+  for i, kind in species {
+    hunters.push(place_hunter(edit rng, land, kind, beats[i].0, beats[i].1))
+  }
+
+  Savanna { land, start, roots, water, burrow, hunters }
+}
+
+// The hunter starts anywhere along its beat.
+fn place_hunter(edit rng: Rng, land: Land, species: Species, west: Int, east: Int) -> Hunter {
+  band = grid.all_cells.filter(cell => west <= cell.x <= east and land.is_walkable(cell))
+  north = rng.choice(band.filter(cell => cell.y <= 2)) else panic("no thicket fills a band")
+  south =
+    rng.choice(band.filter(cell => cell.y >= grid.rows - 3)) else panic("no thicket fills a band")
+  var hunter = if rng.below(2) == 0 {
+    Hunter.new(species, north, south)
+  } else {
+    Hunter.new(species, south, north)
+  }
+
+  for _ in 0..rng.below(grid.rows) { _ = hunter.act(land, []) }
+  hunter
 }
 
 fn stop_between(edit rng: Rng, west: grid.Column, east: grid.Column, is_north: Bool) -> Cell {

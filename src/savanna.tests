@@ -1,6 +1,6 @@
 fn from_seed(seed: Int) -> Savanna {
   var rng = random.new(seed)
-  generate(edit rng)
+  generate(edit rng, [:hyena, :leopard, :cheetah, :hyena])
 }
 
 test "thorns never close off any ground" (seed: Int) {
@@ -10,7 +10,7 @@ test "thorns never close off any ground" (seed: Int) {
 }
 
 test "each stop is there, and most of the grass is long" (seed: Int) {
-  Savanna { land, start, roots, water, burrow } = from_seed(seed)
+  Savanna { land, start, roots, water, burrow, .. } = from_seed(seed)
   expect land.is_walkable(start)
   expect land.at(roots) is :roots and land.at(water) is :water and land.at(burrow) is :burrow
   expect grid.all_cells.count(cell => land.at(cell) is :long_grass) > grid.all_cells.size / 2
@@ -18,4 +18,12 @@ test "each stop is there, and most of the grass is long" (seed: Int) {
 
 test "a seed always gives the same country, and another seed gives another" {
   expect from_seed(1) == from_seed(1) and from_seed(1) != from_seed(2)
+}
+
+test "hunters start clear of thorns, and out of sight of the family" (seed: Int) {
+  Savanna { land, start, hunters, .. } = from_seed(seed)
+  expect hunters.size == 4
+  for hunter in hunters {
+    expect land.is_walkable(hunter.at) and hunter.at.x - start.x >= 10
+  }
 }
