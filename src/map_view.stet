@@ -2,27 +2,49 @@
 import extra/tui { Frame, Style }
 import ./grid { Cell }
 import ./land { Ground }
-import ./outlook { Outlook }
+import ./outlook { Alarm, Outlook }
 import ./palette { paint }
 import ./sight { Tail }
 
 // Enough of the mother's track to cover the line, and as far as its last piglet may backtrack.
 const track_shown = 20
 
-// Each pair is a color and its background. Ground is lit where the mother can be seen from.
-data Look { glyphs: [Str; 4], unlit: (u8, u8), lit: (u8, u8) }
+// Each pair is a color and its background. Ground is `lit` where the mother can be seen from, and
+// `watched` where a hunter would see her.
+data Look { glyphs: [Str; 4], unlit: (u8, u8), lit: (u8, u8), watched: (u8, u8) }
 
-table look(ground: Ground) -> Look {
-  :long_grass  => Look { glyphs: [`" `, `"'`, ` "`, `,"`], unlit: (64, 233), lit: (148, 22) }
-  :short_grass => Look { glyphs: [". ", "  ", " .", "  "], unlit: (101, 237), lit: (186, 101) }
-  :thorns      => landmark("##", 138, 232)
-  :roots       => landmark("%%", 16, 214)
-  :water       => landmark("~~", 231, 27)
-  :burrow      => landmark("()", 231, 130)
+const long_grass = Look {
+  glyphs: [`" `, `"'`, ` "`, `,"`],
+  unlit: (64, 233),
+  lit: (148, 22),
+  watched: (167, 52),
 }
 
-fn landmark(glyph: Str, color: u8, background: u8) -> Look {
-  Look { glyphs: [glyph; 4], unlit: (color, background), lit: (color, background) }
+const short_grass = Look {
+  glyphs: [". ", "  ", " .", "  "],
+  unlit: (101, 238),
+  lit: (186, 101),
+  watched: (217, 131),
+}
+
+table look(ground: Ground) -> Look {
+  :long_grass  => long_grass
+  :short_grass => short_grass
+  :thorns      => landmark("##", (138, 232))
+  :roots       => landmark("%%", (16, 214))
+  :water       => landmark("~~", (231, 27))
+  :burrow      => landmark("()", (231, 130))
+}
+
+fn landmark(glyph: Str, colors: (u8, u8)) -> Look {
+  Look { glyphs: [glyph; 4], unlit: colors, lit: colors, watched: colors }
+}
+
+table alarm_glyph(alarm: Alarm) -> Str {
+  :leaving    => "~"
+  :unaware    => " "
+  :suspicious => "?"
+  :hunting    => "!"
 }
 
 table tail_glyph(tail: Tail) -> Str {
@@ -42,13 +64,26 @@ pub fn draw(edit frame: Frame, known: Outlook, tail: Tail) {
     put(edit frame, piglet.at, "{piglet.name.title[..1]}{tail_glyph(piglet.tail)}", style)
   }
 
+  for threat in known.threats {
+    initial = if threat.species is some(species) { species.title[..1] } else { "*" }
+    style = if threat.alarm is :leaving { palette.leaving } else { palette.hunter }
+    put(edit frame, threat.at, "{initial}{alarm_glyph(threat.alarm)}", style)
+  }
+
   put(edit frame, known.mother, "@{tail_glyph(tail)}", palette.mother)
 }
 
 fn draw_ground(edit frame: Frame, known: Outlook, cell: Cell, tail: Tail) {
   ground = known.land.at(cell)
-  Look { glyphs, unlit, lit } = look(ground)
-  (color, background) = if sight.sees(known.land, cell, known.mother, tail) { lit } else { unlit }
+  Look { glyphs, unlit, lit, watched } = look(ground)
+  (color, background) = if known.is_watched(cell, tail) {
+    watched
+  } else if sight.sees(known.land, cell, known.mother, tail) {
+    lit
+  } else {
+    unlit
+  }
+
   if ground is :long_grass | :short_grass and known.track.last_items(track_shown).has(cell) {
     put(edit frame, cell, "::", paint((180, background)))
   } else {

@@ -1,21 +1,41 @@
 // What the mother knows. The screen is drawn from this alone, so that it can't give away a piglet
 // that's out of her sight.
-import ./day { Day }
+import ./day { Day, News, Strength }
 import ./grid { Cell }
+import ./hunter { Hunter, Mood, Species }
 import ./land { Land }
 import ./piglet { Name }
 import ./sight { Tail }
 
+// She hears a hunter this far off, as a squared distance. It's further than anything can see.
+const hearing_range = 150
+
 pub data Outlook {
   land: Land,
   mother: Cell,
+  strength: Strength,
   track: List<Cell>,
   in_sight: List<SeenPiglet>,
   missing: List<MissingPiglet>,
+  threats: List<Threat>,
+  news: List<News>,
 }
 
 pub data SeenPiglet { name: Name, at: Cell, tail: Tail, is_following: Bool }
 pub data MissingPiglet { name: Name, last_seen: Cell, steps_ago: Int }
+
+// A hunter that she can see or hear. Its species is none if it's only a rustle in the grass.
+pub data Threat { at: Cell, species: Species?, alarm: Alarm }
+
+// How much of a danger a hunter is, from least to most.
+pub type Alarm = leaving | unaware | suspicious | hunting
+
+table alarm_for(mood: Mood) -> Alarm {
+  :retreating(_)                => :leaving
+  :prowling or :resting(_)      => :unaware
+  :stalking(_) or :searching(_) => :suspicious
+  :staring(_) or :chasing(_)    => :hunting
+}
 
 pub fn Outlook.new(day: Day) -> Outlook {
   // The head count is the number of piglets that she can see.
@@ -35,7 +55,33 @@ pub fn Outlook.new(day: Day) -> Outlook {
     some(MissingPiglet { name, last_seen: sighting.at, steps_ago: day.steps_taken - sighting.step })
   })
 
-  Outlook { land: day.land, mother: day.mother, track: day.track, in_sight, missing }
+  Outlook {
+    land: day.land,
+    mother: day.mother,
+    strength: day.strength,
+    track: day.track,
+    in_sight,
+    missing,
+    threats: day.hunters.filter_map(hunter => notice(day, hunter)),
+    news: day.news,
+  }
+}
+
+// Hearing only reaches so far from her, so a hunter may find a piglet that she has left behind
+// without her knowing.
+fn notice(day: Day, hunter: Hunter) -> Threat? {
+  if day.mother.distance_squared(hunter.at) > hearing_range { return none }
+  is_seen = sight.sees(day.land, day.mother, hunter.at, :lowered)
+  Threat {
+    at: hunter.at,
+    species: if is_seen { hunter.species } else { none },
+    alarm: alarm_for(hunter.mood),
+  }
+}
+
+// Whether a hunter that she knows of would see a warthog here, from where it is now.
+pub fn Outlook.is_watched(self, cell: Cell, tail: Tail) -> Bool {
+  @threats.any(threat => threat.alarm is not :leaving and sight.sees(@land, threat.at, cell, tail))
 }
 
 pub fn Outlook.head_count(self) -> Size { @in_sight.size }

@@ -1,4 +1,4 @@
-import ./helpers { at, day_in_long_grass, walk }
+import ./helpers { at, day_in_long_grass, lurker, walk }
 
 test "the head count falls when the tail drops, and comes back when it's raised" {
   var day = day_in_long_grass()
@@ -25,4 +25,21 @@ test "a missing piglet is remembered where it was seen, and not where it is" {
   expect day.piglets[0].at == at(7, 8)
   expect Outlook.new(day).missing
     == [MissingPiglet { name: :rue, last_seen: at(10, 8), steps_ago: 3 }]
+}
+
+test "a hunter is seen from the next square, and heard from twelve" {
+  var day = day_in_long_grass()
+  day.hunters = [lurker(at(6, 8)), lurker(at(17, 8)), lurker(at(18, 8))]
+  expect Outlook.new(day).threats == [
+    Threat { at: at(6, 8), species: :leopard, alarm: :unaware },
+    Threat { at: at(17, 8), species: none, alarm: :unaware },
+  ]
+}
+
+test "the watched ground shrinks when the tail drops" {
+  var day = day_in_long_grass()
+  day.hunters = [lurker(at(15, 8))]
+  known = Outlook.new(day)
+  expect known.is_watched(at(10, 8), :raised) and not known.is_watched(at(9, 8), :raised)
+  expect known.is_watched(at(14, 8), :lowered) and not known.is_watched(at(13, 8), :lowered)
 }

@@ -10,8 +10,11 @@ pub const mother = paint((16, 231), bold: true)
 pub const following = paint((16, 218), bold: true)
 pub const alone = paint((16, 226), bold: true)
 pub const remembered = paint((218, 238))
+pub const hunter = paint((231, 160), bold: true)
+pub const leaving = paint((250, 240))
 
 pub const plain = Style {}
 pub const faint = Style { dim: true }
 pub const good = Style { color: :green, bold: true }
 pub const warning = Style { color: :yellow, bold: true }
+pub const danger = Style { color: :red, bold: true }

@@ -1,9 +1,11 @@
 // The lines of text above and below the map.
 import extra/term_ui as ui
 import extra/tui { Run, Style }
+import ./day { News }
 import ./outlook { Outlook }
 import ./palette
 import ./piglet { Name, Nature }
+import ./sight { Tail }
 
 const roster_column_width = 16
 
@@ -15,6 +17,9 @@ pub fn header(known: Outlook) {
       "{known.head_count()} of {known.litter_size()}",
       if is_complete { palette.good } else { palette.warning },
     ),
+    run("   Strength ", palette.plain),
+    run("♥".repeat(known.strength), palette.danger),
+    run("·".repeat(day.full_strength - known.strength), palette.faint),
   ])
 }
 
@@ -53,6 +58,44 @@ fn habit(nature: Nature) -> Text {
     :freezes => "freezes"
     :backtracks(steps) => "backtracks {steps}"
     :heads_for_last_sighting => "to last sighting"
+  }
+}
+
+// How the tail will be held on the next step, and what that does.
+pub fn tail_line(tail: Tail) {
+  ui.styled_text(match tail {
+    :raised => [
+      run(" TAIL UP   ", palette.mother),
+      run(" Piglets can follow it through long grass. Hunters can see it too.", palette.plain),
+    ]
+    :lowered => [
+      run(" TAIL DOWN ", palette.leaving),
+      run(" Long grass hides you from the hunters, and from your piglets.", palette.plain),
+    ]
+  })
+}
+
+// What has just happened, or else what most needs the player's attention.
+pub fn news_line(known: Outlook) {
+  if not known.news.is_empty() {
+    ui.label(known.news.map(news => headline(news)).join(" "), style: palette.danger)
+  } else if known.threats.any(threat => threat.alarm is :hunting) {
+    ui.label("A hunter has seen one of you!", style: palette.danger)
+  } else if known.threats.any(threat => threat.alarm is :suspicious) {
+    ui.label("A hunter is searching where it last saw one of you.", style: palette.warning)
+  } else if known.threats.any(threat => threat.alarm is :unaware) {
+    ui.label("A hunter is about. It can see any warthog on the red ground.")
+  } else {
+    ui.label("")
+  }
+}
+
+fn headline(news: News) -> Text {
+  match news {
+    :drove_off(species) => "You drive off the {species.name} with your tusks, and it hurts."
+    :too_weak_to_charge => "You're too badly hurt to charge."
+    :saw_kill(name, species) => "The {species.name} carries off {name.title}."
+    :heard_squeal => "A piglet squeals, somewhere out of sight."
   }
 }
 

@@ -20,6 +20,8 @@ pub fn show(edit state: App) {
   panels.header(known)
   ui.canvas(height: :fixed(grid.rows), (edit frame) => map_view.draw(edit frame, known, state.tail))
   panels.roster(known)
+  panels.news_line(known)
+  panels.tail_line(state.tail)
   ui.label("arrows walk   . wait   space tail   q quit")
   for direction in Direction.all {
     for key in keys_for(direction) {

@@ -1,5 +1,5 @@
 // A Session runs the view with no terminal.
-import ./helpers { at, day_in_long_grass }
+import ./helpers { at, day_in_long_grass, lurker }
 
 fn in_long_grass() -> App { App { today: day_in_long_grass() } }
 
@@ -32,4 +32,14 @@ test "the screen counts and draws only the piglets in sight" {
   scattered = screen_after(edit state, " ddd")
   expect scattered.contains("Head count 0 of 5") and scattered.contains("unseen for 3")
   expect scattered.contains("r?") and not scattered.contains("R_")
+}
+
+test "a hunter shows as a rustle, which turns on a raised tail" {
+  var state = in_long_grass()
+  state.today.hunters = [lurker(at(12, 8))]
+  expect screen_after(edit state, "").lines()[9][24..26] == "* "
+  spotted = screen_after(edit state, "dd")
+  expect spotted.contains("*!") and spotted.contains("A hunter has seen one of you!")
+  fought = screen_after(edit state, "dd")
+  expect fought.contains("You drive off the leopard") and fought.contains("Strength ♥·")
 }
