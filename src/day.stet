@@ -20,15 +20,27 @@ pub data Kill { victim: Name, at: Cell, species: Species }
 // Something that the mother noticed.
 pub type News = drove_off(Species) | too_weak_to_charge | saw_kill(Name, Species) | heard_squeal
 
-pub type Ending = killed(Species)
+pub type Ending =
+  | in_burrow
+  | benighted  // Night fell while she was out in the grass.
+  | killed(Species)
+  | no_piglets  // She saw the last of them killed.
+
+// How the day turned out for one piglet.
+pub type Fate = safe | killed(Species) | left_out | hungry | thirsty
 
 pub data Day {
   land: Land,
+  burrow: Cell,
+  // The number of steps from dawn to nightfall.
+  daylight: Size,
   mother: Cell,
   tail: Tail = :raised,
   strength: Strength,
   piglets: List<Piglet> = [],
   hunters: List<Hunter> = [],
+  fed: Set<Name> = Set(),
+  watered: Set<Name> = Set(),
   kills: List<Kill> = [],
   steps_taken: Size = 0,
   // The squares that the mother has left, oldest first.
@@ -46,7 +58,16 @@ pub fn Day.new(place: Savanna, litter: [Name], strength: Strength) -> Day {
   var huddle = grid.all_cells.filter(cell => cell.touches(place.start) and cell != place.start)
   huddle.sort_by(cell => cell.x)
   piglets = List.filled_by(litter.size, i => Piglet.new(litter[i], huddle[i]))
-  var day = Day { land: place.land, mother: place.start, strength, piglets, hunters: place.hunters }
+  var day = Day {
+    land: place.land,
+    burrow: place.burrow,
+    daylight: place.daylight,
+    mother: place.start,
+    strength,
+    piglets,
+    hunters: place.hunters,
+  }
+
   day.move_piglets(place.start)
   day
 }
@@ -79,7 +100,44 @@ pub fn Day.play(edit self, move: Move, tail: Tail) {
   if to != came_from { @track.push(came_from) }
   if opponent is some(index) { @fight(index) }
   @move_piglets(came_from)
+  @share_stop()
   @move_hunters()
+  if @ending is none and @sightings.is_empty() { @ending = :no_piglets }
+  if @ending is none and @steps_taken >= @daylight {
+    @ending = if @mother == @burrow { :in_burrow } else { :benighted }
+  }
+}
+
+// Ends the day with whoever is beside her, if she's at the burrow.
+pub fn Day.turn_in(edit self) {
+  if @ending is none and @mother == @burrow { @ending = :in_burrow }
+}
+
+// What has become of a piglet that set out this morning. It's only final once the day has ended.
+pub fn Day.fate(self, name: Name) -> Fate {
+  if @kills.first_where(kill => kill.victim == name) is some(kill) { return :killed(kill.species) }
+  if @ending is not some(:in_burrow) or not @huddle().has(name) { return :left_out }
+  if not @fed.has(name) { :hungry } else if not @watered.has(name) { :thirsty } else { :safe }
+}
+
+// The piglets that are near enough to share what she has found. She can always see them.
+fn Day.huddle(self) -> List<Name> {
+  @piglets.filter(piglet => piglet.at.touches(@mother)).map(piglet => piglet.name)
+}
+
+fn Day.share_stop(edit self) {
+  huddle = @huddle()
+  match @land.at(@mother) {
+    :roots => @fed.extend(huddle)
+    :water => @watered.extend(huddle)
+    :burrow => {
+      // She goes by what she knows, so she'd still wait for a piglet that was killed out of sight.
+      is_all_well =
+        @sightings.all((name, _) => huddle.has(name) and @fed.has(name) and @watered.has(name))
+      if is_all_well { @turn_in() }
+    }
+    :long_grass | :short_grass | :thorns => {}
+  }
 }
 
 fn Day.move_piglets(edit self, came_from: Cell) {

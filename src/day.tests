@@ -1,4 +1,4 @@
-import ./helpers { at, day_in_long_grass, lurker, walk }
+import ./helpers { at, day_in_long_grass, lurker, visit, walk }
 
 // The mother is at (15, 8), and Fig, Moss, Burr, Rue and Dash are in a file to the west of her.
 fn on_the_march() -> Day {
@@ -59,7 +59,7 @@ test "a charge drives a hunter off, and costs strength" {
 }
 
 test "she fights off a hunter that reaches her, while she has the strength" {
-  var day = day_in_long_grass([])
+  var day = day_in_long_grass([:fig])
   day.hunters = [lurker(at(7, 8))]
   day.strength = 1
   walk(edit day, "..", :raised)
@@ -75,4 +75,72 @@ test "with no strength left, a charge is refused" {
   before = copy day
   walk(edit day, "e", :raised)
   expect day == Day { ..before, news: [:too_weak_to_charge] }
+}
+
+const roots = at(15, 2)
+const water = at(25, 14)
+
+fn fates(day: Day) -> List<Fate> { Name.all.map(name => day.fate(name)) }
+
+test "the day ends when everyone has eaten, drunk and gathered at the burrow" {
+  var day = day_in_long_grass()
+  for stop in each([roots, water], [water, roots]) { visit(edit day, stop) }
+  expect day.ending is none
+  visit(edit day, day.burrow)
+  expect day.ending == :in_burrow and fates(day).all(fate => fate is :safe)
+}
+
+test "only the piglets beside her eat" {
+  var day = day_in_long_grass()
+  walk(edit day, "nnnnnneeeeeeeeeee", :raised)
+  expect day.fed.size == 1
+}
+
+test "she doesn't turn in by herself with a hungry or thirsty piglet" {
+  var day = day_in_long_grass()
+  (stop, fate) = each((roots, Fate.thirsty), (water, Fate.hungry))
+  visit(edit day, stop)
+  visit(edit day, day.burrow)
+  expect day.ending is none
+  day.turn_in()
+  expect fates(day) == [fate; 5]
+}
+
+test "a piglet that isn't beside her is left out" {
+  var day = day_in_long_grass([:fig, :dash])
+  for stop in [roots, water, at(34, 8)] { visit(edit day, stop) }
+  day.turn_in()
+  expect day.ending is none
+  walk(edit day, "eee", :lowered)
+  expect day.ending is none
+  day.turn_in()
+  expect day.ending == :in_burrow and day.fate(:fig) is :left_out
+}
+
+test "she waits at the burrow for a piglet whose death she didn't see" {
+  var day = on_the_march()
+  day.hunters = [lurker(at(13, 9))]
+  walk(edit day, "ee", :lowered)
+  day.hunters = []
+  for stop in [at(12, 8), roots, water, day.burrow] { visit(edit day, stop) }
+  expect day.ending is none
+  day.turn_in()
+  expect fates(day) == [:safe, :killed(:leopard), :safe, :safe, :safe]
+}
+
+test "at nightfall she goes in if she's at the burrow, and otherwise all is lost" {
+  var day = day_in_long_grass()
+  (goal, ending) = each((day.burrow, Ending.in_burrow), (at(36, 8), Ending.benighted))
+  visit(edit day, goal)
+  walk(edit day, ".".repeat(149 - day.steps_taken), :raised)
+  expect day.ending is none
+  walk(edit day, "...", :raised)
+  expect day.ending == ending and day.steps_taken == 150
+}
+
+test "the day ends if she sees her last piglet killed" {
+  var day = day_in_long_grass([:fig])
+  day.hunters = [lurker(at(2, 7))]
+  walk(edit day, "..", :raised)
+  expect day.ending == :no_piglets
 }

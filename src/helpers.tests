@@ -1,6 +1,6 @@
 // Ways to set a scene, which the other tests share.
 import ./day { Day, Move }
-import ./grid { Cell }
+import ./grid { Cell, Direction }
 import ./hunter { Hunter }
 import ./land { Ground, Land }
 import ./piglet { Name }
@@ -40,8 +40,13 @@ pub fn land_with(patches: [Patch], base: Ground) -> Land {
 
 // The mother starts at (5, 8).
 pub fn day_in_long_grass(litter: [Name] = Name.all) -> Day {
+  var country = Land.new()
+  country.set(at(15, 2), :roots)
+  country.set(at(25, 14), :water)
+  country.set(at(37, 8), :burrow)
   place = Savanna {
-    land: Land.new(),
+    land: country,
+    daylight: 150,
     start: at(5, 8),
     roots: at(15, 2),
     water: at(25, 14),
@@ -67,4 +72,17 @@ pub fn walk(edit day: Day, moves: Str, tail: Tail) {
 // A hunter that lies where it is until it notices something.
 pub fn lurker(cell: Cell) -> Hunter {
   Hunter { ..Hunter.new(:leopard, cell, at(39, 0)), mood: :resting(1000) }
+}
+
+// The move that takes the mother toward `goal`, or waits there.
+pub fn move_toward(day: Day, goal: Cell) -> Move {
+  next = day.land.step_toward(day.mother, goal)
+  direction = Direction.all.first_where(direction => day.mother.neighbor(direction) == next)
+  if direction is some(way) { :walk(way) } else { :wait }
+}
+
+// Walks to `goal` with the tail up, and waits there for long enough to gather a file of five.
+pub fn visit(edit day: Day, goal: Cell) {
+  while day.ending is none and day.mother != goal { day.play(move_toward(day, goal), :raised) }
+  walk(edit day, "......", :raised)
 }

@@ -10,8 +10,13 @@ pub data Savanna {
   roots: Cell,
   water: Cell,
   burrow: Cell,
+  // The number of steps from dawn to nightfall.
+  daylight: Size,
   hunters: List<Hunter> = [],
 }
+
+// The day lasts this many steps longer than the shortest walk would take.
+const spare_daylight = 90
 
 const lawn_count = 5
 const thicket_count = 22
@@ -50,7 +55,18 @@ pub fn generate(edit rng: Rng, species: [Species]) -> Savanna {
     hunters.push(place_hunter(edit rng, land, kind, beats[i].0, beats[i].1))
   }
 
-  Savanna { land, start, roots, water, burrow, hunters }
+  daylight = walk_length(land, [start, first, second, burrow]) + spare_daylight
+  Savanna { land, start, roots, water, burrow, daylight, hunters }
+}
+
+fn walk_length(land: Land, stops: [Cell]) -> Size {
+  var length = 0
+  for i in 1..stops.size {
+    length += land.routes_to(stops[i]).steps_from(stops[i - 1])
+      else panic("thorns close nothing off")
+  }
+
+  length
 }
 
 // The hunter starts anywhere along its beat.

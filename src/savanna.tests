@@ -1,3 +1,7 @@
+import ./day { Day }
+import ./helpers { visit }
+import ./piglet { Name }
+
 fn from_seed(seed: Int) -> Savanna {
   var rng = random.new(seed)
   generate(edit rng, [:hyena, :leopard, :cheetah, :hyena])
@@ -26,4 +30,13 @@ test "hunters start clear of thorns, and out of sight of the family" (seed: Int)
   for hunter in hunters {
     expect land.is_walkable(hunter.at) and hunter.at.x - start.x >= 10
   }
+}
+
+test "with no hunters, a raised tail brings everyone home well before dark" (seed: Int) {
+  place = Savanna { ..from_seed(seed), hunters: [] }
+  var today = Day.new(place, Name.all, day.full_strength)
+  for stop in [place.roots, place.water].sorted_by(cell => cell.x) { visit(edit today, stop) }
+  visit(edit today, place.burrow)
+  expect Name.all.all(name => today.fate(name) is :safe)
+  expect today.daylight - today.steps_taken >= 60
 }
