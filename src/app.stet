@@ -1,13 +1,29 @@
 // The state of the interface, and what the player can do to it.
-import ./day { Day, Move }
+import ./day { Move }
+import ./journey { Journey }
 import ./sight { Tail }
 
-// `tail` is the player's choice for the next step. Nobody sees it until that step is taken, so
-// changing it costs no time.
-pub data App { today: Day, tail: Tail = :raised }
+// A random seed is kept short, so that it's easy to pass on.
+const random_seeds = 1_000_000
+
+pub data App {
+  journey: Journey,
+  // The player's choice for the next step. Nobody sees it until that step is taken, so changing it
+  // costs no time.
+  tail: Tail = :raised,
+}
+
+pub fn random_seed() -> Int { Random.below(random_seeds) }
+
+pub fn App.new(seed: Int) -> App { App { journey: Journey.new(seed) } }
 
 pub fn App.flip_tail(edit self) {
   @tail = if @tail is :raised { :lowered } else { :raised }
 }
 
-pub fn App.play(edit self, move: Move) { @today.play(move, @tail) }
+pub fn App.play(edit self, move: Move) { @journey.today.play(move, @tail) }
+
+pub fn App.start_next_day(edit self) {
+  @journey.sleep()
+  @tail = :raised
+}

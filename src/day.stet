@@ -113,9 +113,11 @@ pub fn Day.turn_in(edit self) {
   if @ending is none and @mother == @burrow { @ending = :in_burrow }
 }
 
-// What has become of a piglet that set out this morning. It's only final once the day has ended.
-pub fn Day.fate(self, name: Name) -> Fate {
+// What has become of a piglet, which is only final once the day has ended. It's none for one that
+// didn't set out this morning.
+pub fn Day.fate(self, name: Name) -> Fate? {
   if @kills.first_where(kill => kill.victim == name) is some(kill) { return :killed(kill.species) }
+  if not @piglets.any(piglet => piglet.name == name) { return none }
   if @ending is not some(:in_burrow) or not @huddle().has(name) { return :left_out }
   if not @fed.has(name) { :hungry } else if not @watered.has(name) { :thirsty } else { :safe }
 }

@@ -80,14 +80,14 @@ test "with no strength left, a charge is refused" {
 const roots = at(15, 2)
 const water = at(25, 14)
 
-fn fates(day: Day) -> List<Fate> { Name.all.map(name => day.fate(name)) }
+fn fates(day: Day) -> List<Fate> { Name.all.filter_map(name => day.fate(name)) }
 
 test "the day ends when everyone has eaten, drunk and gathered at the burrow" {
   var day = day_in_long_grass()
   for stop in each([roots, water], [water, roots]) { visit(edit day, stop) }
   expect day.ending is none
   visit(edit day, day.burrow)
-  expect day.ending == :in_burrow and fates(day).all(fate => fate is :safe)
+  expect day.ending == :in_burrow and fates(day) == [Fate.safe; 5]
 }
 
 test "only the piglets beside her eat" {

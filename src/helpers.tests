@@ -86,3 +86,16 @@ pub fn visit(edit day: Day, goal: Cell) {
   while day.ending is none and day.mother != goal { day.play(move_toward(day, goal), :raised) }
   walk(edit day, "......", :raised)
 }
+
+// Clears the hunters away, and takes the piglets to every stop.
+pub fn finish_day(edit day: Day) {
+  day.hunters = []
+  for stop in stops(day.land) { visit(edit day, stop) }
+}
+
+// The roots, the water and the burrow, from west to east.
+pub fn stops(country: Land) -> List<Cell> {
+  grid.all_cells
+    .filter(cell => country.at(cell) is :roots | :water | :burrow)
+    .sorted_by(cell => cell.x)
+}

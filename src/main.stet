@@ -3,14 +3,10 @@
 // Plays the game on the terminal until the player quits.
 import cli
 import io
-import random
 import screen_io { ScreenIo }
 import terminal
 import extra/term_ui as ui
 import ./app { App }
-import ./day { Day }
-import ./piglet { Name }
-import ./savanna
 import ./view
 
 // Lead warthog piglets through tall grass.
@@ -19,9 +15,6 @@ data Options {
 }
 
 Options is cli.Cli { seed as "--seed N" }
-
-// A random seed is kept short, so that it's easy to pass on.
-const random_seeds = 1_000_000
 
 // How long the program has to finish after a signal such as SIGTERM.
 const time_to_stop = 5s
@@ -41,11 +34,7 @@ fn run_on_screen(edit state: App) -> ui.Ending {
 
 fn main() -> u8 {
   options = cli.read<Options>("follow-my-tail") catch e { return cli.report(e) }
-  var rng = random.new(options.seed else Random.below(random_seeds))
-  var state = App {
-    today: Day.new(savanna.generate(edit rng, [:hyena]), Name.all, day.full_strength),
-  }
-
+  var state = App.new(options.seed else app.random_seed())
   ending = run_on_screen(edit state) catch e {
     return io.report(1, "follow-my-tail: can't use the terminal: {e}")
   }

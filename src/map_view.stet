@@ -1,5 +1,6 @@
 // Draws the land and the animals on it, as far as the mother knows of them.
 import extra/tui { Frame, Style }
+import ./day { Day }
 import ./grid { Cell }
 import ./land { Ground }
 import ./outlook { Alarm, Outlook }
@@ -31,8 +32,8 @@ table look(ground: Ground) -> Look {
   :long_grass  => long_grass
   :short_grass => short_grass
   :thorns      => landmark("##", (138, 232))
-  :roots       => landmark("%%", (16, 214))
-  :water       => landmark("~~", (231, 27))
+  :roots       => landmark("%%", palette.roots)
+  :water       => landmark("~~", palette.water)
   :burrow      => landmark("()", (231, 130))
 }
 
@@ -71,6 +72,21 @@ pub fn draw(edit frame: Frame, known: Outlook, tail: Tail) {
   }
 
   put(edit frame, known.mother, "@{tail_glyph(tail)}", palette.mother)
+}
+
+// Once the day is over, this adds the piglets that she couldn't see, and the places of the kills.
+pub fn draw_hidden(edit frame: Frame, today: Day) {
+  require today.ending is not none
+
+  for kill in today.kills {
+    put(edit frame, kill.at, "{kill.victim.title[..1]}x", palette.hunter)
+  }
+
+  for piglet in today.piglets {
+    if not today.can_see(piglet) {
+      put(edit frame, piglet.at, "{piglet.name.title[..1]}_", palette.alone)
+    }
+  }
 }
 
 fn draw_ground(edit frame: Frame, known: Outlook, cell: Cell, tail: Tail) {

@@ -14,6 +14,10 @@ pub data Outlook {
   land: Land,
   mother: Cell,
   strength: Strength,
+  burrow: Cell,
+  daylight_left: Int,
+  fed: Set<Name>,
+  watered: Set<Name>,
   track: List<Cell>,
   in_sight: List<SeenPiglet>,
   missing: List<MissingPiglet>,
@@ -59,6 +63,10 @@ pub fn Outlook.new(day: Day) -> Outlook {
     land: day.land,
     mother: day.mother,
     strength: day.strength,
+    burrow: day.burrow,
+    daylight_left: day.daylight - day.steps_taken,
+    fed: day.fed,
+    watered: day.watered,
     track: day.track,
     in_sight,
     missing,

@@ -6,6 +6,9 @@ pub fn paint(colors: (u8, u8), bold: Bool = false) -> Style {
   Style { color: :numbered(colors.0), background: :numbered(colors.1), bold }
 }
 
+pub const roots: (u8, u8) = (16, 214)
+pub const water: (u8, u8) = (231, 27)
+
 pub const mother = paint((16, 231), bold: true)
 pub const following = paint((16, 218), bold: true)
 pub const alone = paint((16, 226), bold: true)

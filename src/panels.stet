@@ -2,34 +2,53 @@
 import extra/term_ui as ui
 import extra/tui { Run, Style }
 import ./day { News }
+import ./journey { DayNumber }
 import ./outlook { Outlook }
-import ./palette
+import ./palette { paint }
 import ./piglet { Name, Nature }
 import ./sight { Tail }
 
 const roster_column_width = 16
 
-pub fn header(known: Outlook) {
-  is_complete = known.head_count() == known.litter_size()
+// The player is warned when there are only this many steps to spare.
+const dusk_warning = 20
+
+pub fn header(known: Outlook, day_number: DayNumber) {
+  count_style = if known.head_count() == known.litter_size() {
+    palette.good
+  } else {
+    palette.warning
+  }
+
   ui.styled_text([
-    run("Head count ", palette.plain),
-    run(
-      "{known.head_count()} of {known.litter_size()}",
-      if is_complete { palette.good } else { palette.warning },
-    ),
-    run("   Strength ", palette.plain),
+    run("Day {day_number} of {journey.day_count}     Head count ", palette.plain),
+    run("{known.head_count()} of {known.litter_size()}", count_style),
+    run("     Strength ", palette.plain),
     run("♥".repeat(known.strength), palette.danger),
     run("·".repeat(day.full_strength - known.strength), palette.faint),
+    run("     Dark in ", palette.plain),
+    run(
+      known.daylight_left.with_noun("step", "steps"),
+      if is_late(known) { palette.danger } else { palette.plain },
+    ),
   ])
 }
 
-// A column for each piglet, with its name, its nature and what the mother knows of it.
-pub fn roster(known: Outlook) {
+fn steps_to_burrow(known: Outlook) -> Size {
+  known.land.routes_to(known.burrow).steps_from(known.mother) else panic("thorns close nothing off")
+}
+
+fn is_late(known: Outlook) -> Bool { known.daylight_left <= steps_to_burrow(known) + dusk_warning }
+
+// A column for each piglet, with its name, its meals, its nature and its status.
+pub fn roster(known: Outlook, status_of: fn(Name) -> (Text, Style)) {
   ui.canvas(height: :fixed(3), (edit frame) => {
     for position, name in Name.all {
       column = position * roster_column_width
-      (status, style) = whereabouts(known, name)
-      frame.put(column, 0, " {name.title} ", style)
+      (status, style) = status_of(name)
+      frame.put(column, 0, " {name.title.pad_end(5)}", style)
+      if known.fed.has(name) { frame.put(column + 7, 0, "%%", paint(palette.roots)) }
+      if known.watered.has(name) { frame.put(column + 10, 0, "~~", paint(palette.water)) }
       frame.put(column, 1, habit(name.nature), palette.faint)
       frame.put(column, 2, status, palette.plain)
     }
@@ -37,7 +56,7 @@ pub fn roster(known: Outlook) {
 }
 
 // The style is the one that the piglet has on the map.
-fn whereabouts(known: Outlook, name: Name) -> (Text, Style) {
+pub fn whereabouts(known: Outlook, name: Name) -> (Text, Style) {
   if known.in_sight.first_where(piglet => piglet.name == name) is some(seen) {
     return if seen.is_following {
       ("following", palette.following)
@@ -83,11 +102,41 @@ pub fn news_line(known: Outlook) {
     ui.label("A hunter has seen one of you!", style: palette.danger)
   } else if known.threats.any(threat => threat.alarm is :suspicious) {
     ui.label("A hunter is searching where it last saw one of you.", style: palette.warning)
-  } else if known.threats.any(threat => threat.alarm is :unaware) {
-    ui.label("A hunter is about. It can see any warthog on the red ground.")
+  } else if is_late(known) {
+    distance = steps_to_burrow(known).with_noun("step", "steps")
+    ui.label("The light is going, and the burrow is {distance} away.", style: palette.warning)
   } else {
-    ui.label("")
+    ui.label(errand(known))
   }
+}
+
+// What the family still has to do today.
+fn errand(known: Outlook) -> Text {
+  litter = known.in_sight.map(piglet => piglet.name) + known.missing.map(piglet => piglet.name)
+  is_hungry = litter.any(name => not known.fed.has(name))
+  is_thirsty = litter.any(name => not known.watered.has(name))
+  match known.land.at(known.mother) {
+    :roots if is_hungry =>
+      "You dig up roots. Wait here until each piglet has come to your side and eaten."
+    :water if is_thirsty => "Wait here until each piglet has come to your side and drunk."
+    :burrow => "Wait here for the piglets to come to your side."
+    _ if is_hungry and is_thirsty =>
+      "Lead them to the roots %% and the water ~~. Hunters can see the red ground."
+    _ if is_hungry => "Someone still needs the roots %%, before you make for the burrow ()."
+    _ if is_thirsty => "Someone still needs the water ~~, before you make for the burrow ()."
+    else => "Everyone has eaten and drunk. Make for the burrow ()."
+  }
+}
+
+// Each pair is a key and what it does.
+pub fn keys(bindings: [(Str, Str)]) {
+  var runs = List<Run>()
+  for (key, action) in bindings {
+    runs.push(run(key, Style { bold: true }))
+    runs.push(run(" {action}   ", palette.faint))
+  }
+
+  ui.styled_text(runs)
 }
 
 fn headline(news: News) -> Text {

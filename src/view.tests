@@ -1,7 +1,10 @@
 // A Session runs the view with no terminal.
-import ./helpers { at, day_in_long_grass, lurker }
+import ./helpers { at, day_in_long_grass, finish_day, lurker, visit }
+import ./journey { Journey }
 
-fn in_long_grass() -> App { App { today: day_in_long_grass() } }
+fn in_long_grass() -> App {
+  App { journey: Journey { seed: 1, day_number: 1, today: day_in_long_grass() } }
+}
 
 fn screen_after(edit state: App, keys: Str) -> Text {
   var session = ui.Session.new((80, 24))
@@ -12,16 +15,16 @@ fn screen_after(edit state: App, keys: Str) -> Text {
 test "arrows, WASD and HJKL all walk" {
   var state = in_long_grass()
   screen = screen_after(edit state, each("\x1b[C\x1b[C\x1b[A", "ddw", "llk"))
-  expect state.today.mother == at(7, 7)
+  expect state.journey.today.mother == at(7, 7)
   expect screen.lines()[8].find('@') == 14
 }
 
 test "Space chooses the tail for the next step, and takes no time" {
   var state = in_long_grass()
   expect screen_after(edit state, " ").contains("@_")
-  expect state.today == in_long_grass().today
+  expect state.journey.today == in_long_grass().journey.today
   _ = screen_after(edit state, ".")
-  expect state.today.tail is :lowered
+  expect state.journey.today.tail is :lowered
   expect screen_after(edit state, " ").contains("@!")
 }
 
@@ -36,10 +39,51 @@ test "the screen counts and draws only the piglets in sight" {
 
 test "a hunter shows as a rustle, which turns on a raised tail" {
   var state = in_long_grass()
-  state.today.hunters = [lurker(at(12, 8))]
+  state.journey.today.hunters = [lurker(at(12, 8))]
   expect screen_after(edit state, "").lines()[9][24..26] == "* "
   spotted = screen_after(edit state, "dd")
   expect spotted.contains("*!") and spotted.contains("A hunter has seen one of you!")
   fought = screen_after(edit state, "dd")
   expect fought.contains("You drive off the leopard") and fought.contains("Strength ♥·")
+}
+
+test "the evening shows who is safe, and Enter begins the next day" {
+  var state = in_long_grass()
+  finish_day(edit state.journey.today)
+  night = screen_after(edit state, "dd. ")
+  expect night.count("safe") == 5 and night.contains("5 piglets will set out")
+  expect screen_after(edit state, "\r").contains("Day 2 of 5     Head count 5 of 5")
+}
+
+test "the last evening gives the score" {
+  var state = in_long_grass()
+  state.journey.day_number = 5
+  _ = state.journey.today.piglets.pop()
+  _ = state.journey.today.sightings.swap_remove(:dash)
+  finish_day(edit state.journey.today)
+  expect screen_after(edit state, "\r").contains("You brought 4 of 5 piglets through.")
+}
+
+test "nightfall is announced, and then shows where the missing piglets were" {
+  var state = in_long_grass()
+  dusk = screen_after(edit state, "dddddddddd ddd{".".repeat(136)}")
+  expect dusk.contains("Dark in 1 step") and dusk.contains("the burrow is 19 steps away")
+  expect not dusk.contains("R_")
+  night = screen_after(edit state, ".")
+  expect night.contains("Night falls") and night.contains("R_") and night.count("left out") == 5
+}
+
+test "after a loss, r starts the same journey and n another" {
+  var state = in_long_grass()
+  state.journey.today.ending = :benighted
+  key = each("r", "n")
+  expect screen_after(edit state, key).contains("Day 1 of 5")
+  expect (state.journey == Journey.new(1)) == (key == "r")
+}
+
+test "the roster marks the piglets that have eaten" {
+  var state = in_long_grass()
+  visit(edit state.journey.today, at(15, 2))
+  screen = screen_after(edit state, "")
+  expect screen.lines()[18].count("%%") == 5 and screen.contains("still needs the water")
 }

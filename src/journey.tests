@@ -1,0 +1,37 @@
+import ./helpers { finish_day, visit }
+
+test "a journey is won after five days" {
+  var journey = Journey.new(1)
+  for number in 1..=4 {
+    expect journey.day_number == number and journey.stage() is :walking
+    finish_day(edit journey.today)
+    expect journey.stage() is :evening
+    journey.sleep()
+  }
+
+  finish_day(edit journey.today)
+  expect journey.stage() is :won and journey.survivors() == Name.all
+}
+
+test "only the survivors set out in the morning, and one wound has healed" {
+  var journey = Journey.new(1)
+  finish_day(edit journey.today)
+  journey.today.fed.retain(name => name is not :rue)
+  journey.today.strength = 0
+  journey.sleep()
+  expect journey.today.piglets.map(piglet => piglet.name) == [:fig, :moss, :burr, :dash]
+  expect journey.today.strength == 1 and journey.today.fed.is_empty()
+}
+
+test "it's lost when no piglet comes through a day" {
+  var journey = Journey.new(1)
+  journey.today.hunters = []
+  visit(edit journey.today, journey.today.burrow)
+  journey.today.turn_in()
+  expect journey.stage() is :lost
+}
+
+test "each day has its own country, which the seed decides" {
+  expect dawn(7, 2, Name.all, 2).land == dawn(7, 2, [:fig], 0).land
+  expect dawn(7, 2, Name.all, 2).land != dawn(7, 3, Name.all, 2).land
+}
