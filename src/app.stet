@@ -6,11 +6,15 @@ import ./sight { Tail }
 // A random seed is kept short, so that it's easy to pass on.
 const random_seeds = 1_000_000
 
+// Something that covers the game, and takes the keys until it's closed.
+pub type Overlay = help | confirm_turn_in | confirm_quit
+
 pub data App {
   journey: Journey,
   // The player's choice for the next step. Nobody sees it until that step is taken, so changing it
   // costs no time.
   tail: Tail = :raised,
+  overlay: Overlay? = none,
 }
 
 pub fn random_seed() -> Int { Random.below(random_seeds) }
@@ -22,6 +26,11 @@ pub fn App.flip_tail(edit self) {
 }
 
 pub fn App.play(edit self, move: Move) { @journey.today.play(move, @tail) }
+
+// With everyone safe she turns in by herself, so to do it by hand is to give up on somebody.
+pub fn App.ask_to_turn_in(edit self) {
+  if @journey.today.mother == @journey.today.burrow { @overlay = :confirm_turn_in }
+}
 
 pub fn App.start_next_day(edit self) {
   @journey.sleep()

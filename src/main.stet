@@ -34,7 +34,7 @@ fn run_on_screen(edit state: App) -> ui.Ending {
 
 fn main() -> u8 {
   options = cli.read<Options>("follow-my-tail") catch e { return cli.report(e) }
-  var state = App.new(options.seed else app.random_seed())
+  var state = App { ..App.new(options.seed else app.random_seed()), overlay: :help }
   ending = run_on_screen(edit state) catch e {
     return io.report(1, "follow-my-tail: can't use the terminal: {e}")
   }

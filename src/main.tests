@@ -13,8 +13,8 @@ with Env = FakeEnv.new(),
 test "q quits, and the terminal is put back" {
   // If the q were lost, the program would rightly keep running.
   run_as_written()
-  Stdin.after(1s, "d")
-  Stdin.after(2s, "q")
+  Stdin.after(1s, "\rd")
+  Stdin.after(2s, "qy")
   expect main() == 0 and Terminal.mode is :normal
   expect Stdout.out.contains("arrows")
 }
@@ -35,4 +35,17 @@ test "the terminal is put back after SIGTERM" {
 test "it says so if there's no terminal" {
   Terminal.attached = false
   expect main() == 1 and Log.lines.any(line => line.contains("can't use the terminal"))
+}
+
+test "--seed chooses the journey" {
+  run_as_written()
+  Env.arguments = ["--seed", "-9223372036854775808"]
+  Stdin.after(1s, "\rq")
+  Stdin.after(2s, "y")
+  expect main() == 0 and Stdout.out.contains("-9223372036854775808")
+}
+
+test "a seed has to be a number" {
+  Env.arguments = ["--seed", "warthog"]
+  expect main() == 2
 }

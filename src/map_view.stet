@@ -1,5 +1,5 @@
 // Draws the land and the animals on it, as far as the mother knows of them.
-import extra/tui { Frame, Style }
+import extra/tui { Frame, Run, Style }
 import ./day { Day }
 import ./grid { Cell }
 import ./land { Ground }
@@ -10,9 +10,19 @@ import ./sight { Tail }
 // Enough of the mother's track to cover the line, and as far as its last piglet may backtrack.
 const track_shown = 20
 
-// Each pair is a color and its background. Ground is `lit` where the mother can be seen from, and
-// `watched` where a hunter would see her.
+// Ground is `lit` where the mother can be seen from, and `watched` where a hunter would see her.
+pub type Shade = unlit | lit | watched
+
+// Each pair is a color and its background.
 data Look { glyphs: [Str; 4], unlit: (u8, u8), lit: (u8, u8), watched: (u8, u8) }
+
+fn Look.colors(self, shade: Shade) -> (u8, u8) {
+  match shade {
+    :unlit => @unlit
+    :lit => @lit
+    :watched => @watched
+  }
+}
 
 const long_grass = Look {
   glyphs: [`" `, `"'`, ` "`, `,"`],
@@ -89,22 +99,24 @@ pub fn draw_hidden(edit frame: Frame, today: Day) {
   }
 }
 
+// A square of ground, for the legend.
+pub fn swatch(ground: Ground, shade: Shade = :unlit) -> Run {
+  Run { text: look(ground).glyphs[0], style: paint(look(ground).colors(shade)) }
+}
+
 fn draw_ground(edit frame: Frame, known: Outlook, cell: Cell, tail: Tail) {
   ground = known.land.at(cell)
-  Look { glyphs, unlit, lit, watched } = look(ground)
-  (color, background) = if known.is_watched(cell, tail) {
-    watched
-  } else if sight.sees(known.land, cell, known.mother, tail) {
-    lit
-  } else {
-    unlit
-  }
-
+  (color, background) = look(ground).colors(shade_at(known, cell, tail))
   if ground is :long_grass | :short_grass and known.track.last_items(track_shown).has(cell) {
-    put(edit frame, cell, "::", paint((180, background)))
+    put(edit frame, cell, "::", paint((palette.track, background)))
   } else {
-    put(edit frame, cell, glyphs[scatter(cell) % glyphs.size], paint((color, background)))
+    put(edit frame, cell, look(ground).glyphs[scatter(cell) % 4], paint((color, background)))
   }
+}
+
+fn shade_at(known: Outlook, cell: Cell, tail: Tail) -> Shade {
+  if known.is_watched(cell, tail) { return :watched }
+  if sight.sees(known.land, cell, known.mother, tail) { :lit } else { :unlit }
 }
 
 // A number that looks random, so that the grass doesn't grow in stripes.

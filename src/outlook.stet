@@ -94,5 +94,11 @@ pub fn Outlook.is_watched(self, cell: Cell, tail: Tail) -> Bool {
 
 pub fn Outlook.head_count(self) -> Size { @in_sight.size }
 
-// The number of piglets that she's counting on.
-pub fn Outlook.litter_size(self) -> Size { @in_sight.size + @missing.size }
+// The piglets that she's counting on.
+pub fn Outlook.litter(self) -> List<Name> {
+  @in_sight.map(piglet => piglet.name) + @missing.map(piglet => piglet.name)
+}
+
+pub fn Outlook.is_at_her_side(self, name: Name) -> Bool {
+  @in_sight.any(piglet => piglet.name == name and piglet.at.touches(@mother))
+}

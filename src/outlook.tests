@@ -5,7 +5,7 @@ test "the head count falls when the tail drops, and comes back when it's raised"
   walk(edit day, "eeeeeeee", :raised)
   expect Outlook.new(day).head_count() == 5
   walk(edit day, "ee", :lowered)
-  expect Outlook.new(day).head_count() == 0 and Outlook.new(day).litter_size() == 5
+  expect Outlook.new(day).head_count() == 0 and Outlook.new(day).litter().size == 5
   walk(edit day, "......", :raised)
   expect Outlook.new(day).head_count() == 5
 }

@@ -6,6 +6,7 @@ pub fn paint(colors: (u8, u8), bold: Bool = false) -> Style {
   Style { color: :numbered(colors.0), background: :numbered(colors.1), bold }
 }
 
+pub const track: u8 = 223
 pub const roots: (u8, u8) = (16, 214)
 pub const water: (u8, u8) = (231, 27)
 

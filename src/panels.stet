@@ -14,7 +14,7 @@ const roster_column_width = 16
 const dusk_warning = 20
 
 pub fn header(known: Outlook, day_number: DayNumber) {
-  count_style = if known.head_count() == known.litter_size() {
+  count_style = if known.head_count() == known.litter().size {
     palette.good
   } else {
     palette.warning
@@ -22,7 +22,7 @@ pub fn header(known: Outlook, day_number: DayNumber) {
 
   ui.styled_text([
     run("Day {day_number} of {journey.day_count}     Head count ", palette.plain),
-    run("{known.head_count()} of {known.litter_size()}", count_style),
+    run("{known.head_count()} of {known.litter().size}", count_style),
     run("     Strength ", palette.plain),
     run("♥".repeat(known.strength), palette.danger),
     run("·".repeat(day.full_strength - known.strength), palette.faint),
@@ -112,20 +112,29 @@ pub fn news_line(known: Outlook) {
 
 // What the family still has to do today.
 fn errand(known: Outlook) -> Text {
-  litter = known.in_sight.map(piglet => piglet.name) + known.missing.map(piglet => piglet.name)
-  is_hungry = litter.any(name => not known.fed.has(name))
-  is_thirsty = litter.any(name => not known.watered.has(name))
+  is_hungry = known.litter().any(name => not known.fed.has(name))
+  is_thirsty = known.litter().any(name => not known.watered.has(name))
   match known.land.at(known.mother) {
     :roots if is_hungry =>
       "You dig up roots. Wait here until each piglet has come to your side and eaten."
     :water if is_thirsty => "Wait here until each piglet has come to your side and drunk."
-    :burrow => "Wait here for the piglets to come to your side."
+    :burrow => "Wait here for them all, fed and watered, or press Enter to give up on the rest."
     _ if is_hungry and is_thirsty =>
       "Lead them to the roots %% and the water ~~. Hunters can see the red ground."
     _ if is_hungry => "Someone still needs the roots %%, before you make for the burrow ()."
     _ if is_thirsty => "Someone still needs the water ~~, before you make for the burrow ()."
     else => "Everyone has eaten and drunk. Make for the burrow ()."
   }
+}
+
+// A line for each piglet that would be lost if the day ended now.
+pub fn cost_of_turning_in(known: Outlook) -> List<Text> {
+  known.litter().filter_map(name => {
+    if not known.is_at_her_side(name) { return some("{name.title} isn't here, and will be lost.") }
+    if not known.fed.has(name) { return some("{name.title} hasn't eaten, and will be lost.") }
+    if not known.watered.has(name) { return some("{name.title} hasn't drunk, and will be lost.") }
+    none
+  })
 }
 
 // Each pair is a key and what it does.

@@ -87,3 +87,39 @@ test "the roster marks the piglets that have eaten" {
   screen = screen_after(edit state, "")
   expect screen.lines()[18].count("%%") == 5 and screen.contains("still needs the water")
 }
+
+test "turning in early says who would be lost, and asks first" {
+  var state = in_long_grass()
+  expect not screen_after(edit state, "\r").contains("Turn in")
+  for stop in [at(15, 2), at(37, 8)] { visit(edit state.journey.today, stop) }
+  before = copy state
+  expect screen_after(edit state, "\r").contains("Fig hasn't drunk, and will be lost.")
+  _ = screen_after(edit state, "a. n")
+  expect state == before
+  expect screen_after(edit state, "\ry").count("too thirsty") == 5
+}
+
+test "the help fits the screen, and the game waits behind it" {
+  var state = in_long_grass()
+  text = screen_after(edit state, "?dd")
+  expect text.contains("FOLLOW MY TAIL")
+    and text.contains("tail up or down")
+    and not text.contains("…")
+  _ = screen_after(edit state, "\r")
+  expect state == in_long_grass()
+}
+
+test "q asks before it throws a journey away" {
+  var state = in_long_grass(), session = ui.Session.new((80, 24))
+  keys = each("q", "qn", "qny", "qy")
+  session.send_keys(keys)
+  _ = session.render((edit provider) => with ui.View = edit provider { show(edit state) })
+  expect session.has_quit() == (keys == "qy")
+}
+
+test "a window that's too small says so, and takes no steps" {
+  var state = in_long_grass(), session = ui.Session.new(each((79, 24), (80, 23)))
+  session.send_keys("ddd")
+  frame = session.render((edit provider) => with ui.View = edit provider { show(edit state) })
+  expect frame.text().contains("needs 80 columns and 24 rows") and state == in_long_grass()
+}

@@ -1,6 +1,4 @@
 // Types into the built program, PROGRAM, on a terminal of its own, and checks what it draws.
-//
-// Keep this to starting, a key or two and quitting. Test whole screens with a ui.Session.
 import exec
 import net
 import settings
@@ -28,8 +26,14 @@ fn main() {
   :started(child) = exec.start(program, options) else panic("it didn't start")
   terminal = Exec.stream(child, :input) else panic("it has no terminal")
   var screen = tui.Pane.new(80, 24, 0)
-  wait_for(terminal, edit screen, "arrows walk")
+  wait_for(terminal, edit screen, "FOLLOW MY TAIL")
+  terminal.add("\r.".bytes)
+  wait_for(terminal, edit screen, "Head count 5 of 5")
+  terminal.add(" ".bytes)
+  wait_for(terminal, edit screen, "TAIL DOWN")
   terminal.add("q".bytes)
+  wait_for(terminal, edit screen, "won't be saved.")
+  terminal.add("y".bytes)
 
   // Read to the end, since it can't end while the terminal's buffer is full.
   while tasks.limit_waits(10s, () => terminal.next()) is not none {}
