@@ -87,7 +87,8 @@ pub fn Day.play(edit self, move: Move, tail: Tail) {
     came_from
   }
 
-  opponent = @hunters.find_where(hunter => hunter.is_dangerous() and hunter.at == to)
+  opponent =
+    @hunters.find_where(hunter => hunter.is_dangerous() and hunter.at == to and to != came_from)
   if opponent is not none and @strength == 0 {
     @news = [:too_weak_to_charge]
     return

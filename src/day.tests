@@ -77,6 +77,13 @@ test "with no strength left, a charge is refused" {
   expect day == Day { ..before, news: [:too_weak_to_charge] }
 }
 
+test "waiting is never a charge, even with a hunter on her own square" {
+  var day = on_the_march()
+  (day.hunters, day.strength) = ([lurker(day.mother)], 0)
+  walk(edit day, ".", :raised)
+  expect day.steps_taken == 11 and day.news.is_empty()
+}
+
 const roots = at(15, 2)
 const water = at(25, 14)
 
