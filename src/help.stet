@@ -9,17 +9,17 @@ const story = """
   burrow before dark. At each stop, wait until they have come to your side.
 
   In long grass a piglet can follow only a raised tail: yours, or that of a
-  sibling in the line. It shows for five squares, to piglets and hunters alike.
+  sibling in the line. It shows for four squares, to piglets and hunters alike.
   With it down, nobody sees you from beyond the next square. On short grass,
-  everybody sees everybody for nine. Thorns block the view.
+  everybody sees everybody for six. Thorns block the view.
 
   A piglet that sees no tail acts on its nature, and you won't see it go:
-    Fig and Moss freeze.   Burr goes back 3 squares on its own track, and Rue 8.
+    Fig and Moss freeze.   Burr goes back 3 squares on its own track, and Rue 6.
     Dash heads for the place where it last saw a tail.
 
-  A hunter stares for one step before it runs. Hide then, and it walks to where
-  it saw you. Walk into one to drive it off. Each fight costs a ♥, each night
-  heals one, and a fight with none left is your last.
+  A hunter stares for one step before it runs. Hide then, and it comes a square
+  closer, searches and moves on. Walk into one to drive it off. Each fight costs
+  a ♥, each night heals one, and a fight with none left is your last.
   """
 
 pub fn show() {

@@ -3,12 +3,12 @@ import ./grid { Cell }
 import ./land { Land }
 import ./sight { Tail }
 
-// `rest` is how many steps it lies up at each end of its beat, and `pace` is how many squares it
-// covers in a step while it can see its prey.
-pub table Species | title: Str | rest: Size | pace: Size {
-  hyena           | "Hyena"    | 1          | 2
-  leopard         | "Leopard"  | 14         | 2
-  cheetah         | "Cheetah"  | 5          | 3
+// `stride` is how many squares it covers in a step along its beat, and `pace` is how many while it
+// can see its prey. `rest` is how many steps it lies up at each end of the beat.
+pub table Species | title: Str | stride: Size | pace: Size | rest: Size {
+  hyena           | "Hyena"    | 1            | 2          | 4
+  leopard         | "Leopard"  | 1            | 2          | 24
+  cheetah         | "Cheetah"  | 2            | 3          | 10
 }
 
 pub type Mood =
@@ -63,7 +63,12 @@ pub fn Hunter.act(edit self, land: Land, prey: [Prey]) -> Cell? {
     } else {
       :prowling
     }
-    :staring(cell) | :chasing(cell) | :stalking(cell) => @stalk(land, cell)
+    :staring(glimpse) => {
+      // One glimpse isn't enough to go on, so it only comes a little closer.
+      @at = land.step_toward(@at, glimpse)
+      @mood = :searching(search_steps)
+    }
+    :chasing(cell) | :stalking(cell) => @stalk(land, cell)
     :searching(steps_left) => {
       @mood = if steps_left > 1 { :searching(steps_left - 1) } else { :prowling }
     }
@@ -105,7 +110,7 @@ fn Hunter.stalk(edit self, land: Land, last_sighting: Cell) {
 }
 
 fn Hunter.prowl(edit self, land: Land) {
-  @at = land.step_toward(@at, @heading_for)
+  for _ in 0..@species.stride { @at = land.step_toward(@at, @heading_for) }
   if @at == @heading_for {
     @turn_around()
     @mood = :resting(@species.rest)

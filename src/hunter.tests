@@ -9,54 +9,63 @@ fn Hunter.meets(edit self, x: grid.Column, tail: Tail) -> Cell? {
 
 test "a hunter walks its beat, and rests at each end" {
   var hunter = hyena(), rows = List<Int>()
-  for _ in 0..9 {
+  for _ in 0..13 {
     _ = hunter.act(Land.new(), [])
     rows.push(hunter.at.y)
   }
 
-  expect rows == [1, 2, 3, 3, 2, 1, 0, 0, 1]
+  expect rows == [1, 2, 3, 3, 3, 3, 3, 2, 1, 0, 0, 0, 0]
 }
 
 test "it stares at a raised tail for one step, and then runs it down" {
   var hunter = hyena()
-  expect hunter.meets(5, :raised) is none and hunter.mood == :staring(at(5, 0))
+  expect hunter.meets(4, :raised) is none and hunter.mood == :staring(at(4, 0))
   expect hunter.at == at(0, 0)
-  expect hunter.meets(5, :raised) is none and hunter.at == at(2, 0)
-  expect hunter.meets(5, :raised) is none and hunter.at == at(4, 0)
-  expect hunter.meets(5, :raised) == at(5, 0)
+  expect hunter.meets(4, :raised) is none and hunter.at == at(2, 0)
+  expect hunter.meets(4, :raised) == at(4, 0)
 }
 
-test "a cheetah covers three squares" {
+test "a cheetah prowls two squares at a step, and runs three" {
   var hunter = Hunter { ..hyena(), species: :cheetah }
+  _ = hunter.act(Land.new(), [])
+  expect hunter.at == at(0, 2)
+  hunter.at = at(0, 0)
   expect hunter.meets(3, :raised) is none
   expect hunter.meets(3, :raised) == at(3, 0)
 }
 
-test "it misses a lowered tail two squares away, and a raised one six away" {
+test "it misses a lowered tail two squares away, and a raised one five away" {
   var hunter = hyena()
-  _ = each(hunter.meets(2, :lowered), hunter.meets(6, :raised))
+  _ = each(hunter.meets(2, :lowered), hunter.meets(5, :raised))
   expect hunter.mood is :prowling
 }
 
 test "it sees a lowered tail across open ground" {
   var hunter = hyena()
-  _ = hunter.act(land_of([".........."]), [Prey { at: at(9, 0), tail: :lowered }])
-  expect hunter.quarry() == at(9, 0)
+  _ = hunter.act(land_of([".........."]), [Prey { at: at(6, 0), tail: :lowered }])
+  expect hunter.quarry() == at(6, 0)
 }
 
-test "when the tail drops, it walks to where it last saw it, and then gives up" {
+test "after one glimpse, it comes a square closer, searches and gives up" {
   var hunter = hyena()
   _ = hunter.meets(4, :raised)
-  for x in 1..=4 {
+  for _ in 0..3 {
+    _ = hunter.meets(4, :lowered)
+    expect hunter.mood is :searching(_) and hunter.at == at(1, 0)
+  }
+
+  _ = hunter.meets(4, :lowered)
+  expect hunter.mood is :prowling
+}
+
+test "when a chase is lost, it walks to where it last saw the tail" {
+  var hunter = hyena()
+  for _ in 0..2 { _ = hunter.meets(4, :raised) }
+  for x in 3..=4 {
     expect hunter.meets(7, :lowered) is none and hunter.at == at(x, 0)
   }
 
-  for _ in 0..3 {
-    expect hunter.mood is :searching(_)
-    _ = hunter.meets(7, :lowered)
-  }
-
-  expect hunter.mood is :prowling
+  expect hunter.mood is :searching(_)
 }
 
 test "while it's searching, it runs at a tail without staring first" {
@@ -67,11 +76,11 @@ test "while it's searching, it runs at a tail without staring first" {
 test "it goes for the nearest warthog that it can see" {
   var hunter = hyena()
   _ = hunter.act(Land.new(), [
-    Prey { at: at(5, 0), tail: :raised },
-    Prey { at: at(2, 0), tail: :lowered },
     Prey { at: at(4, 0), tail: :raised },
+    Prey { at: at(2, 0), tail: :lowered },
+    Prey { at: at(3, 0), tail: :raised },
   ])
-  expect hunter.quarry() == at(4, 0)
+  expect hunter.quarry() == at(3, 0)
 }
 
 test "it ignores everything for sixteen steps of a retreat" {

@@ -7,10 +7,10 @@ import ./savanna
 
 const hunters_by_day: List<List<Species>> = [
   [:hyena],
+  [:cheetah],
   [:hyena, :leopard],
   [:cheetah, :hyena],
-  [:hyena, :cheetah, :leopard],
-  [:cheetah, :leopard, :hyena, :leopard],
+  [:cheetah, :leopard, :hyena],
 ]
 
 pub const day_count = hunters_by_day.size

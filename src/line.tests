@@ -41,15 +41,15 @@ test "she changes places with a piglet that she walks into" {
 }
 
 test "a sibling's tail leads a piglet that's too far away to see hers" {
-  var piglets = litter([at(2, 0), at(5, 0)])
+  var piglets = litter([at(4, 0), at(6, 0)])
   lead(edit piglets, Land.new(), [at(9, 0), at(10, 0)], :raised)
-  expect cells(piglets) == [at(4, 0), at(7, 0)]
+  expect cells(piglets) == [at(6, 0), at(8, 0)]
   expect piglets[0].place_in_line == 2
 }
 
 test "two lost piglets don't follow each other" {
   var piglets = litter([at(1, 0), at(3, 0)])
-  lead(edit piglets, Land.new(), [at(7, 0), at(8, 0)], :raised)
+  lead(edit piglets, Land.new(), [at(6, 0), at(7, 0)], :raised)
   expect piglets.all(piglet => piglet.is_following())
   lead(edit piglets, Land.new(), [at(20, 0), at(21, 0)], :raised)
   expect not piglets.any(piglet => piglet.is_following())
@@ -89,7 +89,9 @@ test "when the tail drops, each piglet acts on its nature" {
   lead(edit piglets, Land.new(), eastward(20, 22), :lowered)
   expect columns(piglets) == [19, 18, 15, 14, 17]
   lead(edit piglets, Land.new(), eastward(22, 35), :lowered)
-  expect columns(piglets) == [19, 18, 14, 8, 20]
+
+  // From the back of the file, the furthest tail that Dash could see was Fig's.
+  expect columns(piglets) == [19, 18, 14, 10, 19]
 }
 
 test "a glimpse of the tail starts a backtracker's count again" {
@@ -111,9 +113,9 @@ test "a backtracker goes back around corners, and no further than it has come" {
   }
 }
 
-test "the last sighting is a sibling's tail if the mother's was out of sight" {
-  var piglets = [Piglet.new(:fig, at(5, 0)), Piglet.new(:dash, at(2, 0))]
+test "the last sighting is the tail nearest the front, once the piglet has taken its step" {
+  var piglets = [Piglet.new(:fig, at(6, 0)), Piglet.new(:dash, at(4, 0))]
   lead(edit piglets, Land.new(), eastward(9, 10), :raised)
   lead(edit piglets, Land.new(), eastward(10, 20), :lowered)
-  expect columns(piglets) == [7, 7]
+  expect columns(piglets) == [8, 10]
 }

@@ -3,7 +3,9 @@ import ./helpers { at, day_in_long_grass, lurker, walk }
 test "the head count falls when the tail drops, and comes back when it's raised" {
   var day = day_in_long_grass()
   walk(edit day, "eeeeeeee", :raised)
-  expect Outlook.new(day).head_count() == 5
+
+  // The last of a file is following, but too far back to be seen.
+  expect day.piglets.all(piglet => piglet.is_following()) and Outlook.new(day).head_count() == 4
   walk(edit day, "ee", :lowered)
   expect Outlook.new(day).head_count() == 0 and Outlook.new(day).litter().size == 5
   walk(edit day, "......", :raised)
@@ -40,6 +42,6 @@ test "the watched ground shrinks when the tail drops" {
   var day = day_in_long_grass()
   day.hunters = [lurker(at(15, 8))]
   known = Outlook.new(day)
-  expect known.is_watched(at(10, 8), :raised) and not known.is_watched(at(9, 8), :raised)
+  expect known.is_watched(at(11, 8), :raised) and not known.is_watched(at(10, 8), :raised)
   expect known.is_watched(at(14, 8), :lowered) and not known.is_watched(at(13, 8), :lowered)
 }

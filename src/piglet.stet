@@ -17,7 +17,7 @@ pub table Name | title: Str | nature: Nature {
   fig          | "Fig"      | :freezes
   moss         | "Moss"     | :freezes
   burr         | "Burr"     | :backtracks(3)
-  rue          | "Rue"      | :backtracks(8)
+  rue          | "Rue"      | :backtracks(6)
   dash         | "Dash"     | :heads_for_last_sighting
 }
 

@@ -18,23 +18,27 @@ pub data Savanna {
 // The day lasts this many steps longer than the shortest walk would take.
 const spare_daylight = 90
 
-const lawn_count = 5
+const lawn_count = 4
 const thicket_count = 22
 
 // The grass is short this far around each stop, as a squared distance.
 const clearing_size = 5
 
-// Each hunter's beat crosses the way from north to south, within its own band of columns. The
-// first is far enough east that no hunter starts in sight of the family.
-const beats = [(18, 22), (28, 33), (13, 16), (23, 27)]
+// A hunter starts at least this far east, out of sight of the family.
+const first_hunter_column = 14
+
+// A beat is long, so that a hunter passes by and is then gone for a good while.
+const shortest_beat = 24
+
+// A hunter rests at least this far from every stop, as a squared distance, so that it can't keep
+// one closed.
+const lair_distance = 45
 
 pub fn generate(edit rng: Rng, species: [Species]) -> Savanna {
-  require species.size <= beats.size
-
   // One stop is in the north and one in the south, so that the way zigzags.
   is_north_first = rng.below(2) == 0
-  first = stop_between(edit rng, 12, 16, is_north_first)
-  second = stop_between(edit rng, 23, 27, not is_north_first)
+  first = stop_between(edit rng, 13, 15, is_north_first)
+  second = stop_between(edit rng, 25, 27, not is_north_first)
   (roots, water) = if rng.below(2) == 0 { (first, second) } else { (second, first) }
   start = Cell { x: 2, y: rng.between(3, 13) }
   burrow = Cell { x: 37, y: rng.between(3, 13) }
@@ -51,8 +55,8 @@ pub fn generate(edit rng: Rng, species: [Species]) -> Savanna {
   make_stop(edit land, burrow, :burrow)
 
   var hunters = List<Hunter>()
-  for i, kind in species {
-    hunters.push(place_hunter(edit rng, land, kind, beats[i].0, beats[i].1))
+  for kind in species {
+    hunters.push(place_hunter(edit rng, land, kind, [roots, water, burrow]))
   }
 
   daylight = walk_length(land, [start, first, second, burrow]) + spare_daylight
@@ -69,20 +73,16 @@ fn walk_length(land: Land, stops: [Cell]) -> Size {
   length
 }
 
-// The hunter starts anywhere along its beat.
-fn place_hunter(edit rng: Rng, land: Land, species: Species, west: Int, east: Int) -> Hunter {
-  band = grid.all_cells.filter(cell => west <= cell.x <= east and land.is_walkable(cell))
-  north = rng.choice(band.filter(cell => cell.y <= 2)) else panic("no thicket fills a band")
-  south =
-    rng.choice(band.filter(cell => cell.y >= grid.rows - 3)) else panic("no thicket fills a band")
-  var hunter = if rng.below(2) == 0 {
-    Hunter.new(species, north, south)
-  } else {
-    Hunter.new(species, south, north)
-  }
+fn place_hunter(edit rng: Rng, land: Land, species: Species, stops: [Cell]) -> Hunter {
+  lairs = grid.all_cells.filter(cell => {
+    land.is_walkable(cell) and stops.all(stop => stop.distance_squared(cell) >= lair_distance)
+  })
 
-  for _ in 0..rng.below(grid.rows) { _ = hunter.act(land, []) }
-  hunter
+  starts = lairs.filter(cell => cell.x >= first_hunter_column)
+  from = rng.choice(starts) else panic("the stops leave room for a lair")
+  ends = lairs.filter(cell => cell.steps_to(from) >= shortest_beat)
+  to = rng.choice(ends) else panic("some corner is far from any start")
+  Hunter.new(species, from, to)
 }
 
 fn stop_between(edit rng: Rng, west: grid.Column, east: grid.Column, is_north: Bool) -> Cell {

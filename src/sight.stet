@@ -5,15 +5,15 @@ import ./land { Land }
 // How an animal carries its tail. A hunter always keeps low.
 pub type Tail = raised | lowered
 
-// Distances are squared, so these are a little over nine squares and a little over five.
-const sight_range = 90
-const raised_tail_range_in_grass = 30
+// Distances are squared, so these are about six and a half squares, and four and a half.
+const sight_range = 42
+const raised_tail_range_in_grass = 20
 
 // Whether an animal at `eye` can see one at `target`, which carries its tail this way.
 pub fn sees(land: Land, eye: Cell, target: Cell, tail: Tail) -> Bool {
-  // Nothing can hide from the next square, and nothing shows from ten squares away.
+  // Nothing can hide from the next square, and nothing shows from seven squares away.
   claim if eye.touches(target) { result }
-  claim if (eye.x - target.x).abs() >= 10 or (eye.y - target.y).abs() >= 10 { not result }
+  claim if (eye.x - target.x).abs() >= 7 or (eye.y - target.y).abs() >= 7 { not result }
 
   // With its tail down, an animal in long grass is hidden from everywhere else.
   claim if tail is :lowered and land.at(target) is :long_grass { result == eye.touches(target) }

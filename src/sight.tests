@@ -5,20 +5,20 @@ fn sees_along(row: Str, tail: Tail) -> Bool {
   sees(land_of([row]), at(0, 0), at(row.size - 1, 0), tail)
 }
 
-test "on open ground anything shows from nine squares" {
+test "on open ground anything shows from six squares" {
   tail = each(Tail.all)
-  expect sees_along("..........", tail)
-  expect not sees_along("...........", tail)
+  expect sees_along(".......", tail)
+  expect not sees_along("........", tail)
 }
 
-test "a raised tail shows over five squares of long grass" {
-  expect sees_along("''''''", :raised) and not sees_along("'''''''", :raised)
-  expect sees_along("..'''''...", :raised) and not sees_along("..''''''..", :raised)
+test "a raised tail shows over four squares of long grass" {
+  expect sees_along("'''''", :raised) and not sees_along("''''''", :raised)
+  expect sees_along("..''''.", :raised) and not sees_along(".'''''.", :raised)
 }
 
 test "in long grass a raised tail shows in a circle" {
-  expect sees(Land.new(), at(0, 0), at(4, 3), :raised)
-  expect not sees(Land.new(), at(0, 0), at(4, 4), :raised)
+  expect sees(Land.new(), at(0, 0), at(4, 2), :raised)
+  expect not sees(Land.new(), at(0, 0), at(4, 3), :raised)
 }
 
 test "one square of long grass hides a lowered tail, except from the next square" {

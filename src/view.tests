@@ -31,7 +31,7 @@ test "Space chooses the tail for the next step, and takes no time" {
 test "the screen counts and draws only the piglets in sight" {
   var state = in_long_grass()
   together = screen_after(edit state, "dddddddddd")
-  expect together.contains("Head count 5 of 5") and together.contains("R!")
+  expect together.contains("Head count 4 of 5") and together.contains("R!")
   scattered = screen_after(edit state, " ddd")
   expect scattered.contains("Head count 0 of 5") and scattered.contains("unseen for 3")
   expect scattered.contains("r?") and not scattered.contains("R_")
@@ -39,8 +39,8 @@ test "the screen counts and draws only the piglets in sight" {
 
 test "a hunter shows as a rustle, which turns on a raised tail" {
   var state = in_long_grass()
-  state.journey.today.hunters = [lurker(at(12, 8))]
-  expect screen_after(edit state, "").lines()[9][24..26] == "* "
+  state.journey.today.hunters = [lurker(at(11, 8))]
+  expect screen_after(edit state, "").lines()[9][22..24] == "* "
   spotted = screen_after(edit state, "dd")
   expect spotted.contains("*!") and spotted.contains("A hunter has seen one of you!")
   fought = screen_after(edit state, "dd")
