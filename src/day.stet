@@ -4,7 +4,7 @@ import ./grid { Cell, Direction }
 import ./hunter { Hunter, Prey, Species }
 import ./land { Land }
 import ./line
-import ./piglet { Leader, Name, Piglet }
+import ./piglet { Name, Piglet }
 import ./savanna { Savanna }
 import ./sight { Tail }
 
@@ -144,7 +144,7 @@ fn Day.share_stop(edit self) {
 }
 
 fn Day.move_piglets(edit self, came_from: Cell) {
-  line.advance(edit @piglets, @land, Leader { at: @mother, came_from }, @tail)
+  line.advance(edit @piglets, @land, @mother, came_from, @tail)
   for piglet in @piglets.filter(piglet => @can_see(piglet)) {
     @sightings[piglet.name] = Sighting { at: piglet.at, step: @steps_taken }
   }

@@ -1,4 +1,3 @@
-import ./grid { Cell }
 import ./helpers { at, land_of }
 import ./piglet { Name }
 
@@ -8,9 +7,7 @@ fn litter(cells: [Cell]) -> List<Piglet> {
 
 // The mother walks along `track`, from its first cell.
 fn lead(edit piglets: [Piglet], land: Land, track: [Cell], tail: Tail) {
-  for i in 1..track.size {
-    advance(edit piglets, land, Leader { at: track[i], came_from: track[i - 1] }, tail)
-  }
+  for i in 1..track.size { advance(edit piglets, land, track[i], track[i - 1], tail) }
 }
 
 fn cells(piglets: [Piglet]) -> List<Cell> { piglets.map(piglet => piglet.at) }
@@ -41,9 +38,9 @@ test "she changes places with a piglet that she walks into" {
 }
 
 test "a sibling's tail leads a piglet that's too far away to see hers" {
-  var piglets = litter([at(4, 0), at(6, 0)])
+  var piglets = litter([at(2, 0), at(6, 0)])
   lead(edit piglets, Land.new(), [at(9, 0), at(10, 0)], :raised)
-  expect cells(piglets) == [at(6, 0), at(8, 0)]
+  expect cells(piglets) == [at(4, 0), at(8, 0)]
   expect piglets[0].place_in_line == 2
 }
 

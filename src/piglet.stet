@@ -34,8 +34,9 @@ pub data Piglet {
   last_sighting: Cell,
 }
 
-// A warthog in the line, which has just taken its step.
-pub data Leader { at: Cell, came_from: Cell }
+// A warthog in the line, which has just taken its step. The piglets all look at the same moment,
+// after their mother's step and before their own, and `seen_at` is where its tail was then.
+pub data Leader { at: Cell, came_from: Cell, seen_at: Cell }
 
 // Piglets walk in single file, and huddle around a mother who stands still.
 pub type Formation = file | huddle
@@ -58,9 +59,9 @@ pub fn can_follow(land: Land, eye: Cell, leader: Cell, tail: Tail) -> Bool {
 
 // Takes a step after one of the tails in `line`, which begins with the mother's.
 pub fn Piglet.follow(edit self, land: Land, line: [Leader], tail: Tail, formation: Formation) {
-  require line.any(leader => can_follow(land, @at, leader.at, tail))
+  require line.any(leader => can_follow(land, @at, leader.seen_at, tail))
 
-  in_sight = line.filter(leader => can_follow(land, @at, leader.at, tail))
+  in_sight = line.filter(leader => can_follow(land, @at, leader.seen_at, tail))
   leader = if formation is :file { in_sight[in_sight.size - 1] } else { in_sight[0] }
   for _ in 0..trotting_pace {
     next = step_after(land, @at, leader, line, formation)
@@ -73,8 +74,8 @@ pub fn Piglet.follow(edit self, land: Land, line: [Leader], tail: Tail, formatio
   @steps_retraced = 0
 
   // Its step may have brought a tail that's further ahead into view.
-  front = line.first_where(other => can_follow(land, @at, other.at, tail)) else in_sight[0]
-  @last_sighting = front.at
+  front = line.first_where(other => can_follow(land, @at, other.at, tail))
+  @last_sighting = front?.at else in_sight[0].seen_at
 }
 
 // Takes a step with no tail to follow.
