@@ -7,6 +7,7 @@ import ./palette
 const story = """
   Each day, take your piglets to the roots and the water, and then to the next
   burrow before dark. At each stop, wait until they have come to your side.
+  The head count is only those that you can see, so stop now and then to count.
 
   In long grass a piglet can follow only a raised tail: yours, or that of a
   sibling in the line. It shows for four squares, to piglets and hunters alike.
@@ -45,8 +46,8 @@ pub fn show() {
     (map_view.swatch(:long_grass, :lit), "you show from here"),
   ])
   legend([
-    (sample("H ", palette.hunter), "hunter seen"),
-    (sample("* ", palette.hunter), "hunter heard"),
+    (sample("H→", palette.hunter), "hunter seen"),
+    (sample("*→", palette.hunter), "hunter heard"),
     (sample("*!", palette.hunter), "it sees someone"),
     (map_view.swatch(:long_grass, :watched), "it would see you"),
   ])

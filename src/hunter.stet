@@ -1,5 +1,5 @@
 // A predator: how it prowls, what it notices, and how it gives chase.
-import ./grid { Cell }
+import ./grid { Cell, Direction }
 import ./land { Land }
 import ./sight { Tail }
 
@@ -48,6 +48,13 @@ pub fn Hunter.quarry(self) -> Cell? {
     :staring(cell) | :chasing(cell) => cell
     :prowling | :resting(_) | :stalking(_) | :searching(_) | :retreating(_) => none
   }
+}
+
+// Which way its next step along its beat will go.
+pub fn Hunter.heading(self, land: Land) -> Direction? {
+  if @mood is not :prowling { return none }
+  next = land.step_toward(@at, @heading_for)
+  Direction.all.first_where(direction => @at.neighbor(direction) == next)
 }
 
 // Plays the hunter's step. Returns the square that it pounced on, if it reached a warthog.

@@ -1,7 +1,7 @@
 // Draws the land and the animals on it, as far as the mother knows of them.
 import extra/tui { Frame, Run, Style }
 import ./day { Day }
-import ./grid { Cell }
+import ./grid { Cell, Direction }
 import ./land { Ground }
 import ./outlook { Alarm, Outlook }
 import ./palette { paint }
@@ -33,15 +33,15 @@ const long_grass = Look {
 
 const short_grass = Look {
   glyphs: [". ", "  ", " .", "  "],
-  unlit: (101, 238),
-  lit: (186, 101),
-  watched: (217, 131),
+  unlit: (143, 58),
+  lit: (229, 100),
+  watched: (217, 95),
 }
 
 table look(ground: Ground) -> Look {
   :long_grass  => long_grass
   :short_grass => short_grass
-  :thorns      => landmark("##", (138, 232))
+  :thorns      => landmark("##", (244, 235))
   :roots       => landmark("%%", palette.roots)
   :water       => landmark("~~", palette.water)
   :burrow      => landmark("()", (231, 130))
@@ -51,11 +51,15 @@ fn landmark(glyph: Str, colors: (u8, u8)) -> Look {
   Look { glyphs: [glyph; 4], unlit: colors, lit: colors, watched: colors }
 }
 
-table alarm_glyph(alarm: Alarm) -> Str {
-  :leaving    => "~"
-  :unaware    => " "
-  :suspicious => "?"
-  :hunting    => "!"
+table mood_glyph(alarm: Alarm, heading: Direction?) -> Str {
+  :leaving    | _            => "~"
+  :suspicious | _            => "?"
+  :hunting    | _            => "!"
+  :unaware    | some(:north) => "↑"
+  :unaware    | some(:east)  => "→"
+  :unaware    | some(:south) => "↓"
+  :unaware    | some(:west)  => "←"
+  :unaware    | none         => " "
 }
 
 table tail_glyph(tail: Tail) -> Str {
@@ -78,7 +82,7 @@ pub fn draw(edit frame: Frame, known: Outlook, tail: Tail) {
   for threat in known.threats {
     initial = if threat.species is some(species) { species.title[..1] } else { "*" }
     style = if threat.alarm is :leaving { palette.leaving } else { palette.hunter }
-    put(edit frame, threat.at, "{initial}{alarm_glyph(threat.alarm)}", style)
+    put(edit frame, threat.at, "{initial}{mood_glyph(threat.alarm, threat.heading)}", style)
   }
 
   put(edit frame, known.mother, "@{tail_glyph(tail)}", palette.mother)

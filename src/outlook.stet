@@ -1,7 +1,7 @@
 // What the mother knows. The screen is drawn from this alone, so that it can't give away a piglet
 // that's out of her sight.
 import ./day { Day, News, Strength }
-import ./grid { Cell }
+import ./grid { Cell, Direction }
 import ./hunter { Hunter, Mood, Species }
 import ./land { Land }
 import ./piglet { Name }
@@ -28,8 +28,9 @@ pub data Outlook {
 pub data SeenPiglet { name: Name, at: Cell, tail: Tail, is_following: Bool }
 pub data MissingPiglet { name: Name, last_seen: Cell, steps_ago: Int }
 
-// A hunter that she can see or hear. Its species is none if it's only a rustle in the grass.
-pub data Threat { at: Cell, species: Species?, alarm: Alarm }
+// A hunter that she can see or hear. Its species is none if it's only a rustle in the grass, and
+// its heading is none unless it's walking its beat.
+pub data Threat { at: Cell, species: Species?, alarm: Alarm, heading: Direction? }
 
 // How much of a danger a hunter is, from least to most.
 pub type Alarm = leaving | unaware | suspicious | hunting
@@ -84,6 +85,7 @@ fn notice(day: Day, hunter: Hunter) -> Threat? {
     at: hunter.at,
     species: if is_seen { hunter.species } else { none },
     alarm: alarm_for(hunter.mood),
+    heading: hunter.heading(day.land),
   }
 }
 

@@ -33,8 +33,8 @@ test "a hunter is seen from the next square, and heard from twelve" {
   var day = day_in_long_grass()
   day.hunters = [lurker(at(6, 8)), lurker(at(17, 8)), lurker(at(18, 8))]
   expect Outlook.new(day).threats == [
-    Threat { at: at(6, 8), species: :leopard, alarm: :unaware },
-    Threat { at: at(17, 8), species: none, alarm: :unaware },
+    Threat { at: at(6, 8), species: :leopard, alarm: :unaware, heading: none },
+    Threat { at: at(17, 8), species: none, alarm: :unaware, heading: none },
   ]
 }
 

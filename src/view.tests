@@ -1,5 +1,6 @@
 // A Session runs the view with no terminal.
 import ./helpers { at, day_in_long_grass, finish_day, lurker, visit }
+import ./hunter { Hunter }
 import ./journey { Journey }
 
 fn in_long_grass() -> App {
@@ -122,4 +123,10 @@ test "a window that's too small says so, and takes no steps" {
   session.send_keys("ddd")
   frame = session.render((edit provider) => with ui.View = edit provider { show(edit state) })
   expect frame.text().contains("needs 80 columns and 24 rows") and state == in_long_grass()
+}
+
+test "a prowling hunter shows which way it's going" {
+  var state = in_long_grass()
+  state.journey.today.hunters = [Hunter.new(:hyena, at(14, 8), at(14, 0))]
+  expect screen_after(edit state, "").contains("*↑")
 }
