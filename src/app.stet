@@ -33,6 +33,7 @@ pub fn App.ask_to_turn_in(edit self) {
 }
 
 pub fn App.start_next_day(edit self) {
+  // allow(slow-guard): it runs once a day, over five piglets
   @journey.sleep()
   @tail = :raised
 }

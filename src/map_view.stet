@@ -35,7 +35,7 @@ const short_grass = Look {
   glyphs: [". ", "  ", " .", "  "],
   unlit: (143, 58),
   lit: (229, 100),
-  watched: (217, 95),
+  watched: (217, 88),
 }
 
 table look(ground: Ground) -> Look {
@@ -74,18 +74,45 @@ pub fn draw(edit frame: Frame, known: Outlook, tail: Tail) {
     put(edit frame, piglet.last_seen, "{piglet.name.title[..1].lower_ascii()}?", palette.remembered)
   }
 
-  for piglet in known.in_sight {
-    style = if piglet.is_following { palette.following } else { palette.alone }
-    put(edit frame, piglet.at, "{piglet.name.title[..1]}{tail_glyph(piglet.tail)}", style)
+  animals = figures(known, tail)
+  for position, animal in animals {
+    // Where animals share a square, the second one's letter takes the place of the first one's
+    // mark.
+    match animals[..position].count(other => other.at == animal.at) {
+      0 => put(edit frame, animal.at, "{animal.letter}{animal.mark}", animal.style)
+      1 => frame.put(animal.at.x * 2 + 1, animal.at.y, animal.letter, animal.style)
+      else => {}
+    }
   }
+}
 
+// An animal as it's drawn. Its mark shows its tail or its mood.
+data Figure { at: Cell, letter: Text, mark: Text, style: Style }
+
+// The animals that she knows of, with those that matter most first.
+fn figures(known: Outlook, tail: Tail) -> List<Figure> {
+  var all: List<Figure> = [
+    Figure { at: known.mother, letter: "@", mark: tail_glyph(tail), style: palette.mother },
+  ]
   for threat in known.threats {
-    initial = if threat.species is some(species) { species.title[..1] } else { "*" }
-    style = if threat.alarm is :leaving { palette.leaving } else { palette.hunter }
-    put(edit frame, threat.at, "{initial}{mood_glyph(threat.alarm, threat.heading)}", style)
+    all.push(Figure {
+      at: threat.at,
+      letter: if threat.species is some(species) { species.title[..1] } else { "*" },
+      mark: mood_glyph(threat.alarm, threat.heading),
+      style: if threat.alarm is :leaving { palette.leaving } else { palette.hunter },
+    })
   }
 
-  put(edit frame, known.mother, "@{tail_glyph(tail)}", palette.mother)
+  for piglet in known.in_sight {
+    all.push(Figure {
+      at: piglet.at,
+      letter: piglet.name.title[..1],
+      mark: tail_glyph(piglet.tail),
+      style: if piglet.is_following { palette.following } else { palette.alone },
+    })
+  }
+
+  all
 }
 
 // Once the day is over, this adds the piglets that she couldn't see, and the places of the kills.

@@ -23,6 +23,8 @@ pub data Outlook {
   missing: List<MissingPiglet>,
   threats: List<Threat>,
   news: List<News>,
+  // How many kills she has heard and not seen. She doesn't know which of the missing they were.
+  squeals: Size,
 }
 
 pub data SeenPiglet { name: Name, at: Cell, tail: Tail, is_following: Bool }
@@ -73,6 +75,7 @@ pub fn Outlook.new(day: Day) -> Outlook {
     missing,
     threats: day.hunters.filter_map(hunter => notice(day, hunter)),
     news: day.news,
+    squeals: day.kills.count(kill => day.sightings.has(kill.victim)),
   }
 }
 

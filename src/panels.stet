@@ -20,13 +20,15 @@ pub fn header(known: Outlook, day_number: DayNumber) {
     palette.warning
   }
 
+  squeals = if known.squeals > 0 { " ({known.squeals.with_noun("squeal", "squeals")})" } else { "" }
   ui.styled_text([
-    run("Day {day_number} of {journey.day_count}     Head count ", palette.plain),
+    run("Day {day_number} of {journey.day_count}   Head count ", palette.plain),
     run("{known.head_count()} of {known.litter().size}", count_style),
-    run("     Strength ", palette.plain),
+    run(squeals, palette.danger),
+    run("   Strength ", palette.plain),
     run("♥".repeat(known.strength), palette.danger),
     run("·".repeat(day.full_strength - known.strength), palette.faint),
-    run("     Dark in ", palette.plain),
+    run("   Dark in ", palette.plain),
     run(
       known.daylight_left.with_noun("step", "steps"),
       if is_late(known) { palette.danger } else { palette.plain },

@@ -53,7 +53,7 @@ test "the evening shows who is safe, and Enter begins the next day" {
   finish_day(edit state.journey.today)
   night = screen_after(edit state, "dd. ")
   expect night.count("safe") == 5 and night.contains("5 piglets will set out")
-  expect screen_after(edit state, "\r").contains("Day 2 of 5     Head count 5 of 5")
+  expect screen_after(edit state, "\r").contains("Day 2 of 5   Head count 5 of 5")
 }
 
 test "the last evening gives the score" {
@@ -129,4 +129,18 @@ test "a prowling hunter shows which way it's going" {
   var state = in_long_grass()
   state.journey.today.hunters = [Hunter.new(:hyena, at(14, 8), at(14, 0))]
   expect screen_after(edit state, "").contains("*↑")
+}
+
+test "a piglet on its mother's square is drawn beside her" {
+  var state = in_long_grass()
+  expect screen_after(edit state, "ddddd.... ....").contains("@D")
+}
+
+test "a squeal stays beside the head count" {
+  var state = in_long_grass()
+  _ = screen_after(edit state, "dddddddddd ddd")
+  fig = state.journey.today.piglets[0].at
+  state.journey.today.hunters = [lurker(at(fig.x, fig.y + 1))]
+  expect screen_after(edit state, "dd").contains("A piglet squeals")
+  expect screen_after(edit state, "dd").contains("Head count 0 of 5 (1 squeal)")
 }
