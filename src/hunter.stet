@@ -59,6 +59,24 @@ pub fn Hunter.heading(self, land: Land) -> Direction? {
 
 // Plays the hunter's step. Returns the square that it pounced on, if it reached a warthog.
 pub fn Hunter.act(edit self, land: Land, prey: [Prey]) -> Cell? {
+  // It only ever has its eyes on a warthog that it could see, by everyone's rule of sight.
+  claim if @quarry() is some(cell) {
+    any animal in prey {
+      animal.at == cell and sight.sees(land, old @at, cell, animal.tail)
+    }
+  }
+
+  // Unless it's retreating, it never overlooks one.
+  claim if old @is_dangerous()
+      and any animal in prey { sight.sees(land, old @at, animal.at, animal.tail) } {
+    @quarry() is not none
+  }
+
+  // It pounces only on its quarry, only from the same square, and never without a step's warning.
+  claim if result is some(cell) {
+    @quarry() == cell and @at == cell and old @mood is not :prowling | :resting(_) | :retreating(_)
+  }
+
   if @is_dangerous() and nearest_in_sight(land, @at, prey) is some(quarry) {
     return @hunt(land, quarry)
   }

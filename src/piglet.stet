@@ -53,6 +53,12 @@ pub fn Piglet.tail(self, mothers: Tail) -> Tail {
 // Whether a piglet at `eye` can see the tail of a warthog at `leader`. Even from the next square,
 // long grass hides a lowered tail, though not the animal that it belongs to.
 pub fn can_follow(land: Land, eye: Cell, leader: Cell, tail: Tail) -> Bool {
+  // It follows only what it can see, and in long grass only a raised tail.
+  claim if result { sight.sees(land, eye, leader, tail) }
+  claim if land.at(eye) is :long_grass or land.at(leader) is :long_grass {
+    result == (tail is :raised and sight.sees(land, eye, leader, :raised))
+  }
+
   is_in_the_open = land.at(eye) is not :long_grass and land.at(leader) is not :long_grass
   (tail is :raised or is_in_the_open) and sight.sees(land, eye, leader, tail)
 }
@@ -60,6 +66,7 @@ pub fn can_follow(land: Land, eye: Cell, leader: Cell, tail: Tail) -> Bool {
 // Takes a step after one of the tails in `line`, which begins with the mother's.
 pub fn Piglet.follow(edit self, land: Land, line: [Leader], tail: Tail, formation: Formation) {
   require line.any(leader => can_follow(land, @at, leader.seen_at, tail))
+  claim @place_in_line == line.size and @name == old @name
 
   in_sight = line.filter(leader => can_follow(land, @at, leader.seen_at, tail))
   leader = if formation is :file { in_sight[in_sight.size - 1] } else { in_sight[0] }
@@ -80,6 +87,20 @@ pub fn Piglet.follow(edit self, land: Land, line: [Leader], tail: Tail, formatio
 
 // Takes a step with no tail to follow.
 pub fn Piglet.act_alone(edit self, land: Land) {
+  claim @place_in_line == old @place_in_line and @name == old @name
+
+  // It does what its nature says, and nothing else.
+  claim match @name.nature {
+    :freezes => self == old self
+    :backtracks(limit) => if old @steps_retraced < limit and (old @footprints).size > 0 {
+      @footprints + [@at] == old @footprints and @steps_retraced == old @steps_retraced + 1
+    } else {
+      self == old self
+    }
+    :heads_for_last_sighting => self
+      == Piglet { ..old self, at: land.step_toward(old @at, old @last_sighting) }
+  }
+
   match @name.nature {
     :freezes => {}
     :backtracks(limit) => if @steps_retraced < limit and @footprints.pop() is some(footprint) {

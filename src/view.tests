@@ -21,9 +21,11 @@ test "arrows, WASD and HJKL all walk" {
 }
 
 test "Space chooses the tail for the next step, and takes no time" {
+  // Dash would run to her square, and be drawn in place of her tail.
   var state = in_long_grass()
+  state.journey.today = day_in_long_grass([:fig])
   expect screen_after(edit state, " ").contains("@_")
-  expect state.journey.today == in_long_grass().journey.today
+  expect state.journey.today == day_in_long_grass([:fig])
   _ = screen_after(edit state, ".")
   expect state.journey.today.tail is :lowered
   expect screen_after(edit state, " ").contains("@!")
