@@ -83,7 +83,11 @@ pub fn move_toward(day: Day, goal: Cell) -> Move {
 
 // Walks to `goal` with the tail up, and waits there for long enough to gather a file of five.
 pub fn visit(edit day: Day, goal: Cell) {
-  while day.ending is none and day.mother != goal { day.play(move_toward(day, goal), :raised) }
+  while day.ending is none and day.mother != goal {
+    day.play(move_toward(day, goal), :raised)
+    if day.news == [:too_weak_to_charge] { day.play(:wait, :raised) }
+  }
+
   walk(edit day, "......", :raised)
 }
 

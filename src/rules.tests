@@ -1,0 +1,156 @@
+// Plays whole days with generated moves, and checks the rules in NOTES.md after every step.
+import random
+import extra/term_ui as ui
+import extra/tui
+import ./app { App }
+import ./day { Day, Move }
+import ./helpers { move_toward, stops }
+import ./journey { Journey }
+import ./piglet { Name, Piglet }
+import ./savanna
+import ./sight { Tail }
+import ./view
+
+// Random moves alone would seldom leave the first clearing, so a stretch can also head for a stop.
+type Course = any_way(Move) | to_stop(StopIndex)
+type StopIndex = Int where 0 <= it < 3
+type Length = Int where 1 <= it <= 12
+data Stretch { course: Course, tail: Tail, steps: Length }
+
+// Calls `check` with the day before and after each move.
+fn play(seed: Int, stretches: [Stretch], check: fn(Day, Day)) {
+  var rng = random.new(seed)
+  place = savanna.generate(edit rng, [:cheetah, :leopard, :hyena])
+  var today = Day.new(place, Name.all, day.full_strength)
+  for stretch in stretches {
+    for _ in 0..stretch.steps {
+      move = match stretch.course {
+        :any_way(chosen) => chosen
+        :to_stop(index) => move_toward(today, stops(today.land)[index])
+      }
+
+      before = copy today
+      today.play(move, stretch.tail)
+      if today.steps_taken > before.steps_taken { check(before, today) }
+      if today.ending is not none { return }
+    }
+  }
+}
+
+fn Day.find(self, name: Name) -> Piglet? { @piglets.first_where(piglet => piglet.name == name) }
+
+test "no piglet follows through long grass while the tail is down" (
+  seed: Int,
+  stretches: List<Stretch>,
+) {
+  play(seed, stretches, (before, after) => {
+    for piglet in before.piglets {
+      now = after.find(piglet.name) else continue
+      is_hidden =
+        after.land.at(piglet.at) is :long_grass or after.land.at(after.mother) is :long_grass
+      if after.tail is :lowered and is_hidden { expect not now.is_following() }
+    }
+  })
+}
+
+test "a lost piglet is where a player would work out that it is" (
+  seed: Int,
+  stretches: List<Stretch>,
+) {
+  // Each piglet as it was when it last had a tail to follow, and the step on which that was.
+  var parted = Map<Name, (Piglet, Int)>()
+  play(seed, stretches, (before, after) => {
+    for piglet in before.piglets {
+      if piglet.is_following() { parted[piglet.name] = (piglet, before.steps_taken) }
+      now = after.find(piglet.name) else continue
+      if now.is_following() { continue }
+      (then, step) = parted[piglet.name]
+      steps_lost = after.steps_taken - step
+      way_back = [then.at] + then.footprints.reversed()
+      match piglet.name {
+        :fig | :moss => expect now.at == then.at
+        :burr => expect now.at == way_back[min(min(steps_lost, 3), way_back.size - 1)]
+        :rue => expect now.at == way_back[min(min(steps_lost, 6), way_back.size - 1)]
+        :dash => {
+          routes = after.land.routes_to(then.last_sighting)
+          distance = routes.steps_from(then.at) else panic("it saw the place")
+          expect routes.steps_from(now.at) == max(distance - steps_lost, 0)
+        }
+      }
+    }
+  })
+}
+
+test "nobody outruns their pace, or walks through thorns" (seed: Int, stretches: List<Stretch>) {
+  play(seed, stretches, (before, after) => {
+    walks_within = [(before.mother, after.mother, 1)]
+      + List.filled_by(
+        after.hunters.size,
+        i => (before.hunters[i].at, after.hunters[i].at, Int(after.hunters[i].species.pace)),
+      )
+      + before.piglets.filter_map(piglet => {
+        now = try after.find(piglet.name)
+        some((piglet.at, now.at, if now.is_following() { 2 } else { 1 }))
+      })
+
+    for (from, to, pace) in walks_within {
+      expect after.land.routes_to(from).steps_from(to) is some(steps) and steps <= pace
+    }
+  })
+}
+
+test "a piglet vanishes only under a hunter that could see it" (
+  seed: Int,
+  stretches: List<Stretch>,
+) {
+  play(seed, stretches, (before, after) => {
+    expect after.piglets.size + after.kills.size == 5
+    for kill in after.kills[before.kills.size..] {
+      expect before.find(kill.victim) is not none and after.find(kill.victim) is none
+      index = after.hunters.find_where(hunter => hunter.species == kill.species)
+        else panic("it has a killer")
+      expect after.hunters[index].at == kill.at
+      expect sight.sees(after.land, before.hunters[index].at, kill.at, after.tail)
+    }
+  })
+}
+
+fn screen(today: Day) -> List<List<tui.Run>> {
+  var state = App { journey: Journey { seed: 1, day_number: 1, today } }
+  var session = ui.Session.new((80, 24))
+  session.render((edit provider) => with ui.View = edit provider { view.show(edit state) }).runs()
+}
+
+test "the screen is the same wherever the unseen piglets are" (
+  seed: Int,
+  stretches: List<Stretch>,
+) {
+  play(seed, stretches, (_, after) => {
+    if after.ending is not none or after.steps_taken % 5 != 0 { return }
+    far_away = helpers.at(if after.mother.x < 20 { 39 } else { 0 }, 0)
+    var moved = copy after
+    for edit piglet in moved.piglets {
+      if not after.can_see(piglet) { piglet = Piglet.new(piglet.name, far_away) }
+    }
+
+    expect screen(moved) == screen(after)
+  })
+}
+
+test "a mother who marches straight on with her tail up loses most of her piglets" {
+  var survivors = 0
+  for seed in 0..10 {
+    var trip = Journey.new(seed)
+    loop {
+      for stop in stops(trip.today.land) { helpers.visit(edit trip.today, stop) }
+      trip.today.turn_in()
+      if trip.stage() is not :evening { break }
+      trip.sleep()
+    }
+
+    expect trip.stage() is :won | :lost
+    survivors += trip.survivors().size
+  }
+
+  expect survivors <= 5
+}
