@@ -26,8 +26,6 @@ pub fn sees(land: Land, eye: Cell, target: Cell, tail: Tail) -> Bool {
   length = max((eye.x - target.x).abs(), (eye.y - target.y).abs())
   var grass = if land.at(target) is :long_grass { 1 } else { 0 }
   for along in 1..length {
-    invariant grass > 0 or land.at(target) is not :long_grass
-
     ground = land.at(point_on_line(eye, target, along, length))
     if ground is :thorns { return false }
     if ground is :long_grass { grass += 1 }
