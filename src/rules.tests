@@ -17,12 +17,19 @@ type StopIndex = Int where 0 <= it < 3
 type Length = Int where 1 <= it <= 12
 data Stretch { course: Course, tail: Tail, steps: Length }
 
+// Every run ends with a march across the map, so that even a short one meets the hunters.
+const march: List<Stretch> = List.filled_by(9, i => Stretch {
+  course: :to_stop(i / 3),
+  tail: if i % 3 == 1 { :lowered } else { :raised },
+  steps: if i % 3 == 1 { 2 } else { 12 },
+})
+
 // Calls `check` with the day before and after each move.
 fn play(seed: Int, stretches: [Stretch], check: fn(Day, Day)) {
   var rng = random.new(seed)
   place = savanna.generate(edit rng, [:cheetah, :leopard, :hyena])
   var today = Day.new(place, Name.all, day.full_strength)
-  for stretch in stretches {
+  for stretch in stretches + march {
     for _ in 0..stretch.steps {
       move = match stretch.course {
         :any_way(chosen) => chosen
