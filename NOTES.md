@@ -7,7 +7,21 @@
 ## Rules that must always hold
 1. A piglet follows only a tail that it can see right now: mine, or that of a sibling who is following mine. In long grass, that tail has to be raised.
 2. A piglet that sees no tail does what its nature says and nothing else, so I can work out where it went.
-3. Hunters see by the same rule as we do. They never go after a warthog that they couldn't see.
+3. Hunters see by the same rule as we do. They never go after a warthog that they haven't seen.
 4. The head count is the piglets that I can see, and the screen never gives away one that I can't.
 5. Nobody outruns their pace or walks through thorns, and no piglet vanishes unless a hunter reached it.
 6. Every day's roots, water and burrow can be reached before dark.
+
+## Other rules
+- Each step goes in this order: the mother moves, the piglets all look and then move, those beside her eat or drink, and the hunters act. Walking into thorns or off the map takes no time.
+- Piglets in the line hold their tails as their mother does. One on its own keeps low.
+- A following piglet that has fallen behind trots two squares in a step. One on its own moves one at most.
+- The fifth piglet of a file is too far back to be seen in long grass, so the head count is often 4 of 5 with nobody lost.
+- Dash's last sighting is the tail nearest the front of the line that it could see, which may be a sibling's. A backtracker's count starts again whenever it sees a tail.
+- An animal's own square doesn't block its view, so one at the edge of the long grass sees out without being seen.
+- The mother knows the lie of the land. She hears hunters within about twelve squares, and knows their place, heading and mood. She doesn't hear piglets, apart from a squeal when one is killed out of sight, and that doesn't say which.
+- A hunter goes for the nearest warthog that it sees, and the mother shields any piglet on her own square. Hyenas and leopards run two squares in a step. Cheetahs run three, and prowl two.
+- A hunter that's already searching runs without staring first. One that loses a chase walks to where it last saw its prey.
+- After a kill or a fight, a hunter ignores everything for 16 steps. With no strength left, the mother can't charge.
+- A day lasts 90 steps longer than its shortest walk. It ends by itself once every piglet that she believes alive is beside her at the burrow, fed and watered. If night falls while she's anywhere but on the burrow, the journey is lost.
+- A day's country depends only on the seed and the day's number. Nothing is saved.
