@@ -39,6 +39,7 @@ A hunter that notices one of you stares for one step before it runs, so there's 
 ## What's only tested
 - The rest of sight: how far a raised tail shows, and what thorns and grass in between hide.
 - That a day puts those rules together rightly, that the footprints, sightings and routes are right, and that nobody outruns their pace, crosses thorns or vanishes. src/rules.tests plays whole days with generated moves.
+- That a piglet's tail is up just when it's following a raised one, which decides whether it's seen.
 - That the screen doesn't depend on where an unseen piglet is, until the day is over.
 - That every stop can be reached well before dark, when no hunter is in the way. Nothing checks that every journey can be won without a loss.
 - Meals, fights, nightfall, the keys and the screens.
