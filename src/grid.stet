@@ -39,6 +39,8 @@ pub fn Cell.distance_squared(self, other: Cell) -> Size {
 
 // Whether the cells are the same, or share a side or a corner.
 pub fn Cell.touches(self, other: Cell) -> Bool {
+  claim result == (@distance_squared(other) <= 2)
+
   (@x - other.x).abs() <= 1 and (@y - other.y).abs() <= 1
 }
 

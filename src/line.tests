@@ -60,6 +60,13 @@ test "a lowered tail is followed only where both are in the open" {
   expect not piglets.any(piglet => piglet.is_following())
 }
 
+test "on open ground a lowered tail is followed from as far as it's seen" {
+  var piglets = litter([at(0, 0)])
+  x = each(6, 7)
+  lead(edit piglets, land_of(["........"]), [at(x - 1, 0), at(x, 0)], :lowered)
+  expect piglets[0].is_following() == (x == 6)
+}
+
 test "thorns hide her tail" {
   var piglets = litter([at(0, 1)])
   lead(edit piglets, land_of([".#.", ".#.", ".#."]), [at(2, 1), at(3, 1)], :raised)

@@ -57,6 +57,9 @@ pub fn can_follow(land: Land, eye: Cell, leader: Cell, tail: Tail) -> Bool {
   claim if result { sight.sees(land, eye, leader, tail) }
   claim if land.at(eye) is :long_grass or land.at(leader) is :long_grass {
     result == (tail is :raised and sight.sees(land, eye, leader, :raised))
+  } else {
+    // On open ground it can follow any tail that it sees.
+    result == sight.sees(land, eye, leader, tail)
   }
 
   is_in_the_open = land.at(eye) is not :long_grass and land.at(leader) is not :long_grass

@@ -18,6 +18,20 @@ pub fn sees(land: Land, eye: Cell, target: Cell, tail: Tail) -> Bool {
   // With its tail down, an animal in long grass is hidden from everywhere else.
   claim if tail is :lowered and land.at(target) is :long_grass { result == eye.touches(target) }
 
+  // Beyond the next square, thorns hide even a raised tail. Nothing else hides one that's within
+  // four and a half squares.
+  claim if not eye.touches(target) and has_thorns_between(land, eye, target) { not result }
+  claim if tail is :raised and eye.distance_squared(target) <= 20 {
+    result or has_thorns_between(land, eye, target)
+  }
+
+  // The whole rule. The numbers are written out, so that a change to the constants is noticed.
+  claim result
+    == (eye.touches(target)
+      or (eye.distance_squared(target) <= 42
+        and not has_thorns_between(land, eye, target)
+        and shows_over_grass(land, eye, target, tail)))
+
   if eye.touches(target) { return true }
   distance = eye.distance_squared(target)
   if distance > sight_range { return false }
@@ -31,6 +45,8 @@ pub fn sees(land: Land, eye: Cell, target: Cell, tail: Tail) -> Bool {
     if ground is :long_grass { grass += 1 }
   }
 
+  prove grass == grass_in_the_way(land, eye, target)
+  prove length == span(eye, target)
   match tail {
     :lowered => grass == 0
     // The grass covers `grass / length` of the distance.
@@ -41,9 +57,49 @@ pub fn sees(land: Land, eye: Cell, target: Cell, tail: Tail) -> Bool {
 // The cell that's `along / length` of the way. It's the same whichever end the line starts from.
 fn point_on_line(from: Cell, to: Cell, along: Int, length: Int) -> Cell {
   require 0 < along < length < grid.columns
+  claim is_nearest(result.x, from.x * length + (to.x - from.x) * along, length)
+  claim is_nearest(result.y, from.y * length + (to.y - from.y) * along, length)
 
   Cell {
     x: (from.x * (length - along) + to.x * along + length / 2) / length,
     y: (from.y * (length - along) + to.y * along + length / 2) / length,
+  }
+}
+
+// Whether `whole` is the nearest whole number to `top / bottom`. A half rounds up.
+spec fn is_nearest(whole: Int, top: Int, bottom: Int) -> Bool {
+  -bottom <= 2 * (top - whole * bottom) < bottom
+}
+
+// The number of squares from one cell to another, where a diagonal counts as one.
+spec fn span(eye: Cell, target: Cell) -> Int {
+  max((eye.x - target.x).abs(), (eye.y - target.y).abs())
+}
+
+// Whether there are thorns on the straight line between two cells. The two ends don't count.
+spec fn has_thorns_between(land: Land, eye: Cell, target: Cell) -> Bool {
+  length = span(eye, target)
+  any along in 1..length {
+    land.at(point_on_line(eye, target, along, length)) is :thorns
+  }
+}
+
+// How many squares of long grass are on that line. The target's own square counts too.
+spec fn grass_in_the_way(land: Land, eye: Cell, target: Cell) -> Int {
+  length = span(eye, target)
+  between = range_list(1, length).count(along => {
+    land.at(point_on_line(eye, target, along, length)) is :long_grass
+  })
+
+  between + if land.at(target) is :long_grass { 1 } else { 0 }
+}
+
+// Any long grass hides a lowered tail, and more than four and a half squares of it hide a raised
+// one.
+spec fn shows_over_grass(land: Land, eye: Cell, target: Cell, tail: Tail) -> Bool {
+  (grass, length) = (grass_in_the_way(land, eye, target), span(eye, target))
+  match tail {
+    :lowered => grass == 0
+    :raised => grass * grass * eye.distance_squared(target) <= 20 * length * length
   }
 }

@@ -1,4 +1,5 @@
 import ./helpers { Patch, Spot, at, land_of, land_with }
+import ./land { Ground }
 
 // Whether the first cell of a row can see the last.
 fn sees_along(row: Str, tail: Tail) -> Bool {
@@ -31,6 +32,23 @@ test "an animal at the edge of the grass sees out without being seen" {
 }
 
 test "thorns hide even a raised tail" { expect not sees_along(".#.", each(Tail.all)) }
+
+test "on open ground anything shows in a circle" {
+  open = land_with([], :short_grass)
+  tail = each(Tail.all)
+  expect sees(open, at(0, 0), at(5, 4), tail) and not sees(open, at(0, 0), at(6, 3), tail)
+}
+
+test "a slanting view is blocked only by the squares that it passes through" {
+  expect not sees(land_of(["....", ".#..", "...."]), at(0, 0), at(3, 2), :raised)
+  expect sees(land_of([".###", "#..#", "###."]), at(0, 0), at(3, 2), :raised)
+}
+
+test "roots, water and a burrow hide nothing" {
+  var land = land_of(["..."])
+  land.set(at(each(1, 2), 0), each(Ground.roots, Ground.water, Ground.burrow))
+  expect sees(land, at(0, 0), at(2, 0), :lowered)
+}
 
 test "lowering a tail never gives it away" (patches: List<Patch>, eye: Spot, target: Spot) {
   land = land_with(patches, :short_grass)
