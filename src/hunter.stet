@@ -77,6 +77,37 @@ pub fn Hunter.act(edit self, land: Land, prey: [Prey]) -> Cell? {
     @quarry() == cell and @at == cell and old @mood is not :prowling | :resting(_) | :retreating(_)
   }
 
+  // Its quarry is the nearest that it sees. It stands and stares, or else runs straight at it.
+  claim if @quarry() is some(cell) {
+    every animal in prey {
+      not sight.sees(land, old @at, animal.at, animal.tail)
+        or (old @at).distance_squared(cell) <= (old @at).distance_squared(animal.at)
+    }
+  }
+
+  claim if @quarry() is some(cell) {
+    if old @mood is :prowling | :resting(_) {
+      @at == old @at
+    } else {
+      @at == land.walk_toward(old @at, cell, @species.pace)
+    }
+  }
+
+  // With no quarry, it keeps to its beat, stays put, or goes to where it last saw one.
+  claim if @quarry() is none {
+    @at == match old @mood {
+      :prowling => land.walk_toward(old @at, old @heading_for, @species.stride)
+      :resting(_) | :searching(_) => old @at
+      :staring(cell) | :chasing(cell) | :stalking(cell) => land.step_toward(old @at, cell)
+      :retreating(_) => land.step_toward(old @at, old @heading_for)
+    }
+  }
+
+  // Nothing else can steer it later: it remembers only a place where it saw its quarry, and its
+  // beat doesn't move.
+  claim if @mood is :stalking(cell) { old @mood == :chasing(cell) or old @mood == :stalking(cell) }
+  claim @species == old @species and @has_beat_of(old self)
+
   if @is_dangerous() and nearest_in_sight(land, @at, prey) is some(quarry) {
     return @hunt(land, quarry)
   }
@@ -106,8 +137,26 @@ pub fn Hunter.act(edit self, land: Land, prey: [Prey]) -> Cell? {
   none
 }
 
+// A warthog that a hunter can't see makes no difference to anything that it does. Nothing calls
+// this: its claim is the proof.
+pub fn Hunter.ignores_the_unseen(self, land: Land, prey: [Prey]) -> Bool {
+  claim result
+
+  in_sight = prey.filter(animal => sight.sees(land, @at, animal.at, animal.tail))
+  var with_all = copy self, with_seen = copy self
+  with_all.act(land, prey) == with_seen.act(land, in_sight) and with_all == with_seen
+}
+
+spec fn Hunter.has_beat_of(self, other: Hunter) -> Bool {
+  (@heading_for, @came_from) == (other.heading_for, other.came_from)
+    or (@heading_for, @came_from) == (other.came_from, other.heading_for)
+}
+
 // Sends it off to the further end of its beat, after a kill or a beating.
 pub fn Hunter.retreat(edit self) {
+  claim @at == old @at and @species == old @species and @has_beat_of(old self)
+  claim not @is_dangerous() and @at.steps_to(@heading_for) >= @at.steps_to(@came_from)
+
   if @at.steps_to(@came_from) > @at.steps_to(@heading_for) { @turn_around() }
   @mood = :retreating(retreat_steps)
 }
@@ -124,7 +173,7 @@ fn Hunter.hunt(edit self, land: Land, quarry: Cell) -> Cell? {
     return none
   }
 
-  for _ in 0..@species.pace { @at = land.step_toward(@at, quarry) }
+  @at = land.walk_toward(@at, quarry, @species.pace)
   @mood = :chasing(quarry)
   if @at == quarry { quarry } else { none }
 }
@@ -135,7 +184,7 @@ fn Hunter.stalk(edit self, land: Land, last_sighting: Cell) {
 }
 
 fn Hunter.prowl(edit self, land: Land) {
-  for _ in 0..@species.stride { @at = land.step_toward(@at, @heading_for) }
+  @at = land.walk_toward(@at, @heading_for, @species.stride)
   if @at == @heading_for {
     @turn_around()
     @mood = :resting(@species.rest)

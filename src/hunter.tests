@@ -1,4 +1,4 @@
-import ./helpers { at, land_of }
+import ./helpers { Patch, Spot, at, land_of, land_with }
 
 fn hyena() -> Hunter { Hunter.new(:hyena, at(0, 0), at(0, 3)) }
 
@@ -91,4 +91,24 @@ test "it ignores everything for sixteen steps of a retreat" {
   }
 
   expect hunter.at == at(0, 3) and hunter.is_dangerous()
+}
+
+test "a searching hunter stays where it is, however many warthogs are hiding" {
+  var hunter = Hunter { ..hyena(), mood: :searching(3) }
+  _ = hunter.act(Land.new(), [
+    Prey { at: at(3, 0), tail: :lowered },
+    Prey { at: at(0, 2), tail: :lowered },
+  ])
+  expect hunter == Hunter { ..hyena(), mood: :searching(2) }
+}
+
+test "warthogs that it can't see make no difference, in any mood" (
+  patches: List<Patch>,
+  eye: Spot,
+  mood: Mood,
+  warthogs: List<(Spot, Tail)>,
+) {
+  hunter = Hunter { ..hyena(), at: eye.cell(), mood }
+  prey = warthogs.map(((spot, tail)) => Prey { at: spot.cell(), tail })
+  expect hunter.ignores_the_unseen(land_with(patches, :long_grass), prey)
 }

@@ -61,3 +61,10 @@ pub fn Land.step_toward(self, from: Cell, goal: Cell) -> Cell {
 
   best
 }
+
+// Returns where an animal is after this many steps toward `goal`.
+pub fn Land.walk_toward(self, from: Cell, goal: Cell, steps: Size) -> Cell {
+  var here = from
+  for _ in 0..steps { here = @step_toward(here, goal) }
+  here
+}
