@@ -72,8 +72,10 @@ pub fn Day.new(place: Savanna, litter: [Name], strength: Strength) -> Day {
   day
 }
 
-pub fn Day.can_see(self, piglet: Piglet) -> Bool {
-  sight.sees(@land, @mother, piglet.at, piglet.tail(@tail))
+pub fn Day.can_see(self, piglet: Piglet) -> Bool { @is_seen_from(@mother, piglet) }
+
+fn Day.is_seen_from(self, eye: Cell, piglet: Piglet) -> Bool {
+  sight.sees(@land, eye, piglet.at, piglet.tail(@tail))
 }
 
 // Plays one step, during which the mother holds her tail this way. A move that she can't make takes
@@ -153,11 +155,11 @@ fn Day.move_piglets(edit self, came_from: Cell) {
 fn Day.move_hunters(edit self) {
   for index in 0..@hunters.size {
     if @ending is not none { return }
-    prey = @prey()
+    (prey, eye) = (@prey(), @hunters[index].at)
     pounce = @hunters[index].act(@land, prey) else continue
 
     // The mother shields any piglet that's on her own square.
-    if pounce == @mother { @fight(index) } else { @lose_piglet(index, pounce) }
+    if pounce == @mother { @fight(index) } else { @lose_piglet(index, eye, pounce) }
   }
 }
 
@@ -179,8 +181,10 @@ fn Day.fight(edit self, hunter_index: Size) {
   @news.push(:drove_off(species))
 }
 
-fn Day.lose_piglet(edit self, hunter_index: Size, at: Cell) {
-  index = @piglets.find_where(piglet => piglet.at == at) else panic("a hunter pounces on a warthog")
+// The hunter takes a piglet that it saw from `eye`, and not one that's hiding on the same square.
+fn Day.lose_piglet(edit self, hunter_index: Size, eye: Cell, at: Cell) {
+  index = @piglets.find_where(piglet => piglet.at == at and @is_seen_from(eye, piglet))
+    else panic("a hunter pounces on a warthog that it saw")
   victim = @piglets.remove(index)
   species = @hunters[hunter_index].species
   @hunters[hunter_index].retreat()

@@ -1,4 +1,4 @@
-import ./helpers { at, day_in_long_grass, lurker, visit, walk }
+import ./helpers { at, day_in_long_grass, land_of, lurker, visit, walk }
 
 // The mother is at (15, 8), and Fig, Moss, Burr, Rue and Dash are in a file to the west of her.
 fn on_the_march() -> Day {
@@ -32,6 +32,22 @@ test "with the tail down, a hunter two squares away notices nobody" {
   expect day.hunters[0].mood is :resting(_) and day.piglets.size == 5
 }
 
+test "a piglet on its own lies low, though its mother's tail is up" {
+  var day = day_in_long_grass([:fig])
+  day.piglets[0].at = at(20, 8)
+  day.hunters = [lurker(at(22, 8))]
+  walk(edit day, "...", :raised)
+  expect day.hunters[0].mood is :resting(_) and day.kills.is_empty()
+}
+
+test "the mother shields a piglet that's on her own square" {
+  var day = day_in_long_grass([:fig])
+  day.piglets[0].at = day.mother
+  day.hunters = [lurker(at(6, 8))]
+  walk(edit day, "..", :lowered)
+  expect day.news == [:drove_off(:leopard)] and day.kills.is_empty()
+}
+
 test "a hunter takes one piglet and leaves, and the mother knows if she saw it" {
   var day = on_the_march()
   day.hunters = [lurker(at(13, 10))]
@@ -48,6 +64,22 @@ test "of a kill that's out of sight, she only hears a squeal" {
   walk(edit day, "ee", :lowered)
   expect day.news == [:heard_squeal] and day.kills[0].victim is :moss
   expect day.piglets.size == 4 and day.sightings.size == 5
+}
+
+test "of two piglets on one square, a hunter takes the one that it saw" {
+  var day = day_in_long_grass()
+  day.land = land_of(["", "", "#'#", "", "", "''.#"])
+  day.mother = at(3, 4)
+  for place, cell in [at(2, 3), at(2, 5), at(2, 1), at(2, 4), at(1, 3)] {
+    day.piglets[place].at = cell
+  }
+
+  // Thorns hide every tail from Burr, who backs onto the square that Dash trots to.
+  day.piglets[2].footprints = [at(1, 1)]
+  day.hunters = [Hunter { ..lurker(at(3, 1)), mood: :searching(3) }]
+  walk(edit day, ".", :raised)
+  expect day.kills == [Kill { victim: :dash, at: at(1, 1), species: :leopard }]
+  expect day.piglets[2].at == at(1, 1) and not day.piglets[2].is_following()
 }
 
 test "a charge drives a hunter off, and costs strength" {

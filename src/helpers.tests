@@ -1,7 +1,8 @@
 // Ways to set a scene, which the other tests share.
+import random { Rng }
 import ./day { Day, Move }
 import ./grid { Cell, Direction }
-import ./hunter { Hunter }
+import ./hunter { Hunter, Species }
 import ./land { Ground, Land }
 import ./piglet { Name }
 import ./savanna { Savanna }
@@ -54,6 +55,36 @@ pub fn day_in_long_grass(litter: [Name] = Name.all) -> Day {
   }
 
   Day.new(place, litter, day.full_strength)
+}
+
+// A small and thorny country, with a hunter of each kind. Lines break and animals meet far more
+// often there than on a real savanna.
+pub fn tangle(edit rng: Rng) -> Savanna {
+  start = at(6, 6)
+  var country = land_with([], :thorns)
+  for cell in grid.all_cells.filter(cell => cell.x < 13 and cell.y < 13) {
+    country.set(cell, match rng.below(10) {
+      0..=1 if not cell.touches(start) => :thorns
+      2..=4 => :short_grass
+      else => :long_grass
+    })
+  }
+
+  // As on a real savanna, everything is on ground that can be reached.
+  routes = country.routes_to(start)
+  var places = grid.all_cells.filter(cell => routes.steps_from(cell) is not none)
+  rng.shuffle(edit places)
+  (roots, water, burrow) = (places[0], places[1], places[2])
+  country.set(roots, :roots)
+  country.set(water, :water)
+  country.set(burrow, :burrow)
+  hunters = List.filled_by(3, i => Hunter {
+    ..Hunter.new(Species.all[i], places[3 + i], places[6 + i]),
+    // They wake at different times, so that the piglets can scatter first.
+    mood: :retreating(rng.between(1, 30)),
+  })
+
+  Savanna { land: country, start, roots, water, burrow, daylight: 60, hunters }
 }
 
 table move_for(letter: Char) -> Move {

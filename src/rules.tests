@@ -1,15 +1,17 @@
 // Plays whole days with generated moves, and checks the rules in NOTES.md after every step.
-import random
+import random { Rng }
 import extra/term_ui as ui
 import extra/tui
 import ./app { App }
 import ./day { Day, Move }
-import ./helpers { move_toward, stops }
+import ./grid { Cell, Direction }
+import ./helpers { move_toward, stops, tangle }
 import ./journey { Journey }
 import ./piglet { Name, Piglet }
-import ./savanna
+import ./savanna { Savanna }
 import ./sight { Tail }
 import ./view
+import ./line
 
 // Random moves alone would seldom leave the first clearing, so a stretch can also head for a stop.
 type Course = any_way(Move) | to_stop(StopIndex)
@@ -24,12 +26,30 @@ const march: List<Stretch> = List.filled_by(9, i => Stretch {
   steps: if i % 3 == 1 { 2 } else { 12 },
 })
 
-// Calls `check` with the day before and after each move.
+// Plays one day on a real savanna and some in tangles. Calls `check` with the day before and after
+// each move.
 fn play(seed: Int, stretches: [Stretch], check: fn(Day, Day)) {
   var rng = random.new(seed)
   place = savanna.generate(edit rng, [:cheetah, :leopard, :hyena])
+  play_day(place, stretches + march, check)
+  for _ in 0..3 {
+    thicket = tangle(edit rng)
+    play_day(thicket, stretches + wandering(edit rng), check)
+  }
+}
+
+// Short walks and waits, with the tail going up and down.
+fn wandering(edit rng: Rng) -> List<Stretch> {
+  List.filled_by(30, _ => Stretch {
+    course: :any_way(if Direction.all.get(rng.below(5)) is some(way) { :walk(way) } else { :wait }),
+    tail: Tail.all[rng.below(2)],
+    steps: rng.between(1, 4),
+  })
+}
+
+fn play_day(place: Savanna, stretches: [Stretch], check: fn(Day, Day)) {
   var today = Day.new(place, Name.all, day.full_strength)
-  for stretch in stretches + march {
+  for stretch in stretches {
     for _ in 0..stretch.steps {
       move = match stretch.course {
         :any_way(chosen) => chosen
@@ -45,6 +65,18 @@ fn play(seed: Int, stretches: [Stretch], check: fn(Day, Day)) {
 }
 
 fn Day.find(self, name: Name) -> Piglet? { @piglets.first_where(piglet => piglet.name == name) }
+
+// The piglets as the hunters found them during a step, including those that were then killed.
+fn piglets_at_large(before: Day, after: Day) -> List<Piglet> {
+  var piglets = copy before.piglets
+  line.advance(edit piglets, after.land, after.mother, before.mother, after.tail)
+  piglets
+}
+
+// Whether a piglet shows from `eye`, going by NOTES.md: one on its own keeps its tail low.
+fn Day.shows(self, piglet: Piglet, eye: Cell) -> Bool {
+  sight.sees(@land, eye, piglet.at, if piglet.place_in_line is none { :lowered } else { @tail })
+}
 
 test "no piglet follows through long grass while the tail is down" (
   seed: Int,
@@ -118,6 +150,35 @@ test "a piglet vanishes only under a hunter that could see it" (
         else panic("it has a killer")
       expect after.hunters[index].at == kill.at
       expect sight.sees(after.land, before.hunters[index].at, kill.at, after.tail)
+      victim = piglets_at_large(before, after).first_where(piglet => piglet.name == kill.victim)
+        else panic("it was alive")
+      expect victim.at == kill.at and after.shows(victim, before.hunters[index].at)
+      expect kill.at != after.mother
+    }
+  })
+}
+
+test "a hunter goes after a warthog just when it sees one, by that warthog's own tail" (
+  seed: Int,
+  stretches: List<Stretch>,
+) {
+  play(seed, stretches, (before, after) => {
+    // A kill or a fight changes what there is to see, partway through the hunters' turn.
+    if after.ending is not none or not after.news.is_empty() { return }
+    for index, hunter in before.hunters {
+      var seen =
+        after.piglets.filter(piglet => after.shows(piglet, hunter.at)).map(piglet => piglet.at)
+      if sight.sees(after.land, hunter.at, after.mother, after.tail) { seen.push(after.mother) }
+      if after.hunters[index].quarry() is some(quarry) {
+        expect seen.has(quarry)
+      } else {
+        expect seen.is_empty() or not hunter.is_dangerous()
+
+        // It did just what it would have done in an empty country.
+        var alone = copy hunter
+        _ = alone.act(after.land, [])
+        expect after.hunters[index] == alone
+      }
     }
   })
 }
