@@ -8,6 +8,8 @@ import ./piglet { Name, Piglet }
 import ./savanna { Savanna }
 import ./sight { Tail }
 
+part day_rules
+
 // How many fights the mother can survive.
 pub const full_strength = 2
 
@@ -81,6 +83,35 @@ fn Day.is_seen_from(self, eye: Cell, piglet: Piglet) -> Bool {
 // Plays one step, during which the mother holds her tail this way. A move that she can't make takes
 // no time.
 pub fn Day.play(edit self, move: Move, tail: Tail) {
+  claim @land == old @land and @hunters.size == (old @hunters).size
+  claim if (old self).allows(move) {
+    @tail == tail and @steps_taken == old @steps_taken + 1
+  } else {
+    identical(self, Day { ..old self, news: @news })
+  }
+
+  // The piglets move as the line does, and only a hunter that saw one and reached it can take it.
+  claim if (old self).allows(move)
+      and line.advanced(old @piglets, @land, @mother, old @mother, tail) returns moved {
+    @has_lost_only_prey(moved, old @hunters)
+  }
+
+  // A hunter has its eyes only on a warthog that it could see.
+  claim if (old self).allows(move)
+      and @ending is none
+      and line.advanced(old @piglets, @land, @mother, old @mother, tail) returns moved {
+    every i in 0..@hunters.size { @is_quarry_fair(@hunters[i], (old @hunters)[i].at, moved) }
+  }
+
+  // One that's after nobody could see nobody, and has done what it would in an empty country.
+  claim if (old self).allows(move) and @ending is none {
+    every i in 0..@hunters.size {
+      if @hunters[i].is_idle() {
+        @is_blind((old @hunters)[i]) and @hunters[i] == (old @hunters)[i].left_alone(@land)
+      }
+    }
+  }
+
   if @ending is not none { return }
   came_from = @mother
   to = if move is :walk(direction) {
@@ -104,7 +135,23 @@ pub fn Day.play(edit self, move: Move, tail: Tail) {
   if opponent is some(index) { @fight(index) }
   @move_piglets(came_from)
   @share_stop()
+
+  // For the proof: only a hunter that she charged has changed so far, and it's still leaving.
+  spec waiting = @hunters
+  prove every i in 0..waiting.size {
+    waiting[i] == (old @hunters)[i] or waiting[i].mood == :retreating(16)
+  }
+
   @move_hunters()
+  prove every i in 0..waiting.size { waiting[i] == (old @hunters)[i] or not @hunters[i].is_idle() }
+  prove if @ending is none {
+    every i in 0..@hunters.size {
+      if @hunters[i].is_idle() {
+        @is_blind((old @hunters)[i]) and @hunters[i] == (old @hunters)[i].left_alone(@land)
+      }
+    }
+  }
+
   if @ending is none and @sightings.is_empty() { @ending = :no_piglets }
   if @ending is none and @steps_taken >= @daylight {
     @ending = if @mother == @burrow { :in_burrow } else { :benighted }
@@ -131,6 +178,8 @@ fn Day.huddle(self) -> List<Name> {
 }
 
 fn Day.share_stop(edit self) {
+  claim identical(self, Day { ..old self, fed: @fed, watered: @watered, ending: @ending })
+
   huddle = @huddle()
   match @land.at(@mother) {
     :roots => @fed.extend(huddle)
@@ -146,6 +195,9 @@ fn Day.share_stop(edit self) {
 }
 
 fn Day.move_piglets(edit self, came_from: Cell) {
+  claim identical(self, Day { ..old self, piglets: @piglets, sightings: @sightings })
+  claim @piglets == line.advanced(old @piglets, @land, @mother, came_from, @tail)
+
   line.advance(edit @piglets, @land, @mother, came_from, @tail)
   for piglet in @piglets.filter(piglet => @can_see(piglet)) {
     @sightings[piglet.name] = Sighting { at: piglet.at, step: @steps_taken }
@@ -153,17 +205,66 @@ fn Day.move_piglets(edit self, came_from: Cell) {
 }
 
 fn Day.move_hunters(edit self) {
-  for index in 0..@hunters.size {
-    if @ending is not none { return }
-    (prey, eye) = (@prey(), @hunters[index].at)
-    pounce = @hunters[index].act(@land, prey) else continue
+  claim @has_same_setting(old self)
+  claim @has_lost_only_prey(old @piglets, old @hunters)
+  claim every i in 0..@hunters.size {
+    if (old @hunters)[i].mood == :retreating(16) { not @hunters[i].is_dangerous() }
+  }
 
-    // The mother shields any piglet that's on her own square.
-    if pounce == @mother { @fight(index) } else { @lose_piglet(index, eye, pounce) }
+  claim if @ending is none {
+    every i in 0..@hunters.size {
+      @is_quarry_fair(@hunters[i], (old @hunters)[i].at, old @piglets)
+    }
+  }
+
+  for index in 0..@hunters.size {
+    invariant @has_same_setting(old self)
+    invariant every i in index..@hunters.size { @hunters[i] == (old @hunters)[i] }
+    invariant every piglet in @piglets { (old @piglets).has(piglet) }
+    invariant every piglet in old @piglets {
+      @piglets.has(piglet)
+        or any i in 0..index { @could_take(piglet, (old @hunters)[i].at, @hunters[i].at) }
+    }
+
+    invariant every i in 0..index {
+      if @hunters[i].is_idle() {
+        @is_blind((old @hunters)[i]) and @hunters[i] == (old @hunters)[i].left_alone(@land)
+      }
+    }
+
+    if @ending is not none { return }
+    @move_hunter(index)
   }
 }
 
+fn Day.move_hunter(edit self, index: Size) {
+  require index < @hunters.size
+  spec eye_before = (old @hunters)[index].at
+  claim @has_same_setting(old self)
+  claim every i in 0..@hunters.size { i == index or @hunters[i] == (old @hunters)[i] }
+  claim @is_quarry_fair(@hunters[index], eye_before, old @piglets)
+  claim every piglet in @piglets { (old @piglets).has(piglet) }
+  claim every piglet in old @piglets {
+    @piglets.has(piglet) or @could_take(piglet, eye_before, @hunters[index].at)
+  }
+
+  claim if @hunters[index].is_idle() {
+    @is_blind((old @hunters)[index]) and @hunters[index] == (old @hunters)[index].left_alone(@land)
+  }
+
+  (prey, eye) = (@prey(), @hunters[index].at)
+  pounce = @hunters[index].act(@land, prey) else return
+
+  // The mother shields any piglet that's on her own square.
+  if pounce == @mother { @fight(index) } else { @lose_piglet(index, eye, pounce) }
+}
+
 fn Day.prey(self) -> List<Prey> {
+  // The hunters are shown every warthog, each with its own tail.
+  claim result.size == @piglets.size + 1
+  claim every i, piglet in @piglets { result[i] == Prey { at: piglet.at, tail: @tail_of(piglet) } }
+  claim result[@piglets.size] == Prey { at: @mother, tail: @tail }
+
   var prey = @piglets.map(piglet => Prey { at: piglet.at, tail: piglet.tail(@tail) })
   prey.push(Prey { at: @mother, tail: @tail })
   prey

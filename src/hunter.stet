@@ -147,6 +147,16 @@ pub fn Hunter.ignores_the_unseen(self, land: Land, prey: [Prey]) -> Bool {
   with_all.act(land, prey) == with_seen.act(land, in_sight) and with_all == with_seen
 }
 
+// The hunter after a step with no warthogs about, for claims to name.
+pub fn Hunter.left_alone(self, land: Land) -> Hunter {
+  var hunter = copy self
+  _ = hunter.act(land, [])
+  hunter
+}
+
+// Whether it's neither after a warthog nor leaving one.
+pub spec fn Hunter.is_idle(self) -> Bool { @quarry() is none and @is_dangerous() }
+
 spec fn Hunter.has_beat_of(self, other: Hunter) -> Bool {
   (@heading_for, @came_from) == (other.heading_for, other.came_from)
     or (@heading_for, @came_from) == (other.came_from, other.heading_for)
@@ -155,7 +165,7 @@ spec fn Hunter.has_beat_of(self, other: Hunter) -> Bool {
 // Sends it off to the further end of its beat, after a kill or a beating.
 pub fn Hunter.retreat(edit self) {
   claim @at == old @at and @species == old @species and @has_beat_of(old self)
-  claim not @is_dangerous() and @at.steps_to(@heading_for) >= @at.steps_to(@came_from)
+  claim @mood == :retreating(16) and @at.steps_to(@heading_for) >= @at.steps_to(@came_from)
 
   if @at.steps_to(@came_from) > @at.steps_to(@heading_for) { @turn_around() }
   @mood = :retreating(retreat_steps)

@@ -69,6 +69,19 @@ pub fn advance(edit piglets: [Piglet], land: Land, mother: Cell, came_from: Cell
   }
 }
 
+// The piglets as `advance` would leave them, for claims to name.
+pub fn advanced(
+  piglets: [Piglet],
+  land: Land,
+  mother: Cell,
+  came_from: Cell,
+  tail: Tail,
+) -> List<Piglet> {
+  var moved = copy piglets
+  advance(edit moved, land, mother, came_from, tail)
+  moved
+}
+
 // Of the piglets that see a tail in the line, the nearest is the next to join it. A file grows from
 // its end, and a huddle from the mother, so that a latecomer takes nobody's place.
 fn next_to_join(

@@ -45,8 +45,6 @@ pub fn sees(land: Land, eye: Cell, target: Cell, tail: Tail) -> Bool {
     if ground is :long_grass { grass += 1 }
   }
 
-  prove grass == grass_in_the_way(land, eye, target)
-  prove length == span(eye, target)
   match tail {
     :lowered => grass == 0
     // The grass covers `grass / length` of the distance.

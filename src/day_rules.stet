@@ -1,0 +1,62 @@
+// The terms in which a day's claims are written. None of this runs.
+part of day
+
+// The mother can always wait, and can walk anywhere but into thorns, off the map, or into a fight
+// that she has no strength for.
+pub spec fn Day.allows(self, move: Move) -> Bool {
+  if @ending is not none { return false }
+  :walk(direction) = move else return true
+  to = @mother.neighbor(direction) else return false
+  @land.at(to) is not :thorns
+    and (@strength > 0 or every hunter in @hunters { hunter.at != to or not hunter.is_dangerous() })
+}
+
+// A piglet in the line holds its tail as its mother does, and one on its own keeps low.
+pub spec fn Day.tail_of(self, piglet: Piglet) -> Tail {
+  if piglet.place_in_line is none { :lowered } else { @tail }
+}
+
+pub spec fn Day.is_in_view(self, eye: Cell, piglet: Piglet) -> Bool {
+  sight.sees(@land, eye, piglet.at, @tail_of(piglet))
+}
+
+// What stays the same while the hunters take their turns.
+spec fn Day.has_same_setting(self, before: Day) -> Bool {
+  @land == before.land
+    and @mother == before.mother
+    and @tail == before.tail
+    and @steps_taken == before.steps_taken
+    and @hunters.size == before.hunters.size
+}
+
+// Whether the hunter's quarry, if it has one, is the mother or one of `piglets`, and shows from
+// `eye`.
+pub spec fn Day.is_quarry_fair(self, hunter: Hunter, eye: Cell, piglets: [Piglet]) -> Bool {
+  cell = hunter.quarry() else return true
+  (cell == @mother and sight.sees(@land, eye, @mother, @tail))
+    or any piglet in piglets { piglet.at == cell and @is_in_view(eye, piglet) }
+}
+
+// Whether a hunter is retreating, or else sees none of the warthogs.
+pub spec fn Day.is_blind(self, hunter: Hunter) -> Bool {
+  not hunter.is_dangerous()
+    or (not sight.sees(@land, hunter.at, @mother, @tail)
+      and every piglet in @piglets { not @is_in_view(hunter.at, piglet) })
+}
+
+// Whether a hunter that went from `eye` to `end` saw the piglet and reached it, away from its
+// mother.
+pub spec fn Day.could_take(self, piglet: Piglet, eye: Cell, end: Cell) -> Bool {
+  @is_in_view(eye, piglet) and end == piglet.at and end != @mother
+}
+
+// Whether the day's piglets are `piglets`, less some that the hunters could take. `hunters` has
+// them as they were before their turns.
+pub spec fn Day.has_lost_only_prey(self, piglets: [Piglet], hunters: [Hunter]) -> Bool {
+  hunters.size == @hunters.size
+    and every piglet in @piglets { piglets.has(piglet) }
+    and every piglet in piglets {
+      @piglets.has(piglet)
+        or any i in 0..hunters.size { @could_take(piglet, hunters[i].at, @hunters[i].at) }
+    }
+}
