@@ -112,6 +112,17 @@ pub fn Day.play(edit self, move: Move, tail: Tail) {
     }
   }
 
+  // She learns nothing about a piglet that's out of her sight: not its place, its meals or its
+  // death. So a kill that she didn't see can't end the day.
+  claim if (old self).allows(move)
+      and line.advanced(old @piglets, @land, @mother, old @mother, tail) returns moved {
+    @remembers_only_the_seen(moved, old @sightings)
+      and @names_only_the_seen(moved, [])
+      and @feeds_only_the_seen(moved, old self)
+  }
+
+  claim if old @ending is none and @ending == :no_piglets { @sightings.is_empty() }
+
   if @ending is not none { return }
   came_from = @mother
   to = if move is :walk(direction) {
@@ -179,6 +190,8 @@ fn Day.huddle(self) -> List<Name> {
 
 fn Day.share_stop(edit self) {
   claim identical(self, Day { ..old self, fed: @fed, watered: @watered, ending: @ending })
+  claim @feeds_only_the_seen(@piglets, old self)
+  claim @ending == old @ending or @ending == :in_burrow
 
   huddle = @huddle()
   match @land.at(@mother) {
@@ -198,8 +211,21 @@ fn Day.move_piglets(edit self, came_from: Cell) {
   claim identical(self, Day { ..old self, piglets: @piglets, sightings: @sightings })
   claim @piglets == line.advanced(old @piglets, @land, @mother, came_from, @tail)
 
+  // She notes every piglet that she sees, and no other.
+  claim @remembers_only_the_seen(@piglets, old @sightings)
+  claim every piglet in @piglets {
+    if @is_in_view(@mother, piglet) {
+      @sightings.get(piglet.name) is some(sighting) and sighting.step == @steps_taken
+    }
+  }
+
   line.advance(edit @piglets, @land, @mother, came_from, @tail)
-  for piglet in @piglets.filter(piglet => @can_see(piglet)) {
+  in_sight = @piglets.filter(piglet => @can_see(piglet))
+  for index, piglet in in_sight {
+    invariant every noted in in_sight[..index] {
+      @sightings.get(noted.name) is some(sighting) and sighting.step == @steps_taken
+    }
+
     @sightings[piglet.name] = Sighting { at: piglet.at, step: @steps_taken }
   }
 }
@@ -207,6 +233,9 @@ fn Day.move_piglets(edit self, came_from: Cell) {
 fn Day.move_hunters(edit self) {
   claim @has_same_setting(old self)
   claim @has_lost_only_prey(old @piglets, old @hunters)
+  claim @remembers_only_the_seen(old @piglets, old @sightings)
+  claim @names_only_the_seen(old @piglets, old @news)
+  claim @ending == old @ending or @ending is some(:killed(_))
   claim every i in 0..@hunters.size {
     if (old @hunters)[i].mood == :retreating(16) { not @hunters[i].is_dangerous() }
   }
@@ -219,6 +248,9 @@ fn Day.move_hunters(edit self) {
 
   for index in 0..@hunters.size {
     invariant @has_same_setting(old self)
+    invariant @remembers_only_the_seen(old @piglets, old @sightings)
+    invariant @names_only_the_seen(old @piglets, old @news)
+    invariant @ending == old @ending or @ending is some(:killed(_))
     invariant every i in index..@hunters.size { @hunters[i] == (old @hunters)[i] }
     invariant every piglet in @piglets { (old @piglets).has(piglet) }
     invariant every piglet in old @piglets {
@@ -241,6 +273,8 @@ fn Day.move_hunter(edit self, index: Size) {
   require index < @hunters.size
   spec eye_before = (old @hunters)[index].at
   claim @has_same_setting(old self)
+  claim @remembers_only_the_seen(old @piglets, old @sightings)
+  claim @names_only_the_seen(old @piglets, old @news)
   claim every i in 0..@hunters.size { i == index or @hunters[i] == (old @hunters)[i] }
   claim @is_quarry_fair(@hunters[index], eye_before, old @piglets)
   claim every piglet in @piglets { (old @piglets).has(piglet) }
@@ -284,6 +318,14 @@ fn Day.fight(edit self, hunter_index: Size) {
 
 // The hunter takes a piglet that it saw from `eye`, and not one that's hiding on the same square.
 fn Day.lose_piglet(edit self, hunter_index: Size, eye: Cell, at: Cell) {
+  // One piglet dies. If she sees it she knows which, and otherwise she only hears a squeal.
+  claim any i, victim in old @piglets {
+    @piglets == (old @piglets).without(i)
+      and victim.at == at
+      and @is_in_view(eye, victim)
+      and @is_told_of_kill(victim, (old @hunters)[hunter_index].species, old self)
+  }
+
   index = @piglets.find_where(piglet => piglet.at == at and @is_seen_from(eye, piglet))
     else panic("a hunter pounces on a warthog that it saw")
   victim = @piglets.remove(index)

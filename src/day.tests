@@ -66,6 +66,13 @@ test "of a kill that's out of sight, she only hears a squeal" {
   expect day.piglets.size == 4 and day.sightings.size == 5
 }
 
+test "a piglet that's following isn't named if it's killed too far back to be seen" {
+  var day = on_the_march()
+  day.hunters = [Hunter { ..lurker(at(9, 8)), mood: :searching(3) }]
+  walk(edit day, "e", :raised)
+  expect day.kills[0].victim is :dash and day.news == [:heard_squeal] and day.sightings.has(:dash)
+}
+
 test "of two piglets on one square, a hunter takes the one that it saw" {
   var day = day_in_long_grass()
   day.land = land_of(["", "", "#'#", "", "", "''.#"])
@@ -182,4 +189,12 @@ test "the day ends if she sees her last piglet killed" {
   day.hunters = [lurker(at(2, 7))]
   walk(edit day, "..", :raised)
   expect day.ending == :no_piglets
+}
+
+test "the day goes on if her last piglet is killed out of sight" {
+  var day = day_in_long_grass([:fig])
+  day.piglets[0].at = at(20, 8)
+  day.hunters = [lurker(at(21, 8))]
+  walk(edit day, "...", :raised)
+  expect day.piglets.is_empty() and day.ending is none
 }

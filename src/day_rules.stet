@@ -27,6 +27,7 @@ spec fn Day.has_same_setting(self, before: Day) -> Bool {
     and @tail == before.tail
     and @steps_taken == before.steps_taken
     and @hunters.size == before.hunters.size
+    and identical((@fed, @watered), (before.fed, before.watered))
 }
 
 // Whether the hunter's quarry, if it has one, is the mother or one of `piglets`, and shows from
@@ -58,5 +59,52 @@ pub spec fn Day.has_lost_only_prey(self, piglets: [Piglet], hunters: [Hunter]) -
     and every piglet in piglets {
       @piglets.has(piglet)
         or any i in 0..hunters.size { @could_take(piglet, hunters[i].at, @hunters[i].at) }
+    }
+}
+
+// Whether the mother sees one of `piglets` that has this name.
+pub spec fn Day.sees_named(self, piglets: [Piglet], name: Name) -> Bool {
+  any piglet in piglets { piglet.name == name and @is_in_view(@mother, piglet) }
+}
+
+// Whether each sighting is as it was, unless she sees that piglet. Then it may be of here and now,
+// or be dropped.
+pub spec fn Day.remembers_only_the_seen(
+  self,
+  piglets: [Piglet],
+  earlier: Map<Name, Sighting>,
+) -> Bool {
+  every name: Name {
+    @sightings.get(name) == earlier.get(name) or any piglet in piglets {
+      piglet.name == name and @is_in_view(@mother, piglet) and match @sightings.get(name) {
+        some(sighting) => sighting.at == piglet.at and sighting.step == @steps_taken
+        none => true
+      }
+    }
+  }
+}
+
+// Whether the news, apart from what's in `earlier`, names only piglets that she sees.
+pub spec fn Day.names_only_the_seen(self, piglets: [Piglet], earlier: [News]) -> Bool {
+  every item in @news {
+    if item is :saw_kill(name, _) { earlier.has(item) or @sees_named(piglets, name) }
+  }
+}
+
+// Whether only piglets that she sees have eaten or drunk since `before`.
+pub spec fn Day.feeds_only_the_seen(self, piglets: [Piglet], before: Day) -> Bool {
+  every name: Name {
+    (@fed.has(name) == before.fed.has(name) and @watered.has(name) == before.watered.has(name))
+      or @sees_named(piglets, name)
+  }
+}
+
+// Whether a kill is on record, and the mother has learned just what she saw or heard of it.
+spec fn Day.is_told_of_kill(self, victim: Piglet, species: Species, before: Day) -> Bool {
+  @kills == before.kills + [Kill { victim: victim.name, at: victim.at, species }]
+    and if @is_in_view(@mother, victim) {
+      @news == before.news + [:saw_kill(victim.name, species)] and not @sightings.has(victim.name)
+    } else {
+      @news == before.news + [:heard_squeal] and identical(@sightings, before.sightings)
     }
 }

@@ -29,6 +29,15 @@ test "a missing piglet is remembered where it was seen, and not where it is" {
     == [MissingPiglet { name: :rue, last_seen: at(10, 8), steps_ago: 3 }]
 }
 
+test "the mark of a piglet that's following out of sight stays where she last saw it" {
+  var day = day_in_long_grass()
+  walk(edit day, "eeeeeeee", :raised)
+  [mark] = Outlook.new(day).missing else panic("the last of the file is out of sight")
+  walk(edit day, "eee", :raised)
+  expect day.piglets.all(piglet => piglet.is_following())
+  expect Outlook.new(day).missing == [MissingPiglet { ..mark, steps_ago: mark.steps_ago + 3 }]
+}
+
 test "a hunter is seen from the next square, and heard from twelve" {
   var day = day_in_long_grass()
   day.hunters = [lurker(at(6, 8)), lurker(at(17, 8)), lurker(at(18, 8))]

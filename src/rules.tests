@@ -3,10 +3,11 @@ import random { Rng }
 import extra/term_ui as ui
 import extra/tui
 import ./app { App }
-import ./day { Day, Move }
+import ./day { Day, Move, News }
 import ./grid { Cell, Direction }
 import ./helpers { move_toward, stops, tangle }
 import ./journey { Journey }
+import ./outlook { MissingPiglet, Outlook, SeenPiglet }
 import ./piglet { Name, Piglet }
 import ./savanna { Savanna }
 import ./sight { Tail }
@@ -180,6 +181,48 @@ test "a hunter goes after a warthog just when it sees one, by that warthog's own
         expect after.hunters[index] == alone
       }
     }
+  })
+}
+
+test "the mother knows just what she has seen and heard" (seed: Int, stretches: List<Stretch>) {
+  // Her diary: where and on which step she last saw each piglet that she believes alive.
+  var diary = Map<Name, (Cell, Int)>(), squeals = 0
+  play(seed, stretches, (before, after) => {
+    if before.steps_taken == 0 {
+      diary = Map.of(before.piglets, piglet => (piglet.name, (piglet.at, 0)))
+      squeals = 0
+    }
+
+    seen = piglets_at_large(before, after).filter(piglet => after.shows(piglet, after.mother))
+    for piglet in seen { diary[piglet.name] = (piglet.at, after.steps_taken) }
+
+    var deaths = List<News>()
+    for kill in after.kills[before.kills.size..] {
+      if seen.any(piglet => piglet.name == kill.victim) {
+        _ = diary.swap_remove(kill.victim)
+        deaths.push(:saw_kill(kill.victim, kill.species))
+      } else {
+        squeals += 1
+        deaths.push(:heard_squeal)
+      }
+    }
+
+    known = Outlook.new(after)
+    expect known.news.filter(item => item is not :drove_off(_)) == deaths
+    expect known.squeals == squeals
+    expect known.in_sight
+      == seen.filter(piglet => diary.has(piglet.name)).map(piglet => SeenPiglet {
+        name: piglet.name,
+        at: piglet.at,
+        tail: if piglet.place_in_line is none { :lowered } else { after.tail },
+        is_following: piglet.place_in_line is not none,
+      })
+
+    expect known.missing == Name.all.filter_map(name => {
+      (last_seen, step) = try diary.get(name)
+      if step == after.steps_taken { return none }
+      some(MissingPiglet { name, last_seen, steps_ago: after.steps_taken - step })
+    })
   })
 }
 
