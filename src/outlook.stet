@@ -1,10 +1,10 @@
 // What the mother knows. The screen is drawn from this alone, so that it can't give away a piglet
 // that's out of her sight.
-import ./day { Day, News, Strength }
+import ./day { Day, Kill, News, Strength }
 import ./grid { Cell, Direction }
 import ./hunter { Hunter, Mood, Species }
 import ./land { Land }
-import ./piglet { Name }
+import ./piglet { Name, Piglet }
 import ./sight { Tail }
 
 // She hears a hunter this far off, as a squared distance. It's further than anything can see.
@@ -50,7 +50,34 @@ pub fn Outlook.new(day: Day) -> Outlook {
     sight.sees(day.land, day.mother, piglet.at, piglet.tail(day.tail))
   })
 
-  in_sight = day.piglets.filter(piglet => day.can_see(piglet)).map(piglet => SeenPiglet {
+  // Each of them is shown as it is, and no other.
+  claim every shown in result.in_sight {
+    any piglet in day.piglets {
+      day.is_in_view(day.mother, piglet)
+        and shown == SeenPiglet {
+          name: piglet.name,
+          at: piglet.at,
+          tail: day.tail_of(piglet),
+          is_following: piglet.place_in_line is not none,
+        }
+    }
+  }
+
+  piece_together(day, seen_piglets(day), unseen_kills(day))
+}
+
+fn seen_piglets(day: Day) -> List<Piglet> {
+  claim result == day.piglets.filter(piglet => day.is_in_view(day.mother, piglet))
+
+  day.piglets.filter(piglet => day.can_see(piglet))
+}
+
+// She forgets a piglet that she saw killed, so those that she still remembers died unseen.
+fn unseen_kills(day: Day) -> Size { day.kills.count(kill => day.sightings.has(kill.victim)) }
+
+// This mustn't read the day's piglets or kills, which `hides_the_unseen` would notice.
+fn piece_together(day: Day, seen: [Piglet], squeals: Size) -> Outlook {
+  in_sight = seen.map(piglet => SeenPiglet {
     name: piglet.name,
     at: piglet.at,
     tail: piglet.tail(day.tail),
@@ -58,7 +85,7 @@ pub fn Outlook.new(day: Day) -> Outlook {
   })
 
   missing = day.sightings.filter_map((name, sighting) => {
-    if in_sight.any(seen => seen.name == name) { return none }
+    if in_sight.any(piglet => piglet.name == name) { return none }
     some(MissingPiglet { name, last_seen: sighting.at, steps_ago: day.steps_taken - sighting.step })
   })
 
@@ -75,8 +102,22 @@ pub fn Outlook.new(day: Day) -> Outlook {
     missing,
     threats: day.hunters.filter_map(hunter => notice(day, hunter)),
     news: day.news,
-    squeals: day.kills.count(kill => day.sightings.has(kill.victim)),
+    squeals,
   }
+}
+
+// Two days look the same to her if they differ only in the piglets that she can't see, and in which
+// of the missing were killed, where and by what. Nothing calls this: its claim is the proof.
+pub fn hides_the_unseen(day: Day, piglets: List<Piglet>, kills: List<Kill>) -> ProofOnly<Bool> {
+  claim result
+
+  other = Day { ..day, piglets, kills }
+  if seen_piglets(other) != seen_piglets(day) or unseen_kills(other) != unseen_kills(day) {
+    return proof_only(true)
+  }
+
+  (known, other_known) = (Outlook.new(day), Outlook.new(other))
+  proof_only(identical(known, other_known))
 }
 
 // Hearing only reaches so far from her, so a hunter may find a piglet that she has left behind

@@ -2,7 +2,7 @@
 import random { Rng }
 import extra/term_ui as ui
 import extra/tui
-import ./app { App }
+import ./app { App, Overlay }
 import ./day { Day, Move, News }
 import ./grid { Cell, Direction }
 import ./helpers { move_toward, stops, tangle }
@@ -226,8 +226,8 @@ test "the mother knows just what she has seen and heard" (seed: Int, stretches: 
   })
 }
 
-fn screen(today: Day) -> List<List<tui.Run>> {
-  var state = App { journey: Journey { seed: 1, day_number: 1, today } }
+fn screen(today: Day, overlay: Overlay? = none) -> List<List<tui.Run>> {
+  var state = App { journey: Journey { seed: 1, day_number: 1, today }, overlay }
   var session = ui.Session.new((80, 24))
   session.render((edit provider) => with ui.View = edit provider { view.show(edit state) }).runs()
 }
@@ -245,6 +245,32 @@ test "the screen is the same wherever the unseen piglets are" (
     }
 
     expect screen(moved) == screen(after)
+  })
+}
+
+test "the screen is the same whoever squealed, and counts only the piglets in sight" (
+  seed: Int,
+  stretches: List<Stretch>,
+) {
+  play(seed, stretches, (_, after) => {
+    if after.ending is not none or not after.news.has(:heard_squeal) { return }
+
+    // In the other day, the last of the dead lives, and another that's out of sight died instead.
+    var other = copy after
+    edit kill =
+      other.kills.last_where(kill => after.sightings.has(kill.victim)) else panic("it squealed")
+    (kill.at, kill.species) =
+      (helpers.at(39, 16), if kill.species is :hyena { :leopard } else { :hyena })
+    if edit other.piglets.first_where(piglet => not after.shows(piglet, after.mother))
+        is some(piglet) {
+      swap(edit piglet.name, edit kill.victim)
+    }
+
+    shown = screen(after)
+    expect screen(other) == shown
+    expect screen(other, :confirm_turn_in) == screen(after, :confirm_turn_in)
+    count = after.piglets.count(piglet => after.shows(piglet, after.mother))
+    expect shown[0].map(run => run.text).join("").contains("Head count {count} of")
   })
 }
 

@@ -40,6 +40,13 @@ test "the screen counts and draws only the piglets in sight" {
   expect scattered.contains("r?") and not scattered.contains("R_")
 }
 
+test "the head count includes a piglet that's in sight and on its own" {
+  var state = in_long_grass()
+  state.journey.today = day_in_long_grass([:fig])
+  screen = screen_after(edit state, "ddd .")
+  expect screen.contains("Head count 1 of 1") and screen.contains("on its own")
+}
+
 test "a hunter shows as a rustle, which turns on a raised tail" {
   var state = in_long_grass()
   state.journey.today.hunters = [lurker(at(11, 8))]
