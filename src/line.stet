@@ -28,6 +28,12 @@ pub fn advance(edit piglets: [Piglet], land: Land, mother: Cell, came_from: Cell
     }
   }
 
+  // Any other acts on its nature, once, as if there were nobody else about.
+  claim every i in 0..piglets.size {
+    piglets[i].name == (old piglets)[i].name
+      and (piglets[i].is_following() or piglets[i] == (old piglets)[i].left_alone(land))
+  }
+
   formation: Formation = if mother == came_from { :huddle } else { :file }
 
   // For the proof, `order` lists the piglets in the line, by their positions in `piglets`.
@@ -54,9 +60,11 @@ pub fn advance(edit piglets: [Piglet], land: Land, mother: Cell, came_from: Cell
           and line[place].seen_at == before[i].at
           and any k in 0..place { can_follow(land, before[i].at, line[k].seen_at, tail) }
       } else {
-        piglets[i].at == before[i].at
+        piglets[i] == Piglet { ..before[i], place_in_line: none }
       }
     }
+
+    invariant every i in 0..piglets.size { piglets[i].name == before[i].name }
 
     stood_at = piglets[index].at
     piglets[index].follow(land, line, tail, formation)

@@ -69,7 +69,25 @@ pub fn can_follow(land: Land, eye: Cell, leader: Cell, tail: Tail) -> Bool {
 // Takes a step after one of the tails in `line`, which begins with the mother's.
 pub fn Piglet.follow(edit self, land: Land, line: [Leader], tail: Tail, formation: Formation) {
   require line.any(leader => can_follow(land, @at, leader.seen_at, tail))
-  claim @place_in_line == line.size and @name == old @name
+  claim @place_in_line == line.size and @name == old @name and @steps_retraced == 0
+
+  // It trots after a tail that it could see, and not after any other in the line.
+  claim any leader in line {
+    can_follow(land, old @at, leader.seen_at, tail)
+      and @at == step_after(
+        land,
+        step_after(land, old @at, leader, line, formation),
+        leader,
+        line,
+        formation,
+      )
+  }
+
+  // What it remembers is a tail that it saw, either before its step or after it.
+  claim any leader in line {
+    (@last_sighting == leader.seen_at and can_follow(land, old @at, leader.seen_at, tail))
+      or (@last_sighting == leader.at and can_follow(land, @at, leader.at, tail))
+  }
 
   in_sight = line.filter(leader => can_follow(land, @at, leader.seen_at, tail))
   leader = if formation is :file { in_sight[in_sight.size - 1] } else { in_sight[0] }
@@ -112,6 +130,13 @@ pub fn Piglet.act_alone(edit self, land: Land) {
     }
     :heads_for_last_sighting => @at = land.step_toward(@at, @last_sighting)
   }
+}
+
+// The piglet after a step out of the line, for claims to name.
+pub fn Piglet.left_alone(self, land: Land) -> Piglet {
+  var piglet = Piglet { ..self, place_in_line: none }
+  piglet.act_alone(land)
+  piglet
 }
 
 // Heads for the nearest free square beside the leader, going around the rest of the line.
