@@ -57,6 +57,12 @@ pub data Day {
 
 // The day begins with the piglets huddled around their mother.
 pub fn Day.new(place: Savanna, litter: [Name], strength: Strength) -> Day {
+  claim if every cell: Cell {
+    not cell.touches(place.start) or place.land.is_walkable(cell)
+  } {
+    result.has_true_footprints()
+  }
+
   var huddle = grid.all_cells.filter(cell => cell.touches(place.start) and cell != place.start)
   huddle.sort_by(cell => cell.x)
   piglets = List.filled_by(litter.size, i => Piglet.new(litter[i], huddle[i]))
@@ -122,6 +128,15 @@ pub fn Day.play(edit self, move: Move, tail: Tail) {
   }
 
   claim if old @ending is none and @ending == :no_piglets { @sightings.is_empty() }
+
+  // Nobody outruns their pace, or goes through thorns.
+  claim @land.can_walk(old @mother, @mother, 1)
+  claim every i in 0..@hunters.size { @hunters[i].has_walked_from((old @hunters)[i], @land) }
+  claim if (old self).allows(move) and (old self).has_true_footprints() {
+    every piglet in @piglets {
+      any before in old @piglets { piglet.has_walked_from(before, @land) }
+    }
+  }
 
   if @ending is not none { return }
   came_from = @mother
@@ -233,6 +248,7 @@ fn Day.move_piglets(edit self, came_from: Cell) {
 fn Day.move_hunters(edit self) {
   claim @has_same_setting(old self)
   claim @has_lost_only_prey(old @piglets, old @hunters)
+  claim every i in 0..@hunters.size { @hunters[i].has_walked_from((old @hunters)[i], @land) }
   claim @remembers_only_the_seen(old @piglets, old @sightings)
   claim @names_only_the_seen(old @piglets, old @news)
   claim @ending == old @ending or @ending is some(:killed(_))
@@ -276,6 +292,7 @@ fn Day.move_hunter(edit self, index: Size) {
   claim @remembers_only_the_seen(old @piglets, old @sightings)
   claim @names_only_the_seen(old @piglets, old @news)
   claim every i in 0..@hunters.size { i == index or @hunters[i] == (old @hunters)[i] }
+  claim @hunters[index].has_walked_from((old @hunters)[index], @land)
   claim @is_quarry_fair(@hunters[index], eye_before, old @piglets)
   claim every piglet in @piglets { (old @piglets).has(piglet) }
   claim every piglet in old @piglets {

@@ -20,6 +20,11 @@ pub spec fn Day.is_in_view(self, eye: Cell, piglet: Piglet) -> Bool {
   sight.sees(@land, eye, piglet.at, @tail_of(piglet))
 }
 
+// This is true at dawn, and each step keeps it so.
+pub spec fn Day.has_true_footprints(self) -> Bool {
+  every piglet in @piglets { piglet.has_true_footprints(@land) }
+}
+
 // What stays the same while the hunters take their turns.
 spec fn Day.has_same_setting(self, before: Day) -> Bool {
   @land == before.land

@@ -108,6 +108,9 @@ pub fn Hunter.act(edit self, land: Land, prey: [Prey]) -> Cell? {
   claim if @mood is :stalking(cell) { old @mood == :chasing(cell) or old @mood == :stalking(cell) }
   claim @species == old @species and @has_beat_of(old self)
 
+  // It never outruns its pace, or goes through thorns.
+  claim @has_walked_from(old self, land)
+
   if @is_dangerous() and nearest_in_sight(land, @at, prey) is some(quarry) {
     return @hunt(land, quarry)
   }
@@ -156,6 +159,12 @@ pub fn Hunter.left_alone(self, land: Land) -> Hunter {
 
 // Whether it's neither after a warthog nor leaving one.
 pub spec fn Hunter.is_idle(self) -> Bool { @quarry() is none and @is_dangerous() }
+
+// The paces are written out, so that a change to the table is noticed.
+pub spec fn Hunter.has_walked_from(self, before: Hunter, land: Land) -> Bool {
+  @species == before.species
+    and land.can_walk(before.at, @at, if @species is :cheetah { 3 } else { 2 })
+}
 
 spec fn Hunter.has_beat_of(self, other: Hunter) -> Bool {
   (@heading_for, @came_from) == (other.heading_for, other.came_from)

@@ -64,7 +64,31 @@ pub fn Land.step_toward(self, from: Cell, goal: Cell) -> Cell {
 
 // Returns where an animal is after this many steps toward `goal`.
 pub fn Land.walk_toward(self, from: Cell, goal: Cell, steps: Size) -> Cell {
+  claim @can_walk(from, result, steps)
+
   var here = from
-  for _ in 0..steps { here = @step_toward(here, goal) }
+  for taken in 0..steps {
+    invariant @can_walk(from, here, taken)
+
+    here = @step_toward(here, goal)
+  }
+
   here
+}
+
+// Whether `to` is beside `from`, and clear of thorns.
+pub spec fn Land.is_step(self, from: Cell, to: Cell) -> Bool {
+  to.steps_to(from) == 1 and @at(to) is not :thorns
+}
+
+// Whether an animal can get from one cell to another in this many steps, or fewer.
+pub spec fn Land.can_walk(self, from: Cell, to: Cell, steps: Int) -> Bool {
+  claim if from == to { result }
+  claim if result {
+    from == to or (from.steps_to(to) <= steps and @at(to) is not :thorns)
+  }
+
+  if steps <= 0 { return from == to }
+  @can_walk(from, to, steps - 1)
+    or any via: Cell { @can_walk(from, via, steps - 1) and @is_step(via, to) }
 }

@@ -34,6 +34,13 @@ pub fn advance(edit piglets: [Piglet], land: Land, mother: Cell, came_from: Cell
       and (piglets[i].is_following() or piglets[i] == (old piglets)[i].left_alone(land))
   }
 
+  // Nobody outruns their pace, or goes through thorns.
+  claim every i in 0..piglets.size {
+    if (old piglets)[i].has_true_footprints(land) {
+      piglets[i].has_walked_from((old piglets)[i], land)
+    }
+  }
+
   formation: Formation = if mother == came_from { :huddle } else { :file }
 
   // For the proof, `order` lists the piglets in the line, by their positions in `piglets`.
@@ -65,6 +72,11 @@ pub fn advance(edit piglets: [Piglet], land: Land, mother: Cell, came_from: Cell
     }
 
     invariant every i in 0..piglets.size { piglets[i].name == before[i].name }
+    invariant every i in 0..piglets.size {
+      if piglets[i].is_following() and before[i].has_true_footprints(land) {
+        piglets[i].has_walked_from(before[i], land)
+      }
+    }
 
     stood_at = piglets[index].at
     piglets[index].follow(land, line, tail, formation)

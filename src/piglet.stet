@@ -89,6 +89,10 @@ pub fn Piglet.follow(edit self, land: Land, line: [Leader], tail: Tail, formatio
       or (@last_sighting == leader.at and can_follow(land, @at, leader.at, tail))
   }
 
+  // It covers two squares at most, clear of thorns, and leaves a footprint on each that it leaves.
+  claim land.can_walk(old @at, @at, 2)
+  claim if (old self).has_true_footprints(land) { @has_true_footprints(land) }
+
   in_sight = line.filter(leader => can_follow(land, @at, leader.seen_at, tail))
   leader = if formation is :file { in_sight[in_sight.size - 1] } else { in_sight[0] }
   for _ in 0..trotting_pace {
@@ -122,6 +126,10 @@ pub fn Piglet.act_alone(edit self, land: Land) {
       == Piglet { ..old self, at: land.step_toward(old @at, old @last_sighting) }
   }
 
+  claim if (old self).has_true_footprints(land) {
+    land.can_walk(old @at, @at, 1) and @has_true_footprints(land)
+  }
+
   match @name.nature {
     :freezes => {}
     :backtracks(limit) => if @steps_retraced < limit and @footprints.pop() is some(footprint) {
@@ -130,6 +138,21 @@ pub fn Piglet.act_alone(edit self, land: Land) {
     }
     :heads_for_last_sighting => @at = land.step_toward(@at, @last_sighting)
   }
+}
+
+// Whether a backtracker's footprints are a way back from where it is, a square at a time and clear
+// of thorns. The other piglets never use theirs.
+pub spec fn Piglet.has_true_footprints(self, land: Land) -> Bool {
+  trail = @footprints + [@at]
+  @name.nature is not :backtracks(_)
+    or (land.is_walkable(@at) and every i in 1..trail.size { land.is_step(trail[i], trail[i - 1]) })
+}
+
+// Whether the piglet has come from `before` at its own pace, and can go back the same way.
+pub spec fn Piglet.has_walked_from(self, before: Piglet, land: Land) -> Bool {
+  @name == before.name
+    and land.can_walk(before.at, @at, if @place_in_line is none { 1 } else { 2 })
+    and @has_true_footprints(land)
 }
 
 // The piglet after a step out of the line, for claims to name.
@@ -147,6 +170,8 @@ fn step_after(
   line: [Leader],
   formation: Formation,
 ) -> Cell {
+  claim result == from or land.is_step(from, result)
+
   var crowded = copy land
   for other in line { crowded.set(other.at, :thorns) }
   routes = crowded.routes_to(from)
