@@ -1,6 +1,8 @@
 // The ground, and where an animal can walk on it.
 import ./grid { Cell, Direction }
 
+part land_proofs
+
 pub type Ground = long_grass | short_grass | thorns | roots | water | burrow
 
 pub type Land { grounds: [Ground; grid.columns * grid.rows] }
@@ -27,12 +29,26 @@ pub type Routes { steps: [Size?; grid.columns * grid.rows] }
 pub fn Routes.steps_from(self, cell: Cell) -> Size? { @steps[cell.index()] }
 
 pub fn Land.routes_to(self, goal: Cell) -> Routes {
+  // `counts_a_walk` and `counts_the_shortest` show that this makes each count a shortest walk's.
+  claim result.is_right(goal, self)
+
   var routes = Routes { steps: [none; grid.columns * grid.rows] }
   var queue = Deque<(Cell, Size)>()
   routes.steps[goal.index()] = 0
   queue.push_back((goal, 0))
   while queue.pop_front() is some((cell, steps)) {
-    for direction in Direction.all {
+    invariant routes.leads_to(goal, self)
+    invariant routes.has_frontier(queue.items(), none, self)
+    invariant queue.size == 0 or routes.is_spreading(queue.items(), queue.items()[0].1)
+
+    for tried, direction in Direction.all {
+      invariant routes.leads_to(goal, self) and routes.steps_from(cell) == steps
+      invariant routes.has_frontier(queue.items(), cell, self)
+      invariant routes.is_spreading(queue.items(), steps)
+      invariant every way in Direction.all[..tried] {
+        if @step(cell, way) is some(next) { routes.steps_from(next) is not none }
+      }
+
       if @step(cell, direction) is some(next) and routes.steps_from(next) is none {
         routes.steps[next.index()] = steps + 1
         queue.push_back((next, steps + 1))
@@ -48,10 +64,31 @@ pub fn Land.routes_to(self, goal: Cell) -> Routes {
 pub fn Land.step_toward(self, from: Cell, goal: Cell) -> Cell {
   claim result == from or (result.steps_to(from) == 1 and @is_walkable(result))
 
+  // If there's a way there, this is a step along a shortest one.
+  claim if from != goal and @is_walkable(from) {
+    every steps: Size {
+      if @can_walk(from, goal, steps) { @can_walk(result, goal, steps - 1) }
+    }
+  }
+
+  claim if from == goal { result == from }
+
   if from == goal { return from }
   routes = @routes_to(goal)
   var best = from, best_rank: (Size, Size)? = none
-  for direction in Direction.all {
+  for tried, direction in Direction.all {
+    invariant if best_rank is some(rank) {
+      @is_step(from, best) and routes.steps_from(best) == rank.0
+    } else {
+      best == from
+    }
+
+    invariant every way in Direction.all[..tried] {
+      if @step(from, way) is some(next) and routes.steps_from(next) is some(steps) {
+        best_rank is some(rank) and rank.0 <= steps
+      }
+    }
+
     next = @step(from, direction) else continue
     steps = routes.steps_from(next) else continue
     rank = (steps, next.distance_squared(goal))
@@ -59,6 +96,7 @@ pub fn Land.step_toward(self, from: Cell, goal: Cell) -> Cell {
     (best, best_rank) = (next, rank)
   }
 
+  proof lowest_step_is_shortest(self, routes, from, goal, best)
   best
 }
 
