@@ -24,6 +24,19 @@ pub const all_cells: List<Cell> =
 // The cell's position in `all_cells`.
 pub fn Cell.index(self) -> Size { @y * columns + @x }
 
+// The build works this out, since a proof can't look inside a table as long as `all_cells`.
+const is_in_index_order: Bool = has_index_order(all_cells)
+
+fn has_index_order(cells: [Cell]) -> Bool {
+  cells.size == columns * rows and every i, cell in cells { cell.index() == i }
+}
+
+pub proof fn all_cells_are_in_index_order() {
+  claim all_cells.size == columns * rows and every i, cell in all_cells { cell.index() == i }
+
+  prove is_in_index_order
+}
+
 pub fn Cell.neighbor(self, direction: Direction) -> Cell? {
   cell_at(@x + direction.dx, @y + direction.dy)
 }

@@ -35,6 +35,19 @@ const shortest_beat = 24
 const lair_distance = 45
 
 pub fn generate(edit rng: Rng, species: [Species]) -> Savanna {
+  // Each stop is there, and a walk by way of them all leaves 90 steps of daylight. If thorns ever
+  // closed one off, `walk_length` would panic.
+  claim result.land.at(result.roots) is :roots
+    and result.land.at(result.water) is :water
+    and result.land.at(result.burrow) is :burrow
+  claim result.can_tour(result.roots, result.water, result.daylight - 90)
+    or result.can_tour(result.water, result.roots, result.daylight - 90)
+
+  // The family starts clear of thorns.
+  claim every cell: Cell {
+    not cell.touches(result.start) or result.land.is_walkable(cell)
+  }
+
   // One stop is in the north and one in the south, so that the way zigzags.
   is_north_first = rng.below(2) == 0
   first = stop_between(edit rng, 13, 15, is_north_first)
@@ -59,15 +72,31 @@ pub fn generate(edit rng: Rng, species: [Species]) -> Savanna {
     hunters.push(place_hunter(edit rng, land, kind, [roots, water, burrow]))
   }
 
-  daylight = walk_length(land, [start, first, second, burrow]) + spare_daylight
+  daylight = walk_length(land, start, first)
+    + walk_length(land, first, second)
+    + walk_length(land, second, burrow)
+    + spare_daylight
   Savanna { land, start, roots, water, burrow, daylight, hunters }
 }
 
-fn walk_length(land: Land, stops: [Cell]) -> Size {
-  var length = 0
-  for i in 1..stops.size {
-    length += land.routes_to(stops[i]).steps_from(stops[i - 1])
-      else panic("thorns close nothing off")
+// Whether the burrow can be reached from the start in this many steps, by way of two stops.
+pub spec fn Savanna.can_tour(self, first: Cell, second: Cell, steps: Int) -> Bool {
+  any outward: Size {
+    @land.can_walk(@start, first, outward) and any across: Size {
+      @land.can_walk(first, second, across)
+        and @land.can_walk(second, @burrow, steps - outward - across)
+        and outward + across <= steps
+    }
+  }
+}
+
+fn walk_length(country: Land, from: Cell, to: Cell) -> Size {
+  claim if country.is_walkable(to) { country.can_walk(from, to, result) }
+
+  routes = country.routes_to(to)
+  length = routes.steps_from(from) else panic("thorns close nothing off")
+  prove if country.is_walkable(to) { country.can_walk(from, to, length) } by {
+    land.counts_a_walk(country, routes, to, from, length)
   }
 
   length
@@ -104,7 +133,22 @@ fn graze_lawn(edit land: Land, edit rng: Rng) {
 }
 
 fn shorten_grass(edit land: Land, center: Cell, size: Int) {
-  for cell in grid.all_cells {
+  claim every cell: Cell {
+    land.at(cell)
+      == if cell.distance_squared(center) <= size { :short_grass } else { (old land).at(cell) }
+  }
+
+  proof grid.all_cells_are_in_index_order()
+  for done, cell in grid.all_cells {
+    invariant every other: Cell {
+      land.at(other)
+        == if other.index() < done and other.distance_squared(center) <= size {
+          :short_grass
+        } else {
+          (old land).at(other)
+        }
+    }
+
     if cell.distance_squared(center) <= size { land.set(cell, :short_grass) }
   }
 }

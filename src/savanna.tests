@@ -1,5 +1,5 @@
 import ./day { Day }
-import ./helpers { visit }
+import ./helpers { at, stops, visit }
 import ./piglet { Name }
 
 fn from_seed(seed: Int) -> Savanna {
@@ -11,6 +11,26 @@ test "thorns never close off any ground" (seed: Int) {
   Savanna { land, start, .. } = from_seed(seed)
   routes = land.routes_to(start)
   expect grid.all_cells.all(cell => land.is_walkable(cell) == (routes.steps_from(cell) is not none))
+}
+
+// This is why none is ever closed off, and a seed shows it far more often.
+test "no thicket touches another, even at a corner" (seed: Int) {
+  land = from_seed(seed).land
+  for cell in grid.all_cells.filter(cell => cell.x > 0 and cell.y > 0) {
+    (west, north) = (at(cell.x - 1, cell.y), at(cell.x, cell.y - 1))
+    corner = at(cell.x - 1, cell.y - 1)
+    expect (land.is_walkable(cell) or land.is_walkable(corner))
+      == (land.is_walkable(west) or land.is_walkable(north))
+  }
+}
+
+test "a day lasts 90 steps longer than the shortest walk from west to east" (seed: Int) {
+  Savanna { land, start, daylight, .. } = from_seed(seed)
+  way = [start] + stops(land)
+  expect way.size == 4
+  lengths =
+    List.filled_by(3, i => land.routes_to(way[i]).steps_from(way[i + 1]) else panic("it's open"))
+  expect daylight == lengths.sum() + 90
 }
 
 test "each stop is there, and most of the grass is long" (seed: Int) {
