@@ -37,6 +37,7 @@ pub fn Land.routes_to(self, goal: Cell) -> Routes {
   routes.steps[goal.index()] = 0
   queue.push_back((goal, 0))
   while queue.pop_front() is some((cell, steps)) {
+    // The counts so far are of real walks, and the queue holds the search's edge, nearest first.
     invariant routes.leads_to(goal, self)
     invariant routes.has_frontier(queue.items(), none, self)
     invariant queue.size == 0 or routes.is_spreading(queue.items(), queue.items()[0].1)

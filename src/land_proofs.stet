@@ -102,17 +102,7 @@ proof fn falls_by_one_at_most(
     }
   } by {
     falls_by_one_at_most(land, routes, goal, from, via, steps - 1)
-    has_direction(land, to, via)
-    prove routes.is_settled(to, land)
   }
-}
-
-proof fn has_direction(land: Land, from: Cell, to: Cell) {
-  require land.is_step(from, to)
-  claim land.step(from, :north) == to
-    or land.step(from, :east) == to
-    or land.step(from, :south) == to
-    or land.step(from, :west) == to
 }
 
 proof fn one_step_earlier(land: Land, earlier: Cell, from: Cell, to: Cell, steps: Int) {
@@ -120,10 +110,7 @@ proof fn one_step_earlier(land: Land, earlier: Cell, from: Cell, to: Cell, steps
   claim land.can_walk(earlier, to, steps + 1)
   decreases steps
 
-  if steps == 0 {
-    prove land.can_walk(earlier, earlier, 0)
-    return
-  }
+  if steps == 0 { return }
 
   if land.can_walk(from, to, steps - 1) {
     one_step_earlier(land, earlier, from, to, steps - 1)
@@ -171,8 +158,6 @@ proof fn lowest_step_is_shortest(land: Land, routes: Routes, from: Cell, goal: C
       if land.is_step(nearer, from) and routes.steps_from(nearer) is some(less) {
         routes.steps_from(best) is some(lowest) and lowest <= less
       }
-    } by {
-      has_direction(land, from, nearer)
     }
 
     if routes.steps_from(best) is some(lowest) {

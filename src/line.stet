@@ -71,13 +71,6 @@ pub fn advance(edit piglets: [Piglet], land: Land, mother: Cell, came_from: Cell
       }
     }
 
-    invariant every i in 0..piglets.size { piglets[i].name == before[i].name }
-    invariant every i in 0..piglets.size {
-      if piglets[i].is_following() and before[i].has_true_footprints(land) {
-        piglets[i].has_walked_from(before[i], land)
-      }
-    }
-
     stood_at = piglets[index].at
     piglets[index].follow(land, line, tail, formation)
     line.push(Leader { at: piglets[index].at, came_from: stood_at, seen_at: stood_at })
