@@ -118,8 +118,8 @@ pub fn Day.play(edit self, move: Move, tail: Tail) {
     }
   }
 
-  // She learns nothing about a piglet that's out of her sight: not its place, its meals or its
-  // death. So a kill that she didn't see can't end the day.
+  // A piglet that's out of her sight isn't marked, named or fed. So a kill that she didn't see
+  // can't end the day.
   claim if (old self).allows(move)
       and line.advanced(old @piglets, @land, @mother, old @mother, tail) returns moved {
     @remembers_only_the_seen(moved, old @sightings)
@@ -335,6 +335,8 @@ fn Day.fight(edit self, hunter_index: Size) {
 
 // The hunter takes a piglet that it saw from `eye`, and not one that's hiding on the same square.
 fn Day.lose_piglet(edit self, hunter_index: Size, eye: Cell, at: Cell) {
+  proved require any piglet in @piglets { piglet.at == at and @is_in_view(eye, piglet) }
+
   // One piglet dies. If she sees it she knows which, and otherwise she only hears a squeal.
   claim any i, victim in old @piglets {
     @piglets == (old @piglets).without(i)
