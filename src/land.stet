@@ -105,14 +105,24 @@ pub fn Land.step_toward(self, from: Cell, goal: Cell) -> Cell {
 pub fn Land.walk_toward(self, from: Cell, goal: Cell, steps: Size) -> Cell {
   claim @can_walk(from, result, steps)
 
+  // No step is wasted, so it arrives if the goal is near enough.
+  claim @has_gained(from, result, goal, steps)
+
   var here = from
   for taken in 0..steps {
-    invariant @can_walk(from, here, taken)
+    invariant @can_walk(from, here, taken) and @has_gained(from, here, goal, taken)
 
     here = @step_toward(here, goal)
   }
 
   here
+}
+
+// Whether any way from `from` to the goal is this many steps shorter from `to`.
+pub spec fn Land.has_gained(self, from: Cell, to: Cell, goal: Cell, steps: Int) -> Bool {
+  not @is_walkable(from) or every length: Size {
+    if @can_walk(from, goal, length) { @can_walk(to, goal, length - steps) }
+  }
 }
 
 // Whether `to` is beside `from`, and clear of thorns.
