@@ -3,6 +3,7 @@
 ## Open questions about the spec
 - Can a piglet follow a lowered tail? The spec only rules that out in long grass. Here it can, when both animals are on open ground and in plain view of each other.
 - The spec doesn't say how a game ends. Here it's a journey of a few days, each from one burrow to the next by way of roots and water, and the score is the number of piglets left.
+- May a hunter hint at where an unseen piglet is? The spec only limits the head count. Here it may: the mother hears a hunter's place and mood, even while it chases a piglet that she can't see.
 
 ## Rules that must always hold
 1. A piglet follows only a tail that it can see right now: mine, or that of a sibling who is following mine. In long grass, that tail has to be raised.
@@ -20,8 +21,9 @@
 - Dash's last sighting is the tail nearest the front of the line that it could see, which may be a sibling's. A backtracker's count starts again whenever it sees a tail.
 - An animal's own square doesn't block its view, so one at the edge of the long grass sees out without being seen.
 - The mother knows the lie of the land. She hears hunters within about twelve squares, and knows their place, heading and mood. She doesn't hear piglets, apart from a squeal when one is killed out of sight, and that doesn't say which.
-- A hunter goes for the nearest warthog that it sees, and the mother shields any piglet on her own square. Hyenas and leopards run two squares in a step. Cheetahs run three, and prowl two.
+- A hunter goes for the nearest warthog that it sees, and the mother shields any piglet on her own square. Of piglets that share a square, it takes one that it saw. Hyenas and leopards run two squares in a step. Cheetahs run three, and prowl two.
 - A hunter that's already searching runs without staring first. One that loses a chase walks to where it last saw its prey.
 - After a kill or a fight, a hunter ignores everything for 16 steps. With no strength left, the mother can't charge.
-- A day lasts 90 steps longer than its shortest walk. It ends by itself once every piglet that she believes alive is beside her at the burrow, fed and watered. If night falls while she's anywhere but on the burrow, the journey is lost.
+- A day lasts 90 steps longer than the shortest walk that takes its stops from west to east. It ends by itself once every piglet that she believes alive is beside her at the burrow, fed and watered. If night falls while she's anywhere but on the burrow, the journey is lost.
+- Once the day is over, the map shows the piglets that she couldn't see, and where each kill was.
 - A day's country depends only on the seed and the day's number. Nothing is saved.
