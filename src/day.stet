@@ -262,6 +262,14 @@ fn Day.move_hunters(edit self) {
     }
   }
 
+  claim if @ending is none {
+    every i in 0..@hunters.size {
+      if @hunters[i].is_idle() {
+        @is_blind((old @hunters)[i]) and @hunters[i] == (old @hunters)[i].left_alone(@land)
+      }
+    }
+  }
+
   for index in 0..@hunters.size {
     invariant @has_same_setting(old self)
     invariant @remembers_only_the_seen(old @piglets, old @sightings)
@@ -281,7 +289,9 @@ fn Day.move_hunters(edit self) {
     }
 
     if @ending is not none { return }
+    spec before = self
     @move_hunter(index)
+    proof memory_adds_up(old self, before, self)
   }
 }
 
@@ -344,6 +354,8 @@ fn Day.lose_piglet(edit self, hunter_index: Size, eye: Cell, at: Cell) {
       and @is_in_view(eye, victim)
       and @is_told_of_kill(victim, (old @hunters)[hunter_index].species, old self)
   }
+
+  claim @remembers_only_the_seen(old @piglets, old @sightings)
 
   index = @piglets.find_where(piglet => piglet.at == at and @is_seen_from(eye, piglet))
     else panic("a hunter pounces on a warthog that it saw")

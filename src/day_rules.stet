@@ -113,3 +113,12 @@ spec fn Day.is_told_of_kill(self, victim: Piglet, species: Species, before: Day)
       @news == before.news + [:heard_squeal] and identical(@sightings, before.sightings)
     }
 }
+
+// If two hunters' turns each tell her nothing of the unseen, nor do both together.
+proof fn memory_adds_up(first: Day, second: Day, third: Day) {
+  require third.has_same_setting(second)
+  require every piglet in second.piglets { first.piglets.has(piglet) }
+  require second.remembers_only_the_seen(first.piglets, first.sightings)
+  require third.remembers_only_the_seen(second.piglets, second.sightings)
+  claim third.remembers_only_the_seen(first.piglets, first.sightings)
+}
