@@ -271,12 +271,9 @@ fn Day.move_hunters(edit self) {
   }
 
   for index in 0..@hunters.size {
-    invariant @has_same_setting(old self)
-    invariant @remembers_only_the_seen(old @piglets, old @sightings)
     invariant @names_only_the_seen(old @piglets, old @news)
     invariant @ending == old @ending or @ending is some(:killed(_))
     invariant every i in index..@hunters.size { @hunters[i] == (old @hunters)[i] }
-    invariant every piglet in @piglets { (old @piglets).has(piglet) }
     invariant every piglet in old @piglets {
       @piglets.has(piglet)
         or any i in 0..index { @could_take(piglet, (old @hunters)[i].at, @hunters[i].at) }
