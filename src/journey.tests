@@ -1,4 +1,4 @@
-import ./helpers { finish_day, visit }
+import ./helpers { finish_day, visit, walk }
 
 test "a journey is won after five days" {
   var journey = Journey.new(1)
@@ -34,4 +34,10 @@ test "it's lost when no piglet comes through a day" {
 test "each day has its own country, which the seed decides" {
   expect dawn(7, 2, Name.all, 2).land == dawn(7, 2, [:fig], 0).land
   expect dawn(7, 2, Name.all, 2).land != dawn(7, 3, Name.all, 2).land
+}
+
+test "the last piglet comes to her side, and doesn't run to and fro behind the rest" {
+  var journey = Journey.new(0)
+  walk(edit journey.today, "eeeenen..........", :raised)
+  expect journey.today.piglets.count(piglet => piglet.at.touches(journey.today.mother)) == 5
 }

@@ -123,3 +123,30 @@ test "the last sighting is the tail nearest the front, once the piglet has taken
   lead(edit piglets, Land.new(), eastward(10, 20), :lowered)
   expect columns(piglets) == [8, 10]
 }
+
+// The mother stands at `mother` for ten steps.
+fn wait(edit piglets: [Piglet], land: Land, mother: Cell, tail: Tail) {
+  lead(edit piglets, land, [mother; 11], tail)
+}
+
+fn are_gathered(piglets: [Piglet], mother: Cell) -> Bool {
+  piglets.all(piglet => piglet.is_following() and piglet.at.touches(mother))
+}
+
+test "waiting in a narrow gap sends nobody around the thicket" {
+  var piglets = litter([at(3, 0), at(2, 0), at(1, 0)])
+  wait(edit piglets, land_of(["", "'''###", "'''###", "'''###"]), at(4, 0), :raised)
+  expect are_gathered(piglets, at(4, 0))
+}
+
+test "a piglet that sees only a sibling comes around the thorns to its mother" {
+  var piglets = litter([at(1, 1), at(2, 0)])
+  wait(edit piglets, land_of(["", "''##"]), at(2, 2), :raised)
+  expect are_gathered(piglets, at(2, 2))
+}
+
+test "with her tail down, nobody huddles into the long grass" {
+  var piglets = litter([at(1, 0), at(0, 0)])
+  wait(edit piglets, land_of(["..."]), at(2, 0), :lowered)
+  expect are_gathered(piglets, at(2, 0))
+}
