@@ -28,7 +28,16 @@ pub fn advance(edit piglets: [Piglet], land: Land, mother: Cell, came_from: Cell
     }
   }
 
-  // Any other acts on its nature, once, as if there were nobody else about.
+  // One that can see its mother's tail never walks out of sight of the line ahead of it.
+  claim every i in 0..piglets.size {
+    if can_follow(land, (old piglets)[i].at, mother, tail) {
+      can_follow(land, piglets[i].at, mother, tail) or any j in 0..piglets.size {
+        piglets[j].is_ahead_of(piglets[i]) and can_follow(land, piglets[i].at, piglets[j].at, tail)
+      }
+    }
+  }
+
+  // A piglet with no tail to follow acts on its nature, once, as if there were nobody else about.
   claim every i in 0..piglets.size {
     piglets[i].name == (old piglets)[i].name
       and (piglets[i].is_following() or piglets[i] == (old piglets)[i].left_alone(land))

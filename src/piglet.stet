@@ -45,6 +45,10 @@ pub fn Piglet.new(name: Name, at: Cell) -> Piglet { Piglet { name, at, last_sigh
 
 pub fn Piglet.is_following(self) -> Bool { @place_in_line is not none }
 
+pub spec fn Piglet.is_ahead_of(self, other: Piglet) -> Bool {
+  @place_in_line is some(ahead) and other.place_in_line is some(behind) and ahead < behind
+}
+
 // A piglet in the line copies its mother's tail, and one on its own keeps low.
 pub fn Piglet.tail(self, mothers: Tail) -> Tail {
   if @is_following() { mothers } else { :lowered }

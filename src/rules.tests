@@ -8,7 +8,7 @@ import ./grid { Cell, Direction }
 import ./helpers { move_toward, stops, tangle }
 import ./journey { Journey }
 import ./outlook { MissingPiglet, Outlook, SeenPiglet }
-import ./piglet { Name, Piglet }
+import ./piglet { Name, Piglet, can_follow }
 import ./savanna { Savanna }
 import ./sight { Tail }
 import ./view
@@ -91,6 +91,45 @@ test "no piglet follows through long grass while the tail is down" (
       if after.tail is :lowered and is_hidden { expect not now.is_following() }
     }
   })
+}
+
+test "wherever she waits, she loses no piglet that sees her tail, and they come to her side" (
+  seed: Int,
+) {
+  var rng = random.new(seed)
+  place = Savanna { ..savanna.generate(edit rng, []), daylight: 1000 }
+  var today = Day.new(place, Name.all, day.full_strength)
+
+  // She walks from one thicket to another, since there's least room beside them.
+  thorns = grid.all_cells.filter(cell => not place.land.is_walkable(cell))
+  goals = grid.all_cells.filter(cell => {
+    place.land.is_walkable(cell) and thorns.any(thorn => thorn.touches(cell))
+  })
+
+  for _ in 0..3 {
+    goal = rng.choice(goals) else return
+    while today.mother != goal {
+      today.play(move_toward(today, goal), :raised)
+      if today.ending is not none { return }
+      for tail in Tail.all { expect_to_gather(today, tail) }
+    }
+  }
+}
+
+// With her tail down, long grass may lie between them. Then a piglet only has to go on following.
+fn expect_to_gather(before: Day, tail: Tail) {
+  var today = copy before
+  for waits in 1..=11 {
+    today.play(:wait, tail)
+    if waits < 10 or today.ending is not none { continue }
+    for index, piglet in today.piglets {
+      if can_follow(before.land, before.piglets[index].at, before.mother, tail) {
+        expect piglet.is_following()
+      }
+
+      if piglet.is_following() and tail is :raised { expect piglet.at.touches(today.mother) }
+    }
+  }
 }
 
 test "a lost piglet is where a player would work out that it is" (
