@@ -74,19 +74,16 @@ test "a piglet that's following isn't named if it's killed too far back to be se
 }
 
 test "of two piglets on one square, a hunter takes the one that it saw" {
-  var day = day_in_long_grass()
-  day.land = land_of(["", "", "#'#", "", "", "''.#"])
-  day.mother = at(3, 4)
-  for place, cell in [at(2, 3), at(2, 5), at(2, 1), at(2, 4), at(1, 3)] {
-    day.piglets[place].at = cell
-  }
+  var day = day_in_long_grass([:burr, :dash])
+  day.land = land_of(["", "", "", "", "", "'''#'#"])
+  (day.mother, day.piglets[0].at, day.piglets[1].at) = (at(6, 4), at(4, 5), at(2, 4))
 
   // Thorns hide every tail from Burr, who backs onto the square that Dash trots to.
-  day.piglets[2].footprints = [at(1, 1)]
-  day.hunters = [Hunter { ..lurker(at(3, 1)), mood: :searching(3) }]
+  day.piglets[0].footprints = [at(4, 4)]
+  day.hunters = [Hunter { ..lurker(at(4, 2)), mood: :searching(3) }]
   walk(edit day, ".", :raised)
-  expect day.kills == [Kill { victim: :dash, at: at(1, 1), species: :leopard }]
-  expect day.piglets[2].at == at(1, 1) and not day.piglets[2].is_following()
+  expect day.kills == [Kill { victim: :dash, at: at(4, 4), species: :leopard }]
+  expect day.piglets[0].at == at(4, 4) and not day.piglets[0].is_following()
 }
 
 test "a charge drives a hunter off, and costs strength" {

@@ -22,6 +22,14 @@ pub fn Land.step(self, from: Cell, direction: Direction) -> Cell? {
   if @is_walkable(to) { to } else { none }
 }
 
+// The cell itself, and then those that are a step from it.
+pub fn Land.within_a_step(self, from: Cell) -> List<Cell> {
+  claim result.size > 0 and result[0] == from
+  claim every cell in result { cell == from or @is_step(from, cell) }
+
+  [from] + Direction.all.filter_map(direction => @step(from, direction))
+}
+
 // How many steps each cell is from one goal, going around the thorns.
 pub type Routes { steps: [Size?; grid.columns * grid.rows] }
 

@@ -58,7 +58,7 @@ pub fn advance(edit piglets: [Piglet], land: Land, mother: Cell, came_from: Cell
   for edit piglet in piglets { piglet.place_in_line = none }
 
   // Each piglet that joins adds a tail, which may bring another into the line.
-  var line: List<Leader> = [Leader { at: mother, came_from, seen_at: mother }]
+  var line: List<Leader> = [Leader { at: mother, came_from, seen_at: mother, is_mother: true }]
   while next_to_join(piglets, land, line, tail, formation) is some(index) {
     invariant line.size > 0
       and line[0].seen_at == mother
@@ -77,6 +77,14 @@ pub fn advance(edit piglets: [Piglet], land: Land, mother: Cell, came_from: Cell
           and any k in 0..place { can_follow(land, before[i].at, line[k].seen_at, tail) }
       } else {
         piglets[i] == Piglet { ..before[i], place_in_line: none }
+      }
+    }
+
+    invariant line[0].at == mother
+    invariant every k in 0..order.size { line[k + 1].at == piglets[order[k]].at }
+    invariant every i in 0..piglets.size {
+      if piglets[i].place_in_line is some(place) and can_follow(land, before[i].at, mother, tail) {
+        any k in 0..place { can_follow(land, piglets[i].at, line[k].at, tail) }
       }
     }
 

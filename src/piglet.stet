@@ -1,11 +1,7 @@
 // One piglet: which tails it can follow, how it keeps up with one, and what it does without one.
 import ./grid { Cell }
-import ./land { Land }
+import ./land { Land, Routes }
 import ./sight { Tail }
-
-// A piglet that has fallen behind covers this many squares in a step. Otherwise a gap in the line
-// would stay open for as long as the mother kept walking.
-const trotting_pace = 2
 
 // What a piglet does when it sees no tail.
 pub type Nature =
@@ -36,10 +32,14 @@ pub data Piglet {
 
 // A warthog in the line, which has just taken its step. The piglets all look at the same moment,
 // after their mother's step and before their own, and `seen_at` is where its tail was then.
-pub data Leader { at: Cell, came_from: Cell, seen_at: Cell }
+pub data Leader { at: Cell, came_from: Cell, seen_at: Cell, is_mother: Bool = false }
 
 // Piglets walk in single file, and huddle around a mother who stands still.
 pub type Formation = file | huddle
+
+// A following piglet's move, of up to two squares. With only one, a gap in the line would stay open
+// for as long as the mother kept walking.
+data Trot { via: Cell, to: Cell }
 
 pub fn Piglet.new(name: Name, at: Cell) -> Piglet { Piglet { name, at, last_sighting: at } }
 
@@ -75,16 +75,22 @@ pub fn Piglet.follow(edit self, land: Land, line: [Leader], tail: Tail, formatio
   require line.any(leader => can_follow(land, @at, leader.seen_at, tail))
   claim @place_in_line == line.size and @name == old @name and @steps_retraced == 0
 
-  // It trots after a tail that it could see, and not after any other in the line.
-  claim any leader in line {
-    can_follow(land, old @at, leader.seen_at, tail)
-      and @at == step_after(
-        land,
-        step_after(land, old @at, leader, line, formation),
-        leader,
-        line,
-        formation,
-      )
+  // Its move is worked out from the tails that it could see, and from no other in the line.
+  claim @at
+    == trot_after(
+      land,
+      old @at,
+      line.filter(leader => can_follow(land, old @at, leader.seen_at, tail)),
+      tail,
+      formation,
+    ).to
+
+  // If one of them stays in sight, it doesn't walk away from them all.
+  claim every leader in line {
+    if can_follow(land, old @at, leader.seen_at, tail)
+        and can_follow(land, old @at, leader.at, tail) {
+      has_tail_in_sight(land, @at, line, tail)
+    }
   }
 
   // What it remembers is a tail that it saw, either before its step or after it.
@@ -98,20 +104,21 @@ pub fn Piglet.follow(edit self, land: Land, line: [Leader], tail: Tail, formatio
   claim if (old self).has_true_footprints(land) { @has_true_footprints(land) }
 
   in_sight = line.filter(leader => can_follow(land, @at, leader.seen_at, tail))
-  leader = if formation is :file { in_sight[in_sight.size - 1] } else { in_sight[0] }
-  for _ in 0..trotting_pace {
-    next = step_after(land, @at, leader, line, formation)
-    if next == @at { break }
-    @footprints.push(@at)
-    @at = next
-  }
-
+  trot = trot_after(land, @at, in_sight, tail, formation)
+  @step_to(trot.via)
+  @step_to(trot.to)
   @place_in_line = line.size
   @steps_retraced = 0
 
   // Its step may have brought a tail that's further ahead into view.
   front = line.first_where(other => can_follow(land, @at, other.at, tail))
   @last_sighting = front?.at else in_sight[0].seen_at
+}
+
+fn Piglet.step_to(edit self, next: Cell) {
+  if next == @at { return }
+  @footprints.push(@at)
+  @at = next
 }
 
 // Takes a step with no tail to follow.
@@ -166,32 +173,59 @@ pub fn Piglet.left_alone(self, land: Land) -> Piglet {
   piglet
 }
 
-// Heads for the nearest free square beside the leader, going around the rest of the line.
-fn step_after(
+// Chooses a move after one of the tails in sight. A piglet squeezes past the rest of the line,
+// since the way around them may be long, and out of their sight.
+fn trot_after(
   land: Land,
   from: Cell,
-  leader: Leader,
-  line: [Leader],
+  in_sight: [Leader],
+  tail: Tail,
   formation: Formation,
-) -> Cell {
-  claim result == from or land.is_step(from, result)
+) -> Trot {
+  require in_sight.size > 0
+  claim result.via == from or land.is_step(from, result.via)
+  claim result.to == result.via or land.is_step(result.via, result.to)
+  claim if has_tail_in_sight(land, from, in_sight, tail) {
+    has_tail_in_sight(land, result.to, in_sight, tail)
+  }
 
-  var crowded = copy land
-  for other in line { crowded.set(other.at, :thorns) }
-  routes = crowded.routes_to(from)
-  spots = grid.all_cells.filter_map(cell => {
-    if not formation.is_beside(cell, leader.at) or not crowded.is_walkable(cell) { return none }
-    some((cell, try routes.steps_from(cell)))
+  leader = if formation is :file { in_sight[in_sight.size - 1] } else { in_sight[0] }
+  routes = land.routes_to(leader.at)
+  gap_now = formation.gap(from, leader, routes)
+
+  // Standing still comes first, so it wins a tie.
+  trots =
+    land.within_a_step(from).flat_map(via => land.within_a_step(via).map(to => Trot { via, to }))
+  best = trots.min_by(trot => {
+    gap = formation.gap(trot.to, leader, routes)
+    (
+      // What matters most is to keep some tail in sight, and then to get nearer.
+      not has_tail_in_sight(land, trot.to, in_sight, tail),
+      (gap - gap_now).sign(),
+      // It would rather still see this tail, and have a square to itself, than gain two squares.
+      not can_follow(land, trot.to, leader.at, tail),
+      in_sight.any(other => other.at == trot.to),
+      gap,
+      // It goes no further than it has to, and keeps to its leader's track.
+      from.steps_to(trot.to),
+      trot.to.distance_squared(leader.came_from),
+    )
   })
 
-  // A tie goes to the square that the leader has just left, so the file keeps to one track.
-  nearest = spots.min_by(((cell, steps)) => (steps, cell.steps_to(leader.came_from)))
-  if nearest is some((spot, _)) { crowded.step_toward(from, spot) } else { from }
+  best else panic("it can always stand still")
 }
 
-fn Formation.is_beside(self, cell: Cell, leader: Cell) -> Bool {
+// Whether a piglet at `eye` could follow anyone in the line, now that they have taken their steps.
+fn has_tail_in_sight(land: Land, eye: Cell, line: [Leader], tail: Tail) -> Bool {
+  line.any(leader => can_follow(land, eye, leader.at, tail))
+}
+
+// How far a piglet at `cell` is from its place, given the routes to its leader. A huddle is around
+// the mother, so a piglet that sees only a sibling makes for that sibling's very square.
+fn Formation.gap(self, cell: Cell, leader: Leader, routes: Routes) -> Size {
+  steps = routes.steps_from(cell) else panic("the family set out together")
   match self {
-    :file => cell.steps_to(leader) == 1
-    :huddle => cell.touches(leader)
+    :file => max(steps - 1, 0)
+    :huddle => if leader.is_mother and cell.touches(leader.at) { 0 } else { steps }
   }
 }
