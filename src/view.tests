@@ -153,3 +153,26 @@ test "a squeal stays beside the head count" {
   expect screen_after(edit state, "dd").contains("A piglet squeals")
   expect screen_after(edit state, "dd").contains("Head count 0 of 5 (1 squeal)")
 }
+
+test "two piglets that were last seen on one square both have a mark there" {
+  // With the tail down, Rue backs away from her side, and Dash runs up to the same square.
+  var state = in_long_grass()
+  expect screen_after(edit state, "dddddddddd .....dd").lines()[9][28..30] == "rd"
+}
+
+test "the evening shows both of the piglets that lie on one square" {
+  var state = in_long_grass()
+  night = screen_after(edit state, "dddddddddd {".".repeat(140)}")
+  expect state.journey.today.piglets.count(piglet => piglet.at == at(8, 8)) == 2
+  expect night.lines()[9][16..18] == "BR"
+}
+
+test "in the evening, the place of a kill doesn't hide the mother" {
+  var state = in_long_grass()
+  state.journey.today = day_in_long_grass([:fig])
+  state.journey.today.hunters = [lurker(at(2, 7))]
+  _ = screen_after(edit state, "..")
+  state.journey.today.hunters = []
+  state.journey.today.mother = state.journey.today.kills[0].at
+  expect screen_after(edit state, "").contains("@F")
+}
