@@ -313,6 +313,44 @@ test "the screen is the same whoever squealed, and counts only the piglets in si
   })
 }
 
+// The two characters that the map has for a square.
+fn square(shown: [List<tui.Run>], cell: Cell) -> List<Char> {
+  row = shown[cell.y + 1].map(run => run.text).join("").char_list()
+  copy row[cell.x * 2..cell.x * 2 + 2]
+}
+
+// Each letter has to be on its square, which has room for two.
+fn expect_on_map(shown: [List<tui.Run>], letters: [(Cell, Char)]) {
+  for (cell, letter) in letters {
+    if letters.count(other => other.0 == cell) <= 2 { expect square(shown, cell).has(letter) }
+  }
+}
+
+fn initial(title: Str) -> Char { Char(title.bytes[0]) }
+
+test "the map leaves out nothing that she knows, and in the evening nothing that happened" (
+  seed: Int,
+  stretches: List<Stretch>,
+) {
+  play(seed, stretches, (_, after) => {
+    if after.ending is not none or after.steps_taken % 5 != 0 { return }
+    known = Outlook.new(after)
+    adults = [(after.mother, '@')] + known.threats.map(threat => {
+      (threat.at, if threat.species is some(species) { initial(species.title) } else { '*' })
+    })
+
+    animals = adults + known.in_sight.map(piglet => (piglet.at, initial(piglet.name.title)))
+    marks = known.missing
+      .filter(piglet => not animals.any(animal => animal.0 == piglet.last_seen))
+      .map(piglet => (piglet.last_seen, initial(piglet.name.title).lower_ascii()))
+    expect_on_map(screen(after), animals + marks)
+
+    piglets = after.piglets.map(piglet => (piglet.at, initial(piglet.name.title)))
+    kills = after.kills.map(kill => (kill.at, initial(kill.victim.title)))
+    expect_on_map(screen(Day { ..after, ending: :benighted }), adults + piglets + kills)
+  })
+}
+
 test "a mother who marches straight on with her tail up loses most of her piglets" {
   var survivors = 0
   for seed in 0..10 {
