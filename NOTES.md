@@ -26,5 +26,6 @@
 - A hunter that's already searching runs without staring first. One that loses a chase walks to where it last saw its prey.
 - After a kill or a fight, a hunter ignores everything for 16 steps. With no strength left, the mother can't charge.
 - A day lasts 90 steps longer than the shortest walk that takes its stops from west to east. It ends by itself once every piglet that she believes alive is beside her at the burrow, fed and watered. If night falls while she's anywhere but on the burrow, the journey is lost.
+- A square of the map has room for two letters: the mother's first, then hunters', then piglets'. An animal covers the "last seen" marks on its square.
 - Once the day is over, the map shows the piglets that she couldn't see, and where each kill was.
 - A day's country depends only on the seed and the day's number. Nothing is saved.

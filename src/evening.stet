@@ -12,11 +12,10 @@ import ./grid
 pub fn show(trip: Journey) {
   known = Outlook.new(trip.today)
   panels.header(known, trip.day_number)
-  ui.canvas(height: :fixed(grid.rows), (edit frame) => {
-    map_view.draw(edit frame, known, trip.today.tail)
-    map_view.draw_hidden(edit frame, trip.today)
-  })
-
+  ui.canvas(
+    height: :fixed(grid.rows),
+    (edit frame) => map_view.draw_evening(edit frame, trip.today),
+  )
   panels.roster(known, name => epitaph(trip, name))
   ui.label(how_the_day_ended(trip), style: palette.warning)
   ui.label(verdict(trip), style: if trip.stage() is :lost { palette.danger } else { palette.good })

@@ -3,7 +3,7 @@ import extra/tui { Frame, Run, Style }
 import ./day { Day }
 import ./grid { Cell, Direction }
 import ./land { Ground }
-import ./outlook { Alarm, Outlook }
+import ./outlook { Alarm, Outlook, SeenPiglet }
 import ./palette { paint }
 import ./sight { Tail }
 
@@ -69,24 +69,53 @@ table tail_glyph(tail: Tail) -> Str {
 
 // `tail` is how the mother will hold her tail on the next step.
 pub fn draw(edit frame: Frame, known: Outlook, tail: Tail) {
-  for cell in grid.all_cells { draw_ground(edit frame, known, cell, tail) }
-  for piglet in known.missing {
-    put(edit frame, piglet.last_seen, "{piglet.name.title[..1].lower_ascii()}?", palette.remembered)
-  }
+  draw_country(edit frame, known, tail)
+  draw_figures(edit frame, figures(known, tail))
+}
 
-  animals = figures(known, tail)
-  for position, animal in animals {
-    // Where animals share a square, the second one's letter takes the place of the first one's
-    // mark.
-    match animals[..position].count(other => other.at == animal.at) {
-      0 => put(edit frame, animal.at, "{animal.letter}{animal.mark}", animal.style)
-      1 => frame.put(animal.at.x * 2 + 1, animal.at.y, animal.letter, animal.style)
+// Once the day is over, the map adds the piglets that she couldn't see, and the places of the
+// kills.
+pub fn draw_evening(edit frame: Frame, today: Day) {
+  require today.ending is not none
+
+  known = Outlook.new(today)
+  hidden = today.piglets
+    .filter(piglet => not today.can_see(piglet))
+    .map(piglet => piglet_figure(SeenPiglet.new(piglet, today.tail)))
+  kills = today.kills.map(kill => Figure {
+    at: kill.at,
+    letter: kill.victim.title[..1],
+    mark: "x",
+    style: palette.hunter,
+  })
+
+  draw_country(edit frame, known, today.tail)
+  draw_figures(edit frame, figures(known, today.tail) + hidden + kills)
+}
+
+// What the animals are drawn over: the ground, and where she last saw the missing piglets.
+fn draw_country(edit frame: Frame, known: Outlook, tail: Tail) {
+  for cell in grid.all_cells { draw_ground(edit frame, known, cell, tail) }
+  draw_figures(edit frame, known.missing.map(piglet => Figure {
+    at: piglet.last_seen,
+    letter: piglet.name.title[..1].lower_ascii(),
+    mark: "?",
+    style: palette.remembered,
+  }))
+}
+
+// Where figures share a square, the second one's letter takes the place of the first one's mark.
+fn draw_figures(edit frame: Frame, all: [Figure]) {
+  for position, figure in all {
+    match all[..position].count(other => other.at == figure.at) {
+      0 => put(edit frame, figure.at, "{figure.letter}{figure.mark}", figure.style)
+      1 => frame.put(figure.at.x * 2 + 1, figure.at.y, figure.letter, figure.style)
       else => {}
     }
   }
 }
 
-// An animal as it's drawn. Its mark shows its tail or its mood.
+// An animal as it's drawn, or the place where one was. Its mark shows its tail or its mood, say.
 data Figure { at: Cell, letter: Text, mark: Text, style: Style }
 
 // The animals that she knows of, with those that matter most first.
@@ -103,30 +132,15 @@ fn figures(known: Outlook, tail: Tail) -> List<Figure> {
     })
   }
 
-  for piglet in known.in_sight {
-    all.push(Figure {
-      at: piglet.at,
-      letter: piglet.name.title[..1],
-      mark: tail_glyph(piglet.tail),
-      style: if piglet.is_following { palette.following } else { palette.alone },
-    })
-  }
-
-  all
+  all + known.in_sight.map(piglet => piglet_figure(piglet))
 }
 
-// Once the day is over, this adds the piglets that she couldn't see, and the places of the kills.
-pub fn draw_hidden(edit frame: Frame, today: Day) {
-  require today.ending is not none
-
-  for kill in today.kills {
-    put(edit frame, kill.at, "{kill.victim.title[..1]}x", palette.hunter)
-  }
-
-  for piglet in today.piglets {
-    if not today.can_see(piglet) {
-      put(edit frame, piglet.at, "{piglet.name.title[..1]}_", palette.alone)
-    }
+fn piglet_figure(piglet: SeenPiglet) -> Figure {
+  Figure {
+    at: piglet.at,
+    letter: piglet.name.title[..1],
+    mark: tail_glyph(piglet.tail),
+    style: if piglet.is_following { palette.following } else { palette.alone },
   }
 }
 

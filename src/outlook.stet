@@ -66,6 +66,15 @@ pub fn Outlook.new(day: Day) -> Outlook {
   piece_together(day, seen_piglets(day), unseen_kills(day))
 }
 
+pub fn SeenPiglet.new(piglet: Piglet, mothers_tail: Tail) -> SeenPiglet {
+  SeenPiglet {
+    name: piglet.name,
+    at: piglet.at,
+    tail: piglet.tail(mothers_tail),
+    is_following: piglet.is_following(),
+  }
+}
+
 fn seen_piglets(day: Day) -> List<Piglet> {
   claim result == day.piglets.filter(piglet => day.is_in_view(day.mother, piglet))
 
@@ -77,13 +86,7 @@ fn unseen_kills(day: Day) -> Size { day.kills.count(kill => day.sightings.has(ki
 
 // This mustn't read the day's piglets or kills, which `hides_the_unseen` would notice.
 fn piece_together(day: Day, seen: [Piglet], squeals: Size) -> Outlook {
-  in_sight = seen.map(piglet => SeenPiglet {
-    name: piglet.name,
-    at: piglet.at,
-    tail: piglet.tail(day.tail),
-    is_following: piglet.is_following(),
-  })
-
+  in_sight = seen.map(piglet => SeenPiglet.new(piglet, day.tail))
   missing = day.sightings.filter_map((name, sighting) => {
     if in_sight.any(piglet => piglet.name == name) { return none }
     some(MissingPiglet { name, last_seen: sighting.at, steps_ago: day.steps_taken - sighting.step })

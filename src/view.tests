@@ -78,9 +78,9 @@ test "nightfall is announced, and then shows where the missing piglets were" {
   var state = in_long_grass()
   dusk = screen_after(edit state, "dddddddddd ddd{".".repeat(136)}")
   expect dusk.contains("Dark in 1 step") and dusk.contains("the burrow is 19 steps away")
-  expect not dusk.contains("R_")
+  expect not dusk.contains("BR") and not dusk.contains("R_")
   night = screen_after(edit state, ".")
-  expect night.contains("Night falls") and night.contains("R_") and night.count("left out") == 5
+  expect night.contains("Night falls") and night.contains("BR") and night.count("left out") == 5
 }
 
 test "after a loss, r starts the same journey and n another" {
