@@ -27,3 +27,26 @@ test "the ground is bright where she can be seen from, and not where she can see
   expect shade_at(known, at(8, 8), :lowered) is :unlit
     and shade_at(known, at(8, 8), :raised) is :lit
 }
+
+// The color behind a square, as it's drawn.
+fn background_at(frame: Frame, cell: Cell) -> tui.Color {
+  by_column =
+    frame.runs()[cell.y].flat_map(run => run.text.char_list().map(_ => run.style.background))
+  by_column[cell.x * 2]
+}
+
+fn is_red(color: tui.Color) -> Bool { color is :numbered(52 | 88) }
+
+fn drawn(today: Day, tail: Tail) -> Frame {
+  var frame = Frame.new((80, 17))
+  draw(edit frame, Outlook.new(today), tail)
+  frame
+}
+
+test "a stop is red while a hunter watches it" {
+  var today = day_in_long_grass()
+  today.land.set(at(8, 8), each(Ground.roots, Ground.water, Ground.burrow))
+  expect not is_red(background_at(drawn(today, :raised), at(8, 8)))
+  today.hunters = [lurker(at(11, 8))]
+  expect is_red(background_at(drawn(today, :raised), at(8, 8)))
+}
