@@ -50,3 +50,18 @@ test "a stop is red while a hunter watches it" {
   today.hunters = [lurker(at(11, 8))]
   expect is_red(background_at(drawn(today, :raised), at(8, 8)))
 }
+
+test "ground of every kind is drawn red just where a hunter would see her" (
+  patches: List<Patch>,
+  lair: Spot,
+  tail: Tail,
+) {
+  var today = day_in_long_grass([])
+  today.land = land_with(patches, each(Ground.all.filter(ground => ground is not :thorns)))
+  today.hunters = [lurker(lair.cell())]
+  frame = drawn(today, tail)
+  for cell in grid.all_cells.filter(cell => cell.distance_squared(lair.cell()) < 64) {
+    if cell == today.mother or cell == lair.cell() or not today.land.is_walkable(cell) { continue }
+    expect is_red(background_at(frame, cell)) == sight.sees(today.land, lair.cell(), cell, tail)
+  }
+}
