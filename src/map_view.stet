@@ -38,17 +38,20 @@ const short_grass = Look {
   watched: (217, 88),
 }
 
+// She can't stand in thorns, so they look the same whoever is watching.
+const thorns = Look { glyphs: ["##"; 4], unlit: (244, 235), lit: (244, 235), watched: (244, 235) }
+
 table look(ground: Ground) -> Look {
   :long_grass  => long_grass
   :short_grass => short_grass
-  :thorns      => landmark("##", (244, 235))
-  :roots       => landmark("%%", palette.roots)
-  :water       => landmark("~~", palette.water)
-  :burrow      => landmark("()", (231, 130))
+  :thorns      => thorns
+  :roots       => stop("%%", palette.roots)
+  :water       => stop("~~", palette.water)
+  :burrow      => stop("()", (231, 130))
 }
 
-fn landmark(glyph: Str, colors: (u8, u8)) -> Look {
-  Look { glyphs: [glyph; 4], unlit: colors, lit: colors, watched: colors }
+fn stop(glyph: Str, colors: (u8, u8)) -> Look {
+  Look { glyphs: [glyph; 4], unlit: colors, lit: colors, watched: (231, 88) }
 }
 
 table mood_glyph(alarm: Alarm, heading: Direction?) -> Str {
