@@ -176,3 +176,15 @@ test "in the evening, the place of a kill doesn't hide the mother" {
   state.journey.today.mother = state.journey.today.kills[0].at
   expect screen_after(edit state, "").contains("@F")
 }
+
+test "a fight and a kill in one step are both reported" {
+  var state = in_long_grass()
+  state.journey.today = day_in_long_grass([:fig, :moss])
+  state.journey.today.hunters = [
+    lurker(at(6, 8)),
+    Hunter { ..lurker(at(2, 7)), species: :cheetah, mood: :searching(3) },
+  ]
+  news = screen_after(edit state, "d").lines()[21].lower_ascii()
+  [kill] = state.journey.today.kills else panic("the cheetah was in reach")
+  expect news.contains("leopard") and news.contains(kill.victim.name)
+}
