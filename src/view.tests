@@ -1,4 +1,6 @@
 // A Session runs the view with no terminal.
+import ./app { Overlay }
+import ./day { Day, Ending, News }
 import ./helpers { at, day_in_long_grass, finish_day, lurker, visit }
 import ./hunter { Hunter }
 import ./journey { Journey }
@@ -187,4 +189,16 @@ test "a fight and a kill in one step are both reported" {
   news = screen_after(edit state, "d").lines()[21].lower_ascii()
   [kill] = state.journey.today.kills else panic("the cheetah was in reach")
   expect news.contains("leopard") and news.contains(kill.victim.name)
+}
+
+// Each hunter brings one piece of news in a step at most, and a day has up to three hunters.
+test "no line of any screen is cut short" (
+  seed: Int,
+  news: List<News>,
+  ending: Ending?,
+  overlay: Overlay?,
+) {
+  today = Day { ..day_in_long_grass(), news: copy news.first_items(3), ending }
+  var state = App { journey: Journey { seed, day_number: 1, today }, overlay }
+  expect not screen_after(edit state, "").contains("…")
 }
