@@ -98,8 +98,10 @@ pub fn tail_line(tail: Tail) {
 
 // What has just happened, or else what most needs the player's attention.
 pub fn news_line(known: Outlook) {
-  if not known.news.is_empty() {
-    ui.label(known.news.map(news => headline(news)).join(" "), style: palette.danger)
+  if known.news is [news] {
+    ui.label(headline(news), style: palette.danger)
+  } else if not known.news.is_empty() {
+    ui.label(known.news.map(news => brief(news)).join(" "), style: palette.danger)
   } else if known.threats.any(threat => threat.alarm is :hunting) {
     ui.label("A hunter has seen one of you!", style: palette.danger)
   } else if known.threats.any(threat => threat.alarm is :suspicious) {
@@ -156,6 +158,16 @@ fn headline(news: News) -> Text {
     :too_weak_to_charge => "You're too badly hurt to charge."
     :saw_kill(name, species) => "The {species.name} carries off {name.title}."
     :heard_squeal => "A piglet squeals, somewhere out of sight."
+  }
+}
+
+// Three of these fit on a line, which is one for each hunter.
+fn brief(news: News) -> Text {
+  match news {
+    :drove_off(species) => "You beat off the {species.name}."
+    :too_weak_to_charge => "You can't charge."
+    :saw_kill(name, species) => "The {species.name} takes {name.title}."
+    :heard_squeal => "A piglet squeals."
   }
 }
 
