@@ -67,7 +67,7 @@ pub fn Hunter.act(edit self, land: Land, prey: [Prey]) -> Cell? {
   }
 
   // Unless it's retreating, it never overlooks one.
-  claim if old @is_dangerous()
+  claim if old @mood is not :retreating(_)
       and any animal in prey { sight.sees(land, old @at, animal.at, animal.tail) } {
     @quarry() is not none
   }
@@ -76,6 +76,16 @@ pub fn Hunter.act(edit self, land: Land, prey: [Prey]) -> Cell? {
   claim if result is some(cell) {
     @quarry() == cell and @at == cell and old @mood is not :prowling | :resting(_) | :retreating(_)
   }
+
+  // Only the sight of a warthog puts it on the alert, and it never begins a retreat by itself.
+  claim if old @mood is :prowling | :resting(_) | :retreating(_) {
+    @mood is :prowling | :resting(_) | :retreating(_) | :staring(_)
+  }
+
+  claim if @mood is :retreating(_) { old @mood is :retreating(_) }
+
+  // Once it's on the alert, it pounces whenever it reaches its quarry.
+  claim if @quarry() == @at and old @mood is not :prowling | :resting(_) { result == @at }
 
   // Its quarry is the nearest that it sees. It stands and stares, or else runs straight at it.
   claim if @quarry() is some(cell) {

@@ -25,6 +25,14 @@ test "it stares at a raised tail for one step, and then runs it down" {
   expect hunter.meets(4, :raised) == at(4, 0)
 }
 
+test "it stares first, wherever it is on its beat and however long it has rested" {
+  var hunter = hyena()
+  for _ in 0..each(0..15) { _ = hunter.act(Land.new(), []) }
+  lair = hunter.at
+  expect hunter.meets(1, :raised) is none
+  expect hunter.mood == :staring(at(1, 0)) and hunter.at == lair
+}
+
 test "a cheetah prowls two squares at a step, and runs three" {
   var hunter = Hunter { ..hyena(), species: :cheetah }
   _ = hunter.act(Land.new(), [])
