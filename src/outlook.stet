@@ -63,6 +63,9 @@ pub fn Outlook.new(day: Day) -> Outlook {
     }
   }
 
+  // Every death that she didn't see is one squeal, whoever it was and wherever it happened.
+  claim result.squeals == day.kills.count(kill => day.sightings.has(kill.victim))
+
   piece_together(day, seen_piglets(day), unseen_kills(day))
 }
 
