@@ -202,3 +202,38 @@ test "no line of any screen is cut short" (
   var state = App { journey: Journey { seed, day_number: 1, today }, overlay }
   expect not screen_after(edit state, "").contains("…")
 }
+
+// The keys that the README lists, and some that it doesn't.
+const some_keys = "wasdhjkl. \r?qynrx\t"
+
+test "a key takes one step or answers a question, and otherwise changes nothing of the journey" (
+  presses: List<u8>,
+) {
+  // She stands on the burrow with hungry piglets, or has just brought them safely home.
+  var state = in_long_grass()
+  if each(false, true) {
+    finish_day(edit state.journey.today)
+  } else {
+    visit(edit state.journey.today, at(37, 8))
+  }
+
+  for press in presses.first_items(40) {
+    key = some_keys.char_list()[press % some_keys.size]
+    var expected = copy state.journey
+    match (state.overlay, expected.stage(), key) {
+      (none, :walking, 'w' | 'k') => expected.today.play(:walk(:north), state.tail)
+      (none, :walking, 'a' | 'h') => expected.today.play(:walk(:west), state.tail)
+      (none, :walking, 's' | 'j') => expected.today.play(:walk(:south), state.tail)
+      (none, :walking, 'd' | 'l') => expected.today.play(:walk(:east), state.tail)
+      (none, :walking, '.') => expected.today.play(:wait, state.tail)
+      (none, :evening, '\r') => expected.sleep()
+      (none, :won | :lost, 'r') => expected = Journey.new(expected.seed)
+      (none, :won | :lost, 'n') => continue  // The new journey is a random one.
+      (some(:confirm_turn_in), _, 'y') => expected.today.turn_in()
+      else => {}
+    }
+
+    _ = screen_after(edit state, "{key}")
+    expect state.journey == expected
+  }
+}
