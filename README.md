@@ -33,27 +33,31 @@ A hunter that notices one of you stares for one step before it runs, so there's 
 These hold for every call that returns. The numbers are those of the rules in NOTES.md.
 
 - **Sight.** Everything is seen from the next square, and nothing from beyond about six and a half. Between those, thorns on the line of sight hide anything, any long grass hides a lowered tail, and more than about four and a half squares of it hide a raised one. Nothing else hides an animal. Piglets, hunters and the head count all go by this rule.
-- **Following (1).** In each step, a piglet follows exactly if it can follow its mother's tail, or that of a sibling in the line, who has to be ahead of it. It can follow just the tails that it sees, and in long grass only raised ones. The tail that it goes after and the one that it remembers are both ones that it saw.
+- **Following (1).** In each step, a piglet follows exactly if it can follow its mother's tail, or that of a sibling in the line, who has to be ahead of it. It can follow just the tails that it sees, and in long grass only raised ones. Its move is worked out from the tails that it saw and no other, and the one that it remembers is one that it saw. If it sees its mother's tail, its move never leaves it without a tail to follow.
 - **Lost piglets (2).** Every other piglet acts on its nature, once. A freezer stays as it is, and a backtracker takes its latest footprint until its limit. Dash takes a step along a shortest way to its last sighting, if there is a way.
-- **Hunters (3).** A hunter goes for the nearest warthog that it sees, by that warthog's own tail, and overlooks none unless it's retreating. It never pounces straight from its beat. With no quarry it keeps to its beat, stays put or goes toward where it last saw one, and warthogs that it can't see make no difference to it.
-- **What the mother knows (4).** The head count is the number of piglets that she sees. A step moves a "last seen" mark, names a victim or gives a meal only for a piglet that she sees, and any other kill is just a squeal. Her outlook, which the screen is drawn from, is the same wherever the unseen piglets are, and whichever of the missing it was that squealed.
+- **Hunters (3).** A hunter goes for the nearest warthog that it sees, by that warthog's own tail, and overlooks none unless it's retreating. Only the sight of a warthog puts it on the alert, and it never pounces before that. With no quarry it keeps to its beat, stays put or goes toward where it last saw one, and warthogs that it can't see make no difference to it.
+- **What the mother knows (4).** The head count is the number of piglets that she sees. A step moves a "last seen" mark, names a victim or gives a meal only for a piglet that she sees, and any other kill counts as one squeal. With the hunters and the piglets in sight as they are, her outlook, which the screen is drawn from, is the same wherever the unseen piglets are, and whichever of the missing it was that squealed.
 - **Moving and vanishing (5).** In a step the mother and a lone piglet cover one square at most, a following piglet two, a cheetah three and other hunters two, never through thorns. A piglet vanishes in a step only if a hunter saw it and reached its square, and its mother wasn't there.
 - **Daylight (6).** Each country has its roots, water and burrow, and a walk by way of them all that leaves 90 steps to spare.
 
 ## Where the proofs stop
 - They cover one step of a day. That the keys lead to such steps and change nothing else, and who sets out the next morning, are only tested.
 - They end at the outlook. That the screen shows it rightly and adds nothing, until the day is over, is only tested.
-- Which tail a piglet goes after and remembers is proved for its own move, given the line ahead of it.
+- The hunters that she hears can still give an unseen piglet away, since they go to where it is. NOTES.md has that as an open question.
+- Which tails a piglet goes by and remembers is proved for its own move, given the line ahead of it. That the move brings it nearer is only tested.
 - The hunters' claims are proved for one hunter's turn. For a whole step, they say only that each has its eyes on a warthog that it saw, or is retreating, or saw none and did what it would in an empty country. They don't say even that of the step that ends a day.
 - That thorns close off no stop is checked whenever a country is made, and the program would panic if they did. The proof of rule 6 rests on that check. That it never fails is only tested.
+- Rule 6 is proved of the country. That night falls only when that country's daylight is used up is only tested.
 - The walk in rule 6 is the mother's alone, with no hunter in the way. Nothing checks that every journey can be won without a loss.
 
 ## What's only tested
 src/rules.tests plays whole days with generated moves, on real savannas and in small, thorny countries. After each step it checks the rules, and compares what the mother knows with a diary of its own.
 
 - The squares that a following piglet picks in a file or a huddle, which tail it prefers of those that it sees, and that its footprints are the way that it really came.
+- That a mother who waits loses no piglet that sees her tail, and that with it up, every follower comes to her side.
+- Which piglet has which nature, and how far each backtracker goes.
 - How long a hunter rests and searches, and what the mother hears of it.
-- That a "last seen" mark shows her latest sighting, and that the red and bright ground are right.
+- That a "last seen" mark shows her latest sighting, that the map leaves out nothing that it has room for, and that the red and bright ground are right.
 - That all five piglets can be led home well before dark, when there are no hunters.
 - Meals, fights, nightfall, the keys and the screens.
 
