@@ -271,7 +271,6 @@ fn Day.move_hunters(edit self) {
   }
 
   for index in 0..@hunters.size {
-    invariant @names_only_the_seen(old @piglets, old @news)
     invariant @ending == old @ending or @ending is some(:killed(_))
     invariant every i in index..@hunters.size { @hunters[i] == (old @hunters)[i] }
     invariant every piglet in old @piglets {

@@ -82,6 +82,8 @@ pub fn advance(edit piglets: [Piglet], land: Land, mother: Cell, came_from: Cell
 
     invariant line[0].at == mother
     invariant every k in 0..order.size { line[k + 1].at == piglets[order[k]].at }
+
+    // Nobody moves twice, so a tail that a piglet kept in sight is still there at the end.
     invariant every i in 0..piglets.size {
       if piglets[i].place_in_line is some(place) and can_follow(land, before[i].at, mother, tail) {
         any k in 0..place { can_follow(land, piglets[i].at, line[k].at, tail) }
