@@ -20,7 +20,7 @@
 - Each step goes in this order: the mother moves, the piglets all look and then move, those beside her eat or drink, and the hunters act. Walking into thorns or off the map takes no time.
 - Piglets in the line hold their tails as their mother does. One on its own keeps low.
 - A following piglet that has fallen behind trots two squares in a step. One on its own moves one at most.
-- A following piglet squeezes past the rest of the line, and shares a square if it can't get nearer any other way. It would rather stand still than lose sight of every tail, so with her tail down, long grass can keep it from her side.
+- A following piglet squeezes past the rest of the line, and shares a square if it can't get nearer any other way. It goes on sharing while no free square beside her is within two steps. It would rather stand still than lose sight of every tail, so with her tail down, long grass can keep it from her side.
 - The fifth piglet of a file is too far back to be seen in long grass, so the head count is often 4 of 5 with nobody lost.
 - Dash's last sighting is the tail nearest the front of the line that it could see, which may be a sibling's. A backtracker's count starts again whenever it sees a tail.
 - An animal's own square doesn't block its view, so one at the edge of the long grass sees out without being seen.
