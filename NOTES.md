@@ -1,12 +1,7 @@
 # Notes
 
 ## Open questions about the spec
-- Can a piglet follow a lowered tail? The spec only rules that out in long grass. Here it can, when both animals are on open ground and in plain view of each other.
-- The spec doesn't say how a game ends. Here it's a journey of a few days, each from one burrow to the next by way of roots and water, and the score is the number of piglets left.
-- May a hunter hint at where an unseen piglet is? The spec only limits the head count. Here it may: the mother hears a hunter's place and mood, even while it chases a piglet that she can't see. So when one kills a frozen piglet within earshot, it stands on that piglet's mark, and the player can tell who squealed. The alternative is not to hear a hunter while it's after an unseen piglet or leaving its kill, which would also hide the danger.
-- Should she stop counting on the missing once there have been as many squeals as there are missing piglets? Here she doesn't, so the hint line may send her back to the roots for a dead piglet, and the day only ends at Enter or nightfall. The alternative is to count them as dead.
-- Must every journey be winnable without a loss? Here the countries are random, and none is thrown out for being too hard.
-- Should the map show three or more things on one square? Here it shows two, though the head count and the roster include them all. The alternative is a sign for a crowd, in place of the second letter.
+None.
 
 ## Rules that must always hold
 1. A piglet follows only a tail that it can see right now: mine, or that of a sibling who is following mine. In long grass, that tail has to be raised.
@@ -18,6 +13,7 @@
 
 ## Other rules
 - Each step goes in this order: the mother moves, the piglets all look and then move, those beside her eat or drink, and the hunters act. Walking into thorns or off the map takes no time.
+- A lowered tail can be followed when both animals are on open ground and in plain view of each other.
 - Piglets in the line hold their tails as their mother does. One on its own keeps low.
 - A following piglet that has fallen behind trots two squares in a step. One on its own moves one at most.
 - A following piglet squeezes past the rest of the line, and shares a square if it can't get nearer any other way. It goes on sharing while no free square beside her is within two steps. It would rather stand still than lose sight of every tail, so with her tail down, long grass can keep it from her side.
@@ -25,10 +21,12 @@
 - Dash's last sighting is the tail nearest the front of the line that it could see, which may be a sibling's. A backtracker's count starts again whenever it sees a tail.
 - An animal's own square doesn't block its view, so one at the edge of the long grass sees out without being seen.
 - The mother knows the lie of the land. She hears hunters within about twelve squares, and knows their place, heading and mood. She doesn't hear piglets, apart from a squeal when one is killed out of sight, and the squeal doesn't say which.
+- She hears a hunter even while it's after a piglet that she can't see, so it may hint at where that piglet is, or at who squealed. That's for the player to work out.
 - A hunter goes for the nearest warthog that it sees, and the mother shields any piglet on her own square. Of piglets that share a square, it takes one that it saw. Hyenas and leopards run two squares in a step. Cheetahs run three, and prowl two.
 - A hunter that's already searching runs without staring first. One that loses a chase walks to where it last saw its prey.
 - After a kill or a fight, a hunter ignores everything for 16 steps. With no strength left, the mother can't charge.
 - A day lasts 90 steps longer than the shortest walk that takes its stops from west to east. It ends by itself, before the hunters' turn, once every piglet that she believes alive is beside her at the burrow, fed and watered. If night falls while she's anywhere but on the burrow, the journey is lost.
-- A square of the map has room for two letters: the mother's first, then hunters', then piglets'. An animal covers the "last seen" marks on its square.
+- A square of the map has room for two letters: the mother's first, then hunters', then piglets'. The head count and the roster include the rest. An animal covers the "last seen" marks on its square.
 - Once the day is over, the map shows the piglets that she couldn't see, and where each kill was.
+- A journey is five days, and is scored by the piglets that are left. It needn't be winnable without a loss, so no country is thrown out for being too hard.
 - A day's country depends only on the seed and the day's number. Nothing is saved.

@@ -43,12 +43,12 @@ These hold for every call that returns. The numbers are those of the rules in NO
 ## Where the proofs stop
 - They cover one step of a day. That the keys lead to such steps and change nothing else, and who sets out the next morning, are only tested.
 - They end at the outlook. That the screen shows it rightly and adds nothing, until the day is over, is only tested.
-- The hunters that she hears can still give an unseen piglet away, since they go to where it is. NOTES.md has that as an open question.
+- The hunters that she hears can still give an unseen piglet away, since they go to where it is. That's for the player to work out.
 - Which tails a piglet goes by and remembers is proved for its own move, given the line ahead of it. That the move brings it nearer is only tested.
 - The hunters' claims are proved for one hunter's turn. For a whole step, they say only that each has its eyes on a warthog that it saw, or is retreating, or saw none and did what it would in an empty country. They don't say even that of the step that ends a day.
 - That thorns close off no stop is checked whenever a country is made, and the program would panic if they did. The proof of rule 6 rests on that check. That it never fails is only tested.
 - Rule 6 is proved of the country. That night falls only when that country's daylight is used up is only tested.
-- The walk in rule 6 is the mother's alone, with no hunter in the way. Nothing checks that every journey can be won without a loss.
+- The walk in rule 6 is the mother's alone, with no hunter in the way. A journey needn't be winnable without a loss.
 
 ## What's only tested
 src/rules.tests plays whole days with generated moves, on real savannas and in small, thorny countries. After each step it checks the rules, and compares what the mother knows with a diary of its own.
