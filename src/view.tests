@@ -4,6 +4,7 @@ import ./day { Day, Ending, News }
 import ./helpers { at, day_in_long_grass, finish_day, lurker, visit }
 import ./hunter { Hunter }
 import ./journey { Journey }
+import ./piglet { Name }
 
 fn in_long_grass() -> App {
   App { journey: Journey { seed: 1, day_number: 1, today: day_in_long_grass() } }
@@ -236,4 +237,60 @@ test "a key takes one step or answers a question, and otherwise changes nothing 
     _ = screen_after(edit state, "{key}")
     expect state.journey == expected
   }
+}
+
+// `_` stands for Space.
+fn press(edit state: App, keys: Str) -> Text { screen_after(edit state, keys.replace("_", " ")) }
+
+// What the roster says under a piglet's name.
+fn status(screen: Str, name: Name) -> Text {
+  screen.lines()[20].pad_end(80)[Int(name) * 16..][..16].trim()
+}
+
+fn news_line(screen: Str) -> Text { screen.lines()[21].trim() }
+
+const until_rue_and_dash_are_missing = "ddddsdsdsdsdsdsdsdsds...dwdwdwdwdwdwddww"
+
+test "after one squeal, she gives up the one piglet that she can't see" {
+  var state = App.new(85)
+  unsure = press(edit state, until_rue_and_dash_are_missing)
+  expect unsure.contains("Head count 3 of 5 (1 squeal)") and unsure.contains("d?")
+  expect status(unsure, :rue) == "unseen for 1" and status(unsure, :dash) == "unseen for 1"
+  sure = press(edit state, "d")
+  expect sure.contains("Head count 4 of 4   Strength")
+  expect status(sure, :dash) == "gone" and not sure.contains("d?")
+  expect news_line(sure) == "You can see all the rest, so Dash must be dead."
+}
+
+test "neither the hint nor the end of the day waits for a piglet that she has given up" {
+  var state = App.new(85)
+  watered = press(edit state, "{until_rue_and_dash_are_missing}dwdwd..dd")
+  expect news_line(watered) == "Everyone has eaten and drunk. Make for the burrow ()."
+  _ = press(edit state, "ddddsdsdsdsdsdsds.")
+  expect state.journey.stage() is :walking
+  expect not Outlook.new(state.journey.today).is_at_her_side(:rue)
+  night = press(edit state, ".")
+  expect state.journey.stage() is :evening and night.count("safe") == 4
+  expect status(night, :dash) == "lost to hyena" and night.contains("Dx")
+}
+
+test "a squeal that's accounted for doesn't count against the next piglet to go missing" {
+  var state = App.new(45)
+  unsure = press(edit state, "dddddssddddddssd_s")
+  expect unsure.contains("Head count 0 of 5 (1 squeal)") and not unsure.contains("gone")
+  sure = press(edit state, "_d")
+  expect sure.contains("Head count 4 of 4   Strength") and status(sure, :fig) == "gone"
+  later = press(edit state, "_w")
+  expect later.contains("Head count 3 of 4   Strength")
+  expect status(later, :burr) == "unseen for 1" and status(later, :fig) == "gone"
+}
+
+test "the journey ends when she has heard the last of them squeal" {
+  var state = App.new(58)
+  waiting = press(edit state, "dddwdwdwdwdwdwd_ddd{".".repeat(130)}")
+  expect waiting.contains("Head count 0 of 4 (3 squeals)") and state.journey.stage() is :walking
+  night = press(edit state, ".")
+  expect state.journey.stage() is :lost
+  expect night.contains("There's nobody left to follow your tail.")
+  expect night.count("lost to hyena") == 5
 }
