@@ -223,34 +223,58 @@ test "a hunter goes after a warthog just when it sees one, by that warthog's own
   })
 }
 
+test "she counts on every living piglet, and misses nobody once all of the missing are dead" (
+  seed: Int,
+  stretches: List<Stretch>,
+) {
+  play(seed, stretches, (_, after) => {
+    known = Outlook.new(after)
+    for piglet in after.piglets { expect known.litter().has(piglet.name) }
+    if known.missing.is_empty() { return }
+    expect known.missing.any(piglet => after.find(piglet.name) is not none)
+  })
+}
+
+// Her diary: where and on which step she last saw each piglet that she believes alive.
+data Diary { entries: Map<Name, (Cell, Int)> = Map(), squeals: Int = 0 }
+
+// Crosses out the missing if there has been a squeal for each.
+fn Diary.draw_conclusion(edit self, step: Int) {
+  missing = Name.all.filter(name => @entries.get(name) is some((_, seen_on)) and seen_on < step)
+  if missing.size != @squeals { return }
+  for name in missing { @entries.swap_remove(name) }
+  @squeals = 0
+}
+
 test "the mother knows just what she has seen and heard" (seed: Int, stretches: List<Stretch>) {
-  // Her diary: where and on which step she last saw each piglet that she believes alive.
-  var diary = Map<Name, (Cell, Int)>(), squeals = 0
+  var diary = Diary {}
   play(seed, stretches, (before, after) => {
     if before.steps_taken == 0 {
-      diary = Map.of(before.piglets, piglet => (piglet.name, (piglet.at, 0)))
-      squeals = 0
+      diary = Diary { entries: Map.of(before.piglets, piglet => (piglet.name, (piglet.at, 0))) }
     }
 
     seen = piglets_at_large(before, after).filter(piglet => after.shows(piglet, after.mother))
-    for piglet in seen { diary[piglet.name] = (piglet.at, after.steps_taken) }
+    for piglet in seen { diary.entries[piglet.name] = (piglet.at, after.steps_taken) }
+    diary.draw_conclusion(after.steps_taken)
 
     var deaths = List<News>()
     for kill in after.kills[before.kills.size..] {
       if seen.any(piglet => piglet.name == kill.victim) {
-        _ = diary.swap_remove(kill.victim)
+        diary.entries.swap_remove(kill.victim)
         deaths.push(:saw_kill(kill.victim, kill.species))
       } else {
-        squeals += 1
+        diary.squeals += 1
         deaths.push(:heard_squeal)
       }
     }
 
+    diary.draw_conclusion(after.steps_taken)
+
     known = Outlook.new(after)
     expect known.news.filter(item => item is not :drove_off(_)) == deaths
-    expect known.squeals == squeals
+    expect known.squeals == diary.squeals
     expect known.in_sight
-      == seen.filter(piglet => diary.has(piglet.name)).map(piglet => SeenPiglet {
+      == seen.filter(piglet => diary.entries.has(piglet.name)).map(piglet => SeenPiglet {
         name: piglet.name,
         at: piglet.at,
         tail: if piglet.place_in_line is none { :lowered } else { after.tail },
@@ -258,7 +282,7 @@ test "the mother knows just what she has seen and heard" (seed: Int, stretches: 
       })
 
     expect known.missing == Name.all.filter_map(name => {
-      (last_seen, step) = try diary.get(name)
+      (last_seen, step) = try diary.entries.get(name)
       if step == after.steps_taken { return none }
       some(MissingPiglet { name, last_seen, steps_ago: after.steps_taken - step })
     })
