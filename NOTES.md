@@ -10,6 +10,9 @@ None.
 4. The head count is the piglets that I can see, and the screen never shows one that I can't. Only what the other animals do can hint at it.
 5. Nobody outruns their pace or walks through thorns, and no piglet vanishes unless a hunter reached it.
 6. Every day's roots, water and burrow can be reached before dark.
+7. She never gives up a piglet that's alive.
+8. Whether she gives anyone up depends only on what she has seen, and on how many squeals she has heard.
+9. No piglet is lost by turning in unless the dialog named it, or she already knew that it was dead.
 
 ## Other rules
 - Each step goes in this order: the mother moves, the piglets all look and then move, those beside her eat or drink, and the hunters act. Walking into thorns or off the map takes no time.
@@ -22,6 +25,9 @@ None.
 - An animal's own square doesn't block its view, so one at the edge of the long grass sees out without being seen.
 - The mother knows the lie of the land. She hears hunters within about twelve squares, and knows their place, heading and mood. She doesn't hear piglets, apart from a squeal when one is killed out of sight, and the squeal doesn't say which.
 - She hears a hunter even while it's after a piglet that she can't see, so it may hint at where that piglet is, or at who squealed. That's for the player to work out.
+- A piglet is missing if she's counting on it and can't see it. When there are as many squeals as missing piglets, she gives them all up for dead. She works this out after the piglets move, before any meal, and again after the hunters act. With fewer squeals she counts on them all.
+- Giving a piglet up is like seeing it killed: it leaves the head count's total, the map, the hints and the dialog, the roster says "gone", and the day doesn't wait for it. If none is left, the journey ends. Its squeal leaves the header, and never counts against another piglet.
+- The news line names the piglets that she gives up, along with the step's other news, in fewer words if there's a lot. A step that ends the day shows the evening instead, which has no news line and says what killed each one.
 - A hunter goes for the nearest warthog that it sees, and the mother shields any piglet on her own square. Of piglets that share a square, it takes one that it saw. Hyenas and leopards run two squares in a step. Cheetahs run three, and prowl two.
 - A hunter that's already searching runs without staring first. One that loses a chase walks to where it last saw its prey.
 - After a kill or a fight, a hunter ignores everything for 16 steps. With no strength left, the mother can't charge.

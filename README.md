@@ -25,7 +25,7 @@ A piglet follows your tail, or that of a sibling in the line. When it sees none,
 - **Burr** goes back three squares along its own footprints, and **Rue** goes back six.
 - **Dash** heads for the place where it last saw a tail.
 
-The head count and the map show only the piglets that you can see. For the others you get the place where you last saw them, and have to work out the rest.
+The head count and the map show only the piglets that you can see. For the others you get the place where you last saw them, and have to work out the rest. A kill that you don't see is only a squeal. Once there are as many squeals as missing piglets, you give them up for dead, and nothing waits for them.
 
 A hunter that notices one of you stares for one step before it runs, so there's just time to hide. Each fight costs you a ♥, each night heals one, and a fight with none left ends the journey.
 

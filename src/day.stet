@@ -19,14 +19,19 @@ pub type Move = walk(Direction) | wait
 pub data Sighting { at: Cell, step: Size }
 pub data Kill { victim: Name, at: Cell, species: Species }
 
-// Something that the mother noticed.
-pub type News = drove_off(Species) | too_weak_to_charge | saw_kill(Name, Species) | heard_squeal
+// Something that the mother noticed, or worked out.
+pub type News =
+  | drove_off(Species)
+  | too_weak_to_charge
+  | saw_kill(Name, Species)
+  | heard_squeal
+  | gave_up(List<Name>)  // These must be dead, since she has heard a squeal for each.
 
 pub type Ending =
   | in_burrow
   | benighted  // Night fell while she was out in the grass.
   | killed(Species)
-  | no_piglets  // She saw the last of them killed.
+  | no_piglets  // She knows that they're all dead.
 
 // How the day turned out for one piglet.
 pub type Fate = safe | killed(Species) | left_out | hungry | thirsty
@@ -47,8 +52,8 @@ pub data Day {
   steps_taken: Size = 0,
   // The squares that the mother has left, oldest first.
   track: List<Cell> = [],
-  // Where and when she last saw each of the piglets that set out this morning, unless she saw it
-  // killed.
+  // Where and when she last saw each of the piglets that set out this morning, unless she knows
+  // that it's dead.
   sightings: Map<Name, Sighting> = Map(),
   // What the last move brought.
   news: List<News> = [],
@@ -86,6 +91,17 @@ fn Day.is_seen_from(self, eye: Cell, piglet: Piglet) -> Bool {
   sight.sees(@land, eye, piglet.at, piglet.tail(@tail))
 }
 
+// The piglets that she's counting on and can't see.
+fn Day.missing(self) -> List<Name> {
+  Name.all.filter(name => {
+    @sightings.has(name) and not @piglets.any(piglet => piglet.name == name and @can_see(piglet))
+  })
+}
+
+// How many kills she has heard and not accounted for. She forgets a piglet once she knows that it's
+// dead, so these are the kills of piglets that she still remembers.
+pub fn Day.squeals(self) -> Size { @kills.count(kill => @sightings.has(kill.victim)) }
+
 // Plays one step, during which the mother holds her tail this way. A move that she can't make takes
 // no time.
 pub fn Day.play(edit self, move: Move, tail: Tail) {
@@ -118,11 +134,13 @@ pub fn Day.play(edit self, move: Move, tail: Tail) {
     }
   }
 
-  // A piglet that's out of her sight isn't marked, named or fed. So a kill that she didn't see
-  // can't end the day.
+  // A piglet that's out of her sight isn't marked, named as a hunter's victim or fed. She forgets
+  // it only by giving it up, which is in the news.
   claim if (old self).allows(move)
       and line.advanced(old @piglets, @land, @mother, old @mother, tail) returns moved {
-    @remembers_only_the_seen(moved, old @sightings)
+    (every name: Name {
+      @is_noted_fairly(name, moved, old @sightings) or @has_given_up(name)
+    })
       and @names_only_the_seen(moved, [])
       and @feeds_only_the_seen(moved, old self)
   }
@@ -160,6 +178,7 @@ pub fn Day.play(edit self, move: Move, tail: Tail) {
   if to != came_from { @track.push(came_from) }
   if opponent is some(index) { @fight(index) }
   @move_piglets(came_from)
+  @give_up_the_dead()
   @share_stop()
 
   // For the proof: only a hunter that she charged has changed so far, and it's still leaving.
@@ -178,6 +197,7 @@ pub fn Day.play(edit self, move: Move, tail: Tail) {
     }
   }
 
+  @give_up_the_dead()
   if @ending is none and @sightings.is_empty() { @ending = :no_piglets }
   if @ending is none and @steps_taken >= @daylight {
     @ending = if @mother == @burrow { :in_burrow } else { :benighted }
@@ -203,6 +223,20 @@ fn Day.huddle(self) -> List<Name> {
   @piglets.filter(piglet => piglet.at.touches(@mother)).map(piglet => piglet.name)
 }
 
+// With a squeal for each of the missing, none of them can be alive.
+fn Day.give_up_the_dead(edit self) {
+  claim identical(self, Day { ..old self, sightings: @sightings, news: @news })
+  claim @news == old @news or @news == old @news + [:gave_up((old self).missing())]
+  claim every name: Name {
+    @sightings.get(name) == (old @sightings).get(name) or @has_given_up(name)
+  }
+
+  missing = @missing()
+  if missing.is_empty() or missing.size != @squeals() { return }
+  @sightings.retain((name, _) => not missing.has(name))
+  @news.push(:gave_up(missing))
+}
+
 fn Day.share_stop(edit self) {
   claim identical(self, Day { ..old self, fed: @fed, watered: @watered, ending: @ending })
   claim @feeds_only_the_seen(@piglets, old self)
@@ -213,7 +247,7 @@ fn Day.share_stop(edit self) {
     :roots => @fed.extend(huddle)
     :water => @watered.extend(huddle)
     :burrow => {
-      // She goes by what she knows, so she'd still wait for a piglet that was killed out of sight.
+      // She goes by what she knows, so she waits for a dead piglet until she has given it up.
       is_all_well =
         @sightings.all((name, _) => huddle.has(name) and @fed.has(name) and @watered.has(name))
       if is_all_well { @turn_in() }
@@ -251,6 +285,7 @@ fn Day.move_hunters(edit self) {
   claim every i in 0..@hunters.size { @hunters[i].has_walked_from((old @hunters)[i], @land) }
   claim @remembers_only_the_seen(old @piglets, old @sightings)
   claim @names_only_the_seen(old @piglets, old @news)
+  claim every item in old @news { @news.has(item) }
   claim @ending == old @ending or @ending is some(:killed(_))
   claim every i in 0..@hunters.size {
     if (old @hunters)[i].mood == :retreating(16) { not @hunters[i].is_dangerous() }
@@ -297,6 +332,7 @@ fn Day.move_hunter(edit self, index: Size) {
   claim @has_same_setting(old self)
   claim @remembers_only_the_seen(old @piglets, old @sightings)
   claim @names_only_the_seen(old @piglets, old @news)
+  claim every item in old @news { @news.has(item) }
   claim every i in 0..@hunters.size { i == index or @hunters[i] == (old @hunters)[i] }
   claim @hunters[index].has_walked_from((old @hunters)[index], @land)
   claim @is_quarry_fair(@hunters[index], eye_before, old @piglets)
@@ -362,6 +398,7 @@ fn Day.lose_piglet(edit self, hunter_index: Size, eye: Cell, at: Cell) {
   if @can_see(victim) {
     @sightings.retain((name, _) => name != victim.name)
     @news.push(:saw_kill(victim.name, species))
+    prove @is_noted_fairly(victim.name, old @piglets, old @sightings)
   } else {
     @news.push(:heard_squeal)
   }

@@ -66,11 +66,12 @@ test "of a kill that's out of sight, she only hears a squeal" {
   expect day.piglets.size == 4 and day.sightings.size == 5
 }
 
-test "a piglet that's following isn't named if it's killed too far back to be seen" {
+test "a piglet that's killed too far back in the file is only heard, and given up at once" {
   var day = on_the_march()
   day.hunters = [Hunter { ..lurker(at(9, 8)), mood: :searching(3) }]
   walk(edit day, "e", :raised)
-  expect day.kills[0].victim is :dash and day.news == [:heard_squeal] and day.sightings.has(:dash)
+  expect day.kills[0].victim is :dash and day.news == [:heard_squeal, :gave_up([:dash])]
+  expect not day.sightings.has(:dash)
 }
 
 test "of two piglets on one square, a hunter takes the one that it saw" {
@@ -160,15 +161,48 @@ test "a piglet that isn't beside her is left out" {
   expect day.ending == :in_burrow and day.fate(:fig) is :left_out
 }
 
-test "she waits at the burrow for a piglet whose death she didn't see" {
+test "she doesn't wait at the burrow for a piglet that must be dead" {
   var day = on_the_march()
   day.hunters = [lurker(at(13, 9))]
   walk(edit day, "ee", :lowered)
   day.hunters = []
   for stop in [at(12, 8), roots, water, day.burrow] { visit(edit day, stop) }
-  expect day.ending is none
-  day.turn_in()
+  expect day.ending == :in_burrow
   expect fates(day) == [:safe, :killed(:leopard), :safe, :safe, :safe]
+}
+
+// Fig is killed out of sight, while Moss is frozen out of sight at `cell`.
+fn with_one_squeal_for_two(others: [Name], cell: Cell) -> Day {
+  var day = day_in_long_grass([:fig, :moss] + others)
+  (day.piglets[0].at, day.piglets[1].at) = (at(20, 16), cell)
+  day.hunters = [lurker(at(21, 16))]
+  walk(edit day, "..", :raised)
+  expect day.news == [:heard_squeal]
+  day.hunters = []
+  day
+}
+
+test "with fewer squeals than missing piglets, she waits at the burrow for them all" {
+  var day = with_one_squeal_for_two([:dash], at(0, 16))
+  for stop in [roots, water, day.burrow] { visit(edit day, stop) }
+  expect day.ending is none and day.sightings.size == 3
+  day.turn_in()
+  expect fates(day) == [:killed(:leopard), :left_out, :safe]
+}
+
+test "the day ends in the very step in which she finds the last living piglet at the burrow" {
+  var day = with_one_squeal_for_two([], at(38, 8))
+  (day.mother, day.fed, day.watered) = (at(36, 8), Set.of([Name.moss]), Set.of([Name.moss]))
+  walk(edit day, "e", :lowered)
+  expect day.ending == :in_burrow and fates(day) == [:killed(:leopard), :safe]
+}
+
+test "she gives up the dead before the hunters act, and hears of both" {
+  var day = with_one_squeal_for_two([], at(7, 16))
+  day.mother = at(5, 16)
+  day.hunters = [Hunter { ..lurker(at(8, 16)), mood: :searching(3) }]
+  walk(edit day, "e", :lowered)
+  expect day.news == [:gave_up([:fig]), :saw_kill(:moss, :leopard)] and day.ending == :no_piglets
 }
 
 test "at nightfall she goes in if she's at the burrow, and otherwise all is lost" {
@@ -188,10 +222,10 @@ test "the day ends if she sees her last piglet killed" {
   expect day.ending == :no_piglets
 }
 
-test "the day goes on if her last piglet is killed out of sight" {
+test "the day ends if her last piglet is killed out of sight" {
   var day = day_in_long_grass([:fig])
   day.piglets[0].at = at(20, 8)
   day.hunters = [lurker(at(21, 8))]
   walk(edit day, "...", :raised)
-  expect day.piglets.is_empty() and day.ending is none
+  expect day.piglets.is_empty() and day.ending == :no_piglets
 }

@@ -72,24 +72,36 @@ pub spec fn Day.sees_named(self, piglets: [Piglet], name: Name) -> Bool {
   any piglet in piglets { piglet.name == name and @is_in_view(@mother, piglet) }
 }
 
-// Whether each sighting is as it was, unless she sees that piglet. Then it may be of here and now,
-// or be dropped.
+// Whether a sighting is as it was, unless she sees that piglet. Then it may be of here and now, or
+// be dropped.
+pub spec fn Day.is_noted_fairly(
+  self,
+  name: Name,
+  piglets: [Piglet],
+  earlier: Map<Name, Sighting>,
+) -> Bool {
+  @sightings.get(name) == earlier.get(name) or any piglet in piglets {
+    piglet.name == name and @is_in_view(@mother, piglet) and match @sightings.get(name) {
+      some(sighting) => sighting.at == piglet.at and sighting.step == @steps_taken
+      none => true
+    }
+  }
+}
+
 pub spec fn Day.remembers_only_the_seen(
   self,
   piglets: [Piglet],
   earlier: Map<Name, Sighting>,
 ) -> Bool {
-  every name: Name {
-    @sightings.get(name) == earlier.get(name) or any piglet in piglets {
-      piglet.name == name and @is_in_view(@mother, piglet) and match @sightings.get(name) {
-        some(sighting) => sighting.at == piglet.at and sighting.step == @steps_taken
-        none => true
-      }
-    }
-  }
+  every name: Name { @is_noted_fairly(name, piglets, earlier) }
 }
 
-// Whether the news, apart from what's in `earlier`, names only piglets that she sees.
+// Whether she no longer counts on a piglet, and the news says that she gave it up.
+pub spec fn Day.has_given_up(self, name: Name) -> Bool {
+  not @sightings.has(name) and any item in @news { item is :gave_up(names) and names.has(name) }
+}
+
+// Whether the news, apart from what's in `earlier`, names only victims that she sees.
 pub spec fn Day.names_only_the_seen(self, piglets: [Piglet], earlier: [News]) -> Bool {
   every item in @news {
     if item is :saw_kill(name, _) { earlier.has(item) or @sees_named(piglets, name) }

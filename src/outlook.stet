@@ -23,7 +23,7 @@ pub data Outlook {
   missing: List<MissingPiglet>,
   threats: List<Threat>,
   news: List<News>,
-  // How many kills she has heard and not seen. She doesn't know which of the missing they were.
+  // How many kills she has heard, without knowing which of the missing they were.
   squeals: Size,
 }
 
@@ -63,10 +63,10 @@ pub fn Outlook.new(day: Day) -> Outlook {
     }
   }
 
-  // Every death that she didn't see is one squeal, whoever it was and wherever it happened.
+  // Every death that she doesn't know of is one squeal, whoever it was and wherever it happened.
   claim result.squeals == day.kills.count(kill => day.sightings.has(kill.victim))
 
-  piece_together(day, seen_piglets(day), unseen_kills(day))
+  piece_together(day, seen_piglets(day), day.squeals())
 }
 
 pub fn SeenPiglet.new(piglet: Piglet, mothers_tail: Tail) -> SeenPiglet {
@@ -83,9 +83,6 @@ fn seen_piglets(day: Day) -> List<Piglet> {
 
   day.piglets.filter(piglet => day.can_see(piglet))
 }
-
-// She forgets a piglet that she saw killed, so those that she still remembers died unseen.
-fn unseen_kills(day: Day) -> Size { day.kills.count(kill => day.sightings.has(kill.victim)) }
 
 // This mustn't read the day's piglets or kills, which `hides_the_unseen` would notice.
 fn piece_together(day: Day, seen: [Piglet], squeals: Size) -> Outlook {
@@ -118,7 +115,7 @@ pub fn hides_the_unseen(day: Day, piglets: List<Piglet>, kills: List<Kill>) -> P
   claim result
 
   other = Day { ..day, piglets, kills }
-  if seen_piglets(other) != seen_piglets(day) or unseen_kills(other) != unseen_kills(day) {
+  if seen_piglets(other) != seen_piglets(day) or other.squeals() != day.squeals() {
     return proof_only(true)
   }
 

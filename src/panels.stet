@@ -2,12 +2,14 @@
 import extra/term_ui as ui
 import extra/tui { Run, Style }
 import ./day { News }
+import ./grid
 import ./journey { DayNumber }
 import ./outlook { Outlook }
 import ./palette { paint }
 import ./piglet { Name, Nature }
 import ./sight { Tail }
 
+const line_width = grid.columns * 2
 const roster_column_width = 16
 
 // The player is warned when there are only this many steps to spare.
@@ -98,10 +100,8 @@ pub fn tail_line(tail: Tail) {
 
 // What has just happened, or else what most needs the player's attention.
 pub fn news_line(known: Outlook) {
-  if known.news is [news] {
-    ui.label(headline(news), style: palette.danger)
-  } else if not known.news.is_empty() {
-    ui.label(known.news.map(news => brief(news)).join(" "), style: palette.danger)
+  if not known.news.is_empty() {
+    ui.label(report(known.news), style: palette.danger)
   } else if known.threats.any(threat => threat.alarm is :hunting) {
     ui.label("A hunter has seen one of you!", style: palette.danger)
   } else if known.threats.any(threat => threat.alarm is :suspicious) {
@@ -152,12 +152,20 @@ pub fn keys(bindings: [(Str, Str)]) {
   ui.styled_text(runs)
 }
 
+// A step's news on one line. The more there is, the fewer words each piece gets.
+fn report(news: [News]) -> Text {
+  if news is [only] { return headline(only) }
+  line = news.map(item => brief(item)).join(" ")
+  if line.size <= line_width { line } else { news.map(item => terse(item)).join(" ") }
+}
+
 fn headline(news: News) -> Text {
   match news {
     :drove_off(species) => "You drive off the {species.name} with your tusks, and it hurts."
     :too_weak_to_charge => "You're too badly hurt to charge."
     :saw_kill(name, species) => "The {species.name} carries off {name.title}."
     :heard_squeal => "A piglet squeals, somewhere out of sight."
+    :gave_up(names) => "You can see all the rest, so {listed(names)} must be dead."
   }
 }
 
@@ -168,7 +176,27 @@ fn brief(news: News) -> Text {
     :too_weak_to_charge => "You can't charge."
     :saw_kill(name, species) => "The {species.name} takes {name.title}."
     :heard_squeal => "A piglet squeals."
+    :gave_up(names) => "{listed(names)} must be dead."
   }
 }
+
+// These leave room to name the piglets that she gives up, even if every hunter strikes.
+fn terse(news: News) -> Text {
+  match news {
+    :drove_off(species) => "Fought {species.name}."
+    :too_weak_to_charge => "Can't charge."
+    :saw_kill(name, species) => "{species.title} got {name.title}."
+    :heard_squeal => "A squeal."
+    :gave_up(names) => "{titles(names)} dead."
+  }
+}
+
+// As in "Fig, Moss and Rue".
+fn listed(names: [Name]) -> Text {
+  if names.size < 2 { return titles(names) }
+  "{titles(names[..names.size - 1])} and {names[names.size - 1].title}"
+}
+
+fn titles(names: [Name]) -> Text { names.map(name => name.title).join(", ") }
 
 fn run(text: Str, style: Style) -> Run { Run { text, style } }

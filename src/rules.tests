@@ -238,12 +238,13 @@ test "she counts on every living piglet, and misses nobody once all of the missi
 // Her diary: where and on which step she last saw each piglet that she believes alive.
 data Diary { entries: Map<Name, (Cell, Int)> = Map(), squeals: Int = 0 }
 
-// Crosses out the missing if there has been a squeal for each.
-fn Diary.draw_conclusion(edit self, step: Int) {
+// Crosses out the missing if there has been a squeal for each, and returns the news of it.
+fn Diary.draw_conclusion(edit self, step: Int) -> List<News> {
   missing = Name.all.filter(name => @entries.get(name) is some((_, seen_on)) and seen_on < step)
-  if missing.size != @squeals { return }
+  if @squeals == 0 or missing.size != @squeals { return [] }
   for name in missing { @entries.swap_remove(name) }
   @squeals = 0
+  [:gave_up(missing)]
 }
 
 test "the mother knows just what she has seen and heard" (seed: Int, stretches: List<Stretch>) {
@@ -255,9 +256,8 @@ test "the mother knows just what she has seen and heard" (seed: Int, stretches: 
 
     seen = piglets_at_large(before, after).filter(piglet => after.shows(piglet, after.mother))
     for piglet in seen { diary.entries[piglet.name] = (piglet.at, after.steps_taken) }
-    diary.draw_conclusion(after.steps_taken)
 
-    var deaths = List<News>()
+    var deaths = diary.draw_conclusion(after.steps_taken)
     for kill in after.kills[before.kills.size..] {
       if seen.any(piglet => piglet.name == kill.victim) {
         diary.entries.swap_remove(kill.victim)
@@ -268,7 +268,7 @@ test "the mother knows just what she has seen and heard" (seed: Int, stretches: 
       }
     }
 
-    diary.draw_conclusion(after.steps_taken)
+    deaths += diary.draw_conclusion(after.steps_taken)
 
     known = Outlook.new(after)
     expect known.news.filter(item => item is not :drove_off(_)) == deaths
@@ -320,8 +320,9 @@ test "the screen is the same whoever squealed, and counts only the piglets in si
 
     // In the other day, the last of the dead lives, and another that's out of sight died instead.
     var other = copy after
-    edit kill =
-      other.kills.last_where(kill => after.sightings.has(kill.victim)) else panic("it squealed")
+    edit kill = other.kills.last_where(
+      kill => not after.news.has(:saw_kill(kill.victim, kill.species))
+    ) else panic("it squealed")
     (kill.at, kill.species) =
       (helpers.at(39, 16), if kill.species is :hyena { :leopard } else { :hyena })
     if edit other.piglets.first_where(piglet => not after.shows(piglet, after.mother))

@@ -192,14 +192,19 @@ test "a fight and a kill in one step are both reported" {
   expect news.contains("leopard") and news.contains(kill.victim.name)
 }
 
-// Each hunter brings one piece of news in a step at most, and a day has up to three hunters.
+// Each hunter brings one piece of news in a step at most, and a day has up to three hunters. She
+// may also give up some of the piglets that the rest of the news doesn't name.
 test "no line of any screen is cut short" (
   seed: Int,
   news: List<News>,
+  missing: Set<Name>,
   ending: Ending?,
   overlay: Overlay?,
 ) {
-  today = Day { ..day_in_long_grass(), news: copy news.first_items(3), ending }
+  var told = copy news.filter(item => item is not :gave_up(_)).first_items(3)
+  dead = missing.filter(name => not told.any(item => item is :saw_kill(seen, _) and seen == name))
+  if not dead.is_empty() { told.push(:gave_up(dead.keys())) }
+  today = Day { ..day_in_long_grass(), news: told, ending }
   var state = App { journey: Journey { seed, day_number: 1, today }, overlay }
   expect not screen_after(edit state, "").contains("…")
 }

@@ -1,0 +1,48 @@
+import ./hunter { Species }
+
+// What one hunter may bring in a step.
+fn deeds(species: Species) -> List<List<News>> {
+  [[], [:drove_off(species)], [:heard_squeal]] + Name.all.map(name => [:saw_kill(name, species)])
+}
+
+// The words that have to be on the line for the player to get a piece of news.
+fn key_words(news: News) -> List<Text> {
+  match news {
+    :drove_off(species) => [species.name]
+    :too_weak_to_charge => ["charge"]
+    :saw_kill(name, species) => [name.name, species.name]
+    :heard_squeal => ["squeal"]
+    :gave_up(names) => names.map(name => name.name) + ["dead"]
+  }
+}
+
+test "whatever three hunters do, and whoever she gives up, it's all told in 80 columns" {
+  var choices: List<List<News>> = [[]]
+  for species in Species.all {
+    choices = choices.flat_map(news => deeds(species).map(deed => news + deed))
+  }
+
+  for strikes in choices {
+    // She can give up any of the piglets that she didn't see killed.
+    var groups: List<List<Name>> = [[]]
+    for name in Name.all {
+      if strikes.any(item => item is :saw_kill(victim, _) and victim == name) { continue }
+      groups += groups.map(group => group + [name])
+    }
+
+    for group in groups[1..] {
+      news = strikes + [:gave_up(group)]
+      line = report(news).lower_ascii()
+      expect line.size <= 80
+      for word in news.flat_map(item => key_words(item)) { expect line.contains(word) }
+    }
+  }
+}
+
+test "the news is no shorter than it has to be" {
+  dead: News = :gave_up([:fig, :burr, :rue])
+  expect report([dead]) == "You can see all the rest, so Fig, Burr and Rue must be dead."
+  expect report([:heard_squeal, dead]) == "A piglet squeals. Fig, Burr and Rue must be dead."
+  expect report([:drove_off(:hyena), :saw_kill(:moss, :cheetah), :heard_squeal, dead])
+    == "Fought hyena. Cheetah got Moss. A squeal. Fig, Burr, Rue dead."
+}
