@@ -36,9 +36,10 @@ These hold for every call that returns. The numbers are those of the rules in NO
 - **Following (1).** In each step, a piglet follows exactly if it can follow its mother's tail, or that of a sibling in the line, who has to be ahead of it. It can follow just the tails that it sees, and in long grass only raised ones. Its move is worked out from the tails that it saw and no other, and the one that it remembers is one that it saw. If it sees its mother's tail, its move never leaves it without a tail to follow.
 - **Lost piglets (2).** Every other piglet acts on its nature, once. A freezer stays as it is, and a backtracker takes its latest footprint until its limit. Dash takes a step along a shortest way to its last sighting, if there is a way.
 - **Hunters (3).** A hunter goes for the nearest warthog that it sees, by that warthog's own tail, and overlooks none unless it's retreating. Only the sight of a warthog puts it on the alert, and it never pounces before that. With no quarry it keeps to its beat, stays put or goes toward where it last saw one, and warthogs that it can't see make no difference to it.
-- **What the mother knows (4).** The head count is the number of piglets that she sees. A step moves a "last seen" mark, names a victim or gives a meal only for a piglet that she sees, and any other kill counts as one squeal. With the hunters and the piglets in sight as they are, her outlook, which the screen is drawn from, is the same wherever the unseen piglets are, and whichever of the missing it was that squealed.
+- **What the mother knows (4).** The head count is the number of piglets that she sees. A step moves a "last seen" mark, names a hunter's victim or gives a meal only for a piglet that she sees. Any other kill counts as one squeal until she gives its victim up, and nothing else removes an unseen piglet's mark. With the hunters and the piglets in sight as they are, her outlook, which the screen is drawn from, is the same wherever the unseen piglets are, and whichever of the missing it was that squealed.
 - **Moving and vanishing (5).** In a step the mother and a lone piglet cover one square at most, a following piglet two, a cheetah three and other hunters two, never through thorns. A piglet vanishes in a step only if a hunter saw it and reached its square, and its mother wasn't there.
 - **Daylight (6).** Each country has its roots, water and burrow, and a walk by way of them all that leaves 90 steps to spare.
+- **Giving up (7).** From each dawn, and after every step, she's counting on every piglet that's alive. And after a step, if any are missing, at least one of them is alive.
 
 ## Where the proofs stop
 - They cover one step of a day. That the keys lead to such steps and change nothing else, and who sets out the next morning, are only tested.

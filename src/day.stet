@@ -68,6 +68,8 @@ pub fn Day.new(place: Savanna, litter: [Name], strength: Strength) -> Day {
     result.has_true_footprints()
   }
 
+  claim if litter.all_distinct(name => name) { result.has_true_tally() }
+
   var huddle = grid.all_cells.filter(cell => cell.touches(place.start) and cell != place.start)
   huddle.sort_by(cell => cell.x)
   piglets = List.filled_by(litter.size, i => Piglet.new(litter[i], huddle[i]))
@@ -79,6 +81,7 @@ pub fn Day.new(place: Savanna, litter: [Name], strength: Strength) -> Day {
     strength,
     piglets,
     hunters: place.hunters,
+    sightings: Map.of(piglets, piglet => (piglet.name, Sighting { at: piglet.at, step: 0 })),
   }
 
   day.move_piglets(place.start)
@@ -93,6 +96,9 @@ fn Day.is_seen_from(self, eye: Cell, piglet: Piglet) -> Bool {
 
 // The piglets that she's counting on and can't see.
 fn Day.missing(self) -> List<Name> {
+  claim every name: Name { result.has(name) == @is_missing(name) }
+  claim result.size == Name.all.count(name => @is_missing(name))
+
   Name.all.filter(name => {
     @sightings.has(name) and not @piglets.any(piglet => piglet.name == name and @can_see(piglet))
   })
@@ -146,6 +152,10 @@ pub fn Day.play(edit self, move: Move, tail: Tail) {
   }
 
   claim if old @ending is none and @ending == :no_piglets { @sightings.is_empty() }
+
+  // She never gives up a piglet that's alive, and never misses only the dead.
+  claim if (old self).has_true_tally() { @has_true_tally() }
+  claim if (old self).has_true_tally() and (old self).allows(move) { @misses_the_living() }
 
   // Nobody outruns their pace, or goes through thorns.
   claim @land.can_walk(old @mother, @mother, 1)
@@ -231,6 +241,8 @@ fn Day.give_up_the_dead(edit self) {
     @sightings.get(name) == (old @sightings).get(name) or @has_given_up(name)
   }
 
+  claim if (old self).has_true_tally() { @has_true_tally() and @misses_the_living() }
+
   missing = @missing()
   if missing.is_empty() or missing.size != @squeals() { return }
   @sightings.retain((name, _) => not missing.has(name))
@@ -259,6 +271,7 @@ fn Day.share_stop(edit self) {
 fn Day.move_piglets(edit self, came_from: Cell) {
   claim identical(self, Day { ..old self, piglets: @piglets, sightings: @sightings })
   claim @piglets == line.advanced(old @piglets, @land, @mother, came_from, @tail)
+  claim if (old self).has_true_tally() { @has_true_tally() }
 
   // She notes every piglet that she sees, and no other.
   claim @remembers_only_the_seen(@piglets, old @sightings)
@@ -282,6 +295,7 @@ fn Day.move_piglets(edit self, came_from: Cell) {
 fn Day.move_hunters(edit self) {
   claim @has_same_setting(old self)
   claim @has_lost_only_prey(old @piglets, old @hunters)
+  claim if (old self).has_true_tally() { @has_true_tally() }
   claim every i in 0..@hunters.size { @hunters[i].has_walked_from((old @hunters)[i], @land) }
   claim @remembers_only_the_seen(old @piglets, old @sightings)
   claim @names_only_the_seen(old @piglets, old @news)
@@ -336,6 +350,7 @@ fn Day.move_hunter(edit self, index: Size) {
   claim every i in 0..@hunters.size { i == index or @hunters[i] == (old @hunters)[i] }
   claim @hunters[index].has_walked_from((old @hunters)[index], @land)
   claim @is_quarry_fair(@hunters[index], eye_before, old @piglets)
+  claim if (old self).has_true_tally() { @has_true_tally() }
   claim every piglet in @piglets { (old @piglets).has(piglet) }
   claim every piglet in old @piglets {
     @piglets.has(piglet) or @could_take(piglet, eye_before, @hunters[index].at)
@@ -388,6 +403,7 @@ fn Day.lose_piglet(edit self, hunter_index: Size, eye: Cell, at: Cell) {
   }
 
   claim @remembers_only_the_seen(old @piglets, old @sightings)
+  claim if (old self).has_true_tally() { @has_true_tally() }
 
   index = @piglets.find_where(piglet => piglet.at == at and @is_seen_from(eye, piglet))
     else panic("a hunter pounces on a warthog that it saw")
@@ -402,4 +418,6 @@ fn Day.lose_piglet(edit self, hunter_index: Size, eye: Cell, at: Cell) {
   } else {
     @news.push(:heard_squeal)
   }
+
+  proof kill_keeps_the_tally(old self, self, index)
 }

@@ -25,6 +25,30 @@ pub spec fn Day.has_true_footprints(self) -> Bool {
   every piglet in @piglets { piglet.has_true_footprints(@land) }
 }
 
+pub spec fn Day.is_alive(self, name: Name) -> Bool {
+  any piglet in @piglets { piglet.name == name }
+}
+
+pub spec fn Day.is_missing(self, name: Name) -> Bool {
+  @sightings.has(name) and not @sees_named(@piglets, name)
+}
+
+// Whether she's counting on every living piglet, and has a squeal for each dead one that she's
+// counting on. This is true at dawn, and each step keeps it so.
+pub spec fn Day.has_true_tally(self) -> Bool {
+  @piglets.all_distinct(piglet => piglet.name)
+    and every piglet in @piglets { @sightings.has(piglet.name) }
+    and every kill in @kills { not @is_alive(kill.victim) }
+    and @kills.count(kill => @sightings.has(kill.victim))
+      == Name.all.count(name => @sightings.has(name) and not @is_alive(name))
+}
+
+// Whether one of the missing, if there are any, is still alive.
+pub spec fn Day.misses_the_living(self) -> Bool {
+  (every name: Name { not @is_missing(name) })
+    or any name: Name { @is_missing(name) and @is_alive(name) }
+}
+
 // What stays the same while the hunters take their turns.
 spec fn Day.has_same_setting(self, before: Day) -> Bool {
   @land == before.land
@@ -133,4 +157,30 @@ proof fn memory_adds_up(first: Day, second: Day, third: Day) {
   require second.remembers_only_the_seen(first.piglets, first.sightings)
   require third.remembers_only_the_seen(second.piglets, second.sightings)
   claim third.remembers_only_the_seen(first.piglets, first.sightings)
+}
+
+// A kill keeps her tally true, whether she forgets the victim or not.
+proof fn kill_keeps_the_tally(before: Day, after: Day, index: Size) {
+  require index < before.piglets.size and after.piglets == before.piglets.without(index)
+  require after.kills.size == before.kills.size + 1
+  require after.kills == before.kills + [after.kills[before.kills.size]]
+  require after.kills[before.kills.size].victim == before.piglets[index].name
+  require every name: Name {
+    name == before.piglets[index].name or after.sightings.has(name) == before.sightings.has(name)
+  }
+
+  claim if before.has_true_tally() { after.has_true_tally() }
+
+  if not before.has_true_tally() { return }
+  victim = before.piglets[index].name
+  prove every name: Name {
+    after.is_alive(name) == (before.is_alive(name) and name != victim)
+  }
+
+  prove before.is_alive(victim)
+  count_same(
+    before.kills,
+    kill => before.sightings.has(kill.victim),
+    kill => after.sightings.has(kill.victim),
+  )
 }

@@ -21,6 +21,8 @@ pub data Journey { seed: Int, day_number: DayNumber, today: Day }
 pub type Stage = walking | evening | won | lost
 
 pub fn Journey.new(seed: Int) -> Journey {
+  claim result.today.has_true_tally()
+
   Journey { seed, day_number: 1, today: dawn(seed, 1, Name.all, day.full_strength) }
 }
 
@@ -41,6 +43,7 @@ pub fn Journey.stage(self) -> Stage {
 // A night's sleep heals one wound.
 pub fn Journey.sleep(edit self) {
   require @stage() is :evening
+  claim @today.has_true_tally()
 
   strength = min(@today.strength + 1, day.full_strength)
   @today = dawn(@seed, @day_number + 1, @survivors(), strength)
