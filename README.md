@@ -39,7 +39,7 @@ These hold for every call that returns. The numbers are those of the rules in NO
 - **What the mother knows (4).** The head count is the number of piglets that she sees. A step moves a "last seen" mark, names a hunter's victim or gives a meal only for a piglet that she sees. Any other kill counts as one squeal until she gives its victim up, and nothing else removes an unseen piglet's mark. With the hunters and the piglets in sight as they are, her outlook, which the screen is drawn from, is the same wherever the unseen piglets are, and whichever of the missing it was that squealed.
 - **Moving and vanishing (5).** In a step the mother and a lone piglet cover one square at most, a following piglet two, a cheetah three and other hunters two, never through thorns. A piglet vanishes in a step only if a hunter saw it and reached its square, and its mother wasn't there.
 - **Daylight (6).** Each country has its roots, water and burrow, and a walk by way of them all that leaves 90 steps to spare.
-- **Giving up (7).** From each dawn, and after every step, she's counting on every piglet that's alive. And after a step, if any are missing, at least one of them is alive.
+- **Giving up (7, 8).** From each dawn, and after every step, she's counting on every piglet that's alive. And after a step, if any are missing, at least one of them is alive. In a step she gives up all of the missing if there has been a squeal for each, and otherwise nobody, whoever it really was that squealed. The step's news names just those that she gives up.
 
 ## Where the proofs stop
 - They cover one step of a day. That the keys lead to such steps and change nothing else, and who sets out the next morning, are only tested.

@@ -157,6 +157,14 @@ pub fn Day.play(edit self, move: Move, tail: Tail) {
   claim if (old self).has_true_tally() { @has_true_tally() }
   claim if (old self).has_true_tally() and (old self).allows(move) { @misses_the_living() }
 
+  // Whether she gives up the missing depends on how many they are and on the squeals, and on
+  // nothing else.
+  claim if (old self).has_true_tally()
+      and (old self).allows(move)
+      and line.advanced(old @piglets, @land, @mother, old @mother, tail) returns moved {
+    @goes_by_the_squeals(moved, old self)
+  }
+
   // Nobody outruns their pace, or goes through thorns.
   claim @land.can_walk(old @mother, @mother, 1)
   claim every i in 0..@hunters.size { @hunters[i].has_walked_from((old @hunters)[i], @land) }
@@ -188,8 +196,10 @@ pub fn Day.play(edit self, move: Move, tail: Tail) {
   if to != came_from { @track.push(came_from) }
   if opponent is some(index) { @fight(index) }
   @move_piglets(came_from)
+  spec looked = self
   @give_up_the_dead()
   @share_stop()
+  spec rested = self
 
   // For the proof: only a hunter that she charged has changed so far, and it's still leaving.
   spec waiting = @hunters
@@ -207,11 +217,14 @@ pub fn Day.play(edit self, move: Move, tail: Tail) {
     }
   }
 
+  spec listened = self
   @give_up_the_dead()
   if @ending is none and @sightings.is_empty() { @ending = :no_piglets }
   if @ending is none and @steps_taken >= @daylight {
     @ending = if @mother == @burrow { :in_burrow } else { :benighted }
   }
+
+  proof conclusions_add_up(old self, looked, rested, listened, self)
 }
 
 // Ends the day with whoever is beside her, if she's at the burrow.
@@ -242,6 +255,7 @@ fn Day.give_up_the_dead(edit self) {
   }
 
   claim if (old self).has_true_tally() { @has_true_tally() and @misses_the_living() }
+  claim @has_concluded(old self)
 
   missing = @missing()
   if missing.is_empty() or missing.size != @squeals() { return }
@@ -271,7 +285,9 @@ fn Day.share_stop(edit self) {
 fn Day.move_piglets(edit self, came_from: Cell) {
   claim identical(self, Day { ..old self, piglets: @piglets, sightings: @sightings })
   claim @piglets == line.advanced(old @piglets, @land, @mother, came_from, @tail)
-  claim if (old self).has_true_tally() { @has_true_tally() }
+  claim if (old self).has_true_tally() {
+    @has_true_tally() and every name: Name { @sightings.has(name) == (old @sightings).has(name) }
+  }
 
   // She notes every piglet that she sees, and no other.
   claim @remembers_only_the_seen(@piglets, old @sightings)
@@ -295,7 +311,7 @@ fn Day.move_piglets(edit self, came_from: Cell) {
 fn Day.move_hunters(edit self) {
   claim @has_same_setting(old self)
   claim @has_lost_only_prey(old @piglets, old @hunters)
-  claim if (old self).has_true_tally() { @has_true_tally() }
+  claim if (old self).has_true_tally() { @has_true_tally() and @has_only_listened(old self) }
   claim every i in 0..@hunters.size { @hunters[i].has_walked_from((old @hunters)[i], @land) }
   claim @remembers_only_the_seen(old @piglets, old @sightings)
   claim @names_only_the_seen(old @piglets, old @news)
@@ -350,7 +366,7 @@ fn Day.move_hunter(edit self, index: Size) {
   claim every i in 0..@hunters.size { i == index or @hunters[i] == (old @hunters)[i] }
   claim @hunters[index].has_walked_from((old @hunters)[index], @land)
   claim @is_quarry_fair(@hunters[index], eye_before, old @piglets)
-  claim if (old self).has_true_tally() { @has_true_tally() }
+  claim if (old self).has_true_tally() { @has_true_tally() and @has_only_listened(old self) }
   claim every piglet in @piglets { (old @piglets).has(piglet) }
   claim every piglet in old @piglets {
     @piglets.has(piglet) or @could_take(piglet, eye_before, @hunters[index].at)
@@ -403,7 +419,7 @@ fn Day.lose_piglet(edit self, hunter_index: Size, eye: Cell, at: Cell) {
   }
 
   claim @remembers_only_the_seen(old @piglets, old @sightings)
-  claim if (old self).has_true_tally() { @has_true_tally() }
+  claim if (old self).has_true_tally() { @has_true_tally() and @has_only_listened(old self) }
 
   index = @piglets.find_where(piglet => piglet.at == at and @is_seen_from(eye, piglet))
     else panic("a hunter pounces on a warthog that it saw")
@@ -419,5 +435,5 @@ fn Day.lose_piglet(edit self, hunter_index: Size, eye: Cell, at: Cell) {
     @news.push(:heard_squeal)
   }
 
-  proof kill_keeps_the_tally(old self, self, index)
+  proof kill_keeps_the_tally(old self, self, index, species)
 }

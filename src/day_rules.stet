@@ -39,8 +39,7 @@ pub spec fn Day.has_true_tally(self) -> Bool {
   @piglets.all_distinct(piglet => piglet.name)
     and every piglet in @piglets { @sightings.has(piglet.name) }
     and every kill in @kills { not @is_alive(kill.victim) }
-    and @kills.count(kill => @sightings.has(kill.victim))
-      == Name.all.count(name => @sightings.has(name) and not @is_alive(name))
+    and @squeals_pending() == Name.all.count(name => @sightings.has(name) and not @is_alive(name))
 }
 
 // Whether one of the missing, if there are any, is still alive.
@@ -120,9 +119,55 @@ pub spec fn Day.remembers_only_the_seen(
   every name: Name { @is_noted_fairly(name, piglets, earlier) }
 }
 
+pub spec fn Day.is_said_to_be_dead(self, name: Name) -> Bool {
+  any item in @news { item is :gave_up(names) and names.has(name) }
+}
+
 // Whether she no longer counts on a piglet, and the news says that she gave it up.
 pub spec fn Day.has_given_up(self, name: Name) -> Bool {
-  not @sightings.has(name) and any item in @news { item is :gave_up(names) and names.has(name) }
+  not @sightings.has(name) and @is_said_to_be_dead(name)
+}
+
+// The squeals that she hasn't accounted for.
+pub spec fn Day.squeals_pending(self) -> Int { @kills.count(kill => @sightings.has(kill.victim)) }
+
+pub spec fn Day.squeals_in_news(self) -> Int { @news.count(item => item is :heard_squeal) }
+
+// Whether, in the step since `before`, she gave up all of the missing if there had been a squeal
+// for each, and otherwise nobody. `piglets` has them as they were once they had moved.
+pub spec fn Day.goes_by_the_squeals(self, piglets: [Piglet], before: Day) -> Bool {
+  missing = Name.all.count(name => before.sightings.has(name) and not @sees_named(piglets, name))
+  is_sure = before.squeals_pending() + @squeals_in_news() == missing
+  every name: Name {
+    if before.sightings.has(name) and not @sees_named(piglets, name) {
+      @sightings.has(name) == not is_sure and @is_said_to_be_dead(name) == is_sure
+    } else {
+      not @is_said_to_be_dead(name)
+    }
+  }
+}
+
+// Whether she has drawn her conclusion from what she knew `before`, and no other.
+spec fn Day.has_concluded(self, before: Day) -> Bool {
+  is_sure = before.squeals_pending() == Name.all.count(name => before.is_missing(name))
+  @squeals_in_news() == before.squeals_in_news() and every name: Name {
+    if is_sure and before.is_missing(name) {
+      @has_given_up(name)
+    } else {
+      @sightings.has(name) == before.sightings.has(name)
+        and @is_said_to_be_dead(name) == before.is_said_to_be_dead(name)
+    }
+  }
+}
+
+// Whether the same piglets are missing as `before`, and each new squeal is in the news.
+spec fn Day.has_only_listened(self, before: Day) -> Bool {
+  @squeals_pending() - before.squeals_pending() == @squeals_in_news() - before.squeals_in_news()
+    and every name: Name {
+      @is_missing(name) == before.is_missing(name)
+        and (before.sightings.has(name) or not @sightings.has(name))
+        and @is_said_to_be_dead(name) == before.is_said_to_be_dead(name)
+    }
 }
 
 // Whether the news, apart from what's in `earlier`, names only victims that she sees.
@@ -159,17 +204,16 @@ proof fn memory_adds_up(first: Day, second: Day, third: Day) {
   claim third.remembers_only_the_seen(first.piglets, first.sightings)
 }
 
-// A kill keeps her tally true, whether she forgets the victim or not.
-proof fn kill_keeps_the_tally(before: Day, after: Day, index: Size) {
+// A kill keeps her tally true, whether she sees it or hears it.
+proof fn kill_keeps_the_tally(before: Day, after: Day, index: Size, species: Species) {
   require index < before.piglets.size and after.piglets == before.piglets.without(index)
-  require after.kills.size == before.kills.size + 1
-  require after.kills == before.kills + [after.kills[before.kills.size]]
-  require after.kills[before.kills.size].victim == before.piglets[index].name
+  require after.has_same_setting(before)
+  require after.is_told_of_kill(before.piglets[index], species, before)
   require every name: Name {
     name == before.piglets[index].name or after.sightings.has(name) == before.sightings.has(name)
   }
 
-  claim if before.has_true_tally() { after.has_true_tally() }
+  claim if before.has_true_tally() { after.has_true_tally() and after.has_only_listened(before) }
 
   if not before.has_true_tally() { return }
   victim = before.piglets[index].name
@@ -183,4 +227,73 @@ proof fn kill_keeps_the_tally(before: Day, after: Day, index: Size) {
     kill => before.sightings.has(kill.victim),
     kill => after.sightings.has(kill.victim),
   )
+  prove after.has_true_tally()
+  prove every name: Name {
+    after.is_said_to_be_dead(name) == before.is_said_to_be_dead(name)
+  }
+
+  prove before.sees_named(before.piglets, victim)
+    == before.is_in_view(before.mother, before.piglets[index])
+  prove every name: Name {
+    after.sees_named(after.piglets, name)
+      == (before.sees_named(before.piglets, name) and name != victim)
+  }
+}
+
+// She draws her conclusion twice in a step, which comes to the same as drawing it once at the end.
+// `looked` is the day once the piglets have moved. The hunters turn `rested` into `listened`.
+proof fn conclusions_add_up(start: Day, looked: Day, rested: Day, listened: Day, end: Day) {
+  require if start.has_true_tally() {
+    looked.has_true_tally()
+      and looked.kills == start.kills
+      and looked.squeals_in_news() == 0
+      and every name: Name {
+        looked.sightings.has(name) == start.sightings.has(name)
+          and not looked.is_said_to_be_dead(name)
+      }
+  }
+
+  require rested.has_concluded(looked)
+    and rested.piglets == looked.piglets
+    and rested.kills == looked.kills
+  require if start.has_true_tally() {
+    rested.has_true_tally() and listened.has_true_tally() and listened.has_only_listened(rested)
+  }
+
+  require end.has_concluded(listened)
+  require (rested.land, rested.mother, rested.tail) == (looked.land, looked.mother, looked.tail)
+  require (end.land, end.mother, end.tail) == (looked.land, looked.mother, looked.tail)
+  claim if start.has_true_tally() { end.goes_by_the_squeals(looked.piglets, start) }
+
+  if not start.has_true_tally() { return }
+  count_same(
+    start.kills,
+    kill => start.sightings.has(kill.victim),
+    kill => looked.sightings.has(kill.victim),
+  )
+  prove looked.squeals_pending() == start.squeals_pending()
+  prove every name: Name {
+    looked.is_missing(name)
+      == (start.sightings.has(name) and not end.sees_named(looked.piglets, name))
+  }
+
+  prove every name: Name { rested.is_alive(name) == looked.is_alive(name) }
+  prove every name: Name {
+    rested.sees_named(rested.piglets, name) == looked.sees_named(looked.piglets, name)
+  }
+
+  prove every name: Name {
+    if listened.sees_named(listened.piglets, name) { listened.is_alive(name) }
+  }
+
+  if looked.squeals_pending() == Name.all.count(name => looked.is_missing(name)) {
+    prove every name: Name { not rested.is_missing(name) }
+    prove every name: Name { not listened.is_missing(name) }
+    prove listened.squeals_pending() == 0
+    prove end.squeals_in_news() == 0
+  } else {
+    prove rested.squeals_pending() == looked.squeals_pending()
+    prove every name: Name { listened.is_missing(name) == looked.is_missing(name) }
+    prove listened.squeals_pending() == start.squeals_pending() + end.squeals_in_news()
+  }
 }
