@@ -338,6 +338,8 @@ fn Day.move_hunters(edit self) {
   for index in 0..@hunters.size {
     invariant @ending == old @ending or @ending is some(:killed(_))
     invariant every i in index..@hunters.size { @hunters[i] == (old @hunters)[i] }
+
+    // A piglet that's gone was taken by one of the hunters that have had their turn.
     invariant every piglet in old @piglets {
       @piglets.has(piglet)
         or any i in 0..index { @could_take(piglet, (old @hunters)[i].at, @hunters[i].at) }

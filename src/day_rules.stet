@@ -228,9 +228,6 @@ proof fn kill_keeps_the_tally(before: Day, after: Day, index: Size, species: Spe
     kill => after.sightings.has(kill.victim),
   )
   prove after.has_true_tally()
-  prove every name: Name {
-    after.is_said_to_be_dead(name) == before.is_said_to_be_dead(name)
-  }
 
   prove before.sees_named(before.piglets, victim)
     == before.is_in_view(before.mother, before.piglets[index])
@@ -266,18 +263,12 @@ proof fn conclusions_add_up(start: Day, looked: Day, rested: Day, listened: Day,
   claim if start.has_true_tally() { end.goes_by_the_squeals(looked.piglets, start) }
 
   if not start.has_true_tally() { return }
-  count_same(
-    start.kills,
-    kill => start.sightings.has(kill.victim),
-    kill => looked.sightings.has(kill.victim),
-  )
   prove looked.squeals_pending() == start.squeals_pending()
   prove every name: Name {
     looked.is_missing(name)
       == (start.sightings.has(name) and not end.sees_named(looked.piglets, name))
   }
 
-  prove every name: Name { rested.is_alive(name) == looked.is_alive(name) }
   prove every name: Name {
     rested.sees_named(rested.piglets, name) == looked.sees_named(looked.piglets, name)
   }
@@ -287,12 +278,10 @@ proof fn conclusions_add_up(start: Day, looked: Day, rested: Day, listened: Day,
   }
 
   if looked.squeals_pending() == Name.all.count(name => looked.is_missing(name)) {
-    prove every name: Name { not rested.is_missing(name) }
     prove every name: Name { not listened.is_missing(name) }
     prove listened.squeals_pending() == 0
     prove end.squeals_in_news() == 0
   } else {
-    prove rested.squeals_pending() == looked.squeals_pending()
     prove every name: Name { listened.is_missing(name) == looked.is_missing(name) }
     prove listened.squeals_pending() == start.squeals_pending() + end.squeals_in_news()
   }
