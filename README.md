@@ -40,10 +40,11 @@ These hold for every call that returns. The numbers are those of the rules in NO
 - **Moving and vanishing (5).** In a step the mother and a lone piglet cover one square at most, a following piglet two, a cheetah three and other hunters two, never through thorns. A piglet vanishes in a step only if a hunter saw it and reached its square, and its mother wasn't there.
 - **Daylight (6).** Each country has its roots, water and burrow, and a walk by way of them all that leaves 90 steps to spare.
 - **Giving up (7, 8).** From each dawn, and after every step, she's counting on every piglet that's alive. And after a step, if any are missing, at least one of them is alive. In a step she gives up all of the missing if there has been a squeal for each, and otherwise nobody, whoever it really was that squealed. The step's news names just those that she gives up.
+- **Turning in (9).** The turn-in dialog's list has a warning for each piglet that would be lost, unless she knows that it's dead.
 
 ## Where the proofs stop
 - They cover one step of a day. That the keys lead to such steps and change nothing else, and who sets out the next morning, are only tested.
-- They end at the outlook. That the screen shows it rightly and adds nothing, until the day is over, is only tested.
+- They end at the outlook, and at the dialog's list of warnings. That the screen shows it rightly and adds nothing, until the day is over, is only tested.
 - The hunters that she hears can still give an unseen piglet away, since they go to where it is. That's for the player to work out.
 - Which tails a piglet goes by and remembers is proved for its own move, given the line ahead of it. That the move brings it nearer is only tested.
 - The hunters' claims are proved for one hunter's turn. For a whole step, they say only that each has its eyes on a warthog that it saw, or is retreating, or saw none and did what it would in an empty country. They don't say even that of the step that ends a day.
@@ -59,6 +60,8 @@ src/rules.tests plays whole days with generated moves, on real savannas and in s
 - Which piglet has which nature, and how far each backtracker goes.
 - How long a hunter rests and searches, and what the mother hears of it.
 - That a "last seen" mark shows her latest sighting, that the map leaves out nothing that it has room for, and that the red and bright ground are right.
+- That the turn-in dialog names no piglet that would be safe, and gives the right reason for each that wouldn't.
+- That the news line tells all of a step's news in 80 columns.
 - That all five piglets can be led home well before dark, when there are no hunters.
 - Meals, fights, nightfall, the keys and the screens.
 

@@ -63,6 +63,14 @@ pub fn Outlook.new(day: Day) -> Outlook {
     }
   }
 
+  // Everyone that she's counting on is either in sight or missing.
+  claim every name: Name {
+    if day.sightings.has(name) {
+      (any shown in result.in_sight { shown.name == name })
+        or any missing in result.missing { missing.name == name }
+    }
+  }
+
   // Every death that she doesn't know of is one squeal, whoever it was and wherever it happened.
   claim result.squeals == day.kills.count(kill => day.sightings.has(kill.victim))
 

@@ -376,6 +376,50 @@ test "the map leaves out nothing that she knows, and in the evening nothing that
   })
 }
 
+fn text_of(shown: [List<tui.Run>]) -> List<Text> {
+  shown.map(line => line.map(run => run.text).join("").trim())
+}
+
+// Most piglets have had each meal, so that one of them often makes the difference.
+fn with_random_meals(today: Day, edit rng: Rng) -> Day {
+  var (fed, watered) = (Set<Name>(), Set<Name>())
+  for name in Name.all {
+    if rng.below(5) > 0 { fed.add(name) }
+    if rng.below(5) > 0 { watered.add(name) }
+  }
+
+  Day { ..today, fed, watered }
+}
+
+test "the turn-in dialog names just the piglets that would be lost, and says why" (
+  seed: Int,
+  stretches: List<Stretch>,
+) {
+  var rng = random.new(seed)
+  play(seed, stretches, (_, after) => {
+    if after.ending is not none or after.steps_taken % 3 != 0 { return }
+
+    // The burrow is put wherever she is, so that the piglets are caught in every formation.
+    var today = Day { ..with_random_meals(after, edit rng), burrow: after.mother }
+    dialog = text_of(screen(today, :confirm_turn_in)).join("\n")
+    today.turn_in()
+    warnings = Name.all.filter_map(name => {
+      reason = match try today.fate(name) {
+        :safe => return none
+        :killed(_) if not after.sightings.has(name) => return none
+        :killed(_) | :left_out => "isn't here"
+        :hungry => "hasn't eaten"
+        :thirsty => "hasn't drunk"
+      }
+
+      some("{name.title} {reason}, and will be lost.")
+    })
+
+    for warning in warnings { expect dialog.contains(warning) }
+    expect dialog.count("will be lost") == warnings.size
+  })
+}
+
 test "a mother who marches straight on with her tail up loses most of her piglets" {
   var survivors = 0
   for seed in 0..10 {

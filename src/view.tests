@@ -299,3 +299,17 @@ test "the journey ends when she has heard the last of them squeal" {
   expect night.contains("There's nobody left to follow your tail.")
   expect night.count("lost to hyena") == 5
 }
+
+test "turning in warns of the piglets that are in sight, but not at her side" {
+  var state = App.new(83)
+  arrived = press(edit state, "dddddddddddwdwd...dddsdsdsdsdsdsdsdsds...dddddddwdwdwdwd")
+  expect arrived.contains("Head count 5 of 5")
+  dialog = press(edit state, "\r")
+  for name in ["Fig", "Burr", "Rue"] {
+    expect dialog.contains("{name} isn't here, and will be lost.")
+  }
+
+  expect dialog.count("will be lost") == 3
+  _ = press(edit state, "y")
+  expect state.journey.survivors() == [:moss, :dash]
+}
