@@ -7,6 +7,7 @@ import ./day { Day, Move, News }
 import ./grid { Cell, Direction }
 import ./helpers { move_toward, stops, tangle }
 import ./journey { Journey }
+import ./land { Ground }
 import ./outlook { MissingPiglet, Outlook, SeenPiglet }
 import ./piglet { Name, Piglet, can_follow }
 import ./savanna { Savanna }
@@ -417,6 +418,38 @@ test "the turn-in dialog names just the piglets that would be lost, and says why
 
     for warning in warnings { expect dialog.contains(warning) }
     expect dialog.count("will be lost") == warnings.size
+  })
+}
+
+// The day with no news and no hunters to take the hint's place.
+fn at_peace(today: Day) -> Day { Day { ..today, news: [], hunters: [] } }
+
+const hint_row = 21
+
+table hint(ground: Ground, is_hungry: Bool, is_thirsty: Bool) -> Str {
+  :roots  | true  | _     => "You dig up roots."
+  :water  | _     | true  => "Wait here until each piglet has come to your side and drunk."
+  :burrow | _     | _     => "Wait here for them all"
+  _       | true  | true  => "Lead them to the roots %% and the water ~~."
+  _       | true  | false => "Someone still needs the roots"
+  _       | false | true  => "Someone still needs the water"
+  _       | false | false => "Everyone has eaten and drunk."
+}
+
+test "the hint asks for a stop just while a piglet that she's counting on needs it, seen or not" (
+  seed: Int,
+  stretches: List<Stretch>,
+) {
+  var rng = random.new(seed)
+  grounds = Ground.all.filter(ground => ground is not :thorns)
+  play(seed, stretches, (_, after) => {
+    if after.ending is not none or after.steps_taken % 3 != 0 { return }
+    var today = Day { ..with_random_meals(at_peace(after), edit rng), daylight: 1000 }
+    ground = grounds[rng.below(grounds.size)]
+    today.land.set(today.mother, ground)
+    is_hungry = today.sightings.any((name, _) => not today.fed.has(name))
+    is_thirsty = today.sightings.any((name, _) => not today.watered.has(name))
+    expect text_of(screen(today))[hint_row].starts_with(hint(ground, is_hungry, is_thirsty))
   })
 }
 

@@ -313,3 +313,14 @@ test "turning in warns of the piglets that are in sight, but not at her side" {
   _ = press(edit state, "y")
   expect state.journey.survivors() == [:moss, :dash]
 }
+
+test "the hint asks for a stop that only an unseen piglet still needs" {
+  (seed, keys) = each((16, "ddddddddddddwd..dddddddd"), (81, "ddddddddddwd..dddddddd"))
+  var state = App.new(seed)
+  screen = press(edit state, keys)
+  today = state.journey.today
+  served = if seed == 16 { today.fed } else { today.watered }
+  expect Name.all.filter(name => not served.has(name)) == [:dash]
+  expect status(screen, :dash).starts_with("unseen")
+  expect news_line(screen).starts_with("Lead them to the roots %% and the water ~~.")
+}
