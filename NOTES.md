@@ -33,6 +33,7 @@ None.
 - After a kill or a fight, a hunter ignores everything for 16 steps. With no strength left, the mother can't charge.
 - A day lasts 90 steps longer than the shortest walk that takes its stops from west to east. It ends by itself, before the hunters' turn, once every piglet that she believes alive is beside her at the burrow, fed and watered. If night falls while she's anywhere but on the burrow, the journey is lost.
 - The hint asks for a stop while any piglet that she's counting on still needs it, seen or not.
+- The dusk warning begins when there are 20 steps to spare beyond the walk to the burrow. It takes the hint's place, and gives way to news or an alerted hunter.
 - A square of the map has room for two letters: the mother's first, then hunters', then piglets'. The head count and the roster include the rest. An animal covers the "last seen" marks on its square.
 - Once the day is over, the map shows the piglets that she couldn't see, and where each kill was.
 - A journey is five days, and is scored by the piglets that are left. It needn't be winnable without a loss, so no country is thrown out for being too hard.

@@ -62,6 +62,7 @@ src/rules.tests plays whole days with generated moves, on real savannas and in s
 - That a "last seen" mark shows her latest sighting, that the map leaves out nothing that it has room for, and that the red and bright ground are right.
 - That the turn-in dialog names no piglet that would be safe, and gives the right reason for each that wouldn't.
 - That the hint asks for a stop just while a piglet that she's counting on needs it, seen or not.
+- That the dusk warning begins with 20 steps to spare beyond the walk to the burrow.
 - That the news line tells all of a step's news in 80 columns.
 - That all five piglets can be led home well before dark, when there are no hunters.
 - Meals, fights, nightfall, the keys and the screens.

@@ -9,6 +9,7 @@ import ./helpers { move_toward, stops, tangle }
 import ./journey { Journey }
 import ./land { Ground }
 import ./outlook { MissingPiglet, Outlook, SeenPiglet }
+import ./palette
 import ./piglet { Name, Piglet, can_follow }
 import ./savanna { Savanna }
 import ./sight { Tail }
@@ -450,6 +451,37 @@ test "the hint asks for a stop just while a piglet that she's counting on needs 
     is_hungry = today.sightings.any((name, _) => not today.fed.has(name))
     is_thirsty = today.sightings.any((name, _) => not today.watered.has(name))
     expect text_of(screen(today))[hint_row].starts_with(hint(ground, is_hungry, is_thirsty))
+  })
+}
+
+// Counts the steps by taking them, around any thorns.
+fn steps_home(today: Day) -> Size {
+  var here = today.mother, steps = 0
+  while here != today.burrow {
+    here = today.land.step_toward(here, today.burrow)
+    steps += 1
+  }
+
+  steps
+}
+
+test "the dusk warning begins with 20 steps to spare beyond the walk to the burrow" (
+  seed: Int,
+  stretches: List<Stretch>,
+) {
+  var rng = random.new(seed)
+  play(seed, stretches, (_, after) => {
+    if after.ending is not none or after.steps_taken % 10 != 0 { return }
+    walk = steps_home(after)
+    warning = "The light is going, and the burrow is {walk.with_noun("step", "steps")} away."
+    for spare in [20, 21, rng.between(1 - walk, 90)] {
+      shown = screen(Day { ..at_peace(after), daylight: after.steps_taken + walk + spare })
+      expect (text_of(shown)[hint_row] == warning) == (spare <= 20)
+
+      // The header's count of the daylight turns red at the same time.
+      clock = shown[0].last_where(run => run.text.contains("step")) else panic("it has a count")
+      expect (clock.style == palette.danger) == (spare <= 20)
+    }
   })
 }
 

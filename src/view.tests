@@ -324,3 +324,11 @@ test "the hint asks for a stop that only an unseen piglet still needs" {
   expect status(screen, :dash).starts_with("unseen")
   expect news_line(screen).starts_with("Lead them to the roots %% and the water ~~.")
 }
+
+test "far from the burrow, the dusk warning leaves time for the walk" {
+  var state = App.new(0)
+  early = press(edit state, ".".repeat(89))
+  expect early.contains("Dark in 56 steps")
+  expect news_line(early).starts_with("Lead them to the roots")
+  expect news_line(press(edit state, ".")) == "The light is going, and the burrow is 35 steps away."
+}
