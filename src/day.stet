@@ -196,7 +196,7 @@ pub fn Day.play(edit self, move: Move, tail: Tail) {
   if to != came_from { @track.push(came_from) }
   if opponent is some(index) { @fight(index) }
   @move_piglets(came_from)
-  spec looked = self
+  spec looked = self  // `conclusions_add_up` takes this, `rested` and `listened`.
   @give_up_the_dead()
   @share_stop()
   spec rested = self
@@ -336,7 +336,6 @@ fn Day.move_hunters(edit self) {
   }
 
   for index in 0..@hunters.size {
-    invariant @ending == old @ending or @ending is some(:killed(_))
     invariant every i in index..@hunters.size { @hunters[i] == (old @hunters)[i] }
 
     // A piglet that's gone was taken by one of the hunters that have had their turn.

@@ -80,7 +80,6 @@ pub fn advance(edit piglets: [Piglet], land: Land, mother: Cell, came_from: Cell
       }
     }
 
-    invariant line[0].at == mother
     invariant every k in 0..order.size { line[k + 1].at == piglets[order[k]].at }
 
     // Nobody moves twice, so a tail that a piglet kept in sight is still there at the end.

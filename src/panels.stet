@@ -147,8 +147,7 @@ pub fn cost_of_turning_in(known: Outlook) -> List<Text> {
 }
 
 // The dialog has a line for each piglet that's lost by turning in, unless she knew that it was
-// dead.
-// Nothing calls this: its claim is the proof.
+// dead. Nothing calls this: its claim is the proof.
 pub fn warns_of_every_loss(today: Day, name: Name) -> ProofOnly<Bool> {
   claim if today.has_true_tally() and today.ending is none and today.mother == today.burrow {
     result
