@@ -57,7 +57,7 @@ pub fn day_in_long_grass(litter: [Name] = Name.all) -> Day {
   Day.new(place, litter, day.full_strength)
 }
 
-// A small and thorny country, with a hunter of each kind. Lines break and animals meet far more
+// A small and thorny country, with three kinds of hunter. Lines break and animals meet far more
 // often there than on a real savanna.
 pub fn tangle(edit rng: Rng) -> Savanna {
   start = at(6, 6)

@@ -5,10 +5,11 @@ import ./sight { Tail }
 
 // `stride` is how many squares it covers in a step along its beat, and `pace` is how many while it
 // can see its prey. `rest` is how many steps it lies up at each end of the beat.
-pub table Species | title: Str | stride: Size | pace: Size | rest: Size {
-  hyena           | "Hyena"    | 1            | 2          | 4
-  leopard         | "Leopard"  | 1            | 2          | 24
-  cheetah         | "Cheetah"  | 2            | 3          | 10
+pub table Species | title: Str | letter: Str | stride: Size | pace: Size | rest: Size {
+  hyena           | "Hyena"    | "H"         | 1            | 2          | 4
+  leopard         | "Leopard"  | "L"         | 1            | 2          | 24
+  cheetah         | "Cheetah"  | "C"         | 2            | 3          | 10
+  lion            | "Lion"     | "Ω"         | 1            | 2          | 4
 }
 
 pub type Mood =
@@ -38,6 +39,17 @@ const retreat_steps = 16
 pub fn Hunter.new(species: Species, from: Cell, to: Cell) -> Hunter {
   Hunter { species, at: from, heading_for: to, came_from: from }
 }
+
+// Both ends of a lion's beat are its lair. So to prowl is to walk home, and there it stays.
+pub fn Hunter.lion(lair: Cell) -> Hunter { Hunter.new(:lion, lair, lair) }
+
+// Only a lion has one.
+pub fn Hunter.lair(self) -> Cell? {
+  if @species is :lion { @heading_for } else { none }
+}
+
+// Whether it's a lion that's lying in wait.
+pub fn Hunter.is_lying(self) -> Bool { @lair() == @at and @mood is :prowling | :resting(_) }
 
 // A hunter that's retreating takes no notice of anything.
 pub fn Hunter.is_dangerous(self) -> Bool { @mood is not :retreating(_) }

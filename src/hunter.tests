@@ -120,3 +120,53 @@ test "warthogs that it can't see make no difference, in any mood" (
   prey = warthogs.map(((spot, tail)) => Prey { at: spot.cell(), tail })
   expect hunter.ignores_the_unseen(land_with(patches, :long_grass), prey)
 }
+
+test "a lion lies in its lair for as long as it sees nobody" {
+  var lion = Hunter.lion(at(0, 0))
+  for _ in 0..20 {
+    expect lion.is_lying() and lion.at == at(0, 0) and lion.heading(Land.new()) is none
+    _ = lion.meets(2, :lowered)
+    _ = lion.meets(5, :raised)
+  }
+}
+
+test "a lion stares first, however long it has lain, and on its way home" {
+  var lion = Hunter { ..Hunter.lion(at(0, 0)), at: at(3, 0) }
+  for _ in 0..each(0..15) { _ = lion.act(Land.new(), []) }
+  place = lion.at
+  expect lion.meets(2, :raised) is none and lion.mood == :staring(at(2, 0)) and lion.at == place
+  expect not lion.is_lying()
+  expect lion.meets(2, :raised) == at(2, 0)
+}
+
+test "after a search, a lion walks home a square a step, and lies down" {
+  var lion = Hunter { ..Hunter.lion(at(0, 0)), at: at(3, 0), mood: :searching(1) }
+  for x in [3, 2, 1, 0, 0] {
+    _ = lion.act(Land.new(), [])
+    expect lion.at == at(x, 0) and lion.is_lying() == (x == 0)
+  }
+}
+
+test "a lion retreats to its lair, and lies down once the sixteen steps are up" {
+  var lion = Hunter { ..Hunter.lion(at(0, 0)), at: at(3, 0) }
+  lion.retreat()
+  for step in 1..=16 {
+    expect lion.meets(1, :raised) is none and lion.quarry() is none
+    expect lion.at == at(max(3 - step, 0), 0) and lion.is_lying() == (step == 16)
+  }
+}
+
+test "a lion does just what a hyena would that was heading for its lair" (
+  patches: List<Patch>,
+  eye: Spot,
+  lair: Spot,
+  mood: Mood,
+  warthogs: List<(Spot, Tail)>,
+) {
+  country = land_with(patches, :long_grass)
+  prey = warthogs.map(((spot, tail)) => Prey { at: spot.cell(), tail })
+  var lion = Hunter { ..Hunter.lion(lair.cell()), at: eye.cell(), mood }
+  var twin = Hunter { ..lion, species: :hyena }
+  expect lion.act(country, prey) == twin.act(country, prey)
+  expect lion == Hunter { ..twin, species: :lion } and lion.lair() == lair.cell()
+}

@@ -129,7 +129,7 @@ fn figures(known: Outlook, tail: Tail) -> List<Figure> {
   for threat in known.threats {
     all.push(Figure {
       at: threat.at,
-      letter: if threat.species is some(species) { species.title[..1] } else { "*" },
+      letter: if threat.species is some(species) { species.letter } else { "*" },
       mark: mood_glyph(threat.alarm, threat.heading),
       style: if threat.alarm is :leaving { palette.leaving } else { palette.hunter },
     })

@@ -18,7 +18,7 @@ fn key_words(news: News) -> List<Text> {
 
 test "whatever three hunters do, and whoever she gives up, it's all told in 80 columns" {
   var choices: List<List<News>> = [[]]
-  for species in Species.all {
+  for species in [Species.hyena, Species.leopard, Species.cheetah] {
     choices = choices.flat_map(news => deeds(species).map(deed => news + deed))
   }
 
