@@ -13,6 +13,9 @@ part day_rules
 // How many fights the mother can survive.
 pub const full_strength = 2
 
+// She hears a hunter this far off, as a squared distance. It's further than anything can see.
+const hearing_range = 150
+
 pub type Strength = Int where 0 <= it <= full_strength
 pub type Move = walk(Direction) | wait
 
@@ -55,6 +58,8 @@ pub data Day {
   // Where and when she last saw each of the piglets that set out this morning, unless she knows
   // that it's dead.
   sightings: Map<Name, Sighting> = Map(),
+  // The lair of each lion that she has found, and the step on which she found it.
+  found_lions: Map<Cell, Size> = Map(),
   // What the last move brought.
   news: List<News> = [],
   ending: Ending? = none,
@@ -92,6 +97,16 @@ pub fn Day.can_see(self, piglet: Piglet) -> Bool { @is_seen_from(@mother, piglet
 
 fn Day.is_seen_from(self, eye: Cell, piglet: Piglet) -> Bool {
   sight.sees(@land, eye, piglet.at, piglet.tail(@tail))
+}
+
+// She doesn't hear a lion until she has found it.
+pub fn Day.can_hear(self, hunter: Hunter) -> Bool {
+  if hunter.lair() is some(lair) and not @found_lions.has(lair) { return false }
+  @is_in_earshot(hunter)
+}
+
+fn Day.is_in_earshot(self, hunter: Hunter) -> Bool {
+  @mother.distance_squared(hunter.at) <= hearing_range
 }
 
 // The piglets that she's counting on and can't see.
@@ -219,6 +234,7 @@ pub fn Day.play(edit self, move: Move, tail: Tail) {
 
   spec listened = self
   @give_up_the_dead()
+  @find_lions()
   if @ending is none and @sightings.is_empty() { @ending = :no_piglets }
   if @ending is none and @steps_taken >= @daylight {
     @ending = if @mother == @burrow { :in_burrow } else { :benighted }
@@ -261,6 +277,15 @@ fn Day.give_up_the_dead(edit self) {
   if missing.is_empty() or missing.size != @squeals() { return }
   @sightings.retain((name, _) => not missing.has(name))
   @news.push(:gave_up(missing))
+}
+
+// A lying lion is silent, and any other gives itself away.
+fn Day.find_lions(edit self) {
+  for hunter in @hunters {
+    lair = hunter.lair() else continue
+    if hunter.is_lying() or not @is_in_earshot(hunter) or @found_lions.has(lair) { continue }
+    @found_lions[lair] = @steps_taken
+  }
 }
 
 fn Day.share_stop(edit self) {

@@ -41,11 +41,15 @@ pub fn land_with(patches: [Patch], base: Ground) -> Land {
 
 // The mother starts at (5, 8).
 pub fn day_in_long_grass(litter: [Name] = Name.all) -> Day {
+  Day.new(long_grass(), litter, day.full_strength)
+}
+
+fn long_grass() -> Savanna {
   var country = Land.new()
   country.set(at(15, 2), :roots)
   country.set(at(25, 14), :water)
   country.set(at(37, 8), :burrow)
-  place = Savanna {
+  Savanna {
     land: country,
     daylight: 150,
     start: at(5, 8),
@@ -53,8 +57,6 @@ pub fn day_in_long_grass(litter: [Name] = Name.all) -> Day {
     water: at(25, 14),
     burrow: at(37, 8),
   }
-
-  Day.new(place, litter, day.full_strength)
 }
 
 // A small and thorny country, with three kinds of hunter. Lines break and animals meet far more
@@ -133,4 +135,11 @@ pub fn stops(country: Land) -> List<Cell> {
   grid.all_cells
     .filter(cell => country.at(cell) is :roots | :water | :burrow)
     .sorted_by(cell => cell.x)
+}
+
+// Nothing but long grass near the mother, who starts at (2, 8), and a lion in each of these lairs.
+pub fn day_with_lions(lairs: [Cell]) -> Day {
+  place = Savanna { ..long_grass(), start: at(2, 8), hunters: lairs.map(lair => Hunter.lion(lair)) }
+
+  Day.new(place, Name.all, day.full_strength)
 }

@@ -96,7 +96,8 @@ pub fn draw_evening(edit frame: Frame, today: Day) {
   draw_figures(edit frame, figures(known, today.tail) + hidden + kills)
 }
 
-// What the animals are drawn over: the ground, and where she last saw the missing piglets.
+// What the animals are drawn over: the ground with its lairs, and where she last saw the missing
+// piglets.
 fn draw_country(edit frame: Frame, known: Outlook, tail: Tail) {
   for cell in grid.all_cells { draw_ground(edit frame, known, cell, tail) }
   draw_figures(edit frame, known.missing.map(piglet => Figure {
@@ -155,7 +156,9 @@ pub fn swatch(ground: Ground, shade: Shade = :unlit) -> Run {
 fn draw_ground(edit frame: Frame, known: Outlook, cell: Cell, tail: Tail) {
   ground = known.land.at(cell)
   (color, background) = look(ground).colors(shade_at(known, cell, tail))
-  if ground is :long_grass | :short_grass and known.track.last_items(track_shown).has(cell) {
+  if known.lairs.has(cell) {
+    put(edit frame, cell, "^^", paint((palette.lair, background), bold: true))
+  } else if ground is :long_grass | :short_grass and known.track.last_items(track_shown).has(cell) {
     put(edit frame, cell, "::", paint((palette.track, background)))
   } else {
     put(edit frame, cell, look(ground).glyphs[scatter(cell) % 4], paint((color, background)))

@@ -1,14 +1,11 @@
 // What the mother knows. The screen is drawn from this alone, so that it can't give away a piglet
-// that's out of her sight.
+// that's out of her sight, or a lion that she hasn't found.
 import ./day { Day, Kill, News, Strength }
 import ./grid { Cell, Direction }
 import ./hunter { Hunter, Mood, Species }
 import ./land { Land }
 import ./piglet { Name, Piglet }
 import ./sight { Tail }
-
-// She hears a hunter this far off, as a squared distance. It's further than anything can see.
-const hearing_range = 150
 
 pub data Outlook {
   land: Land,
@@ -22,6 +19,8 @@ pub data Outlook {
   in_sight: List<SeenPiglet>,
   missing: List<MissingPiglet>,
   threats: List<Threat>,
+  // Those of the lions that she has found.
+  lairs: List<Cell>,
   news: List<News>,
   // How many kills she has heard, without knowing which of the missing they were.
   squeals: Size,
@@ -112,6 +111,7 @@ fn piece_together(day: Day, seen: [Piglet], squeals: Size) -> Outlook {
     in_sight,
     missing,
     threats: day.hunters.filter_map(hunter => notice(day, hunter)),
+    lairs: day.found_lions.keys(),
     news: day.news,
     squeals,
   }
@@ -134,7 +134,7 @@ pub fn hides_the_unseen(day: Day, piglets: List<Piglet>, kills: List<Kill>) -> P
 // Hearing only reaches so far from her, so a hunter may find a piglet that she has left behind
 // without her knowing.
 fn notice(day: Day, hunter: Hunter) -> Threat? {
-  if day.mother.distance_squared(hunter.at) > hearing_range { return none }
+  if not day.can_hear(hunter) { return none }
   is_seen = sight.sees(day.land, day.mother, hunter.at, :lowered)
   Threat {
     at: hunter.at,

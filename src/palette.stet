@@ -7,6 +7,7 @@ pub fn paint(colors: (u8, u8), bold: Bool = false) -> Style {
 }
 
 pub const track: u8 = 223
+pub const lair: u8 = 220
 pub const roots: (u8, u8) = (16, 214)
 pub const water: (u8, u8) = (231, 27)
 

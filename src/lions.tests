@@ -1,0 +1,150 @@
+// Meetings with a lion, as the player sees them.
+import extra/term_ui as ui
+import extra/tui { Frame }
+import ./app { App }
+import ./day
+import ./grid { Cell }
+import ./helpers { at, day_with_lions }
+import ./hunter { Hunter }
+import ./journey { Journey }
+import ./view
+
+const lair = at(14, 8)
+
+fn game(lairs: [Cell]) -> App {
+  App { journey: Journey { seed: 1, day_number: 2, today: day_with_lions(lairs) } }
+}
+
+// `_` stands for Space.
+fn press(edit state: App, keys: Str) -> Frame {
+  var session = ui.Session.new((80, 24))
+  session.send_keys(keys.replace("_", " "))
+  session.render((edit provider) => with ui.View = edit provider { view.show(edit state) })
+}
+
+// She has walked east to (10, 8), and the lion in `lair` is staring at her.
+fn stared_at() -> App {
+  var state = game([lair])
+  _ = press(edit state, "dddddddd")
+  state
+}
+
+// The two characters that the map has for a square.
+fn square(screen: Frame, cell: Cell) -> Text {
+  row = screen.runs()[cell.y + 1].flat_map(run => run.text.char_list())
+  "{row[cell.x * 2]}{row[cell.x * 2 + 1]}"
+}
+
+fn red_ground(screen: Frame) -> List<Cell> {
+  rows = screen.runs().map(row => {
+    row.flat_map(run => run.text.char_list().map(_ => run.style.background))
+  })
+
+  grid.all_cells.filter(cell => rows[cell.y + 1][cell.x * 2] is :numbered(52 | 88))
+}
+
+fn shows_a_lion(screen: Frame) -> Bool {
+  ["*", "Ω", "^"].any(mark => screen.text().contains(mark)) or not red_ground(screen).is_empty()
+}
+
+fn news_line(screen: Frame) -> Text { screen.text().lines()[21].trim() }
+
+fn App.lion(self) -> Hunter { @journey.today.hunters[0] }
+
+test "nothing shows of a lion until it stirs" {
+  var state = game([lair])
+  unwary = press(edit state, "ddddddd")
+  expect state.journey.today.mother == at(9, 8) and not shows_a_lion(unwary)
+  expect news_line(unwary).starts_with("Lead them to the roots")
+  found = press(edit state, "d")
+  expect square(found, lair) == "*!"
+}
+
+test "a lion runs and fights, and then ignores her from its lair" {
+  var state = stared_at()
+  running = press(edit state, ".")
+  expect square(running, at(12, 8)) == "*!" and square(running, lair) == "^^"
+  expect news_line(running) == "A hunter has seen one of you!" and red_ground(running).has(lair)
+  fought = press(edit state, ".")
+  expect news_line(fought) == "You drive off the lion with your tusks, and it hurts."
+  expect fought.text().contains("Strength ♥·")
+  for _ in 0..16 {
+    _ = press(edit state, ".")
+    expect state.lion().quarry() is none
+  }
+
+  expect state.lion().at == lair
+  expect square(press(edit state, "."), lair) == "*!" and state.lion().mood is :staring(_)
+}
+
+test "backing away from a lion with the tail up costs a piglet" {
+  var state = stared_at()
+  screen = press(edit state, "aaa")
+  expect news_line(screen) == "The lion carries off Rue."
+  expect state.journey.today.kills[0].at == at(10, 8)
+  expect screen.text().contains("Head count 4 of 4")
+}
+
+test "a lion that's searching runs at once" {
+  var state = stared_at()
+  hiding = press(edit state, "_.")
+  expect square(hiding, at(13, 8)) == "*?" and hiding.text().contains("Head count 0 of 5")
+  expect square(press(edit state, "._."), at(11, 8)) == "Ω!"
+}
+
+test "a lion that has turned for home stares again" {
+  var state = stared_at()
+  expect square(press(edit state, "_...."), at(13, 8)) == "*→"
+  expect square(press(edit state, "_."), at(13, 8)) == "*!" and state.lion().mood is :staring(_)
+}
+
+test "she hears a lion that she has found while it lies, and knows its lair from any distance" {
+  var state = stared_at()
+  crept = press(edit state, "_......aa")
+  expect square(crept, lair) == "* " and state.journey.today.mother == at(8, 8)
+  expect crept.text().contains("Head count 3 of 5")
+  red = red_ground(press(edit state, "_")).filter(cell => cell.y == 8)
+  expect red.map(cell => Int(cell.x)) == [10, 11, 12, 13, 15, 16, 17, 18]
+  gathered = press(edit state, ".").text()
+  expect gathered.contains("Head count 5 of 5") and gathered.count("following") == 5
+  expect state.lion().is_lying()
+  expect square(press(edit state, "aaaaaa"), lair) == "* "
+  far_off = press(edit state, "a")
+  expect state.journey.today.mother == at(1, 8) and square(far_off, lair) == "^^"
+  expect red_ground(far_off).is_empty()
+}
+
+test "passing a lion on either side looks the same" {
+  var south = game([at(14, 13)]), north = game([at(14, 3)])
+  for _ in 0..24 {
+    screen = press(edit south, "d")
+    expect screen.runs() == press(edit north, "d").runs() and not shows_a_lion(screen)
+  }
+}
+
+test "a lion that kills beyond her hearing is only a squeal, until she comes near while it's up" {
+  var state = game([at(20, 8)])
+  state.journey.today.piglets[0].at = at(21, 8)
+  squeal = press(edit state, "..")
+  expect news_line(squeal) == "A piglet squeals. Fig must be dead." and not shows_a_lion(squeal)
+  is_up = each(true, false)
+  if not is_up { _ = press(edit state, ".".repeat(16)) }
+  expect not shows_a_lion(press(edit state, "ddddd"))
+  near = press(edit state, "d")
+  expect if is_up { square(near, at(20, 8)) == "*~" } else { not shows_a_lion(near) }
+}
+
+test "finding one lion tells her nothing of the other" {
+  var one = game([lair, at(4, 1)]), other = game([lair, at(30, 8)])
+  for key in "dddddddd_....".chars {
+    expect press(edit one, "{key}").runs() == press(edit other, "{key}").runs()
+  }
+}
+
+test "a last seen mark covers a lair, and a lair covers her track" {
+  var state = stared_at()
+  state.journey.today.track.push(lair)
+  expect square(press(edit state, "_."), lair) == "^^"
+  state.journey.today.sightings[:fig] = day.Sighting { at: lair, step: 0 }
+  expect square(press(edit state, ""), lair) == "f?"
+}
