@@ -114,12 +114,27 @@ test "she hears a lion that she has found while it lies, and knows its lair from
   expect red_ground(far_off).is_empty()
 }
 
-test "passing a lion on either side looks the same" {
+test "passing a lion on either side looks the same, until the evening" {
   var south = game([at(14, 13)]), north = game([at(14, 3)])
   for _ in 0..24 {
     screen = press(edit south, "d")
     expect screen.runs() == press(edit north, "d").runs() and not shows_a_lion(screen)
   }
+
+  until_dark = ".".repeat(126)
+  expect square(press(edit south, until_dark), at(14, 13)) == "Ω "
+  expect square(press(edit north, until_dark), at(14, 3)) == "Ω "
+}
+
+test "the evening shows each lion once, and its lair, whether or not she found it" {
+  var state = game([lair, at(30, 2)])
+  _ = press(edit state, "dddddddd_.")
+  state.journey.today.hunters[1] = Hunter { ..Hunter.lion(at(30, 2)), at: at(33, 2) }
+  state.journey.today.ending = :benighted
+  night = press(edit state, "")
+  expect square(night, at(13, 8)) == "Ω?" and square(night, lair) == "^^"
+  expect square(night, at(33, 2)) == "Ω←" and square(night, at(30, 2)) == "^^"
+  expect night.text().count("Ω") == 2 and not night.text().contains("*")
 }
 
 test "a lion that kills beyond her hearing is only a squeal, until she comes near while it's up" {

@@ -76,12 +76,13 @@ pub fn draw(edit frame: Frame, known: Outlook, tail: Tail) {
   draw_figures(edit frame, figures(known, tail))
 }
 
-// Once the day is over, the map adds the piglets that she couldn't see, and the places of the
-// kills.
+// Once the day is over, the map adds the piglets that she couldn't see, the places of the kills,
+// and every lion and lair.
 pub fn draw_evening(edit frame: Frame, today: Day) {
   require today.ending is not none
 
-  known = Outlook.new(today)
+  known = Outlook { ..Outlook.new(today), lairs: today.hunters.filter_map(hunter => hunter.lair()) }
+  revealed = Outlook { ..known, threats: outlook.threats_at_evening(today) }
   hidden = today.piglets
     .filter(piglet => not today.can_see(piglet))
     .map(piglet => piglet_figure(SeenPiglet.new(piglet, today.tail)))
@@ -93,7 +94,7 @@ pub fn draw_evening(edit frame: Frame, today: Day) {
   })
 
   draw_country(edit frame, known, today.tail)
-  draw_figures(edit frame, figures(known, today.tail) + hidden + kills)
+  draw_figures(edit frame, figures(revealed, today.tail) + hidden + kills)
 }
 
 // What the animals are drawn over: the ground with its lairs, and where she last saw the missing

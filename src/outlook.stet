@@ -135,12 +135,28 @@ pub fn hides_the_unseen(day: Day, piglets: List<Piglet>, kills: List<Kill>) -> P
 // without her knowing.
 fn notice(day: Day, hunter: Hunter) -> Threat? {
   if not day.can_hear(hunter) { return none }
-  is_seen = sight.sees(day.land, day.mother, hunter.at, :lowered)
+  Threat.new(hunter, day.land, is_seen: sight.sees(day.land, day.mother, hunter.at, :lowered))
+}
+
+// Once the day is over, every lion is in plain view.
+pub fn threats_at_evening(day: Day) -> List<Threat> {
+  require day.ending is not none
+
+  day.hunters.filter_map(hunter => {
+    if hunter.species is :lion {
+      some(Threat.new(hunter, day.land, is_seen: true))
+    } else {
+      notice(day, hunter)
+    }
+  })
+}
+
+fn Threat.new(hunter: Hunter, land: Land, is_seen: Bool) -> Threat {
   Threat {
     at: hunter.at,
     species: if is_seen { hunter.species } else { none },
     alarm: alarm_for(hunter.mood),
-    heading: hunter.heading(day.land),
+    heading: hunter.heading(land),
   }
 }
 
