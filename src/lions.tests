@@ -4,12 +4,13 @@ import extra/tui { Frame }
 import ./app { App }
 import ./day
 import ./grid { Cell }
-import ./helpers { at, day_with_lions }
+import ./helpers { at, day_with_lions, lurker }
 import ./hunter { Hunter }
 import ./journey { Journey }
 import ./view
 
 const lair = at(14, 8)
+const warning = "A lion! Lower your tail, and creep off the red ground before you raise it."
 
 fn game(lairs: [Cell]) -> App {
   App { journey: Journey { seed: 1, day_number: 2, today: day_with_lions(lairs) } }
@@ -57,7 +58,7 @@ test "nothing shows of a lion until it stirs" {
   expect state.journey.today.mother == at(9, 8) and not shows_a_lion(unwary)
   expect news_line(unwary).starts_with("Lead them to the roots")
   found = press(edit state, "d")
-  expect square(found, lair) == "*!"
+  expect square(found, lair) == "*!" and news_line(found) == warning
 }
 
 test "a lion runs and fights, and then ignores her from its lair" {
@@ -147,6 +148,7 @@ test "a lion that kills beyond her hearing is only a squeal, until she comes nea
   expect not shows_a_lion(press(edit state, "ddddd"))
   near = press(edit state, "d")
   expect if is_up { square(near, at(20, 8)) == "*~" } else { not shows_a_lion(near) }
+  expect (news_line(near) == warning) == is_up
 }
 
 test "finding one lion tells her nothing of the other" {
@@ -162,4 +164,36 @@ test "a last seen mark covers a lair, and a lair covers her track" {
   expect square(press(edit state, "_."), lair) == "^^"
   state.journey.today.sightings[:fig] = day.Sighting { at: lair, step: 0 }
   expect square(press(edit state, ""), lair) == "f?"
+}
+
+test "until the first step, the hint gives way to the number of lions" {
+  (count, line) = each(
+    (0, "Lead them to the roots %% and the water ~~. Hunters can see the red ground."),
+    (1, "A lion lies somewhere in the long grass."),
+    (2, "Two lions lie somewhere in the long grass."),
+  )
+
+  var state = game([lair, at(30, 8)][..count])
+  expect news_line(press(edit state, "")) == line and news_line(press(edit state, "__")) == line
+  expect news_line(press(edit state, ".")).starts_with("Lead them to the roots")
+}
+
+test "the warning comes once for each lion, ahead of the dusk and of other hunters" {
+  var state = game([lair, at(16, 2)])
+  state.journey.today.daylight = 30
+  state.journey.today.hunters.insert(0, lurker(at(14, 10)))
+  expect news_line(press(edit state, "dddddddd")) == warning
+  expect news_line(press(edit state, "_.")).starts_with("A hunter is searching")
+  state.journey.today.hunters[2].mood = :searching(3)
+  expect news_line(press(edit state, ".")) == warning
+  expect news_line(press(edit state, ".")).starts_with("A hunter is searching")
+}
+
+test "the warning gives way to a fight, and isn't given later" {
+  var state = game([lair])
+  _ = press(edit state, "ddddddd")
+  state.journey.today.hunters.insert(0, lurker(at(10, 8)))
+  fought = press(edit state, "d")
+  expect news_line(fought).starts_with("You drive off the leopard") and square(fought, lair) == "*!"
+  expect news_line(press(edit state, ".")) == "A hunter has seen one of you!"
 }

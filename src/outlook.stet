@@ -21,6 +21,10 @@ pub data Outlook {
   threats: List<Threat>,
   // Those of the lions that she has found.
   lairs: List<Cell>,
+  has_just_found_lion: Bool,
+  // She knows how many there are, found or not.
+  lion_count: Size,
+  is_dawn: Bool,
   news: List<News>,
   // How many kills she has heard, without knowing which of the missing they were.
   squeals: Size,
@@ -112,6 +116,9 @@ fn piece_together(day: Day, seen: [Piglet], squeals: Size) -> Outlook {
     missing,
     threats: day.hunters.filter_map(hunter => notice(day, hunter)),
     lairs: day.found_lions.keys(),
+    has_just_found_lion: day.found_lions.any((_, step) => step == day.steps_taken),
+    lion_count: day.hunters.count(hunter => hunter.species is :lion),
+    is_dawn: day.steps_taken == 0,
     news: day.news,
     squeals,
   }

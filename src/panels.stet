@@ -102,6 +102,11 @@ pub fn tail_line(tail: Tail) {
 pub fn news_line(known: Outlook) {
   if not known.news.is_empty() {
     ui.label(report(known.news), style: palette.danger)
+  } else if known.has_just_found_lion {
+    ui.label(
+      "A lion! Lower your tail, and creep off the red ground before you raise it.",
+      style: palette.danger,
+    )
   } else if known.threats.any(threat => threat.alarm is :hunting) {
     ui.label("A hunter has seen one of you!", style: palette.danger)
   } else if known.threats.any(threat => threat.alarm is :suspicious) {
@@ -109,6 +114,9 @@ pub fn news_line(known: Outlook) {
   } else if is_late(known) {
     distance = steps_to_burrow(known).with_noun("step", "steps")
     ui.label("The light is going, and the burrow is {distance} away.", style: palette.warning)
+  } else if known.is_dawn and known.lion_count > 0 {
+    lions = if known.lion_count == 1 { "A lion lies" } else { "Two lions lie" }
+    ui.label("{lions} somewhere in the long grass.", style: palette.warning)
   } else {
     ui.label(errand(known))
   }
