@@ -195,7 +195,9 @@ pub fn keys(bindings: [(Str, Str)]) {
 fn report(news: [News]) -> Text {
   if news is [only] { return headline(only) }
   line = news.map(item => brief(item)).join(" ")
-  if line.size <= line_width { line } else { news.map(item => terse(item)).join(" ") }
+  if line.size <= line_width { return line }
+  shorter = news.map(item => terse(item)).join(" ")
+  if shorter.size <= line_width { shorter } else { digest(news) }
 }
 
 fn headline(news: News) -> Text {
@@ -208,7 +210,7 @@ fn headline(news: News) -> Text {
   }
 }
 
-// Three of these fit on a line, which is one for each hunter.
+// Any three of these fit on a line, unless she gives someone up.
 fn brief(news: News) -> Text {
   match news {
     :drove_off(species) => "You beat off the {species.name}."
@@ -219,7 +221,7 @@ fn brief(news: News) -> Text {
   }
 }
 
-// These leave room to name the piglets that she gives up, even if every hunter strikes.
+// These leave room to name the piglets that she gives up, even if three hunters strike.
 fn terse(news: News) -> Text {
   match news {
     :drove_off(species) => "Fought {species.name}."
@@ -228,6 +230,35 @@ fn terse(news: News) -> Text {
     :heard_squeal => "A squeal."
     :gave_up(names) => "{titles(names)} dead."
   }
+}
+
+// One sentence for each kind of news, which leaves room even if five hunters strike. The killers
+// and their victims are in the same order, as in "Hyena/lion got Fig/Rue."
+fn digest(news: [News]) -> Text {
+  var (killers, victims, foes, dead) = (List<Text>(), List<Text>(), List<Text>(), List<Text>())
+  var squeals = 0
+  for item in news {
+    match item {
+      :drove_off(species) => foes.push(species.name)
+      :too_weak_to_charge => panic("a refused charge is the only news of its move")
+      :saw_kill(name, species) => {
+        killers.push(if killers.is_empty() { species.title } else { species.name })
+        victims.push(name.title)
+      }
+      :heard_squeal => squeals += 1
+      :gave_up(names) => dead += names.map(name => name.title)
+    }
+  }
+
+  var sentences = List<Text>()
+  if not foes.is_empty() { sentences.push("Fought {foes.join("/")}.") }
+  if not victims.is_empty() {
+    sentences.push("{killers.join("/")} got {victims.join("/")}.")
+  }
+
+  if squeals > 0 { sentences.push("{squeals.with_noun("squeal", "squeals")}.") }
+  if not dead.is_empty() { sentences.push("{dead.join("/")} dead.") }
+  sentences.join(" ")
 }
 
 // As in "Fig, Moss and Rue".

@@ -192,8 +192,8 @@ test "a fight and a kill in one step are both reported" {
   expect news.contains("leopard") and news.contains(kill.victim.name)
 }
 
-// Each hunter brings one piece of news in a step at most, and a day has up to three hunters. She
-// may also give up some of the piglets that the rest of the news doesn't name.
+// Each hunter brings one piece of news in a step at most, and these are any three. She may also
+// give up some of the piglets that the rest of the news doesn't name. panels.tests has all five.
 test "no line of any screen is cut short" (
   seed: Int,
   news: List<News>,
