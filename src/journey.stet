@@ -7,10 +7,10 @@ import ./savanna
 
 const hunters_by_day: List<List<Species>> = [
   [:hyena],
-  [:cheetah],
-  [:hyena, :leopard],
-  [:cheetah, :hyena],
-  [:cheetah, :leopard, :hyena],
+  [:cheetah, :lion],
+  [:hyena, :leopard, :lion],
+  [:cheetah, :hyena, :lion],
+  [:cheetah, :leopard, :hyena, :lion, :lion],
 ]
 
 pub const day_count = hunters_by_day.size

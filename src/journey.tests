@@ -41,3 +41,18 @@ test "the last piglet comes to her side, and doesn't run to and fro behind the r
   walk(edit journey.today, "eeeenen..........", :raised)
   expect journey.today.piglets.count(piglet => piglet.at.touches(journey.today.mother)) == 5
 }
+
+test "day 1 has no lion, days 2 to 4 have one, and day 5 has two" {
+  days = List.filled_by(5, i => dawn(0, i + 1, Name.all, 2))
+  expect days.map(today => today.hunters.map(hunter => hunter.species.name).join(" ")) == [
+    "hyena",
+    "cheetah lion",
+    "hyena leopard lion",
+    "cheetah hyena lion",
+    "cheetah leopard hyena lion lion",
+  ]
+}
+
+test "the lairs don't depend on how the earlier days went" (seed: Int, number: DayNumber) {
+  expect dawn(seed, number, Name.all, 2).hunters == dawn(seed, number, [:fig], 0).hunters
+}

@@ -1,12 +1,14 @@
 // Meetings with a lion, as the player sees them.
+import random
 import extra/term_ui as ui
 import extra/tui { Frame }
 import ./app { App }
 import ./day
 import ./grid { Cell }
-import ./helpers { at, day_with_lions, lurker }
+import ./helpers { at, day_with_lions, finish_day, lurker }
 import ./hunter { Hunter }
 import ./journey { Journey }
+import ./savanna
 import ./view
 
 const lair = at(14, 8)
@@ -196,4 +198,18 @@ test "the warning gives way to a fight, and isn't given later" {
   fought = press(edit state, "d")
   expect news_line(fought).starts_with("You drive off the leopard") and square(fought, lair) == "*!"
   expect news_line(press(edit state, ".")) == "A hunter has seen one of you!"
+}
+
+test "seed 0 keeps its days, and the second gains a lion and 20 steps" {
+  var state = App.new(0)
+  first = press(edit state, "")
+  expect first.text().contains("Dark in 145 steps") and news_line(first).starts_with("Lead them")
+  finish_day(edit state.journey.today)
+  second = press(edit state, "\r")
+  expect second.text().contains("Dark in 171 steps")
+  expect news_line(second) == "A lion lies somewhere in the long grass."
+  var rng = random.stream(0, 2)
+  without = savanna.generate(edit rng, [:cheetah])
+  today = state.journey.today
+  expect today.land == without.land and today.hunters[..1] == without.hunters
 }

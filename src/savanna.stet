@@ -3,6 +3,9 @@ import random { Rng }
 import ./grid { Cell }
 import ./hunter { Hunter, Species }
 import ./land { Ground, Land }
+import ./sight
+
+part savanna_lions
 
 pub data Savanna {
   land: Land,
@@ -15,7 +18,7 @@ pub data Savanna {
   hunters: List<Hunter> = [],
 }
 
-// The day lasts this many steps longer than the shortest walk would take.
+// The day lasts this many steps longer than the shortest walk would take, before any lions.
 const spare_daylight = 90
 
 const lawn_count = 4
@@ -68,7 +71,7 @@ pub fn generate(edit rng: Rng, species: [Species]) -> Savanna {
   make_stop(edit land, burrow, :burrow)
 
   var hunters = List<Hunter>()
-  for kind in species {
+  for kind in species.filter(kind => kind is not :lion) {
     hunters.push(place_hunter(edit rng, land, kind, [roots, water, burrow]))
   }
 
@@ -76,7 +79,11 @@ pub fn generate(edit rng: Rng, species: [Species]) -> Savanna {
     + walk_length(land, first, second)
     + walk_length(land, second, burrow)
     + spare_daylight
-  Savanna { land, start, roots, water, burrow, daylight, hunters }
+  var place = Savanna { land, start, roots, water, burrow, daylight, hunters }
+
+  // The lions come last, so that they change nothing else that's drawn, and act after the others.
+  for _ in 0..species.count(kind => kind is :lion) { place.add_lion(edit rng) }
+  place
 }
 
 // Whether the burrow can be reached from the start in this many steps, by way of two stops.
@@ -93,8 +100,15 @@ pub spec fn Savanna.can_tour(self, first: Cell, second: Cell, steps: Int) -> Boo
 fn walk_length(country: Land, from: Cell, to: Cell) -> Size {
   claim if country.is_walkable(to) { country.can_walk(from, to, result) }
 
+  distance(country, from, to) else panic("thorns close nothing off")
+}
+
+// The length of the shortest walk, or none if there's no way.
+fn distance(country: Land, from: Cell, to: Cell) -> Size? {
+  claim if result is some(steps) and country.is_walkable(to) { country.can_walk(from, to, steps) }
+
   routes = country.routes_to(to)
-  length = routes.steps_from(from) else panic("thorns close nothing off")
+  length = try routes.steps_from(from)
   prove if country.is_walkable(to) { country.can_walk(from, to, length) } by {
     land.counts_a_walk(country, routes, to, from, length)
   }

@@ -52,6 +52,14 @@ pub fn sees(land: Land, eye: Cell, target: Cell, tail: Tail) -> Bool {
   }
 }
 
+// The cells on the straight line between two others.
+pub fn line_between(from: Cell, to: Cell) -> List<Cell> {
+  length = max((from.x - to.x).abs(), (from.y - to.y).abs())
+  var cells = List<Cell>()
+  for along in 1..length { cells.push(point_on_line(from, to, along, length)) }
+  cells
+}
+
 // The cell that's `along / length` of the way. It's the same whichever end the line starts from.
 fn point_on_line(from: Cell, to: Cell, along: Int, length: Int) -> Cell {
   require 0 < along < length < grid.columns
