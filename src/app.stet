@@ -7,7 +7,7 @@ import ./sight { Tail }
 const random_seeds = 1_000_000
 
 // Something that covers the game, and takes the keys until it's closed.
-pub type Overlay = help | confirm_turn_in | confirm_quit
+pub type Overlay = help | more_help | confirm_turn_in | confirm_quit
 
 pub data App {
   journey: Journey,

@@ -1,4 +1,4 @@
-// The screen that explains the game.
+// The two pages that explain the game.
 import extra/term_ui as ui
 import extra/tui { Run, Style }
 import ./map_view
@@ -23,10 +23,24 @@ const story = """
   a ♥, each night heals one, and a fight with none left is your last.
   """
 
+const more = """
+  From day 2, a lion may lie in wait deep in the long grass, near your way, and
+  on day 5 there may be two. Each adds 20 steps to the day, and there's always a
+  way around. A lying lion is silent: it isn't drawn, and turns no ground red.
+
+  You find it once it stirs within your hearing, most often to stare at you. It
+  sees and hunts as a hyena does, so you have one step to lower your tail. Then
+  creep off the red ground before you raise it. It walks back to its lair and
+  lies down, but you go on hearing it, and its lair is marked for the day.
+
+  A piglet is missing when you can't see it. A kill that you don't see is only a
+  squeal, which is counted at the top of the screen. Once there are as many
+  squeals as missing piglets, you give them all up for dead, and nothing waits
+  for them. With fewer squeals, you go on counting on them all.
+  """
+
 pub fn show() {
-  ui.label(" FOLLOW MY TAIL ", style: palette.mother, align: :center)
-  for line in story.lines() { ui.label(line) }
-  ui.spacer()
+  page(story)
   legend([
     (sample("@!", palette.mother), "you"),
     (sample("F!", palette.following), "following"),
@@ -51,6 +65,27 @@ pub fn show() {
     (sample("*!", palette.hunter), "it sees someone"),
     (map_view.swatch(:long_grass, :watched), "it would see you"),
   ])
+}
+
+pub fn show_more() {
+  page(more)
+  legend([
+    (sample("Ω ", palette.hunter), "lion seen"),
+    (sample("* ", palette.hunter), "lion heard"),
+    (sample("^^", palette.paint((palette.lair, 233), bold: true)), "its lair"),
+  ])
+  legend([
+    (sample("Ω!", palette.hunter), "it sees someone"),
+    (sample("Ω?", palette.hunter), "it's searching"),
+    (sample("Ω→", palette.hunter), "it's going home"),
+    (sample("Ω~", palette.leaving), "it ignores you"),
+  ])
+  ui.spacer()
+}
+
+fn page(text: Str) {
+  ui.label(" FOLLOW MY TAIL ", style: palette.mother, align: :center)
+  for line in text.lines() { ui.label(line) }
   ui.spacer()
 }
 

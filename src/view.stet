@@ -42,7 +42,7 @@ pub fn show(edit state: App) {
 }
 
 fn screen(edit state: App) {
-  if state.overlay is some(:help) { return help_screen(edit state) }
+  if state.overlay is some(:help | :more_help) { return help_screen(edit state) }
 
   match state.journey.stage() {
     :walking => daytime(edit state)
@@ -60,13 +60,19 @@ fn screen(edit state: App) {
 }
 
 fn help_screen(edit state: App) {
-  help.show()
+  is_first_page = state.overlay is some(:help)
+  if is_first_page { help.show() } else { help.show_more() }
+  panels.keys([("tab", if is_first_page { "more, on lions and missing piglets" } else { "back" })])
   panels.keys([
     ("enter", "play"),
     ("arrows, wasd or hjkl", "walk"),
     (".", "wait"),
     ("space", "tail up or down"),
   ])
+  if ui.is_pressed(:tab) {
+    state.overlay = if is_first_page { :more_help } else { :help }
+  }
+
   for key in [Key.enter, :escape, :char(' '), :char('?'), :char('q')] {
     if ui.is_pressed(key) { state.overlay = none }
   }

@@ -122,6 +122,20 @@ test "the help fits the screen, and the game waits behind it" {
   expect state == in_long_grass()
 }
 
+test "Tab turns the help's pages, and Enter starts the game from either" {
+  var state = in_long_grass()
+  first = screen_after(edit state, "?")
+  expect first.contains("tab more") and first.contains("it would see you")
+  second = screen_after(edit state, "\tdd")
+  for words in ["lion", "Ω", "^^", "give them all up for dead", "enter play"] {
+    expect second.contains(words)
+  }
+
+  expect not second.contains("…")
+  if each(false, true) { expect screen_after(edit state, "\t") == first }
+  expect screen_after(edit state, "\r").contains("Head count") and state == in_long_grass()
+}
+
 test "q asks before it throws a journey away" {
   var state = in_long_grass(), session = ui.Session.new((80, 24))
   keys = each("q", "qn", "qny", "qy")

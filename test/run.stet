@@ -27,6 +27,8 @@ fn main() {
   terminal = Exec.stream(child, :input) else panic("it has no terminal")
   var screen = tui.Pane.new(80, 24, 0)
   wait_for(terminal, edit screen, "FOLLOW MY TAIL")
+  terminal.add("\t".bytes)
+  wait_for(terminal, edit screen, "Ω  lion seen")
   terminal.add("\r.".bytes)
   wait_for(terminal, edit screen, "Head count 5 of 5")
   terminal.add(" ".bytes)
