@@ -143,3 +143,14 @@ pub fn day_with_lions(lairs: [Cell]) -> Day {
 
   Day.new(place, Name.all, day.full_strength)
 }
+
+// A tangle whose hunters are two lions, which lie anywhere but beside the start.
+pub fn lions_tangle(edit rng: Rng) -> Savanna {
+  place = tangle(edit rng)
+  routes = place.land.routes_to(place.start)
+  lairs = grid.all_cells.filter(cell => {
+    routes.steps_from(cell) is not none and not cell.touches(place.start)
+  })
+
+  Savanna { ..place, hunters: rng.sample(lairs, 2).map(lair => Hunter.lion(lair)) }
+}

@@ -5,7 +5,8 @@ import extra/tui
 import ./app { App, Overlay }
 import ./day { Day, Move, News }
 import ./grid { Cell, Direction }
-import ./helpers { move_toward, stops, tangle }
+import ./helpers { lions_tangle, move_toward, stops, tangle }
+import ./hunter { Hunter, Species }
 import ./journey { Journey }
 import ./land { Ground }
 import ./outlook { MissingPiglet, Outlook, SeenPiglet }
@@ -33,12 +34,15 @@ const march: List<Stretch> = List.filled_by(9, i => Stretch {
 // each move.
 fn play(seed: Int, stretches: [Stretch], check: fn(Day, Day)) {
   var rng = random.new(seed)
-  place = savanna.generate(edit rng, [:cheetah, :leopard, :hyena])
+  place = savanna.generate(edit rng, [:cheetah, :leopard, :hyena, :lion, :lion])
   play_day(place, stretches + march, check)
   for _ in 0..3 {
     thicket = tangle(edit rng)
     play_day(thicket, stretches + wandering(edit rng), check)
   }
+
+  den = lions_tangle(edit rng)
+  play_day(den, stretches + wandering(edit rng), check)
 }
 
 // Short walks and waits, with the tail going up and down.
@@ -188,9 +192,10 @@ test "a piglet vanishes only under a hunter that could see it" (
     expect after.piglets.size + after.kills.size == 5
     for kill in after.kills[before.kills.size..] {
       expect before.find(kill.victim) is not none and after.find(kill.victim) is none
-      index = after.hunters.find_where(hunter => hunter.species == kill.species)
-        else panic("it has a killer")
-      expect after.hunters[index].at == kill.at
+      index = after.hunters.find_where(hunter => {
+        hunter.species == kill.species and hunter.at == kill.at and hunter.mood == :retreating(16)
+      }) else panic("it has a killer")
+
       expect sight.sees(after.land, before.hunters[index].at, kill.at, after.tail)
       victim = piglets_at_large(before, after).first_where(piglet => piglet.name == kill.victim)
         else panic("it was alive")
@@ -355,6 +360,14 @@ fn expect_on_map(shown: [List<tui.Run>], letters: [(Cell, Char)]) {
 
 fn initial(title: Str) -> Char { Char(title.bytes[0]) }
 
+fn letter_for(species: Species?) -> Char {
+  match species {
+    some(:lion) => 'Ω'
+    some(other) => initial(other.title)
+    none => '*'
+  }
+}
+
 test "the map leaves out nothing that she knows, and in the evening nothing that happened" (
   seed: Int,
   stretches: List<Stretch>,
@@ -362,20 +375,36 @@ test "the map leaves out nothing that she knows, and in the evening nothing that
   play(seed, stretches, (_, after) => {
     if after.ending is not none or after.steps_taken % 5 != 0 { return }
     known = Outlook.new(after)
-    adults = [(after.mother, '@')] + known.threats.map(threat => {
-      (threat.at, if threat.species is some(species) { initial(species.title) } else { '*' })
-    })
+    adults =
+      [(after.mother, '@')] + known.threats.map(threat => (threat.at, letter_for(threat.species)))
 
     animals = adults + known.in_sight.map(piglet => (piglet.at, initial(piglet.name.title)))
     marks = known.missing
       .filter(piglet => not animals.any(animal => animal.0 == piglet.last_seen))
       .map(piglet => (piglet.last_seen, initial(piglet.name.title).lower_ascii()))
-    expect_on_map(screen(after), animals + marks)
+    expect_on_map(screen(after), animals + marks + uncovered(known.lairs, animals + marks))
 
     piglets = after.piglets.map(piglet => (piglet.at, initial(piglet.name.title)))
     kills = after.kills.map(kill => (kill.at, initial(kill.victim.title)))
-    expect_on_map(screen(Day { ..after, ending: :benighted }), adults + piglets + kills)
+    lions = after.hunters.filter(hunter => hunter.species is :lion)
+    others = Outlook.new(Day {
+      ..after,
+      hunters: after.hunters.filter(hunter => hunter.species is not :lion),
+    }).threats
+
+    figures = [(after.mother, '@')]
+      + others.map(threat => (threat.at, letter_for(threat.species)))
+      + lions.map(lion => (lion.at, 'Ω'))
+      + piglets
+      + kills
+    lairs = uncovered(lions.map(lion => lion.came_from), figures + marks)
+    expect_on_map(screen(Day { ..after, ending: :benighted }), figures + lairs)
   })
+}
+
+// The marks of the lairs that have nothing else on their squares.
+fn uncovered(lairs: [Cell], figures: [(Cell, Char)]) -> List<(Cell, Char)> {
+  lairs.filter(lair => not figures.any(figure => figure.0 == lair)).map(lair => (lair, '^'))
 }
 
 fn text_of(shown: [List<tui.Run>]) -> List<Text> {
@@ -423,7 +452,7 @@ test "the turn-in dialog names just the piglets that would be lost, and says why
 }
 
 // The day with no news and no hunters to take the hint's place.
-fn at_peace(today: Day) -> Day { Day { ..today, news: [], hunters: [] } }
+fn at_peace(today: Day) -> Day { Day { ..today, news: [], hunters: [], found_lions: Map() } }
 
 const hint_row = 21
 
@@ -481,6 +510,77 @@ test "the dusk warning begins with 20 steps to spare beyond the walk to the burr
       // The header's count of the daylight turns red at the same time.
       clock = shown[0].last_where(run => run.text.contains("step")) else panic("it has a count")
       expect (clock.style == palette.danger) == (spare <= 20)
+    }
+  })
+}
+
+// Going by NOTES.md: a lion is lying if it's at home, with nothing on its mind.
+fn is_lying_lion(hunter: Hunter) -> Bool {
+  hunter.species is :lion
+    and hunter.at == hunter.came_from
+    and hunter.mood is :prowling | :resting(_)
+}
+
+test "she knows of a lion just from the step that leaves it up and within her hearing" (
+  seed: Int,
+  stretches: List<Stretch>,
+) {
+  // Their places in the day's list of hunters.
+  var found = Set<Int>()
+  play(seed, stretches, (before, after) => {
+    if before.steps_taken == 0 { found = Set() }
+    found_before = found.size
+    var heard = List<Cell>()
+    for index, hunter in after.hunters {
+      if after.mother.distance_squared(hunter.at) > 150 { continue }
+      if hunter.species is :lion and not is_lying_lion(hunter) { found.add(index) }
+      if hunter.species is not :lion or found.has(index) { heard.push(hunter.at) }
+    }
+
+    known = Outlook.new(after)
+    expect known.threats.map(threat => threat.at) == heard
+    expect Set.of(known.lairs) == Set.of(found.map(index => after.hunters[index].came_from))
+    expect known.has_just_found_lion == (found.size > found_before)
+    if known.has_just_found_lion and after.ending is none {
+      expect text_of(screen(after))[hint_row].starts_with("A lion!") == after.news.is_empty()
+    }
+  })
+}
+
+test "the screen is the same wherever a lion lies that she hasn't found" (
+  seed: Int,
+  stretches: List<Stretch>,
+) {
+  var rng = random.new(seed)
+  play(seed, stretches, (_, after) => {
+    if after.ending is not none { return }
+    var other = copy after
+    for edit lion in other.hunters {
+      if not is_lying_lion(lion) or after.found_lions.has(lion.at) { continue }
+
+      // If she could walk into it, a refused charge would give it away.
+      expect not lion.at.touches(after.mother)
+      lair = grid.all_cells[rng.below(grid.all_cells.size)]
+      if not after.found_lions.has(lair) { lion = Hunter.lion(lair) }
+    }
+
+    if other != after and after.steps_taken % 3 == 0 { expect screen(other) == screen(after) }
+  })
+}
+
+test "a lion keeps its lair, and one that's lying or walking home only stares" (
+  seed: Int,
+  stretches: List<Stretch>,
+) {
+  play(seed, stretches, (before, after) => {
+    for index, lion in before.hunters {
+      now = after.hunters[index]
+      expect now.lair() == lion.lair()
+      if lion.species is not :lion or lion.mood is not :prowling | :resting(_) { continue }
+
+      // She may have charged it, and otherwise it goes nowhere but home.
+      expect now.at == lion.at or now.at == after.land.step_toward(lion.at, lion.came_from)
+      expect now.mood is :prowling | :resting(_) | :staring(_) or after.mother == lion.at
     }
   })
 }
