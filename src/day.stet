@@ -180,6 +180,9 @@ pub fn Day.play(edit self, move: Move, tail: Tail) {
     @goes_by_the_squeals(moved, old self)
   }
 
+  // She finds just the lions that the step leaves up and within her hearing, and forgets none.
+  claim if (old self).allows(move) { @has_found_the_risen(old @found_lions) }
+
   // Nobody outruns their pace, or goes through thorns.
   claim @land.can_walk(old @mother, @mother, 1)
   claim every i in 0..@hunters.size { @hunters[i].has_walked_from((old @hunters)[i], @land) }
@@ -281,6 +284,9 @@ fn Day.give_up_the_dead(edit self) {
 
 // A lying lion is silent, and any other gives itself away.
 fn Day.find_lions(edit self) {
+  claim identical(self, Day { ..old self, found_lions: @found_lions })
+  claim @has_found_the_risen(old @found_lions)
+
   for hunter in @hunters {
     lair = hunter.lair() else continue
     if hunter.is_lying() or not @is_in_earshot(hunter) or @found_lions.has(lair) { continue }

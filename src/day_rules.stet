@@ -48,6 +48,25 @@ pub spec fn Day.misses_the_living(self) -> Bool {
     or any name: Name { @is_missing(name) and @is_alive(name) }
 }
 
+// Whether a hunter is the lion of this lair, and is within her hearing and not lying there.
+pub spec fn Day.is_given_away(self, hunter: Hunter, lair: Cell) -> Bool {
+  hunter.species is :lion
+    and hunter.heading_for == lair
+    and @mother.distance_squared(hunter.at) <= 150
+    and (hunter.at != lair or hunter.mood is not :prowling | :resting(_))
+}
+
+// Whether the lions that she has found are the `earlier` ones, and those that are given away now.
+pub spec fn Day.has_found_the_risen(self, earlier: Map<Cell, Size>) -> Bool {
+  every lair: Cell {
+    if not earlier.has(lair) and any hunter in @hunters { @is_given_away(hunter, lair) } {
+      @found_lions.get(lair) == @steps_taken
+    } else {
+      @found_lions.get(lair) == earlier.get(lair)
+    }
+  }
+}
+
 // What stays the same while the hunters take their turns.
 spec fn Day.has_same_setting(self, before: Day) -> Bool {
   @land == before.land
@@ -56,6 +75,7 @@ spec fn Day.has_same_setting(self, before: Day) -> Bool {
     and @steps_taken == before.steps_taken
     and @hunters.size == before.hunters.size
     and identical((@fed, @watered), (before.fed, before.watered))
+    and identical(@found_lions, before.found_lions)
 }
 
 // Whether the hunter's quarry, if it has one, is the mother or one of `piglets`, and shows from

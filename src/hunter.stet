@@ -130,6 +130,20 @@ pub fn Hunter.act(edit self, land: Land, prey: [Prey]) -> Cell? {
   claim if @mood is :stalking(cell) { old @mood == :chasing(cell) or old @mood == :stalking(cell) }
   claim @species == old @species and @has_beat_of(old self)
 
+  // A lion keeps its lair. Lying there or walking home, it only stares at what it sees, and
+  // otherwise a lying one stays lying.
+  claim if (old self).is_lion_of(old @heading_for) {
+    @is_lion_of(old @heading_for)
+      and if old @mood is :prowling | :resting(_) {
+        result is none
+          and if any animal in prey { sight.sees(land, old @at, animal.at, animal.tail) } {
+            @mood is :staring(_) and @at == old @at
+          } else {
+            land.can_walk(old @at, @at, 1) and (@is_lying() or not (old self).is_lying())
+          }
+      }
+  }
+
   // It never outruns its pace, or goes through thorns.
   claim @has_walked_from(old self, land)
 
@@ -186,6 +200,10 @@ pub spec fn Hunter.is_idle(self) -> Bool { @quarry() is none and @is_dangerous()
 pub spec fn Hunter.has_walked_from(self, before: Hunter, land: Land) -> Bool {
   @species == before.species
     and land.can_walk(before.at, @at, if @species is :cheetah { 3 } else { 2 })
+}
+
+pub spec fn Hunter.is_lion_of(self, lair: Cell) -> Bool {
+  @species is :lion and @heading_for == lair and @came_from == lair
 }
 
 spec fn Hunter.has_beat_of(self, other: Hunter) -> Bool {

@@ -138,6 +138,22 @@ pub fn hides_the_unseen(day: Day, piglets: List<Piglet>, kills: List<Kill>) -> P
   proof_only(identical(known, other_known))
 }
 
+// Two days look the same to her if they differ only in a lion that she hasn't found: where its lair
+// is, and even where it is and what it's doing. Nothing calls this: its claim is the proof.
+pub fn hides_the_lion(day: Day, index: Size, stand_in: Hunter) -> ProofOnly<Bool> {
+  require index < day.hunters.size
+  claim if is_unfound_lion(day, day.hunters[index]) and is_unfound_lion(day, stand_in) { result }
+
+  var other = copy day
+  other.hunters[index] = stand_in
+  (known, other_known) = (Outlook.new(day), Outlook.new(other))
+  proof_only(identical(known, other_known))
+}
+
+spec fn is_unfound_lion(day: Day, hunter: Hunter) -> Bool {
+  hunter.species is :lion and not day.found_lions.has(hunter.heading_for)
+}
+
 // Hearing only reaches so far from her, so a hunter may find a piglet that she has left behind
 // without her knowing.
 fn notice(day: Day, hunter: Hunter) -> Threat? {
