@@ -126,7 +126,7 @@ proof fn one_step_earlier(land: Land, earlier: Cell, from: Cell, to: Cell, steps
   }
 }
 
-proof fn with_time_to_spare(land: Land, from: Cell, to: Cell, steps: Int, more: Int) {
+pub proof fn with_time_to_spare(land: Land, from: Cell, to: Cell, steps: Int, more: Int) {
   require 0 <= steps <= more, land.can_walk(from, to, steps)
   claim land.can_walk(from, to, more)
   decreases more

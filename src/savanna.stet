@@ -5,7 +5,7 @@ import ./hunter { Hunter, Species }
 import ./land { Ground, Land }
 import ./sight
 
-part savanna_lions
+part savanna_lions, savanna_proofs
 
 pub data Savanna {
   land: Land,
@@ -38,6 +38,35 @@ const shortest_beat = 24
 const lair_distance = 45
 
 pub fn generate(edit rng: Rng, species: [Species]) -> Savanna {
+  // Each stop is there, and a walk by way of them all leaves 90 steps of daylight.
+  claim result.land.at(result.roots) is :roots
+    and result.land.at(result.water) is :water
+    and result.land.at(result.burrow) is :burrow
+  claim result.can_tour(result.roots, result.water, result.daylight - 90)
+    or result.can_tour(result.water, result.roots, result.daylight - 90)
+
+  // So does a walk that keeps out of sight of every lion's lair.
+  claim result.has_safe_walk()
+
+  // The family starts clear of thorns.
+  claim every cell: Cell {
+    not cell.touches(result.start) or result.land.is_walkable(cell)
+  }
+
+  // The lions come last, so that they change nothing else that's drawn, and act after the others.
+  var place = without_lions(edit rng, species)
+  proof creeps_the_tour(place, place.land)
+  for _ in 0..species.count(kind => kind is :lion) {
+    invariant place.has_safe_walk()
+
+    place.add_lion(edit rng)
+  }
+
+  proof walks_the_safe_walk(place)
+  place
+}
+
+fn without_lions(edit rng: Rng, species: [Species]) -> Savanna {
   // Each stop is there, and a walk by way of them all leaves 90 steps of daylight. If thorns ever
   // closed one off, `walk_length` would panic.
   claim result.land.at(result.roots) is :roots
@@ -50,6 +79,8 @@ pub fn generate(edit rng: Rng, species: [Species]) -> Savanna {
   claim every cell: Cell {
     not cell.touches(result.start) or result.land.is_walkable(cell)
   }
+
+  claim every hunter in result.hunters { hunter.species is not :lion }
 
   // One stop is in the north and one in the south, so that the way zigzags.
   is_north_first = rng.below(2) == 0
@@ -79,11 +110,7 @@ pub fn generate(edit rng: Rng, species: [Species]) -> Savanna {
     + walk_length(land, first, second)
     + walk_length(land, second, burrow)
     + spare_daylight
-  var place = Savanna { land, start, roots, water, burrow, daylight, hunters }
-
-  // The lions come last, so that they change nothing else that's drawn, and act after the others.
-  for _ in 0..species.count(kind => kind is :lion) { place.add_lion(edit rng) }
-  place
+  Savanna { land, start, roots, water, burrow, daylight, hunters }
 }
 
 // Whether the burrow can be reached from the start in this many steps, by way of two stops.

@@ -9,6 +9,9 @@ const lair_spacing = 100
 
 // The lion is left out if no square will do.
 fn Savanna.add_lion(edit self, edit rng: Rng) {
+  claim self == Savanna { ..old self, hunters: @hunters, daylight: @daylight }
+  claim if (old self).has_safe_walk() { @has_safe_walk() }
+
   lairs = grid.all_cells.filter(cell => @suits_a_lion(cell))
   lair = rng.choice(lairs) else return
   self = @with_lion(lair)
@@ -25,6 +28,8 @@ fn Savanna.with_lion(take self, lair: Cell) -> Savanna {
 fn Savanna.lairs(self) -> List<Cell> { @hunters.filter_map(hunter => hunter.lair()) }
 
 fn Savanna.suits_a_lion(self, lair: Cell) -> Bool {
+  claim if result { @with_lion(lair).has_safe_walk() }
+
   @is_deep_in_long_grass(lair)
     and not @overlooks_a_stop(lair)
     and @overlooks_the_way(lair)
@@ -61,29 +66,46 @@ fn Savanna.overlooks_the_way(self, lair: Cell) -> Bool {
 // Whether she can visit both stops and reach the burrow with time to spare, keeping out of sight of
 // every lair.
 fn Savanna.leaves_a_safe_walk(self) -> Bool {
-  safe = @safe_ground()
-  steps = @daylight - spare_daylight
-  has_tour(safe, @start, @roots, @water, @burrow, steps)
-    or has_tour(safe, @start, @water, @roots, @burrow, steps)
+  claim if result { @has_safe_walk() }
+
+  safe = Savanna { ..self, land: @safe_ground() }
+  proof creeps_the_tour(self, safe.land)
+  safe.has_tour(@roots, @water) or safe.has_tour(@water, @roots)
 }
 
 // The land, with thorns wherever a lion in its lair would see a raised tail.
 fn Savanna.safe_ground(self) -> Land {
+  claim @is_safe_on(result)
+
   var safe = copy @land
   lairs = @lairs()
-  for cell in grid.all_cells {
+  proof grid.all_cells_are_in_index_order()
+  for done, cell in grid.all_cells {
+    invariant every other: Cell {
+      if safe.is_walkable(other) {
+        @land.is_walkable(other) and (other.index() >= done or @is_safe(other))
+      }
+    }
+
     if lairs.any(lair => sight.sees(@land, lair, cell, :raised)) { safe.set(cell, :thorns) }
   }
 
   safe
 }
 
-// Whether these four can be visited in turn, in this many steps.
-fn has_tour(country: Land, start: Cell, first: Cell, second: Cell, end: Cell, steps: Int) -> Bool {
-  outward = distance(country, start, first) else return false
-  across = distance(country, first, second) else return false
-  homeward = distance(country, second, end) else return false
-  outward + across + homeward <= steps
+// Whether the burrow can be reached by way of two stops, with the usual daylight to spare.
+fn Savanna.has_tour(self, first: Cell, second: Cell) -> Bool {
+  claim if result {
+    @land.is_walkable(@start) and @can_tour(first, second, @daylight - 90)
+  }
+
+  if [@start, first, second, @burrow].any(cell => not @land.is_walkable(cell)) { return false }
+  outward = distance(@land, @start, first) else return false
+  across = distance(@land, first, second) else return false
+  homeward = distance(@land, second, @burrow) else return false
+  if outward + across + homeward + spare_daylight > @daylight { return false }
+  proof land.with_time_to_spare(@land, second, @burrow, homeward, @daylight - 90 - outward - across)
+  true
 }
 
 // The squares that are within `reach` each way, including the center.
