@@ -2,6 +2,7 @@
 
 ## Open questions about the spec
 - Is a lion that's back on its lair, and still ignoring everything after a kill or a fight, "lying in its lair"? For now it isn't: it shows `~`, she can find it, and it lies down when the 16 steps are up. Otherwise she could walk right up to a lion without finding it.
+- Are lions left out too often? The rules for lairs leave about ten squares in a typical country. So about 3 days in 100 have room for no lion, and about 4 last days in 10 lack their second. For now the rules stand, and the first lair isn't chosen to leave room for another.
 
 ## Rules that must always hold
 1. A piglet follows only a tail that it can see right now: mine, or that of a sibling who is following mine. In long grass, that tail has to be raised.

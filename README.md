@@ -15,7 +15,7 @@ A journey is five days long. Each day, take the piglets to the roots `%%` and th
 | `.` | Wait. Piglets that are following gather around you. |
 | Space | Hold your tail up or down, from your next step on. |
 | Enter | At the burrow, turn in without the rest. |
-| `?`, `q` | Help, quit |
+| `?`, `q` | Help, quit. Tab turns the help's page. |
 
 A raised tail shows over four squares of long grass, to piglets and hunters alike. With it down you're hidden beyond the next square, but nobody can follow you. On short grass, everybody sees everybody for six squares. You can be seen from the bright ground, and a hunter would see you on the red.
 
@@ -29,6 +29,8 @@ The head count and the map show only the piglets that you can see. For the other
 
 A hunter that notices one of you stares for one step before it runs, so there's just time to hide. Each fight costs you a ♥, each night heals one, and a fight with none left ends the journey.
 
+Lions `Ω` lie in wait, deep in the long grass near your way: one on days 2 to 4, and two on day 5, where the country has room for them. Each adds 20 steps to the day, and there's always a way around. A lying lion is silent, so it isn't drawn and turns no ground red until it stirs within your hearing, most often to stare at you. Lower your tail, and creep off the red ground before you raise it. It hunts as a hyena does, and then walks home and lies down. Once you've found it, you hear it like any hunter, and its lair `^^` is marked for the rest of the day.
+
 ## What's proved
 These hold for every call that returns. The numbers are those of the rules in NOTES.md.
 
@@ -41,6 +43,9 @@ These hold for every call that returns. The numbers are those of the rules in NO
 - **Daylight (6).** Each country has its roots, water and burrow, and a walk by way of them all that leaves 90 steps to spare.
 - **Giving up (7, 8).** From each dawn, and after every step, she's counting on every piglet that's alive. And after a step, if any are missing, at least one of them is alive. In a step she gives up all of the missing if there has been a squeal for each, and otherwise nobody, whoever it really was that squealed. The step's news names just those that she gives up.
 - **Turning in (9).** The turn-in dialog's list has a warning for each piglet that would be lost, unless she knows that it's dead.
+- **Hidden lions (10).** A step finds just the lions that it leaves within her hearing and not lying in their lairs, and she forgets none. Her outlook is the same wherever a lion that she hasn't found is, and wherever its lair is.
+- **A lion's stare (11).** What's proved of hunters holds for lions. In its turn, a lion keeps its lair. One that's lying or walking home doesn't pounce, and stands and stares if it sees a warthog. A lying one that sees none stays lying.
+- **The way around (12).** Each country has a walk from the start, by way of both stops, to the burrow, that leaves 90 steps to spare, and on no square of which a lion would see a raised tail from its lair.
 
 ## Where the proofs stop
 - They cover one step of a day. That the keys lead to such steps and change nothing else, and who sets out the next morning, are only tested.
@@ -50,7 +55,9 @@ These hold for every call that returns. The numbers are those of the rules in NO
 - The hunters' claims are proved for one hunter's turn. For a whole step, they say only that each has its eyes on a warthog that it saw, or is retreating, or saw none and did what it would in an empty country. They don't say even that of the step that ends a day.
 - That thorns close off no stop is checked whenever a country is made, and the program would panic if they did. The proof of rule 6 rests on that check. That it never fails is only tested.
 - Rule 6 is proved of the country. That night falls only when that country's daylight is used up is only tested.
-- The walk in rule 6 is the mother's alone, with no hunter in the way. A journey needn't be winnable without a loss.
+- Rule 10 is proved of one moment's outlook. That she's never beside a lying lion that she hasn't found, where a charge would give it away, is only tested.
+- Rule 12 would hold with no lions at all. That a lion is left out only if no square will do is only tested.
+- The walks in rules 6 and 12 are the mother's alone, with no prowling hunter in the way. A journey needn't be winnable without a loss.
 
 ## What's only tested
 src/rules.tests plays whole days with generated moves, on real savannas and in small, thorny countries. After each step it checks the rules, and compares what the mother knows with a diary of its own.
@@ -63,7 +70,9 @@ src/rules.tests plays whole days with generated moves, on real savannas and in s
 - That the turn-in dialog names no piglet that would be safe, and gives the right reason for each that wouldn't.
 - That the hint asks for a stop just while a piglet that she's counting on needs it, seen or not.
 - That the dusk warning begins with 20 steps to spare beyond the walk to the burrow.
-- That the news line tells all of a step's news in 80 columns.
+- That the news line tells all of a step's news in 80 columns, even with five hunters.
+- Which squares can be lairs, against a slow model, and that lions change nothing else of a country but its daylight.
+- That a lion walks home and lies down, what the player is told of lions, and that the evening shows them all.
 - That all five piglets can be led home well before dark, when there are no hunters.
 - Meals, fights, nightfall, the keys and the screens.
 
