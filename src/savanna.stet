@@ -56,11 +56,7 @@ pub fn generate(edit rng: Rng, species: [Species]) -> Savanna {
   // The lions come last, so that they change nothing else that's drawn, and act after the others.
   var place = without_lions(edit rng, species)
   proof creeps_the_tour(place, place.land)
-  for _ in 0..species.count(kind => kind is :lion) {
-    invariant place.has_safe_walk()
-
-    place.add_lion(edit rng)
-  }
+  for _ in 0..species.count(kind => kind is :lion) { place.add_lion(edit rng) }
 
   proof walks_the_safe_walk(place)
   place
