@@ -375,6 +375,11 @@ fn Day.move_hunters(edit self) {
         or any i in 0..index { @could_take(piglet, (old @hunters)[i].at, @hunters[i].at) }
     }
 
+    // Each of those saw its quarry among the piglets that were there before any was taken.
+    invariant every i in 0..index {
+      @is_quarry_fair(@hunters[i], (old @hunters)[i].at, old @piglets)
+    }
+
     invariant every i in 0..index {
       if @hunters[i].is_idle() {
         @is_blind((old @hunters)[i]) and @hunters[i] == (old @hunters)[i].left_alone(@land)
