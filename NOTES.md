@@ -1,8 +1,7 @@
 # Notes
 
 ## Open questions about the spec
-- Is a lion that's back on its lair, and still ignoring everything after a kill or a fight, "lying in its lair"? For now it isn't: it shows `~`, she can find it, and it lies down when the 16 steps are up. Otherwise she could walk right up to a lion without finding it.
-- Are lions left out too often? The rules for lairs leave about ten squares in a typical country. So about 3 days in 100 have room for no lion, and about 4 last days in 10 lack their second. For now the rules stand, and the first lair isn't chosen to leave room for another.
+- Should a march stop short of a square that only a lion she hasn't found would see? The ticket says "any square where a hunter would see her", but stopping there would give the lair away, against rule 10. For now a march stops short of the red ground alone. So she can march into a hidden lion's sight, and stops there as it stares.
 
 ## Rules that must always hold
 1. A piglet follows only a tail that it can see right now: mine, or that of a sibling who is following mine. In long grass, that tail has to be raised.
@@ -17,9 +16,19 @@
 10. While a lion that she hasn't found lies in its lair, nothing on the daytime screen depends on where that lair is.
 11. Lions see by the same rule as everyone. One that's lying or walking home always gives a step's stare before it runs.
 12. Every day has a walk from the start, by way of both stops, to the burrow, on which no lion in its lair would see her raised tail, and which leaves 90 steps to spare.
+13. A march leaves the game exactly as the same steps would, taken one key at a time.
+14. However long I hold a march key down, she takes no step while the map shows a hunter on the alert.
 
 ## Other rules
 - Each step goes in this order: the mother moves, the piglets all look and then move, those beside her eat or drink, and the hunters act, with the lions last. Walking into thorns or off the map takes no time.
+- A march is ordinary steps in one direction, with her tail as chosen. Before each, including the first, she stops if thorns, the map's edge or red ground is next, or if a hunter that she hears is marked `!` or `?`. That holds even if another animal's letter covers the mark. A march of no steps changes nothing, not even the news line.
+- A march also stops after a step that does any of these, and the next march may go on from there:
+  - It ends on the roots, the water or the burrow, whether or not anyone needs them.
+  - It brings news of a fight, a kill, a squeal or a giving up.
+  - It leaves her hearing a hunter that she didn't hear just before it, even if another has gone out of hearing. Finding a lion counts.
+  - It begins the dusk warning, even if other news covers it.
+  - It ends the day.
+- The march keys do nothing in the help, a dialog or the evening.
 - A lowered tail can be followed when both animals are on open ground and in plain view of each other.
 - Piglets in the line hold their tails as their mother does. One on its own keeps low.
 - A following piglet that has fallen behind trots two squares in a step. One on its own moves one at most.
@@ -35,13 +44,13 @@
 - A hunter goes for the nearest warthog that it sees, and the mother shields any piglet on her own square. Of piglets that share a square, it takes one that it saw. Hyenas, leopards and lions run two squares in a step. Cheetahs run three, and prowl two.
 - A hunter that's already searching runs without staring first. One that loses a chase walks to where it last saw its prey.
 - After a kill or a fight, a hunter ignores everything for 16 steps. With no strength left, the mother can't charge.
-- Day 1 has no lion, days 2 to 4 have one, and day 5 has two. Lairs are drawn after the land and the other hunters, one at a time, and a lion is left out if no square will do. A lair has to meet all of these:
+- Day 1 has no lion, days 2 to 4 have one, and day 5 has two. Lairs are drawn after the land and the other hunters, one at a time, and a lion is left out if no square will do. The first isn't chosen to leave room for another, so day 5 often has only one. A lair has to meet all of these:
   - It and the eight squares around it are long grass, so it's never on the map's edge, and there's no short grass within two squares each way.
   - From it, a lion can't see a raised tail on or next to the start, the roots, the water or the burrow.
   - It can see one on some square, clear of thorns, of the straight lines that join those four from west to east.
   - It's at least ten squares from any other lair, in a straight line.
   - It leaves the walk in rule 12, with the stops in either order, in the daylight that this lion and any earlier one give.
-- A lion begins the day lying in its lair, and hunts as a hyena does. Where a hyena would go back to its beat, it walks home a square a step, and lies down. After a kill or a fight it heads for its lair.
+- A lion begins the day lying in its lair, and hunts as a hyena does. Where a hyena would go back to its beat, it walks home a square a step, and lies down. After a kill or a fight it heads for its lair, and it isn't lying while it's still ignoring everything, even there.
 - She finds a lion if, at the end of a step, it's within her hearing and isn't lying in its lair. Until then it isn't drawn, turns no ground red and raises no alarm. For the rest of the day she hears it as she does any hunter, even while it lies.
 - A found lion's lair is marked however far off she is. The mark covers her track, is red or bright as the ground is, and is covered by an animal or a "last seen" mark.
 - Until the day's first step, the hint gives way to the number of lions, if there are any. The warning that she has found one gives way only to the step's news.
