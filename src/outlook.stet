@@ -7,6 +7,9 @@ import ./land { Land }
 import ./piglet { Name, Piglet }
 import ./sight { Tail }
 
+// The player is warned when there are only this many steps to spare.
+const dusk_warning = 20
+
 pub data Outlook {
   land: Land,
   mother: Cell,
@@ -187,6 +190,13 @@ fn Threat.new(hunter: Hunter, land: Land, is_seen: Bool) -> Threat {
 pub fn Outlook.is_watched(self, cell: Cell, tail: Tail) -> Bool {
   @threats.any(threat => threat.alarm is not :leaving and sight.sees(@land, threat.at, cell, tail))
 }
+
+pub fn Outlook.steps_to_burrow(self) -> Size {
+  @land.routes_to(@burrow).steps_from(@mother) else panic("thorns close nothing off")
+}
+
+// Whether the dusk warning has begun.
+pub fn Outlook.is_late(self) -> Bool { @daylight_left <= @steps_to_burrow() + dusk_warning }
 
 pub fn Outlook.head_count(self) -> Size { @in_sight.size }
 

@@ -12,9 +12,6 @@ import ./sight { Tail }
 const line_width = grid.columns * 2
 const roster_column_width = 16
 
-// The player is warned when there are only this many steps to spare.
-const dusk_warning = 20
-
 pub fn header(known: Outlook, day_number: DayNumber) {
   count_style = if known.head_count() == known.litter().size {
     palette.good
@@ -33,16 +30,10 @@ pub fn header(known: Outlook, day_number: DayNumber) {
     run("   Dark in ", palette.plain),
     run(
       known.daylight_left.with_noun("step", "steps"),
-      if is_late(known) { palette.danger } else { palette.plain },
+      if known.is_late() { palette.danger } else { palette.plain },
     ),
   ])
 }
-
-fn steps_to_burrow(known: Outlook) -> Size {
-  known.land.routes_to(known.burrow).steps_from(known.mother) else panic("thorns close nothing off")
-}
-
-fn is_late(known: Outlook) -> Bool { known.daylight_left <= steps_to_burrow(known) + dusk_warning }
 
 // A column for each piglet, with its name, its meals, its nature and its status.
 pub fn roster(known: Outlook, status_of: fn(Name) -> (Text, Style)) {
@@ -111,8 +102,8 @@ pub fn news_line(known: Outlook) {
     ui.label("A hunter has seen one of you!", style: palette.danger)
   } else if known.threats.any(threat => threat.alarm is :suspicious) {
     ui.label("A hunter is searching where it last saw one of you.", style: palette.warning)
-  } else if is_late(known) {
-    distance = steps_to_burrow(known).with_noun("step", "steps")
+  } else if known.is_late() {
+    distance = known.steps_to_burrow().with_noun("step", "steps")
     ui.label("The light is going, and the burrow is {distance} away.", style: palette.warning)
   } else if known.is_dawn and known.lion_count > 0 {
     lions = if known.lion_count == 1 { "A lion lies" } else { "Two lions lie" }
