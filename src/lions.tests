@@ -1,6 +1,5 @@
 // Meetings with a lion, as the player sees them.
 import random
-import extra/term_ui as ui
 import extra/tui { Frame }
 import ./app { App }
 import ./day
@@ -9,20 +8,13 @@ import ./helpers { at, day_with_lions, finish_day, lurker }
 import ./hunter { Hunter }
 import ./journey { Journey }
 import ./savanna
-import ./view
+import ./screens { news_line, press, red_ground, square }
 
 const lair = at(14, 8)
 const warning = "A lion! Lower your tail, and creep off the red ground before you raise it."
 
 fn game(lairs: [Cell]) -> App {
   App { journey: Journey { seed: 1, day_number: 2, today: day_with_lions(lairs) } }
-}
-
-// `_` stands for Space.
-fn press(edit state: App, keys: Str) -> Frame {
-  var session = ui.Session.new((80, 24))
-  session.send_keys(keys.replace("_", " "))
-  session.render((edit provider) => with ui.View = edit provider { view.show(edit state) })
 }
 
 // She has walked east to (10, 8), and the lion in `lair` is staring at her.
@@ -32,25 +24,9 @@ fn stared_at() -> App {
   state
 }
 
-// The two characters that the map has for a square.
-fn square(screen: Frame, cell: Cell) -> Text {
-  row = screen.runs()[cell.y + 1].flat_map(run => run.text.char_list())
-  "{row[cell.x * 2]}{row[cell.x * 2 + 1]}"
-}
-
-fn red_ground(screen: Frame) -> List<Cell> {
-  rows = screen.runs().map(row => {
-    row.flat_map(run => run.text.char_list().map(_ => run.style.background))
-  })
-
-  grid.all_cells.filter(cell => rows[cell.y + 1][cell.x * 2] is :numbered(52 | 88))
-}
-
 fn shows_a_lion(screen: Frame) -> Bool {
   ["*", "Ω", "^"].any(mark => screen.text().contains(mark)) or not red_ground(screen).is_empty()
 }
-
-fn news_line(screen: Frame) -> Text { screen.text().lines()[21].trim() }
 
 fn App.lion(self) -> Hunter { @journey.today.hunters[0] }
 
