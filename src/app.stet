@@ -1,6 +1,9 @@
 // The state of the interface, and what the player can do to it.
 import ./day { Move }
+import ./grid { Direction }
 import ./journey { Journey }
+import ./march
+import ./outlook { Outlook }
 import ./sight { Tail }
 
 // A random seed is kept short, so that it's easy to pass on.
@@ -26,6 +29,14 @@ pub fn App.flip_tail(edit self) {
 }
 
 pub fn App.play(edit self, move: Move) { @journey.today.play(move, @tail) }
+
+// Takes ordinary steps one way, until something needs the player.
+pub fn App.march(edit self, direction: Direction) {
+  while @journey.today.ending is none
+      and march.may_step(Outlook.new(@journey.today), direction, @tail) {
+    @play(:walk(direction))
+  }
+}
 
 // With everyone safe she turns in by herself, so to do it by hand is to give up on somebody.
 pub fn App.ask_to_turn_in(edit self) {

@@ -121,12 +121,21 @@ fn daytime(edit state: App) {
   for direction in Direction.all {
     for key in keys_for(direction) {
       if ui.is_pressed(key) { state.play(:walk(direction)) }
+      if is_pressed_with_shift(key) { state.march(direction) }
     }
   }
 
   if ui.is_pressed(:char('.')) { state.play(:wait) }
   if ui.is_pressed(:char(' ')) { state.flip_tail() }
   if ui.is_pressed(:enter) { state.ask_to_turn_in() }
+}
+
+// A terminal sends Shift with a letter as the capital letter alone.
+fn is_pressed_with_shift(key: Key) -> Bool {
+  match key {
+    :char(letter) => ui.is_pressed(:char(letter.upper_ascii()))
+    else => ui.is_pressed(key, mods: :shift)
+  }
 }
 
 fn between_days(edit state: App) {

@@ -1,0 +1,115 @@
+// Marches, as the player sees them.
+import ./app { App, Overlay }
+import ./day { Day }
+import ./grid { Cell }
+import ./helpers { at, day_in_long_grass, day_with_lions, finish_day, lurker }
+import ./hunter { Hunter, Mood }
+import ./journey { Journey }
+import ./screens { news_line, press, square }
+
+// The keys for each direction: one that walks, and the three that march.
+table keys_for(direction: Direction) -> (Str, [Str; 3]) {
+  :north => ("w", ["W", "K", "\x1b[1;2A"])
+  :east  => ("d", ["D", "L", "\x1b[1;2C"])
+  :south => ("s", ["S", "J", "\x1b[1;2B"])
+  :west  => ("a", ["A", "H", "\x1b[1;2D"])
+}
+
+fn game(today: Day) -> App { App { journey: Journey { seed: 1, day_number: 1, today } } }
+
+// She starts at (5, 8), with no piglets to trail behind her but Fig.
+fn among(hunters: [Hunter]) -> App { game(Day { ..day_in_long_grass([:fig]), hunters }) }
+
+// Presses the keys, and checks where she then is and how much daylight the screen says is left.
+fn expect_stop(edit state: App, keys: Str, cell: Cell, steps_left: Int) {
+  screen = press(edit state, keys)
+  expect state.journey.today.mother == cell
+  expect screen.text().contains("Dark in {steps_left} steps")
+}
+
+fn expect_no_change(edit state: App, keys: Str) {
+  before = copy state
+  screen = press(edit state, "")
+  expect press(edit state, keys).runs() == screen.runs() and state == before
+}
+
+test "a march stops short of thorns, and is the same as its steps" {
+  var state = App.new(0), walker = App.new(0)
+  key = each("W", "K", "\x1b[1;2A")
+  expect_stop(edit state, key, at(2, 4), 137)
+  expect press(edit state, "").runs() == press(edit walker, "wwwwwwww").runs() and state == walker
+  expect_no_change(edit state, key)
+}
+
+test "each capital, and Shift with each arrow, marches to the map's edge" {
+  (direction, steps) =
+    each((Direction.north, 8), (Direction.east, 34), (Direction.south, 8), (Direction.west, 5))
+
+  (walk_key, march_keys) = keys_for(direction)
+  var state = among([])
+  state.journey.today.land.set(at(37, 8), :long_grass)
+  var walker = copy state
+  tail_key = each("", "_")
+  _ = press(edit state, "{tail_key}{each(march_keys)}")
+  _ = press(edit walker, "{tail_key}{walk_key.repeat(steps)}")
+  expect state == walker and state.journey.today.mother.neighbor(direction) is none
+}
+
+test "a march stops short of the ground that's red for the tail she has chosen" {
+  var state = among([lurker(at(15, 8))])
+  expect_stop(edit state, "D", at(10, 8), 145)
+  expect_no_change(edit state, "D")
+  expect_stop(edit state, "_D", at(13, 8), 142)
+  expect_no_change(edit state, "D")
+}
+
+test "a march passes a hunter that's ignoring everything" {
+  var state = among([Hunter { ..Hunter.new(:hyena, at(5, 4), at(5, 4)), mood: :retreating(16) }])
+  expect_stop(edit state, "W", at(5, 0), 142)
+}
+
+test "only an alerted hunter that's on the map holds a march back" {
+  mood = each(Mood.staring(at(9, 8)), :chasing(at(9, 8)), :stalking(at(9, 8)), :searching(3))
+  var near = among([Hunter { ..lurker(at(17, 8)), mood }])
+  expect_no_change(edit near, "WASDHJKL")
+  var far = among([Hunter { ..lurker(at(18, 8)), mood }])
+  expect_stop(edit far, "A", at(0, 8), 145)
+}
+
+test "an alerted hunter holds a march back even if a letter covers its mark" {
+  var state = among([Hunter { ..lurker(at(14, 8)), mood: :searching(3) }, lurker(at(14, 8))])
+  expect square(press(edit state, ""), at(14, 8)) == "**"
+  expect_no_change(edit state, "A")
+}
+
+test "a march of no steps leaves the news line, and her tail as it was last seen" {
+  var state = App.new(0)
+  _ = press(edit state, "W_")
+  state.journey.today.news = [:heard_squeal]
+  expect_no_change(edit state, "W")
+  expect news_line(press(edit state, "")) == "A piglet squeals, somewhere out of sight."
+}
+
+test "a lion that she hasn't found doesn't stop a march until it stares" {
+  var state = game(day_with_lions([at(14, 8)]))
+  expect_stop(edit state, "DDDD", at(10, 8), 142)
+  expect square(press(edit state, ""), at(14, 8)) == "*!"
+}
+
+test "a march stops short of what a found lion would see from its lair" {
+  var state = game(day_with_lions([at(14, 8)]))
+  expect square(press(edit state, "dddddddd_......aa"), at(14, 8)) == "* "
+  expect state.journey.today.mother == at(8, 8)
+  (keys, end) = each(("D", at(12, 8)), ("_D", at(9, 8)))
+  _ = press(edit state, keys)
+  expect state.journey.today.mother == end and state.journey.today.hunters[0].is_lying()
+}
+
+test "the march keys do nothing in the help, a dialog or the evening" {
+  var state = game(day_in_long_grass())
+  state.overlay = each(Overlay.all.map(overlay => some(overlay)) + [none])
+  if state.overlay is none { finish_day(edit state.journey.today) }
+  for direction in Direction.all {
+    for key in keys_for(direction).1 { expect_no_change(edit state, key) }
+  }
+}
