@@ -32,9 +32,10 @@ pub fn App.play(edit self, move: Move) { @journey.today.play(move, @tail) }
 
 // Takes ordinary steps one way, until something needs the player.
 pub fn App.march(edit self, direction: Direction) {
-  while @journey.today.ending is none
-      and march.may_step(Outlook.new(@journey.today), direction, @tail) {
+  while march.may_step(Outlook.new(@journey.today), direction, @tail) {
+    before = copy @journey.today
     @play(:walk(direction))
+    if march.is_last_step(before, @journey.today) { return }
   }
 }
 

@@ -1,5 +1,6 @@
 // When a march stops. It goes only by what the mother knows, since a stop for anything else would
 // give away a hidden lion.
+import ./day { Day }
 import ./grid { Direction }
 import ./outlook { Outlook }
 import ./sight { Tail }
@@ -9,4 +10,18 @@ pub fn may_step(known: Outlook, direction: Direction, tail: Tail) -> Bool {
   next = known.land.step(known.mother, direction) else return false
   not known.is_watched(next, tail)
     and not known.threats.any(threat => threat.alarm is :suspicious | :hunting)
+}
+
+// Whether the step between these two days is the last of a march.
+pub fn is_last_step(before: Day, after: Day) -> Bool {
+  // One hunter may come into her hearing as another leaves it, so a count won't do.
+  hears_another = any index, hunter in after.hunters {
+    after.can_hear(hunter) and not before.can_hear(before.hunters[index])
+  }
+
+  after.land.at(after.mother) is :roots | :water | :burrow
+    or not after.news.is_empty()
+    or hears_another
+    or (Outlook.new(after).is_late() and not Outlook.new(before).is_late())
+    or after.ending is not none
 }

@@ -113,3 +113,92 @@ test "the march keys do nothing in the help, a dialog or the evening" {
     for key in keys_for(direction).1 { expect_no_change(edit state, key) }
   }
 }
+
+test "a march stops on first hearing a hunter, and on the burrow, and the next goes on" {
+  var state = App.new(0)
+  expect_stop(edit state, "D", at(18, 12), 129)
+  expect square(press(edit state, ""), at(25, 3)).starts_with("*")
+  expect_stop(edit state, "D", at(37, 12), 110)
+  expect state.journey.today.burrow == at(37, 12)
+  expect_stop(edit state, "D", at(39, 12), 108)
+}
+
+test "a march stops short of a hunter's sight, where a small letter doesn't" {
+  var state = App.new(0)
+  expect_stop(edit state, "DW", at(18, 7), 124)
+  expect state.journey.today.hunters[0].at == at(20, 3)
+  expect_no_change(edit state, "W")
+  if each(false, true) {
+    expect_stop(edit state, "w", at(18, 6), 123)
+    expect state.journey.today.hunters[0].mood is :staring(_)
+  } else {
+    expect_stop(edit state, "_W", at(18, 5), 122)
+    expect state.journey.today.hunters[0].at == at(18, 3)
+  }
+}
+
+test "a march stops on the water" {
+  var state = App.new(1)
+  expect_stop(edit state, "DD", at(15, 4), 123)
+  expect state.journey.today.land.at(at(15, 4)) is :water
+}
+
+test "a march stops on the roots, even if everyone has eaten" {
+  var state = among([])
+  state.journey.today.land.set(at(9, 8), :roots)
+  if each(false, true) { state.journey.today.fed.add(:fig) }
+  expect_stop(edit state, "D", at(9, 8), 146)
+}
+
+test "holding a march key takes no step while a hunter stares or searches" {
+  var state = App.new(2)
+  expect_stop(edit state, "DD", at(21, 10), 126)
+  expect square(press(edit state, ""), at(15, 16)) == "*!"
+  expect_no_change(edit state, "DDDA")
+  expect_stop(edit state, "_a", at(20, 10), 125)
+  expect square(press(edit state, ""), at(15, 15)) == "*?"
+  expect_no_change(edit state, "A")
+}
+
+test "a march stops at a squeal, and the next goes on" {
+  var state = App.new(5)
+  expect_stop(edit state, "D_A", at(1, 5), 112)
+  expect news_line(press(edit state, "")) == "A piglet squeals, somewhere out of sight."
+  expect_stop(edit state, "A", at(0, 5), 111)
+}
+
+test "a march stops once for the dusk warning, and then at nightfall" {
+  var state = App.new(2)
+  expect_stop(edit state, "WDA", at(3, 0), 62)
+  expect news_line(press(edit state, "")) == "The light is going, and the burrow is 42 steps away."
+  expect_stop(edit state, "AD", at(39, 0), 20)
+  expect_stop(edit state, "A", at(19, 0), 0)
+  expect state.journey.today.ending == :benighted and state.journey.stage() is :lost
+}
+
+test "a march stops on hearing one hunter, though another goes out of hearing in that step" {
+  var state = among([lurker(at(1, 0)), lurker(at(20, 0))])
+  expect_stop(edit state, "D", at(11, 8), 144)
+  expect Outlook.new(state.journey.today).threats.map(threat => threat.at) == [at(20, 0)]
+  var walker = among([lurker(at(1, 0)), lurker(at(20, 0))])
+  _ = press(edit walker, "ddddd")
+  expect Outlook.new(walker.journey.today).threats.map(threat => threat.at) == [at(1, 0)]
+}
+
+test "a march stops on finding a lion that's within earshot, even one that ignores her" {
+  var state = game(day_with_lions([at(9, 1)]))
+  state.journey.today.hunters[0].retreat()
+  expect_stop(edit state, "D", at(3, 8), 149)
+  expect news_line(press(edit state, "")).starts_with("A lion!")
+}
+
+test "a dusk warning that other news covers doesn't stop the next march" {
+  far_off = Hunter { ..lurker(at(30, 16)), mood: :searching(3) }
+  var state = game(Day { ..day_in_long_grass(), hunters: [far_off], daylight: 53 })
+  state.journey.today.piglets[0].at = at(31, 16)
+  expect not news_line(press(edit state, "")).starts_with("The light is going")
+  expect_stop(edit state, "W", at(5, 7), 52)
+  expect news_line(press(edit state, "")).starts_with("A piglet squeals")
+  expect_stop(edit state, "W", at(5, 0), 45)
+  expect news_line(press(edit state, "")).starts_with("The light is going")
+}
