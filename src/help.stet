@@ -37,6 +37,10 @@ const more = """
   squeal, which is counted at the top of the screen. Once there are as many
   squeals as missing piglets, you give them all up for dead, and nothing waits
   for them. With fewer squeals, you go on counting on them all.
+
+  To march, hold Shift with an arrow, WASD or HJKL. You stop short of thorns and
+  red ground, and won't march while a hunter shows ! or ?. You also stop on the
+  roots, water or burrow, at any news, on hearing a new hunter, and at dusk.
   """
 
 pub fn show() {

@@ -202,3 +202,10 @@ test "a dusk warning that other news covers doesn't stop the next march" {
   expect_stop(edit state, "W", at(5, 0), 45)
   expect news_line(press(edit state, "")).starts_with("The light is going")
 }
+
+test "the line of keys and both pages of help mention marching, and fit the screen" {
+  var state = App.new(0)
+  screen = press(edit state, each("", "?", "?\t")).text()
+  expect screen.lines()[23].contains("walk   shift march") and not screen.contains("…")
+  expect screen.contains("To march, hold Shift") == (state.overlay == :more_help)
+}

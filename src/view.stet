@@ -62,10 +62,13 @@ fn screen(edit state: App) {
 fn help_screen(edit state: App) {
   is_first_page = state.overlay is some(:help)
   if is_first_page { help.show() } else { help.show_more() }
-  panels.keys([("tab", if is_first_page { "more, on lions and missing piglets" } else { "back" })])
   panels.keys([
     ("enter", "play"),
+    ("tab", if is_first_page { "more, on lions, missing piglets and marching" } else { "back" }),
+  ])
+  panels.keys([
     ("arrows, wasd or hjkl", "walk"),
+    ("shift", "march"),
     (".", "wait"),
     ("space", "tail up or down"),
   ])
@@ -112,6 +115,7 @@ fn daytime(edit state: App) {
   panels.tail_line(state.tail)
   panels.keys([
     ("arrows", "walk"),
+    ("shift", "march"),
     (".", "wait"),
     ("space", "tail up or down"),
     ("?", "help"),

@@ -31,6 +31,8 @@ fn main() {
   wait_for(terminal, edit screen, "Ω  lion seen")
   terminal.add("\r.".bytes)
   wait_for(terminal, edit screen, "Head count 5 of 5")
+  terminal.add("\x1b[1;2D".bytes)  // Shift and the left arrow, which marches her to the map's edge.
+  wait_for(terminal, edit screen, "\n@")
   terminal.add(" ".bytes)
   wait_for(terminal, edit screen, "TAIL DOWN")
   terminal.add("q".bytes)
