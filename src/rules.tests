@@ -13,6 +13,7 @@ import ./outlook { MissingPiglet, Outlook, SeenPiglet }
 import ./palette
 import ./piglet { Name, Piglet, can_follow }
 import ./savanna { Savanna }
+import ./screens { press }
 import ./sight { Tail }
 import ./view
 import ./line
@@ -582,6 +583,88 @@ test "a lion keeps its lair, and one that's lying or walking home only stares" (
       expect now.at == lion.at or now.at == after.land.step_toward(lion.at, lion.came_from)
       expect now.mood is :prowling | :resting(_) | :staring(_) or after.mother == lion.at
     }
+  })
+}
+
+// Going by NOTES.md: those within about twelve squares, apart from lions that she hasn't found.
+fn is_heard(today: Day, hunter: Hunter) -> Bool {
+  today.mother.distance_squared(hunter.at) <= 150
+    and (hunter.species is not :lion or today.found_lions.has(hunter.came_from))
+}
+
+fn is_dusk(today: Day) -> Bool { today.daylight - today.steps_taken <= steps_home(today) + 20 }
+
+table letter_to_walk(direction: Direction) -> Str {
+  :north => "w"
+  :east  => "d"
+  :south => "s"
+  :west  => "a"
+}
+
+// A slow model of a march: a careful player, who presses a small letter for each step.
+fn march_by_hand(edit state: App, direction: Direction) {
+  loop {
+    before = copy state.journey.today
+    next = before.mother.neighbor(direction) else return
+    if before.land.at(next) is :thorns { return }
+    for hunter in before.hunters.filter(hunter => is_heard(before, hunter)) {
+      match hunter.mood {
+        :staring(_) | :chasing(_) | :stalking(_) | :searching(_) => return
+        :prowling | :resting(_) => if sight.sees(before.land, hunter.at, next, state.tail) {
+          return
+        }
+        :retreating(_) => {}
+      }
+    }
+
+    _ = press(edit state, letter_to_walk(direction))
+    after = state.journey.today
+    if after.ending is not none or stops(after.land).has(after.mother) { return }
+    if after.strength < before.strength or after.kills.size > before.kills.size { return }
+    if after.sightings.size < before.sightings.size { return }
+    if is_dusk(after) and not is_dusk(before) { return }
+    for index, hunter in after.hunters {
+      if is_heard(after, hunter) and not is_heard(before, before.hunters[index]) { return }
+    }
+  }
+}
+
+// The game at this point of a day, with either tail chosen.
+fn game_at(today: Day, edit rng: Rng) -> App {
+  App { journey: Journey { seed: 1, day_number: 1, today }, tail: Tail.all[rng.below(2)] }
+}
+
+test "a march key does just what a careful player would with the small letter" (
+  seed: Int,
+  stretches: List<Stretch>,
+) {
+  var rng = random.new(seed)
+  play(seed, stretches, (_, after) => {
+    if after.ending is not none or rng.below(8) != 0 { return }
+    direction = Direction.all[rng.below(4)]
+    var state = game_at(after, edit rng)
+    var model = copy state
+    _ = press(edit state, letter_to_walk(direction).upper_ascii())
+    march_by_hand(edit model, direction)
+    expect state == model
+  })
+}
+
+test "holding a march key never gets her into a fight, or sets a hunter running at her" (
+  seed: Int,
+  stretches: List<Stretch>,
+) {
+  var rng = random.new(seed)
+  play(seed, stretches, (_, after) => {
+    if after.ending is not none or rng.below(4) != 0 { return }
+    direction = Direction.all[rng.below(4)]
+    var state = game_at(after, edit rng)
+    for _ in 0..5 { state.march(direction) }
+    today = state.journey.today
+    expect today.strength == after.strength and today.ending is not some(:killed(_))
+
+    if today.steps_taken == after.steps_taken { return }
+    expect today.hunters.all(hunter => hunter.mood != :chasing(today.mother))
   })
 }
 
