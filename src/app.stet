@@ -3,7 +3,6 @@ import ./day { Move }
 import ./grid { Direction }
 import ./journey { Journey }
 import ./march
-import ./outlook { Outlook }
 import ./sight { Tail }
 
 // A random seed is kept short, so that it's easy to pass on.
@@ -32,11 +31,41 @@ pub fn App.play(edit self, move: Move) { @journey.today.play(move, @tail) }
 
 // Takes ordinary steps one way, until something needs the player.
 pub fn App.march(edit self, direction: Direction) {
-  while march.may_step(Outlook.new(@journey.today), direction, @tail) {
+  // It leaves the game as one press of the walking key for each of its steps would.
+  claim identical(self, (old self).after_walking(direction, App.play.calls.size))
+
+  // She takes no step while a hunter that she hears is on the alert, or into the sight of one.
+  claim before App.play(state, _) { march.is_calm(state.journey.today) }
+  claim before App.play(state, move) { march.is_unseen_step(state.journey.today, move, state.tail) }
+
+  // Nothing else keeps her from setting off, and if she doesn't, nothing changes.
+  claim if march.is_calm(old @journey.today)
+      and march.is_unseen_step(old @journey.today, :walk(direction), old @tail) {
+    App.play called
+  } else {
+    identical(self, old self)
+  }
+
+  while march.may_step(@journey.today, direction, @tail) {
+    invariant identical(self, (old self).after_walking(direction, App.play.calls.size))
+
     before = copy @journey.today
     @play(:walk(direction))
     if march.is_last_step(before, @journey.today) { return }
   }
+}
+
+// The game after this many presses of a walking key.
+spec fn App.after_walking(self, direction: Direction, presses: Int) -> App {
+  if presses <= 0 { return self }
+  @after_walking(direction, presses - 1).after_playing(:walk(direction))
+}
+
+// The game after one move, for claims to name.
+fn App.after_playing(self, move: Move) -> App {
+  var state = copy self
+  state.play(move)
+  state
 }
 
 // With everyone safe she turns in by herself, so to do it by hand is to give up on somebody.

@@ -1,12 +1,15 @@
 // When a march stops. It goes only by what the mother knows, since a stop for anything else would
 // give away a hidden lion.
-import ./day { Day }
+import ./day { Day, Move }
 import ./grid { Direction }
 import ./outlook { Outlook }
 import ./sight { Tail }
 
 // Whether a march may take its next step, with her tail held this way.
-pub fn may_step(known: Outlook, direction: Direction, tail: Tail) -> Bool {
+pub fn may_step(today: Day, direction: Direction, tail: Tail) -> Bool {
+  claim result == (is_calm(today) and is_unseen_step(today, :walk(direction), tail))
+
+  known = Outlook.new(today)
   next = known.land.step(known.mother, direction) else return false
   not known.is_watched(next, tail)
     and not known.threats.any(threat => threat.alarm is :suspicious | :hunting)
@@ -24,4 +27,22 @@ pub fn is_last_step(before: Day, after: Day) -> Bool {
     or hears_another
     or (Outlook.new(after).is_late() and not Outlook.new(before).is_late())
     or after.ending is not none
+}
+
+// Whether no hunter that she hears is staring, chasing, stalking or searching.
+pub spec fn is_calm(today: Day) -> Bool {
+  every hunter in today.hunters {
+    not today.can_hear(hunter) or hunter.mood is :prowling | :resting(_) | :retreating(_)
+  }
+}
+
+// Whether a move is a step onto a square where no hunter that she hears would see this tail.
+pub spec fn is_unseen_step(today: Day, move: Move, tail: Tail) -> Bool {
+  :walk(direction) = move else return false
+  next = today.mother.neighbor(direction) else return false
+  today.land.at(next) is not :thorns and every hunter in today.hunters {
+    not today.can_hear(hunter)
+      or hunter.mood is :retreating(_)
+      or not sight.sees(today.land, hunter.at, next, tail)
+  }
 }
