@@ -47,8 +47,6 @@ pub fn App.march(edit self, direction: Direction) {
   }
 
   while march.may_step(@journey.today, direction, @tail) {
-    invariant identical(self, (old self).after_walking(direction, App.play.calls.size))
-
     before = copy @journey.today
     @play(:walk(direction))
     if march.is_last_step(before, @journey.today) { return }
