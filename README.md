@@ -12,10 +12,13 @@ A journey is five days long. Each day, take the piglets to the roots `%%` and th
 | Key | What it does |
 |-|-|
 | Arrows, WASD or HJKL | Walk a square. Walking into a hunter drives it off. |
+| Shift with any of those | March that way until something needs you. |
 | `.` | Wait. Piglets that are following gather around you. |
 | Space | Hold your tail up or down, from your next step on. |
 | Enter | At the burrow, turn in without the rest. |
 | `?`, `q` | Help, quit. Tab turns the help's page. |
+
+A march is ordinary steps, one after another, with your tail as you've chosen it. It stops short of thorns, the map's edge and the red ground, and takes no step while a hunter on the map is marked `!` or `?`, however long you hold the key. It also stops on the roots, the water or the burrow, at news of a fight, a kill, a squeal or a giving up, when you begin to hear a hunter, when the dusk warning begins, and when the day ends. The next march goes on from there. It can't keep you out of sight of a lion that you haven't found.
 
 A raised tail shows over four squares of long grass, to piglets and hunters alike. With it down you're hidden beyond the next square, but nobody can follow you. On short grass, everybody sees everybody for six squares. You can be seen from the bright ground, and a hunter would see you on the red.
 
@@ -46,9 +49,10 @@ These hold for every call that returns. The numbers are those of the rules in NO
 - **Hidden lions (10).** A step finds just the lions that it leaves within her hearing and not lying in their lairs, and she forgets none. Her outlook is the same wherever a lion that she hasn't found is, and wherever its lair is.
 - **A lion's stare (11).** What's proved of hunters holds for lions. In its turn, a lion keeps its lair. One that's lying or walking home doesn't pounce, and stands and stares if it sees a warthog. A lying one that sees none stays lying.
 - **The way around (12).** Each country has a walk from the start, by way of both stops, to the burrow, that leaves 90 steps to spare, and on no square of which a lion would see a raised tail from its lair.
+- **Marching (13, 14).** A march leaves the whole game as walking that way a step at a time would. It takes no step while a hunter that she hears is staring, chasing, stalking or searching, and none into thorns, off the map, or onto a square where one that she hears would see her, unless it's retreating. If none of those is in the way it sets off, and otherwise it changes nothing.
 
 ## Where the proofs stop
-- They cover one step of a day. That the keys lead to such steps and change nothing else, and who sets out the next morning, are only tested.
+- They cover one step of a day, or one march. That the keys lead to such steps and change nothing else, and who sets out the next morning, are only tested.
 - They end at the outlook, and at the dialog's list of warnings. That the screen shows it rightly and adds nothing, until the day is over, is only tested.
 - The hunters that she hears can still give an unseen piglet away, since they go to where it is. That's for the player to work out.
 - Which tails a piglet goes by and remembers is proved for its own move, given the line ahead of it. That the move brings it nearer is only tested.
@@ -57,6 +61,7 @@ These hold for every call that returns. The numbers are those of the rules in NO
 - Rule 6 is proved of the country. That night falls only when that country's daylight is used up is only tested.
 - Rule 10 is proved of one moment's outlook. That she's never beside a lying lion that she hasn't found, where a charge would give it away, is only tested.
 - Rule 12 would hold with no lions at all. That a lion is left out only if no square will do is only tested.
+- Rule 14 is proved of the hunters that she hears. That those are the ones that the map marks `!` or `?` is only tested.
 - The walks in rules 6 and 12 are the mother's alone, with no prowling hunter in the way. A journey needn't be winnable without a loss.
 
 ## What's only tested
@@ -73,6 +78,7 @@ src/rules.tests plays whole days with generated moves, on real savannas and in s
 - That the news line tells all of a step's news in 80 columns, even with five hunters.
 - Which squares can be lairs, against a slow model, and that lions change nothing else of a country but its daylight.
 - That a lion walks home and lies down, what the player is told of lions, and that the evening shows them all.
+- Which steps end a march and that it goes on until one does, against a slow model, and that marching never gets her into a fight.
 - That all five piglets can be led home well before dark, when there are no hunters.
 - Meals, fights, nightfall, the keys and the screens.
 
