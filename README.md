@@ -32,37 +32,38 @@ The head count and the map show only the piglets that you can see. For the other
 
 A hunter that notices one of you stares for one step before it runs, so there's just time to hide. Each fight costs you a ♥, each night heals one, and a fight with none left ends the journey.
 
-Lions `Ω` lie in wait, deep in the long grass near your way: one on days 2 to 4, and two on day 5, where the country has room for them. Each adds 20 steps to the day, and there's always a way around. A lying lion is silent, so it isn't drawn and turns no ground red until it stirs within your hearing, most often to stare at you. Lower your tail, and creep off the red ground before you raise it. It hunts as a hyena does, and then walks home and lies down. Once you've found it, you hear it like any hunter, and its lair `^^` is marked for the rest of the day.
+Lions `Ω` lie in wait, deep in the long grass near your way: one on days 2 to 4, and two on day 5, where the country has room for them. Each adds 20 steps to the day. You always have a way around, though a piglet that cuts a corner can still be seen. A lying lion is silent, so it isn't drawn and turns no ground red until it stirs within your hearing, most often to stare at you. Lower your tail, and creep off the red ground before you raise it. It hunts as a hyena does, and then walks home and lies down. Once you've found it, you hear it like any hunter, and its lair `^^` is marked for the rest of the day.
 
 ## What's proved
-These hold for every call that returns. The numbers are those of the rules in NOTES.md.
+The numbers are those of the rules in NOTES.md. The next section says what the proofs leave out.
 
-- **Sight.** Everything is seen from the next square, and nothing from beyond about six and a half. Between those, thorns on the line of sight hide anything, any long grass hides a lowered tail, and more than about four and a half squares of it hide a raised one. Nothing else hides an animal. Piglets, hunters and the head count all go by this rule.
-- **Following (1).** In each step, a piglet follows exactly if it can follow its mother's tail, or that of a sibling in the line, who has to be ahead of it. It can follow just the tails that it sees, and in long grass only raised ones. Its move is worked out from the tails that it saw and no other, and the one that it remembers is one that it saw. If it sees its mother's tail, its move never leaves it without a tail to follow.
-- **Lost piglets (2).** Every other piglet acts on its nature, once. A freezer stays as it is, and a backtracker takes its latest footprint until its limit. Dash takes a step along a shortest way to its last sighting, if there is a way.
-- **Hunters (3).** A hunter goes for the nearest warthog that it sees, by that warthog's own tail, and overlooks none unless it's retreating. Only the sight of a warthog puts it on the alert, and it never pounces before that. With no quarry it keeps to its beat, stays put or goes toward where it last saw one, and warthogs that it can't see make no difference to it.
-- **What the mother knows (4).** The head count is the number of piglets that she sees. A step moves a "last seen" mark, names a hunter's victim or gives a meal only for a piglet that she sees. Any other kill counts as one squeal until she gives its victim up, and nothing else removes an unseen piglet's mark. With the hunters and the piglets in sight as they are, her outlook, which the screen is drawn from, is the same wherever the unseen piglets are, and whichever of the missing it was that squealed.
-- **Moving and vanishing (5).** In a step the mother and a lone piglet cover one square at most, a following piglet two, a cheetah three and other hunters two, never through thorns. A piglet vanishes in a step only if a hunter saw it and reached its square, and its mother wasn't there.
-- **Daylight (6).** Each country has its roots, water and burrow, and a walk by way of them all that leaves 90 steps to spare.
-- **Giving up (7, 8).** From each dawn, and after every step, she's counting on every piglet that's alive. And after a step, if any are missing, at least one of them is alive. In a step she gives up all of the missing if there has been a squeal for each, and otherwise nobody, whoever it really was that squealed. The step's news names just those that she gives up.
-- **Turning in (9).** The turn-in dialog's list has a warning for each piglet that would be lost, unless she knows that it's dead.
-- **Hidden lions (10).** A step finds just the lions that it leaves within her hearing and not lying in their lairs, and she forgets none. Her outlook is the same wherever a lion that she hasn't found is, and wherever its lair is.
-- **A lion's stare (11).** What's proved of hunters holds for lions. In its turn, a lion keeps its lair. One that's lying or walking home doesn't pounce, and stands and stares if it sees a warthog. A lying one that sees none stays lying.
-- **The way around (12).** Each country has a walk from the start, by way of both stops, to the burrow, that leaves 90 steps to spare, and on no square of which a lion would see a raised tail from its lair.
-- **Marching (13, 14).** A march leaves the whole game as walking that way a step at a time would. It takes no step while a hunter that she hears is staring, chasing, stalking or searching, and none into thorns, off the map, or onto a square where one that she hears would see her, unless it's retreating. If none of those is in the way it sets off, and otherwise it changes nothing.
+- **Sight.** An animal is always seen from the next square, and never from beyond about six and a half. Between those, it's hidden just by thorns in the way, by any long grass if its tail is down, and by more than about four and a half squares of long grass if its tail is up. Piglets, hunters and the head count all go by this rule.
+- **Following (1).** A piglet follows when it sees its mother's tail, or that of a sibling ahead of it in the line, and at no other time. In long grass, that tail has to be raised. It steers only by tails that it saw, and remembers one of those. If it can follow its mother's tail, its own move never leaves it without a tail to follow.
+- **Lost piglets (2).** A piglet that isn't following acts on its nature, once in each step. One that freezes stays put, and one that backtracks goes back a footprint, until its limit. Dash takes a step along a shortest way to where it last saw a tail, if there is a way.
+- **Hunters (3).** A hunter goes for the nearest warthog that it sees, unless it's retreating from a kill or a fight. Only the sight of a warthog puts it on the alert, and it pounces only if it was on the alert already. When it sees none, it keeps to its beat, stays put or goes toward where it last saw one. Warthogs that it can't see make no difference to it.
+- **What the mother knows (4).** The head count is the number of piglets that she sees. Only a piglet that she sees can be fed or watered, be named as a hunter's victim, or have its "last seen" mark moved. Any other kill counts as one squeal, and its victim's mark stays, until she gives that piglet up. Apart from what the hunters and the piglets in sight do, nothing that she knows depends on where the unseen piglets are, or on which of them squealed.
+- **Moving and vanishing (5).** In a step the mother and a lone piglet cover one square at most, a following piglet two, a cheetah three and other hunters two, never through thorns. A piglet vanishes only if a hunter saw it and reached its square, and its mother wasn't there.
+- **Daylight (6).** Each day's country has its roots, water and burrow, and a walk by way of them all that leaves 90 steps to spare.
+- **Giving up (7, 8).** She never gives up a piglet that's alive. She gives up all of the missing once there has been a squeal for each, and otherwise nobody, whoever it really was that squealed. So if any are still missing after a step, at least one of them is alive. The step's news names just those that she gives up.
+- **Turning in (9).** The turn-in dialog has a warning for each piglet that would be lost, unless she knows that it's dead.
+- **Hidden lions (10).** She finds a lion just when a step leaves it within her hearing and not lying in its lair, and no step makes her forget it. Until then, nothing that she knows depends on where it is, or where its lair is.
+- **A lion's stare (11).** What's proved of hunters holds for lions, and a lion's lair never moves. One that's lying or walking home doesn't pounce. If it sees a warthog it stands and stares, unless it's retreating. A lying one that sees none stays lying.
+- **The way around (12).** Each day's country has a walk by way of both stops to the burrow, with 90 steps to spare, on which no lion would see the mother's raised tail from its lair.
+- **Marching (13, 14).** A march leaves the whole game as the same steps would, taken one at a time. It takes no step while she hears a hunter on the alert. It never steps into thorns, off the map, or into the sight of a hunter that she hears and that isn't retreating. If any of those would stop its first step, it changes nothing, and otherwise it sets off.
 
 ## Where the proofs stop
-- They cover one step of a day, or one march. That the keys lead to such steps and change nothing else, and who sets out the next morning, are only tested.
-- They end at the outlook, and at the dialog's list of warnings. That the screen shows it rightly and adds nothing, until the day is over, is only tested.
+- They cover one step of a day, or one march, and don't rule out a panic. That the keys lead to such steps, with the tail that you chose, and change nothing else, is only tested. So is who sets out the next morning.
+- They end at what the mother knows, and at the dialog's list of warnings. That the screen shows those rightly, and adds nothing until the day is over, is only tested.
+- The walks in rules 6 and 12 are the mother's alone, with no prowling hunter in the way. Her piglets can leave her track and be seen by a lion, even as they gather at a stop. A journey needn't be winnable without a loss.
+- Which hunters she hears is only tested, apart from the rule for hidden lions. So is that the map marks just the alerted ones `!` or `?`.
+- A march pays no heed to a lion that she hasn't found. That it stops for everything else under "How to play", and goes on until then, is only tested.
 - The hunters that she hears can still give an unseen piglet away, since they go to where it is. That's for the player to work out.
-- Which tails a piglet goes by and remembers is proved for its own move, given the line ahead of it. That the move brings it nearer is only tested.
-- The hunters' claims are proved for one hunter's turn. For a whole step, they say only that each has its eyes on a warthog that it saw, or is retreating, or saw none and did what it would in an empty country. They don't say even that of the step that ends a day.
+- Which tails a piglet steers by and remembers is proved for its own move, given the line ahead of it. That the move brings it nearer is only tested.
+- The rules for hunters and lions are proved for one hunter's turn. Of a whole step, less is proved: each hunter is after a warthog that it saw, or is retreating, or saw none and did what it would have done alone. The step that ends a day is left out.
 - That thorns close off no stop is checked whenever a country is made, and the program would panic if they did. The proof of rule 6 rests on that check. That it never fails is only tested.
-- Rule 6 is proved of the country. That night falls only when that country's daylight is used up is only tested.
-- Rule 10 is proved of one moment's outlook. That she's never beside a lying lion that she hasn't found, where a charge would give it away, is only tested.
+- That night falls only when the country's daylight is used up is only tested.
+- A charge could give away a lying lion that she hasn't found. That she's never beside one is only tested.
 - Rule 12 would hold with no lions at all. That a lion is left out only if no square will do is only tested.
-- Rule 14 is proved of the hunters that she hears. That those are the ones that the map marks `!` or `?` is only tested.
-- The walks in rules 6 and 12 are the mother's alone, with no prowling hunter in the way. A journey needn't be winnable without a loss.
 
 ## What's only tested
 src/rules.tests plays whole days with generated moves, on real savannas and in small, thorny countries. After each step it checks the rules, and compares what the mother knows with a diary of its own.
