@@ -189,3 +189,20 @@ test "seed 0 keeps its days, and the second gains a lion and 20 steps" {
   today = state.journey.today
   expect today.land == without.land and today.hunters[..1] == without.hunters
 }
+
+// Day 2 of seed 0, on the step that she finds its lion.
+fn met_in_seed_0() -> App {
+  var state = App.new(0)
+  _ = press(edit state, "ddddwdwdwdwdwdwdwdwdwd...dddsdsdsdsdsdsdsdsdsds...dddddddddwd...\r")
+  _ = press(edit state, "dddsdsdsdsdsdsdsdsds...dddwdwd")
+  state
+}
+
+test "Space shows that a searching lion would see her, before she raises her tail" {
+  var state = met_in_seed_0()
+  expect state.journey.today.mother == at(18, 11)
+  crept = press(edit state, "_a")
+  expect state.journey.today.mother == at(17, 11) and square(crept, at(21, 11)) == "*?"
+  expect not red_ground(crept).has(at(17, 11))
+  expect red_ground(press(edit state, "_")).has(at(17, 11))
+}

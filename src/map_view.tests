@@ -1,5 +1,7 @@
+import ./app { App }
 import ./helpers { Patch, Spot, at, day_in_long_grass, land_with, lurker }
 import ./hunter { Hunter, Prey }
+import ./screens { press, red_ground, square }
 
 test "the ground is red just where a hunter would notice her" (
   patches: List<Patch>,
@@ -64,4 +66,20 @@ test "ground of every kind is drawn red just where a hunter would see her" (
     if cell == today.mother or cell == lair.cell() or not today.land.is_walkable(cell) { continue }
     expect is_red(background_at(frame, cell)) == sight.sees(today.land, lair.cell(), cell, tail)
   }
+}
+
+// The letters of the family that are on red ground.
+fn family_on_red(screen: Frame, today: Day) -> List<Text> {
+  family = [today.mother] + today.piglets.map(piglet => piglet.at)
+  family.filter(cell => red_ground(screen).has(cell)).map(cell => square(screen, cell)).sorted()
+}
+
+test "red ground shows under the piglets, for the tail that she has chosen" {
+  var state = App.new(5)
+  raised = press(edit state, "DD")
+  expect state.journey.today.mother == at(18, 5)
+  expect square(raised, at(17, 5)) == "R!" and square(raised, at(16, 5)) == "F!"
+  expect family_on_red(raised, state.journey.today) == ["F!", "R!"]
+  lowered = press(edit state, "_")
+  expect family_on_red(lowered, state.journey.today).is_empty()
 }
