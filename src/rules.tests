@@ -592,6 +592,44 @@ fn is_heard(today: Day, hunter: Hunter) -> Bool {
     and (hunter.species is not :lion or today.found_lions.has(hunter.came_from))
 }
 
+fn is_red_ground(today: Day, cell: Cell, tail: Tail) -> Bool {
+  today.land.is_walkable(cell) and today.hunters.any(hunter => {
+    is_heard(today, hunter)
+      and hunter.mood is not :retreating(_)
+      and sight.sees(today.land, hunter.at, cell, tail)
+  })
+}
+
+// Checks both halves of every square. Where there's a hunter or a kill, which have colors of their
+// own, it checks just the letters of the family.
+fn expect_true_red(today: Day, tail: Tail) {
+  var state = App { journey: Journey { seed: 1, day_number: 1, today }, tail }
+  rows = press(edit state, "").runs().map(row => {
+    row.flat_map(run => run.text.char_list().map(letter => (letter, run.style.background)))
+  })
+
+  family = ['@'] + today.piglets.map(piglet => initial(piglet.name.title))
+  covered = today.hunters.map(hunter => hunter.at) + today.kills.map(kill => kill.at)
+  for cell in grid.all_cells {
+    is_red = is_red_ground(today, cell, tail)
+    for (letter, background) in rows[cell.y + 1][cell.x * 2..][..2] {
+      if covered.has(cell) and not family.has(letter) { continue }
+      expect (background is :numbered(52 | 88)) == is_red
+    }
+  }
+}
+
+test "a square shows red just where a hunter that she hears would see her, whichever of us is on it" (
+  seed: Int,
+  stretches: List<Stretch>,
+) {
+  play(seed, stretches, (_, after) => {
+    if after.ending is not none or after.steps_taken % 5 != 0 { return }
+    for tail in Tail.all { expect_true_red(after, tail) }
+    expect_true_red(Day { ..after, ending: :benighted }, after.tail)
+  })
+}
+
 fn is_dusk(today: Day) -> Bool { today.daylight - today.steps_taken <= steps_home(today) + 20 }
 
 table letter_to_walk(direction: Direction) -> Str {
