@@ -1,7 +1,7 @@
 # Notes
 
 ## Open questions about the spec
-- Should a march stop short of a square that only a lion she hasn't found would see? The ticket says "any square where a hunter would see her", but stopping there would give the lair away, against rule 10. For now a march stops short of the red ground alone. So she can march into a hidden lion's sight, and stops there as it stares.
+- Should red ground show under a hunter that's ignoring everything? It's drawn in grey, so it covers the red of a square that another hunter watches, and she can step onto it and be seen. The ticket on red ground names only the family and their marks, so for now every hunter keeps its colors.
 
 ## Rules that must always hold
 1. A piglet follows only a tail that it can see right now: mine, or that of a sibling who is following mine. In long grass, that tail has to be raised.
@@ -21,7 +21,7 @@
 
 ## Other rules
 - Each step goes in this order: the mother moves, the piglets all look and then move, those beside her eat or drink, and the hunters act, with the lions last. Walking into thorns or off the map takes no time.
-- A march is ordinary steps in one direction, with her tail as chosen. Before each, including the first, she stops if thorns, the map's edge or red ground is next, or if a hunter that she hears is marked `!` or `?`. That holds even if another animal's letter covers the mark. A march of no steps changes nothing, not even the news line.
+- A march is ordinary steps in one direction, with her tail as chosen. Before each, including the first, she stops if thorns, the map's edge or red ground is next, or if a hunter that she hears is marked `!` or `?`. That holds even if another animal's letter covers the mark. She goes by the red ground alone, so she can march into the sight of a lion that she hasn't found. A march of no steps changes nothing, not even the news line.
 - A march also stops after a step that does any of these, and the next march may go on from there:
   - It ends on the roots, the water or the burrow, whether or not anyone needs them.
   - It brings news of a fight, a kill, a squeal or a giving up.
@@ -58,6 +58,7 @@
 - The hint asks for a stop while any piglet that she's counting on still needs it, seen or not.
 - The dusk warning begins when there are 20 steps to spare beyond the walk to the burrow. It takes the hint's place, and gives way to news or an alerted hunter.
 - A square of the map has room for two letters: the mother's first, then hunters', then piglets'. The head count and the roster include the rest. An animal covers the "last seen" marks on its square.
+- Red ground shows under the mother, piglets and "last seen" marks, even where they share a square, and in the evening too. It's the square's red, for the mother's tail, whoever is on it. Hunters and the marks of kills keep their own colors.
 - Once the day is over, the map shows the piglets that she couldn't see, where each kill was, and every lion and lair. A kill's mark covers a lair, and the ground is red only for the hunters that she hears.
 - A journey is five days, and is scored by the piglets that are left. It needn't be winnable without a loss, so no country is thrown out for being too hard.
 - A day's country depends only on the seed and the day's number. Nothing is saved.

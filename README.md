@@ -20,7 +20,7 @@ A journey is five days long. Each day, take the piglets to the roots `%%` and th
 
 A march is ordinary steps, one after another, with your tail as you've chosen it. It stops short of thorns, the map's edge and the red ground, and takes no step while a hunter on the map is marked `!` or `?`, however long you hold the key. It also stops on the roots, the water or the burrow, at news of a fight, a kill, a squeal or a giving up, when you begin to hear a hunter, when the dusk warning begins, and when the day ends. The next march goes on from there. It can't keep you out of sight of a lion that you haven't found.
 
-A raised tail shows over four squares of long grass, to piglets and hunters alike. With it down you're hidden beyond the next square, but nobody can follow you. On short grass, everybody sees everybody for six squares. You can be seen from the bright ground, and a hunter would see you on the red.
+A raised tail shows over four squares of long grass, to piglets and hunters alike. With it down you're hidden beyond the next square, but nobody can follow you. On short grass, everybody sees everybody for six squares. You can be seen from the bright ground, and a hunter would see you on the red. The red shows under you, your piglets and their "last seen" marks too. On it, a following piglet has pink letters, and one on its own has yellow.
 
 A piglet follows your tail, or that of a sibling in the line. When it sees none, it acts on its nature:
 
@@ -72,7 +72,7 @@ src/rules.tests plays whole days with generated moves, on real savannas and in s
 - That a mother who waits loses no piglet that sees her tail, and that with it up, every follower comes to her side.
 - Which piglet has which nature, and how far each backtracker goes.
 - How long a hunter rests and searches, and what the mother hears of it.
-- That a "last seen" mark shows her latest sighting, that the map leaves out nothing that it has room for, and that the red and bright ground are right.
+- That a "last seen" mark shows her latest sighting, that the map leaves out nothing that it has room for, that the red and bright ground are right, and that none of the family covers the red.
 - That the turn-in dialog names no piglet that would be safe, and gives the right reason for each that wouldn't.
 - That the hint asks for a stop just while a piglet that she's counting on needs it, seen or not.
 - That the dusk warning begins with 20 steps to spare beyond the walk to the burrow.

@@ -73,7 +73,7 @@ table tail_glyph(tail: Tail) -> Str {
 // `tail` is how the mother will hold her tail on the next step.
 pub fn draw(edit frame: Frame, known: Outlook, tail: Tail) {
   draw_country(edit frame, known, tail)
-  draw_figures(edit frame, figures(known, tail))
+  draw_figures(edit frame, known, tail, figures(known, tail))
 }
 
 // Once the day is over, the map adds the piglets that she couldn't see, the places of the kills,
@@ -94,39 +94,62 @@ pub fn draw_evening(edit frame: Frame, today: Day) {
   })
 
   draw_country(edit frame, known, today.tail)
-  draw_figures(edit frame, figures(revealed, today.tail) + hidden + kills)
+  draw_figures(edit frame, known, today.tail, figures(revealed, today.tail) + hidden + kills)
 }
 
 // What the animals are drawn over: the ground with its lairs, and where she last saw the missing
 // piglets.
 fn draw_country(edit frame: Frame, known: Outlook, tail: Tail) {
   for cell in grid.all_cells { draw_ground(edit frame, known, cell, tail) }
-  draw_figures(edit frame, known.missing.map(piglet => Figure {
+  draw_figures(edit frame, known, tail, known.missing.map(piglet => Figure {
     at: piglet.last_seen,
     letter: piglet.name.title[..1].lower_ascii(),
     mark: "?",
     style: palette.remembered,
+    color_on_red: palette.remembered_on_red,
   }))
 }
 
 // Where figures share a square, the second one's letter takes the place of the first one's mark.
-fn draw_figures(edit frame: Frame, all: [Figure]) {
+fn draw_figures(edit frame: Frame, known: Outlook, tail: Tail, all: [Figure]) {
   for position, figure in all {
+    style = figure.style_over_ground(known, tail)
     match all[..position].count(other => other.at == figure.at) {
-      0 => put(edit frame, figure.at, "{figure.letter}{figure.mark}", figure.style)
-      1 => frame.put(figure.at.x * 2 + 1, figure.at.y, figure.letter, figure.style)
+      0 => put(edit frame, figure.at, "{figure.letter}{figure.mark}", style)
+      1 => frame.put(figure.at.x * 2 + 1, figure.at.y, figure.letter, style)
       else => {}
     }
   }
 }
 
 // An animal as it's drawn, or the place where one was. Its mark shows its tail or its mood, say.
-data Figure { at: Cell, letter: Text, mark: Text, style: Style }
+data Figure {
+  at: Cell,
+  letter: Text,
+  mark: Text,
+  style: Style,
+  // It's none for a hunter or a kill, which looks the same on any ground.
+  color_on_red: u8? = none,
+}
+
+// Red ground shows under the family and their "last seen" marks.
+fn Figure.style_over_ground(self, known: Outlook, tail: Tail) -> Style {
+  color = @color_on_red else return @style
+  if not known.is_watched(@at, tail) { return @style }
+  (_, red) = look(known.land.at(@at)).watched
+  paint((color, red), bold: @style.bold)
+}
 
 // The animals that she knows of, with those that matter most first.
 fn figures(known: Outlook, tail: Tail) -> List<Figure> {
   var all: List<Figure> = [
-    Figure { at: known.mother, letter: "@", mark: tail_glyph(tail), style: palette.mother },
+    Figure {
+      at: known.mother,
+      letter: "@",
+      mark: tail_glyph(tail),
+      style: palette.mother,
+      color_on_red: palette.mother_on_red,
+    },
   ]
   for threat in known.threats {
     all.push(Figure {
@@ -146,6 +169,7 @@ fn piglet_figure(piglet: SeenPiglet) -> Figure {
     letter: piglet.name.title[..1],
     mark: tail_glyph(piglet.tail),
     style: if piglet.is_following { palette.following } else { palette.alone },
+    color_on_red: if piglet.is_following { palette.following_on_red } else { palette.alone_on_red },
   }
 }
 

@@ -30,12 +30,12 @@ test "the ground is bright where she can be seen from, and not where she can see
     and shade_at(known, at(8, 8), :raised) is :lit
 }
 
-// The color behind a square, as it's drawn.
-fn background_at(frame: Frame, cell: Cell) -> tui.Color {
-  by_column =
-    frame.runs()[cell.y].flat_map(run => run.text.char_list().map(_ => run.style.background))
-  by_column[cell.x * 2]
+// The style of a square's first letter, as it's drawn.
+fn style_at(frame: Frame, cell: Cell) -> Style {
+  frame.runs()[cell.y].flat_map(run => run.text.char_list().map(_ => run.style))[cell.x * 2]
 }
+
+fn background_at(frame: Frame, cell: Cell) -> tui.Color { style_at(frame, cell).background }
 
 fn is_red(color: tui.Color) -> Bool { color is :numbered(52 | 88) }
 
@@ -63,7 +63,7 @@ test "ground of every kind is drawn red just where a hunter would see her" (
   today.hunters = [lurker(lair.cell())]
   frame = drawn(today, tail)
   for cell in grid.all_cells.filter(cell => cell.distance_squared(lair.cell()) < 64) {
-    if cell == today.mother or cell == lair.cell() or not today.land.is_walkable(cell) { continue }
+    if cell == lair.cell() or not today.land.is_walkable(cell) { continue }
     expect is_red(background_at(frame, cell)) == sight.sees(today.land, lair.cell(), cell, tail)
   }
 }
@@ -82,4 +82,21 @@ test "red ground shows under the piglets, for the tail that she has chosen" {
   expect family_on_red(raised, state.journey.today) == ["F!", "R!"]
   lowered = press(edit state, "_")
   expect family_on_red(lowered, state.journey.today).is_empty()
+}
+
+test "on red ground, a following piglet, one on its own and a hunter each have their own colors" {
+  var today = day_in_long_grass([:fig, :moss])
+  today.land = land_with([], each(:long_grass, :short_grass))
+  today.hunters = [lurker(at(5, 10))]
+  (today.piglets[0].at, today.piglets[1].at) = (at(4, 8), at(6, 8))
+  today.piglets[1].place_in_line = none
+  frame = drawn(today, :raised)
+  (following, alone, hunter) =
+    (style_at(frame, at(4, 8)), style_at(frame, at(6, 8)), style_at(frame, at(5, 10)))
+  expect is_red(following.background) and is_red(alone.background)
+
+  // The piglets are pink and yellow, and the hunter is white on a brighter red.
+  expect (following.color, alone.color, hunter.color)
+    == (:numbered(213), :numbered(226), :numbered(231))
+  expect hunter == palette.hunter and not is_red(hunter.background)
 }

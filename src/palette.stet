@@ -18,6 +18,12 @@ pub const remembered = paint((218, 238))
 pub const hunter = paint((231, 160), bold: true)
 pub const leaving = paint((250, 240))
 
+// Red ground takes the place of a warthog's background, so its letters tell it apart instead.
+pub const mother_on_red: u8 = 231
+pub const following_on_red: u8 = 213  // The usual pink would be red on red in 16 colors.
+pub const alone_on_red: u8 = 226
+pub const remembered_on_red: u8 = 250
+
 pub const plain = Style {}
 pub const faint = Style { dim: true }
 pub const good = Style { color: :green, bold: true }

@@ -50,7 +50,7 @@ pub fn roster(known: Outlook, status_of: fn(Name) -> (Text, Style)) {
   })
 }
 
-// The style is the one that the piglet has on the map.
+// The style is the one that the piglet has on the map, off the red ground.
 pub fn whereabouts(known: Outlook, name: Name) -> (Text, Style) {
   if known.in_sight.first_where(piglet => piglet.name == name) is some(seen) {
     return if seen.is_following {
