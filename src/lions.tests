@@ -11,7 +11,7 @@ import ./savanna
 import ./screens { news_line, press, red_ground, square }
 
 const lair = at(14, 8)
-const warning = "A lion! Lower your tail, and creep off the red ground before you raise it."
+const warning = "A lion! Lower your tail, creep away, and keep it down until the search is over."
 
 fn game(lairs: [Cell]) -> App {
   App { journey: Journey { seed: 1, day_number: 2, today: day_with_lions(lairs) } }
@@ -196,6 +196,16 @@ fn met_in_seed_0() -> App {
   _ = press(edit state, "ddddwdwdwdwdwdwdwdwdwd...dddsdsdsdsdsdsdsdsdsds...dddddddddwd...\r")
   _ = press(edit state, "dddsdsdsdsdsdsdsdsds...dddwdwd")
   state
+}
+
+test "the line and the help both say to keep the tail down until the search is over" {
+  var state = met_in_seed_0()
+  expect news_line(press(edit state, "")) == warning
+  help = press(edit state, "?\t").text().words().list().join(" ")
+  expect help.contains(warning.trim_prefix("A lion! "))
+  expect help.contains(
+    "Space takes no time, so you can check that none of you would be on red ground"
+  )
 }
 
 test "Space shows that a searching lion would see her, before she raises her tail" {
