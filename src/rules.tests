@@ -13,7 +13,7 @@ import ./outlook { MissingPiglet, Outlook, SeenPiglet }
 import ./palette
 import ./piglet { Name, Piglet, can_follow }
 import ./savanna { Savanna }
-import ./screens { press }
+import ./screens { news_line, press }
 import ./sight { Tail }
 import ./view
 import ./line
@@ -544,6 +544,53 @@ test "she knows of a lion just from the step that leaves it up and within her he
     expect known.has_just_found_lion == (found.size > found_before)
     if known.has_just_found_lion and after.ending is none {
       expect text_of(screen(after))[hint_row].starts_with("A lion!") == after.news.is_empty()
+    }
+  })
+}
+
+// Whether the advice on lions lets her raise her tail, going by the screen. If the advice is
+// reworded, say here what the new words tell her to do.
+fn may_raise_tail(advice: Str, shown: tui.Frame, today: Day) -> Bool {
+  if advice.ends_with("creep off the red ground before you raise it.") {
+    return not screens.red_ground(shown).has(today.mother)
+  }
+
+  expect advice.ends_with("keep it down until the search is over.")
+
+  // News or another lion would take the place of the line about the search.
+  today.news.is_empty()
+    and not ["A hunter", "A lion!"].any(words => news_line(shown).starts_with(words))
+}
+
+fn move_away(today: Day, from: Cell) -> Move {
+  ways = today.land.within_a_step(today.mother)
+  move_toward(today, ways.max_by(cell => cell.distance_squared(from)) else panic("she can wait"))
+}
+
+test "if she does as the advice on lions says, nothing that she hears runs without a stare" (
+  seed: Int,
+  stretches: List<Stretch>,
+) {
+  play(seed, stretches, (_, after) => {
+    lair = after.found_lions.keys().last() else return
+    if after.ending is not none or after.found_lions[lair] != after.steps_taken { return }
+    if not after.news.is_empty() { return }
+    var state = App { journey: Journey { seed: 1, day_number: 1, today: after } }
+    advice = news_line(press(edit state, ""))
+    state.flip_tail()
+    loop {
+      state.play(move_away(state.journey.today, lair))
+      if state.journey.today.news == [:too_weak_to_charge] { state.play(:wait) }
+      if state.journey.today.ending is not none { return }
+      shown = press(edit state, "")
+      if may_raise_tail(advice, shown, state.journey.today) { break }
+    }
+
+    hidden = copy state.journey.today
+    _ = press(edit state, "_.")
+    raised = state.journey.today
+    for index, hunter in hidden.hunters {
+      if is_heard(hidden, hunter) { expect raised.hunters[index].mood is not :chasing(_) }
     }
   })
 }
