@@ -42,7 +42,7 @@
 - Giving a piglet up is like seeing it killed: it leaves the head count's total, the map, the hints and the dialog, the roster says "gone", and the day doesn't wait for it. If none is left, the journey ends. Its squeal leaves the header, and never counts against another piglet.
 - The news line names the piglets that she gives up, along with the step's other news, in fewer words if there's a lot. Where four or five hunters leave no room even for those, it lists the killers and then their victims in the same order, and counts the squeals. A step that ends the day shows the evening instead, which has no news line and says what killed each one.
 - A hunter goes for the nearest warthog that it sees, and the mother shields any piglet on her own square. Of piglets that share a square, it takes one that it saw. Hyenas, leopards and lions run two squares in a step. Cheetahs run three, and prowl two.
-- A hunter that's already searching runs without staring first. One that loses a chase walks to where it last saw its prey.
+- A hunter that loses a chase walks to where it last saw its prey.
 - After a kill or a fight, a hunter ignores everything for 16 steps. With no strength left, the mother can't charge.
 - Day 1 has no lion, days 2 to 4 have one, and day 5 has two. Lairs are drawn after the land and the other hunters, one at a time, and a lion is left out if no square will do. The first isn't chosen to leave room for another, so day 5 often has only one. A lair has to meet all of these:
   - It and the eight squares around it are long grass, so it's never on the map's edge, and there's no short grass within two squares each way.

@@ -30,9 +30,9 @@ A piglet follows your tail, or that of a sibling in the line. When it sees none,
 
 The head count and the map show only the piglets that you can see. For the others you get the place where you last saw them, and have to work out the rest. A kill that you don't see is only a squeal. Once there are as many squeals as missing piglets, you give them up for dead, and nothing waits for them.
 
-A hunter that notices one of you stares for one step before it runs, so there's just time to hide. Each fight costs you a ♥, each night heals one, and a fight with none left ends the journey.
+A hunter that notices one of you stares for one step before it runs, so there's just time to hide. One that's already searching, marked `?`, runs with no stare. Each fight costs you a ♥, each night heals one, and a fight with none left ends the journey.
 
-Lions `Ω` lie in wait, deep in the long grass near your way: one on days 2 to 4, and two on day 5, where the country has room for them. Each adds 20 steps to the day. You always have a way around, though a piglet that cuts a corner can still be seen. A lying lion is silent, so it isn't drawn and turns no ground red until it stirs within your hearing, most often to stare at you. Lower your tail, and creep off the red ground before you raise it. It hunts as a hyena does, and then walks home and lies down. Once you've found it, you hear it like any hunter, and its lair `^^` is marked for the rest of the day.
+Lions `Ω` lie in wait, deep in the long grass near your way: one on days 2 to 4, and two on day 5, where the country has room for them. Each adds 20 steps to the day. You always have a way around, though a piglet that cuts a corner can still be seen. A lying lion is silent, so it isn't drawn and turns no ground red until it stirs within your hearing, most often to stare at you. Lower your tail, creep away, and keep it down until the search is over. Space takes no time, so you can check that none of you would be on red ground before you take a step with your tail up. It hunts as a hyena does, and then walks home and lies down. Once you've found it, you hear it like any hunter, and its lair `^^` is marked for the rest of the day.
 
 ## What's proved
 The numbers are those of the rules in NOTES.md. The next section says what the proofs leave out.
@@ -78,7 +78,7 @@ src/rules.tests plays whole days with generated moves, on real savannas and in s
 - That the dusk warning begins with 20 steps to spare beyond the walk to the burrow.
 - That the news line tells all of a step's news in 80 columns, even with five hunters.
 - Which squares can be lairs, against a slow model, and that lions change nothing else of a country but its daylight.
-- That a lion walks home and lies down, what the player is told of lions, and that the evening shows them all.
+- That a lion walks home and lies down, what the player is told of lions, that following that advice gets her a stare before anything that she hears runs, and that the evening shows them all.
 - Which steps end a march and that it goes on until one does, against a slow model, and that marching never gets her into a fight.
 - That all five piglets can be led home well before dark, when there are no hunters.
 - Meals, fights, nightfall, the keys and the screens.

@@ -28,10 +28,11 @@ const more = """
   on day 5 there may be two. Each adds 20 steps to the day, and there's always a
   way around. A lying lion is silent: it isn't drawn, and turns no ground red.
 
-  You find it once it stirs within your hearing, most often to stare at you. It
-  sees and hunts as a hyena does, so you have one step to lower your tail. Then
-  creep off the red ground before you raise it. It walks back to its lair and
-  lies down, but you go on hearing it, and its lair is marked for the day.
+  You find it once it stirs within your hearing, most often to stare at you. From
+  then on you can hear it, and its lair is marked. It hunts as a hyena does, and
+  then goes home. Lower your tail, creep away, and keep it down until the search
+  is over. Space takes no time, so you can check that none of you would be on
+  red ground before you take a step with your tail up.
 
   A piglet is missing when you can't see it. A kill that you don't see is only a
   squeal, which is counted at the top of the screen. Once there are as many

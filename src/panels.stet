@@ -95,7 +95,7 @@ pub fn news_line(known: Outlook) {
     ui.label(report(known.news), style: palette.danger)
   } else if known.has_just_found_lion {
     ui.label(
-      "A lion! Lower your tail, and creep off the red ground before you raise it.",
+      "A lion! Lower your tail, creep away, and keep it down until the search is over.",
       style: palette.danger,
     )
   } else if known.threats.any(threat => threat.alarm is :hunting) {

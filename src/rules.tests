@@ -548,18 +548,11 @@ test "she knows of a lion just from the step that leaves it up and within her he
   })
 }
 
-// Whether the advice on lions lets her raise her tail, going by the screen. If the advice is
-// reworded, say here what the new words tell her to do.
-fn may_raise_tail(advice: Str, shown: tui.Frame, today: Day) -> Bool {
-  if advice.ends_with("creep off the red ground before you raise it.") {
-    return not screens.red_ground(shown).has(today.mother)
-  }
-
-  expect advice.ends_with("keep it down until the search is over.")
-
-  // News or another lion would take the place of the line about the search.
-  today.news.is_empty()
-    and not ["A hunter", "A lion!"].any(words => news_line(shown).starts_with(words))
+// Going by the screen, where news or another lion would take the place of the line about a search.
+fn is_search_over(edit state: App) -> Bool {
+  said = news_line(press(edit state, ""))
+  state.journey.today.news.is_empty()
+    and not ["A hunter", "A lion!"].any(words => said.starts_with(words))
 }
 
 fn move_away(today: Day, from: Cell) -> Move {
@@ -576,14 +569,14 @@ test "if she does as the advice on lions says, nothing that she hears runs witho
     if after.ending is not none or after.found_lions[lair] != after.steps_taken { return }
     if not after.news.is_empty() { return }
     var state = App { journey: Journey { seed: 1, day_number: 1, today: after } }
-    advice = news_line(press(edit state, ""))
-    state.flip_tail()
-    loop {
+
+    // If the advice is reworded, have the rest of this test do what the new words say.
+    expect news_line(press(edit state, "_"))
+      == "A lion! Lower your tail, creep away, and keep it down until the search is over."
+    while not is_search_over(edit state) {
       state.play(move_away(state.journey.today, lair))
       if state.journey.today.news == [:too_weak_to_charge] { state.play(:wait) }
       if state.journey.today.ending is not none { return }
-      shown = press(edit state, "")
-      if may_raise_tail(advice, shown, state.journey.today) { break }
     }
 
     hidden = copy state.journey.today
