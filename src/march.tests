@@ -167,10 +167,12 @@ test "a march stops at a squeal, and the next goes on" {
   expect_stop(edit state, "A", at(0, 5), 111)
 }
 
-test "a march stops once for the dusk warning, and then at nightfall" {
+test "a march stops for the dusk warning, again when even the burrow is late, and at nightfall" {
   var state = App.new(2)
-  expect_stop(edit state, "WDA", at(3, 0), 62)
-  expect news_line(press(edit state, "")) == "The light is going, and the burrow is 42 steps away."
+  expect_stop(edit state, "WDA", at(21, 0), 80)
+  expect news_line(press(edit state, ""))
+    == "The light is going. The burrow is 24 steps away, or 60 by way of both stops."
+  expect_stop(edit state, "A", at(3, 0), 62)
   expect_stop(edit state, "AD", at(39, 0), 20)
   expect_stop(edit state, "A", at(19, 0), 0)
   expect state.journey.today.ending == :benighted and state.journey.stage() is :lost

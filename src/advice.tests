@@ -1,0 +1,83 @@
+// The dusk warning and the hint, as the player sees them.
+import extra/tui { Frame }
+import ./app { App }
+import ./helpers { at, day_in_long_grass }
+import ./journey { Journey }
+import ./palette
+import ./piglet { Name }
+import ./screens { news_line, press }
+
+fn has_red_clock(screen: Frame) -> Bool {
+  screen.runs()[0].any(run => run.text.contains("step") and run.style == palette.danger)
+}
+
+fn expect_line(screen: Frame, steps_left: Int, line: Str) {
+  expect screen.text().contains("Dark in {steps_left} steps") and news_line(screen) == line
+  expect has_red_clock(screen) == line.starts_with("The light is going")
+}
+
+test "the dusk warning leaves time for both stops" {
+  var state = App.new(15)
+  expect_line(
+    press(edit state, ".".repeat(69)),
+    87,
+    "Lead them to the roots %% and the water ~~. Hunters can see the red ground.",
+  )
+  expect_line(
+    press(edit state, "."),
+    86,
+    "The light is going. The burrow is 42 steps away, or 66 by way of both stops.",
+  )
+}
+
+test "the dusk warning leaves time for the one stop that's still needed" {
+  var state = App.new(1)
+  expect_line(
+    press(edit state, "DD{".".repeat(69)}"),
+    54,
+    "Someone still needs the roots %%, before you make for the burrow ().",
+  )
+  expect_line(
+    press(edit state, "."),
+    53,
+    "The light is going. The burrow is 29 steps away, or 33 by way of the roots.",
+  )
+}
+
+test "on the burrow, the dusk warning offers to turn in or to go back for the stops" {
+  var state = App.new(0)
+  expect not has_red_clock(press(edit state, "DD{".".repeat(25)}"))
+  expect_line(
+    press(edit state, "."),
+    84,
+    "The light is going. Turn in with Enter, or take 64 steps by way of both stops.",
+  )
+}
+
+test "the dusk warning names just the stops that are needed, on the burrow or off it" {
+  // The burrow is at (37, 8), 28 steps from the roots and 18 from the water, which are 22 apart.
+  (x, is_fed, is_watered, line) = each(
+    (36, true, true, "The light is going, and the burrow is 1 step away."),
+    (36, true, false, "The light is going. The burrow is 1 step away, or 35 by way of the water."),
+    (37, true, true, "The light is going, and the burrow is 0 steps away."),
+    (
+      37,
+      true,
+      false,
+      "The light is going. Turn in with Enter, or take 36 steps by way of the water.",
+    ),
+    (
+      37,
+      false,
+      true,
+      "The light is going. Turn in with Enter, or take 56 steps by way of the roots.",
+    ),
+  )
+
+  var today = day_in_long_grass()
+  (today.mother, today.daylight) = (at(x, 8), 20)
+  if is_fed { today.fed.extend(Name.all) }
+  if is_watered { today.watered.extend(Name.all) }
+  var state = App { journey: Journey { seed: 1, day_number: 1, today } }
+  expect_line(press(edit state, ""), 20, line)
+}
