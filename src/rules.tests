@@ -478,8 +478,7 @@ test "the hint asks for a stop just while a piglet that she's counting on needs 
     var today = Day { ..with_random_meals(at_peace(after), edit rng), daylight: 1000 }
     ground = grounds[rng.below(grounds.size)]
     today.land.set(today.mother, ground)
-    is_hungry = today.sightings.any((name, _) => not today.fed.has(name))
-    is_thirsty = today.sightings.any((name, _) => not today.watered.has(name))
+    (is_hungry, is_thirsty) = needs(today)
     expect text_of(screen(today))[hint_row].starts_with(hint(ground, is_hungry, is_thirsty))
   })
 }
@@ -495,18 +494,67 @@ fn steps_home(today: Day) -> Size {
   steps
 }
 
-test "the dusk warning begins with 20 steps to spare beyond the walk to the burrow" (
+// Whether a piglet that she's counting on is hungry, and whether one is thirsty.
+fn needs(today: Day) -> (Bool, Bool) {
+  (
+    today.sightings.any((name, _) => not today.fed.has(name)),
+    today.sightings.any((name, _) => not today.watered.has(name)),
+  )
+}
+
+// Tries every walk, a step at a time, until one is on the burrow with no stop left to make.
+fn steps_to_finish(today: Day) -> Size {
+  var walks: List<(Cell, (Bool, Bool))> = [(today.mother, needs(today))]
+  var tried = Set.of(walks), steps = 0
+  loop {
+    var longer = List<(Cell, (Bool, Bool))>()
+    for (cell, (is_hungry, is_thirsty)) in walks {
+      ground = today.land.at(cell)
+      left = (is_hungry and ground is not :roots, is_thirsty and ground is not :water)
+      if ground is :burrow and left == (false, false) { return steps }
+      for next in today.land.within_a_step(cell) {
+        if tried.has((next, left)) { continue }
+        tried.add((next, left))
+        longer.push((next, left))
+      }
+    }
+
+    expect not longer.is_empty()
+    walks = longer
+    steps += 1
+  }
+}
+
+fn dusk_warning(today: Day, walk: Size) -> Text {
+  away = "{steps_home(today).with_noun("step", "steps")} away"
+  way = match needs(today) {
+    (false, false) => return "The light is going, and the burrow is {away}."
+    (true, false) => "the roots"
+    (false, true) => "the water"
+    (true, true) => "both stops"
+  }
+
+  if today.mother == today.burrow {
+    "The light is going. Turn in with Enter, or take {walk} steps by way of {way}."
+  } else {
+    "The light is going. The burrow is {away}, or {walk} by way of {way}."
+  }
+}
+
+test "the dusk warning begins with 20 steps to spare beyond any walk that would finish the day" (
   seed: Int,
   stretches: List<Stretch>,
 ) {
   var rng = random.new(seed)
   play(seed, stretches, (_, after) => {
     if after.ending is not none or after.steps_taken % 10 != 0 { return }
-    walk = steps_home(after)
-    warning = "The light is going, and the burrow is {walk.with_noun("step", "steps")} away."
+    today = with_random_meals(at_peace(after), edit rng)
+    walk = steps_to_finish(today)
+    warning = dusk_warning(today, walk)
     for spare in [20, 21, rng.between(1 - walk, 90)] {
-      shown = screen(Day { ..at_peace(after), daylight: after.steps_taken + walk + spare })
-      expect (text_of(shown)[hint_row] == warning) == (spare <= 20)
+      shown = screen(Day { ..today, daylight: after.steps_taken + walk + spare })
+      said = text_of(shown)[hint_row]
+      expect if spare <= 20 { said == warning } else { not said.contains("The light is going") }
 
       // The header's count of the daylight turns red at the same time.
       clock = shown[0].last_where(run => run.text.contains("step")) else panic("it has a count")
@@ -670,7 +718,11 @@ test "a square shows red just where a hunter that she hears would see her, which
   })
 }
 
-fn is_dusk(today: Day) -> Bool { today.daylight - today.steps_taken <= steps_home(today) + 20 }
+// Whether a step brought the time to spare beyond a walk down to 20 steps.
+fn grew_late(before: Day, after: Day, walk: fn(Day) -> Size) -> Bool {
+  after.daylight - after.steps_taken <= walk(after) + 20
+    and before.daylight - before.steps_taken > walk(before) + 20
+}
 
 table letter_to_walk(direction: Direction) -> Str {
   :north => "w"
@@ -700,7 +752,7 @@ fn march_by_hand(edit state: App, direction: Direction) {
     if after.ending is not none or stops(after.land).has(after.mother) { return }
     if after.strength < before.strength or after.kills.size > before.kills.size { return }
     if after.sightings.size < before.sightings.size { return }
-    if is_dusk(after) and not is_dusk(before) { return }
+    if grew_late(before, after, steps_to_finish) or grew_late(before, after, steps_home) { return }
     for index, hunter in after.hunters {
       if is_heard(after, hunter) and not is_heard(before, before.hunters[index]) { return }
     }
