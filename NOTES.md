@@ -27,6 +27,7 @@
   - It brings news of a fight, a kill, a squeal or a giving up.
   - It leaves her hearing a hunter that she didn't hear just before it, even if another has gone out of hearing. Finding a lion counts.
   - It begins the dusk warning, even if other news covers it.
+  - It brings the time to spare beyond the walk to the burrow alone down to 20 steps or fewer.
   - It ends the day.
 - The march keys do nothing in the help, a dialog or the evening.
 - A lowered tail can be followed when both animals are on open ground and in plain view of each other.
@@ -55,8 +56,8 @@
 - A found lion's lair is marked however far off she is. The mark covers her track, is red or bright as the ground is, and is covered by an animal or a "last seen" mark.
 - Until the day's first step, the hint gives way to the number of lions, if there are any. The warning that she has found one gives way only to the step's news.
 - A day lasts 90 steps longer than the shortest walk that takes its stops from west to east, and 20 more for each lion that's there. It ends by itself, before the hunters' turn, once every piglet that she believes alive is beside her at the burrow, fed and watered. If night falls while she's anywhere but on the burrow, the journey is lost.
-- The hint asks for a stop while any piglet that she's counting on still needs it, seen or not.
-- The dusk warning begins when there are 20 steps to spare beyond the walk to the burrow. It takes the hint's place, and gives way to news or an alerted hunter.
+- A stop is needed while any piglet that she's counting on, seen or not, hasn't had it. The hint asks for just the needed stops.
+- The dusk warning and the red clock show whenever there are 20 steps or fewer to spare beyond the shortest walk to the burrow by way of every needed stop, in either order. That walk ignores hunters, and any waiting. With a stop needed, the warning gives it beside the walk to the burrow alone, or on the burrow, beside the choice of turning in. It takes the hint's place, and gives way to news or an alerted hunter.
 - A square of the map has room for two letters: the mother's first, then hunters', then piglets'. The head count and the roster include the rest. An animal covers the "last seen" marks on its square.
 - Red ground shows under the mother, piglets and "last seen" marks, even where they share a square, and in the evening too. It's the square's red, for the mother's tail, whoever is on it. Hunters and the marks of kills keep their own colors.
 - Once the day is over, the map shows the piglets that she couldn't see, where each kill was, and every lion and lair. A kill's mark covers a lair, and the ground is red only for the hunters that she hears.

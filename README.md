@@ -7,7 +7,7 @@ Lead five warthog piglets through tall grass, with a raised tail that both they 
     tmp/main --seed 3     # the same journey every time
 
 ## How to play
-A journey is five days long. Each day, take the piglets to the roots `%%` and the water `~~`, and then to the next burrow `()` before dark. Stand on each stop and wait until they have come to your side. A piglet that misses any of the three is lost.
+A journey is five days long. Each day, take the piglets to the roots `%%` and the water `~~`, and then to the next burrow `()` before dark. Stand on each stop and wait until they have come to your side. A piglet that misses any of the three is lost. The clock turns red, and you're warned of the dusk, when there are only 20 steps to spare beyond the walk to the burrow by way of the stops that they still need.
 
 | Key | What it does |
 |-|-|
@@ -18,7 +18,7 @@ A journey is five days long. Each day, take the piglets to the roots `%%` and th
 | Enter | At the burrow, turn in without the rest. |
 | `?`, `q` | Help, quit. Tab turns the help's page. |
 
-A march is ordinary steps, one after another, with your tail as you've chosen it. It stops short of thorns, the map's edge and the red ground, and takes no step while a hunter on the map is marked `!` or `?`, however long you hold the key. It also stops on the roots, the water or the burrow, at news of a fight, a kill, a squeal or a giving up, when you begin to hear a hunter, when the dusk warning begins, and when the day ends. The next march goes on from there. It can't keep you out of sight of a lion that you haven't found.
+A march is ordinary steps, one after another, with your tail as you've chosen it. It stops short of thorns, the map's edge and the red ground, and takes no step while a hunter on the map is marked `!` or `?`, however long you hold the key. It also stops on the roots, the water or the burrow, at news of a fight, a kill, a squeal or a giving up, when you begin to hear a hunter, when the dusk warning begins, when there are only 20 steps to spare beyond the walk straight to the burrow, and when the day ends. The next march goes on from there. It can't keep you out of sight of a lion that you haven't found.
 
 A raised tail shows over four squares of long grass, to piglets and hunters alike. With it down you're hidden beyond the next square, but nobody can follow you. On short grass, everybody sees everybody for six squares. You can be seen from the bright ground, and a hunter would see you on the red. The red shows under you, your piglets and their "last seen" marks too. On it, a following piglet has pink letters, and one on its own has yellow.
 
@@ -75,7 +75,7 @@ src/rules.tests plays whole days with generated moves, on real savannas and in s
 - That a "last seen" mark shows her latest sighting, that the map leaves out nothing that it has room for, that the red and bright ground are right, and that none of the family covers the red.
 - That the turn-in dialog names no piglet that would be safe, and gives the right reason for each that wouldn't.
 - That the hint asks for a stop just while a piglet that she's counting on needs it, seen or not.
-- That the dusk warning begins with 20 steps to spare beyond the walk to the burrow.
+- That the dusk warning and the red clock show with 20 steps or fewer to spare, and that the warning gives the right walks, against a search of every walk.
 - That the news line tells all of a step's news in 80 columns, even with five hunters.
 - Which squares can be lairs, against a slow model, and that lions change nothing else of a country but its daylight.
 - That a lion walks home and lies down, what the player is told of lions, that following that advice gets her a stare before anything that she hears runs, and that the evening shows them all.

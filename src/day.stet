@@ -41,6 +41,8 @@ pub type Fate = safe | killed(Species) | left_out | hungry | thirsty
 
 pub data Day {
   land: Land,
+  roots: Cell,
+  water: Cell,
   burrow: Cell,
   // The number of steps from dawn to nightfall.
   daylight: Size,
@@ -80,6 +82,8 @@ pub fn Day.new(place: Savanna, litter: [Name], strength: Strength) -> Day {
   piglets = List.filled_by(litter.size, i => Piglet.new(litter[i], huddle[i]))
   var day = Day {
     land: place.land,
+    roots: place.roots,
+    water: place.water,
     burrow: place.burrow,
     daylight: place.daylight,
     mother: place.start,

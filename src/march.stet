@@ -22,10 +22,12 @@ pub fn is_last_step(before: Day, after: Day) -> Bool {
     after.can_hear(hunter) and not before.can_hear(before.hunters[index])
   }
 
+  (knew, knows) = (Outlook.new(before), Outlook.new(after))
   after.land.at(after.mother) is :roots | :water | :burrow
     or not after.news.is_empty()
     or hears_another
-    or (Outlook.new(after).is_late() and not Outlook.new(before).is_late())
+    or (knows.is_late() and not knew.is_late())
+    or (knows.is_late_for_burrow() and not knew.is_late_for_burrow())
     or after.ending is not none
 }
 

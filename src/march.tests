@@ -5,6 +5,7 @@ import ./grid { Cell }
 import ./helpers { at, day_in_long_grass, day_with_lions, finish_day, lurker }
 import ./hunter { Hunter, Mood }
 import ./journey { Journey }
+import ./piglet { Name }
 import ./screens { news_line, press, square }
 
 // The keys for each direction: one that walks, and the three that march.
@@ -198,6 +199,8 @@ test "a dusk warning that other news covers doesn't stop the next march" {
   far_off = Hunter { ..lurker(at(30, 16)), mood: :searching(3) }
   var state = game(Day { ..day_in_long_grass(), hunters: [far_off], daylight: 53 })
   state.journey.today.piglets[0].at = at(31, 16)
+  state.journey.today.fed.extend(Name.all)
+  state.journey.today.watered.extend(Name.all)
   expect not news_line(press(edit state, "")).starts_with("The light is going")
   expect_stop(edit state, "W", at(5, 7), 52)
   expect news_line(press(edit state, "")).starts_with("A piglet squeals")

@@ -14,6 +14,8 @@ pub data Outlook {
   land: Land,
   mother: Cell,
   strength: Strength,
+  roots: Cell,
+  water: Cell,
   burrow: Cell,
   daylight_left: Int,
   fed: Set<Name>,
@@ -39,6 +41,8 @@ pub data MissingPiglet { name: Name, last_seen: Cell, steps_ago: Int }
 // A hunter that she can see or hear. Its species is none if it's only a rustle in the grass, and
 // its heading is none unless it's walking its beat.
 pub data Threat { at: Cell, species: Species?, alarm: Alarm, heading: Direction? }
+
+pub type NeededStops = neither | roots | water | both
 
 // How much of a danger a hunter is, from least to most.
 pub type Alarm = leaving | unaware | suspicious | hunting
@@ -110,6 +114,8 @@ fn piece_together(day: Day, seen: [Piglet], squeals: Size) -> Outlook {
     land: day.land,
     mother: day.mother,
     strength: day.strength,
+    roots: day.roots,
+    water: day.water,
     burrow: day.burrow,
     daylight_left: day.daylight - day.steps_taken,
     fed: day.fed,
@@ -191,12 +197,45 @@ pub fn Outlook.is_watched(self, cell: Cell, tail: Tail) -> Bool {
   @threats.any(threat => threat.alarm is not :leaving and sight.sees(@land, threat.at, cell, tail))
 }
 
-pub fn Outlook.steps_to_burrow(self) -> Size {
-  @land.routes_to(@burrow).steps_from(@mother) else panic("thorns close nothing off")
+// A stop is needed while any piglet that she's counting on, seen or not, hasn't had it.
+pub fn Outlook.needed_stops(self) -> NeededStops {
+  is_hungry = @litter().any(name => not @fed.has(name))
+  is_thirsty = @litter().any(name => not @watered.has(name))
+  match (is_hungry, is_thirsty) {
+    (false, false) => :neither
+    (true, false) => :roots
+    (false, true) => :water
+    (true, true) => :both
+  }
+}
+
+pub fn Outlook.steps_to_burrow(self) -> Size { @steps_between(@mother, @burrow) }
+
+// The shortest walk to the burrow by way of every needed stop. It ignores hunters.
+pub fn Outlook.steps_to_finish(self) -> Size {
+  match @needed_stops() {
+    :neither => @steps_to_burrow()
+    :roots => @steps_between(@mother, @roots) + @steps_between(@roots, @burrow)
+    :water => @steps_between(@mother, @water) + @steps_between(@water, @burrow)
+    :both => min(@steps_by_way_of(@roots, @water), @steps_by_way_of(@water, @roots))
+  }
+}
+
+fn Outlook.steps_by_way_of(self, first: Cell, second: Cell) -> Size {
+  @steps_between(@mother, first) + @steps_between(first, second) + @steps_between(second, @burrow)
+}
+
+fn Outlook.steps_between(self, from: Cell, to: Cell) -> Size {
+  @land.routes_to(to).steps_from(from) else panic("thorns close nothing off")
 }
 
 // Whether the dusk warning has begun.
-pub fn Outlook.is_late(self) -> Bool { @daylight_left <= @steps_to_burrow() + dusk_warning }
+pub fn Outlook.is_late(self) -> Bool { @daylight_left <= @steps_to_finish() + dusk_warning }
+
+// Whether it's late even for the walk straight to the burrow.
+pub fn Outlook.is_late_for_burrow(self) -> Bool {
+  @daylight_left <= @steps_to_burrow() + dusk_warning
+}
 
 pub fn Outlook.head_count(self) -> Size { @in_sight.size }
 

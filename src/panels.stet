@@ -103,8 +103,7 @@ pub fn news_line(known: Outlook) {
   } else if known.threats.any(threat => threat.alarm is :suspicious) {
     ui.label("A hunter is searching where it last saw one of you.", style: palette.warning)
   } else if known.is_late() {
-    distance = known.steps_to_burrow().with_noun("step", "steps")
-    ui.label("The light is going, and the burrow is {distance} away.", style: palette.warning)
+    ui.label(dusk_warning(known), style: palette.warning)
   } else if known.is_dawn and known.lion_count > 0 {
     lions = if known.lion_count == 1 { "A lion lies" } else { "Two lions lie" }
     ui.label("{lions} somewhere in the long grass.", style: palette.warning)
@@ -113,20 +112,35 @@ pub fn news_line(known: Outlook) {
   }
 }
 
+fn dusk_warning(known: Outlook) -> Text {
+  distance = known.steps_to_burrow().with_noun("step", "steps")
+  stops = match known.needed_stops() {
+    :neither => return "The light is going, and the burrow is {distance} away."
+    :roots => "the roots"
+    :water => "the water"
+    :both => "both stops"
+  }
+
+  walk = known.steps_to_finish()
+  if known.mother == known.burrow {
+    "The light is going. Turn in with Enter, or take {walk} steps by way of {stops}."
+  } else {
+    "The light is going. The burrow is {distance} away, or {walk} by way of {stops}."
+  }
+}
+
 // What the family still has to do today.
 fn errand(known: Outlook) -> Text {
-  is_hungry = known.litter().any(name => not known.fed.has(name))
-  is_thirsty = known.litter().any(name => not known.watered.has(name))
-  match known.land.at(known.mother) {
-    :roots if is_hungry =>
+  match (known.land.at(known.mother), known.needed_stops()) {
+    (:roots, :roots | :both) =>
       "You dig up roots. Wait here until each piglet has come to your side and eaten."
-    :water if is_thirsty => "Wait here until each piglet has come to your side and drunk."
-    :burrow => "Wait here for them all, fed and watered, or press Enter to give up on the rest."
-    _ if is_hungry and is_thirsty =>
-      "Lead them to the roots %% and the water ~~. Hunters can see the red ground."
-    _ if is_hungry => "Someone still needs the roots %%, before you make for the burrow ()."
-    _ if is_thirsty => "Someone still needs the water ~~, before you make for the burrow ()."
-    else => "Everyone has eaten and drunk. Make for the burrow ()."
+    (:water, :water | :both) => "Wait here until each piglet has come to your side and drunk."
+    (:burrow, _) =>
+      "Wait here for them all, fed and watered, or press Enter to give up on the rest."
+    (_, :both) => "Lead them to the roots %% and the water ~~. Hunters can see the red ground."
+    (_, :roots) => "Someone still needs the roots %%, before you make for the burrow ()."
+    (_, :water) => "Someone still needs the water ~~, before you make for the burrow ()."
+    (_, :neither) => "Everyone has eaten and drunk. Make for the burrow ()."
   }
 }
 

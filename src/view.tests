@@ -80,7 +80,8 @@ test "the last evening gives the score" {
 test "nightfall is announced, and then shows where the missing piglets were" {
   var state = in_long_grass()
   dusk = screen_after(edit state, "dddddddddd ddd{".".repeat(136)}")
-  expect dusk.contains("Dark in 1 step") and dusk.contains("the burrow is 19 steps away")
+  expect dusk.contains("Dark in 1 step")
+    and dusk.contains("The burrow is 19 steps away, or 49 by way of both stops.")
   expect not dusk.contains("BR") and not dusk.contains("R_")
   night = screen_after(edit state, ".")
   expect night.contains("Night falls") and night.contains("BR") and night.count("left out") == 5
@@ -341,8 +342,9 @@ test "the hint asks for a stop that only an unseen piglet still needs" {
 
 test "far from the burrow, the dusk warning leaves time for the walk" {
   var state = App.new(0)
-  early = press(edit state, ".".repeat(89))
-  expect early.contains("Dark in 56 steps")
+  early = press(edit state, ".".repeat(69))
+  expect early.contains("Dark in 76 steps")
   expect news_line(early).starts_with("Lead them to the roots")
-  expect news_line(press(edit state, ".")) == "The light is going, and the burrow is 35 steps away."
+  expect news_line(press(edit state, "."))
+    == "The light is going. The burrow is 35 steps away, or 55 by way of both stops."
 }
