@@ -81,3 +81,41 @@ test "the dusk warning names just the stops that are needed, on the burrow or of
   var state = App { journey: Journey { seed: 1, day_number: 1, today } }
   expect_line(press(edit state, ""), 20, line)
 }
+
+test "on the burrow, the hint names the stops that are needed" {
+  var state = App.new(0)
+  expect_line(
+    press(edit state, "DD"),
+    110,
+    "Someone still needs the roots %% and the water ~~. Enter gives up on them.",
+  )
+
+  edit today = state.journey.today
+  expect today.mother == today.burrow
+  stop = each("the roots %%", "the water ~~")
+  if stop == "the roots %%" { today.watered.extend(Name.all) } else { today.fed.extend(Name.all) }
+  expect_line(press(edit state, ""), 110, "Someone still needs {stop}. Enter gives up on them.")
+}
+
+test "on the water, the hint says to wait only if she sees a thirsty piglet following" {
+  var together = App.new(1), alone = App.new(1)
+  expect news_line(press(edit together, "DD"))
+    == "Wait here until each piglet has come to your side and drunk."
+  screen = press(edit alone, "ddddd_DD_")
+  expect alone.journey.today.mother == alone.journey.today.water
+  expect screen.text().contains("Head count 0 of 5")
+  expect news_line(screen) == "You see no thirsty piglet following. Go and look, with your tail up."
+}
+
+test "on the burrow, the hint says to wait only if she sees a piglet on its way" {
+  var state = App.new(0)
+  alone = press(edit state, "ddddwdwdwdwdwdwdwdwdwd...dddsdsdsdsdsdsdsdsdsds..._dddddddddwd")
+  expect state.journey.today.mother == state.journey.today.burrow
+  expect alone.text().contains("Head count 0 of 5")
+  expect news_line(alone)
+    == "You see nobody else following. Go and look, or press Enter to give up on them."
+  followed = press(edit state, "_.")
+  expect followed.text().lines()[20].count("following") == 3
+  expect news_line(followed)
+    == "Wait here for them all, fed and watered, or press Enter to give up on the rest."
+}
