@@ -4,7 +4,7 @@ import extra/tui { Run, Style }
 import ./day { Day, News }
 import ./grid
 import ./journey { DayNumber }
-import ./outlook { Outlook }
+import ./outlook { Outlook, SeenPiglet }
 import ./palette { paint }
 import ./piglet { Name, Nature }
 import ./sight { Tail }
@@ -131,6 +131,10 @@ fn dusk_warning(known: Outlook) -> Text {
 
 // What the family still has to do today.
 fn errand(known: Outlook) -> Text {
+  // It says to wait just when she sees a following piglet that needs to reach her there.
+  claim result.contains("Wait")
+    == any piglet in known.in_sight { piglet.is_following and needs_to_reach_her(known, piglet) }
+
   match (known.land.at(known.mother), known.needed_stops()) {
     (:roots, :roots | :both) =>
       "You dig up roots. Wait here until each piglet has come to your side and eaten."
@@ -141,6 +145,18 @@ fn errand(known: Outlook) -> Text {
     (_, :roots) => "Someone still needs the roots %%, before you make for the burrow ()."
     (_, :water) => "Someone still needs the water ~~, before you make for the burrow ()."
     (_, :neither) => "Everyone has eaten and drunk. Make for the burrow ()."
+  }
+}
+
+// Whether a piglet would get something by coming to her side: its meal, its drink, or a place in
+// the burrow once everyone has had both.
+spec fn needs_to_reach_her(known: Outlook, piglet: SeenPiglet) -> Bool {
+  match known.land.at(known.mother) {
+    :roots => not known.fed.has(piglet.name)
+    :water => not known.watered.has(piglet.name)
+    :burrow => not piglet.at.touches(known.mother)
+      and every name in known.litter() { known.fed.has(name) and known.watered.has(name) }
+    :long_grass | :short_grass | :thorns => false
   }
 }
 

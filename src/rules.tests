@@ -457,17 +457,24 @@ fn at_peace(today: Day) -> Day { Day { ..today, news: [], hunters: [], found_lio
 
 const hint_row = 21
 
-table hint(ground: Ground, is_hungry: Bool, is_thirsty: Bool) -> Str {
-  :roots  | true  | _     => "You dig up roots."
-  :water  | _     | true  => "Wait here until each piglet has come to your side and drunk."
-  :burrow | _     | _     => "Wait here for them all"
-  _       | true  | true  => "Lead them to the roots %% and the water ~~."
-  _       | true  | false => "Someone still needs the roots"
-  _       | false | true  => "Someone still needs the water"
-  _       | false | false => "Everyone has eaten and drunk."
+// `is_coming` is whether she sees a following piglet that needs to reach her on this ground.
+table hint(ground: Ground, is_hungry: Bool, is_thirsty: Bool, is_coming: Bool) -> Str {
+  :roots  | true  | _     | true  => "You dig up roots. Wait here"
+  :roots  | true  | _     | false => "You see no hungry piglet following. Go and look, with your tail up."
+  :water  | _     | true  | true  => "Wait here until each piglet has come to your side and drunk."
+  :water  | _     | true  | false => "You see no thirsty piglet following."
+  :burrow | true  | true  | _     => "Someone still needs the roots %% and the water ~~. Enter"
+  :burrow | true  | false | _     => "Someone still needs the roots %%. Enter"
+  :burrow | false | true  | _     => "Someone still needs the water ~~. Enter"
+  :burrow | false | false | true  => "Wait here for them all"
+  :burrow | false | false | false => "You see nobody else following."
+  _       | true  | true  | _     => "Lead them to the roots %% and the water ~~."
+  _       | true  | false | _     => "Someone still needs the roots %%, before"
+  _       | false | true  | _     => "Someone still needs the water ~~, before"
+  _       | false | false | _     => "Everyone has eaten and drunk."
 }
 
-test "the hint asks for a stop just while a piglet that she's counting on needs it, seen or not" (
+test "the hint asks for just the needed stops, and says to wait just for a piglet that's coming" (
   seed: Int,
   stretches: List<Stretch>,
 ) {
@@ -479,7 +486,16 @@ test "the hint asks for a stop just while a piglet that she's counting on needs 
     ground = grounds[rng.below(grounds.size)]
     today.land.set(today.mother, ground)
     (is_hungry, is_thirsty) = needs(today)
-    expect text_of(screen(today))[hint_row].starts_with(hint(ground, is_hungry, is_thirsty))
+    is_coming = today.piglets.any(piglet => {
+      piglet.place_in_line is not none and today.shows(piglet, today.mother) and match ground {
+        :roots => not today.fed.has(piglet.name)
+        :water => not today.watered.has(piglet.name)
+        else => not piglet.at.touches(today.mother)
+      }
+    })
+
+    said = text_of(screen(today))[hint_row]
+    expect said.starts_with(hint(ground, is_hungry, is_thirsty, is_coming))
   })
 }
 
