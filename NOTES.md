@@ -18,6 +18,7 @@
 12. Every day has a walk from the start, by way of both stops, to the burrow, on which no lion in its lair would see her raised tail, and which leaves 90 steps to spare.
 13. A march leaves the game exactly as the same steps would, taken one key at a time.
 14. However long I hold a march key down, she takes no step while the map shows a hunter on the alert.
+15. The hint says to wait only when I can see a following piglet that needs to reach me there.
 
 ## Other rules
 - Each step goes in this order: the mother moves, the piglets all look and then move, those beside her eat or drink, and the hunters act, with the lions last. Walking into thorns or off the map takes no time.
@@ -56,7 +57,8 @@
 - A found lion's lair is marked however far off she is. The mark covers her track, is red or bright as the ground is, and is covered by an animal or a "last seen" mark.
 - Until the day's first step, the hint gives way to the number of lions, if there are any. The warning that she has found one gives way only to the step's news.
 - A day lasts 90 steps longer than the shortest walk that takes its stops from west to east, and 20 more for each lion that's there. It ends by itself, before the hunters' turn, once every piglet that she believes alive is beside her at the burrow, fed and watered. If night falls while she's anywhere but on the burrow, the journey is lost.
-- A stop is needed while any piglet that she's counting on, seen or not, hasn't had it. The hint asks for just the needed stops.
+- A stop is needed while any piglet that she's counting on, seen or not, hasn't had it. The hint asks for just the needed stops, and on the burrow it adds that Enter gives up on the piglets that need them.
+- On the roots or the water, while that stop is needed, the hint says to wait if she sees a following piglet that needs it. On the burrow, with no stop needed, it says to wait if she sees a following piglet that isn't at her side. Otherwise, in both, it says to go and look.
 - The dusk warning and the red clock show whenever there are 20 steps or fewer to spare beyond the shortest walk to the burrow by way of every needed stop, in either order. That walk ignores hunters, and any waiting. With a stop needed, the warning gives it beside the walk to the burrow alone, or on the burrow, beside the choice of turning in. It takes the hint's place, and gives way to news or an alerted hunter.
 - A square of the map has room for two letters: the mother's first, then hunters', then piglets'. The head count and the roster include the rest. An animal covers the "last seen" marks on its square.
 - Red ground shows under the mother, piglets and "last seen" marks, even where they share a square, and in the evening too. It's the square's red, for the mother's tail, whoever is on it. Hunters and the marks of kills keep their own colors.

@@ -50,10 +50,11 @@ The numbers are those of the rules in NOTES.md. The next section says what the p
 - **A lion's stare (11).** What's proved of hunters holds for lions, and a lion's lair never moves. One that's lying or walking home doesn't pounce. If it sees a warthog it stands and stares, unless it's retreating. A lying one that sees none stays lying.
 - **The way around (12).** Each day's country has a walk by way of both stops to the burrow, with 90 steps to spare, on which no lion would see the mother's raised tail from its lair.
 - **Marching (13, 14).** A march leaves the whole game as the same steps would, taken one at a time. It takes no step while she hears a hunter on the alert. It never steps into thorns, off the map, or into the sight of a hunter that she hears and that isn't retreating. If any of those would stop its first step, it changes nothing, and otherwise it sets off.
+- **The hint (15).** It says to wait just when she sees a following piglet that needs to reach her there: a hungry one on the roots, a thirsty one on the water, or on the burrow, once everyone has eaten and drunk, one that isn't at her side.
 
 ## Where the proofs stop
 - They cover one step of a day, or one march, and don't rule out a panic. That the keys lead to such steps, with the tail that you chose, and change nothing else, is only tested. So is who sets out the next morning.
-- They end at what the mother knows, and at the dialog's list of warnings. That the screen shows those rightly, and adds nothing until the day is over, is only tested.
+- They end at what the mother knows, the hint's words and the dialog's list of warnings. That the screen shows those rightly, and adds nothing until the day is over, is only tested.
 - The walks in rules 6 and 12 are the mother's alone, with no prowling hunter in the way. Her piglets can leave her track and be seen by a lion, even as they gather at a stop. A journey needn't be winnable without a loss.
 - Which hunters she hears is only tested, apart from the rule for hidden lions. So is that the map marks just the alerted ones `!` or `?`.
 - A march pays no heed to a lion that she hasn't found. That it stops for everything else under "How to play", and goes on until then, is only tested.
@@ -74,7 +75,7 @@ src/rules.tests plays whole days with generated moves, on real savannas and in s
 - How long a hunter rests and searches, and what the mother hears of it.
 - That a "last seen" mark shows her latest sighting, that the map leaves out nothing that it has room for, that the red and bright ground are right, and that none of the family covers the red.
 - That the turn-in dialog names no piglet that would be safe, and gives the right reason for each that wouldn't.
-- That the hint asks for a stop just while a piglet that she's counting on needs it, seen or not.
+- That the hint asks for a stop just while a piglet that she's counting on needs it, seen or not, and what it says in place of waiting.
 - That the dusk warning and the red clock show with 20 steps or fewer to spare, and that the warning gives the right walks, against a search of every walk.
 - That the news line tells all of a step's news in 80 columns, even with five hunters.
 - Which squares can be lairs, against a slow model, and that lions change nothing else of a country but its daylight.

@@ -135,12 +135,26 @@ fn errand(known: Outlook) -> Text {
   claim result.contains("Wait")
     == any piglet in known.in_sight { piglet.is_following and needs_to_reach_her(known, piglet) }
 
+  followers = known.in_sight.filter(piglet => piglet.is_following)
   match (known.land.at(known.mother), known.needed_stops()) {
-    (:roots, :roots | :both) =>
+    (:roots, :roots | :both) => if followers.any(piglet => not known.fed.has(piglet.name)) {
       "You dig up roots. Wait here until each piglet has come to your side and eaten."
-    (:water, :water | :both) => "Wait here until each piglet has come to your side and drunk."
-    (:burrow, _) =>
+    } else {
+      "You see no hungry piglet following. Go and look, with your tail up."
+    }
+    (:water, :water | :both) => if followers.any(piglet => not known.watered.has(piglet.name)) {
+      "Wait here until each piglet has come to your side and drunk."
+    } else {
+      "You see no thirsty piglet following. Go and look, with your tail up."
+    }
+    (:burrow, :neither) => if followers.any(piglet => not piglet.at.touches(known.mother)) {
       "Wait here for them all, fed and watered, or press Enter to give up on the rest."
+    } else {
+      "You see nobody else following. Go and look, or press Enter to give up on them."
+    }
+    (:burrow, :both) => "Someone still needs the roots %% and the water ~~. Enter gives up on them."
+    (:burrow, :roots) => "Someone still needs the roots %%. Enter gives up on them."
+    (:burrow, :water) => "Someone still needs the water ~~. Enter gives up on them."
     (_, :both) => "Lead them to the roots %% and the water ~~. Hunters can see the red ground."
     (_, :roots) => "Someone still needs the roots %%, before you make for the burrow ()."
     (_, :water) => "Someone still needs the water ~~, before you make for the burrow ()."
