@@ -51,6 +51,7 @@ The numbers are those of the rules in NOTES.md. The next section says what the p
 - **The way around (12).** Each day's country has a walk by way of both stops to the burrow, with 90 steps to spare, on which no lion would see the mother's raised tail from its lair.
 - **Marching (13, 14).** A march leaves the whole game as the same steps would, taken one at a time. It takes no step while she hears a hunter on the alert. It never steps into thorns, off the map, or into the sight of a hunter that she hears and that isn't retreating. If any of those would stop its first step, it changes nothing, and otherwise it sets off.
 - **The hint (15).** It says to wait just when she sees a following piglet that needs to reach her there: a hungry one on the roots, a thirsty one on the water, or on the burrow, once everyone has eaten and drunk, one that isn't at her side.
+- **Dusk.** It counts as late just when no walk to the burrow, by way of every stop that a piglet she's counting on still needs, would leave more than 20 steps to spare.
 
 ## Where the proofs stop
 - They cover one step of a day, or one march, and don't rule out a panic. That the keys lead to such steps, with the tail that you chose, and change nothing else, is only tested. So is who sets out the next morning.
@@ -62,6 +63,7 @@ The numbers are those of the rules in NOTES.md. The next section says what the p
 - Which tails a piglet steers by and remembers is proved for its own move, given the line ahead of it. That the move brings it nearer is only tested.
 - The rules for hunters and lions are proved for one hunter's turn. Of a whole step, less is proved: each hunter is after a warthog that it saw, or is retreating, or saw none and did what it would have done alone. The step that ends a day is left out.
 - That thorns close off no stop is checked whenever a country is made, and the program would panic if they did. The proof of rule 6 rests on that check. That it never fails is only tested.
+- The walk at dusk ignores hunters, and any time spent waiting or looking for piglets. That it uses the country's own stops and daylight, and that the warning and the red clock show when it's late, is only tested.
 - That night falls only when the country's daylight is used up is only tested.
 - A charge could give away a lying lion that she hasn't found. That she's never beside one is only tested.
 - Rule 12 would hold with no lions at all. That a lion is left out only if no square will do is only tested.
@@ -76,7 +78,7 @@ src/rules.tests plays whole days with generated moves, on real savannas and in s
 - That a "last seen" mark shows her latest sighting, that the map leaves out nothing that it has room for, that the red and bright ground are right, and that none of the family covers the red.
 - That the turn-in dialog names no piglet that would be safe, and gives the right reason for each that wouldn't.
 - That the hint asks for a stop just while a piglet that she's counting on needs it, seen or not, and what it says in place of waiting.
-- That the dusk warning and the red clock show with 20 steps or fewer to spare, and that the warning gives the right walks, against a search of every walk.
+- When the dusk warning and the red clock show, and the walks that the warning gives, against a search of every walk.
 - That the news line tells all of a step's news in 80 columns, even with five hunters.
 - Which squares can be lairs, against a slow model, and that lions change nothing else of a country but its daylight.
 - That a lion walks home and lies down, what the player is told of lions, that following that advice gets her a stare before anything that she hears runs, and that the evening shows them all.

@@ -226,11 +226,59 @@ fn Outlook.steps_by_way_of(self, first: Cell, second: Cell) -> Size {
 }
 
 fn Outlook.steps_between(self, from: Cell, to: Cell) -> Size {
-  @land.routes_to(to).steps_from(from) else panic("thorns close nothing off")
+  claim if @land.is_walkable(from) and @land.is_walkable(to) {
+    @land.can_walk(from, to, result) and every steps: Size {
+      if @land.can_walk(from, to, steps) { result <= steps }
+    }
+  }
+
+  routes = @land.routes_to(to)
+  length = routes.steps_from(from) else panic("thorns close nothing off")
+  prove if @land.is_walkable(to) { @land.can_walk(from, to, length) } by {
+    land.counts_a_walk(@land, routes, to, from, length)
+  }
+
+  prove every steps: Size {
+    if @land.is_walkable(from) and @land.can_walk(from, to, steps) { length <= steps }
+  } by {
+    land.counts_the_shortest(@land, routes, to, from, steps)
+  }
+
+  length
 }
 
 // Whether the dusk warning has begun.
-pub fn Outlook.is_late(self) -> Bool { @daylight_left <= @steps_to_finish() + dusk_warning }
+pub fn Outlook.is_late(self) -> Bool {
+  // She's warned just when no walk would finish the day with more than 20 steps to spare.
+  claim if every cell in [@mother, @roots, @water, @burrow] { @land.is_walkable(cell) } {
+    result == not @can_finish(@daylight_left - 21)
+  }
+
+  @daylight_left <= @steps_to_finish() + dusk_warning
+}
+
+// Whether she can reach the burrow in this many steps, by way of each stop that anyone needs.
+spec fn Outlook.can_finish(self, steps: Int) -> Bool {
+  are_all_fed = every name in @litter() { @fed.has(name) }
+  are_all_watered = every name in @litter() { @watered.has(name) }
+  match (are_all_fed, are_all_watered) {
+    (true, true) => @can_go_by(@mother, @mother, steps)
+    (false, true) => @can_go_by(@mother, @roots, steps)
+    (true, false) => @can_go_by(@mother, @water, steps)
+    (false, false) => @can_go_by(@roots, @water, steps) or @can_go_by(@water, @roots, steps)
+  }
+}
+
+// Whether she can reach the burrow in this many steps, by way of two squares in turn.
+spec fn Outlook.can_go_by(self, first: Cell, second: Cell, steps: Int) -> Bool {
+  any outward: Size {
+    @land.can_walk(@mother, first, outward) and any across: Size {
+      @land.can_walk(first, second, across) and any homeward: Size {
+        @land.can_walk(second, @burrow, homeward) and outward + across + homeward <= steps
+      }
+    }
+  }
+}
 
 // Whether it's late even for the walk straight to the burrow.
 pub fn Outlook.is_late_for_burrow(self) -> Bool {
