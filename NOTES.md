@@ -1,7 +1,7 @@
 # Notes
 
 ## Open questions about the spec
-- Should red ground show under a hunter that's ignoring everything? It's drawn in grey, so it covers the red of a square that another hunter watches, and she can step onto it and be seen. The ticket on red ground names only the family and their marks, so for now every hunter keeps its colors.
+None.
 
 ## Rules that must always hold
 1. A piglet follows only a tail that it can see right now: mine, or that of a sibling who is following mine. In long grass, that tail has to be raised.
@@ -61,7 +61,7 @@
 - On the roots or the water, while that stop is needed, the hint says to wait if she sees a following piglet that needs it. On the burrow, with no stop needed, it says to wait if she sees a following piglet that isn't at her side. Otherwise, in both, it says to go and look.
 - The dusk warning and the red clock show whenever there are 20 steps or fewer to spare beyond the shortest walk to the burrow by way of every needed stop, in either order. That walk ignores hunters, and any waiting. With a stop needed, the warning gives it beside the walk to the burrow alone, or on the burrow, beside the choice of turning in. It takes the hint's place, and gives way to news or an alerted hunter.
 - A square of the map has room for two letters: the mother's first, then hunters', then piglets'. The head count and the roster include the rest. An animal covers the "last seen" marks on its square.
-- Red ground shows under the mother, piglets and "last seen" marks, even where they share a square, and in the evening too. It's the square's red, for the mother's tail, whoever is on it. Hunters and the marks of kills keep their own colors.
+- Red ground shows under the mother, piglets and "last seen" marks, even where they share a square, and in the evening too. It's the square's red, for the mother's tail, whoever is on it. Hunters and the marks of kills keep their own colors, so a grey hunter covers red ground.
 - Once the day is over, the map shows the piglets that she couldn't see, where each kill was, and every lion and lair. A kill's mark covers a lair, and the ground is red only for the hunters that she hears.
 - A journey is five days, and is scored by the piglets that are left. It needn't be winnable without a loss, so no country is thrown out for being too hard.
 - A day's country depends only on the seed and the day's number. Nothing is saved.
