@@ -3,7 +3,7 @@ import ./helpers { at, day_in_long_grass, land_of, lurker, visit, walk }
 // The mother is at (15, 8), and Fig, Moss, Burr, Rue and Dash are in a file to the west of her.
 fn on_the_march() -> Day {
   var day = day_in_long_grass()
-  walk(edit day, "eeeeeeeeee", :raised)
+  walk(edit day, "dddddddddd", :raised)
   day.piglets.sort_by(piglet => -piglet.at.x)
   for place, name in Name.all { day.piglets[place].name = name }
   expect day.piglets.map(piglet => Int(piglet.at.x)) == [14, 13, 12, 11, 10]
@@ -14,14 +14,14 @@ test "walking into thorns takes no time, and shows no tail" {
   var day = day_in_long_grass()
   day.land.set(at(6, 8), :thorns)
   before = copy day
-  walk(edit day, "e", :lowered)
+  walk(edit day, "d", :lowered)
   expect day == before
 }
 
 test "a piglet's raised tail gives it away, though its mother is out of range" {
   var day = on_the_march()
   day.hunters = [lurker(at(9, 4))]
-  walk(edit day, "e", :raised)
+  walk(edit day, "d", :raised)
   expect day.hunters[0].quarry() == at(11, 8)
 }
 
@@ -51,17 +51,17 @@ test "the mother shields a piglet that's on her own square" {
 test "a hunter takes one piglet and leaves, and the mother knows if she saw it" {
   var day = on_the_march()
   day.hunters = [lurker(at(13, 10))]
-  walk(edit day, "ee", :raised)
+  walk(edit day, "dd", :raised)
   expect day.news == [:saw_kill(:rue, :leopard)]
   expect day.piglets.size == 4 and day.sightings.size == 4
-  walk(edit day, "eeeee", :raised)
+  walk(edit day, "ddddd", :raised)
   expect day.piglets.size == 4
 }
 
 test "of a kill that's out of sight, she only hears a squeal" {
   var day = on_the_march()
   day.hunters = [lurker(at(13, 9))]
-  walk(edit day, "ee", :lowered)
+  walk(edit day, "dd", :lowered)
   expect day.news == [:heard_squeal] and day.kills[0].victim is :moss
   expect day.piglets.size == 4 and day.sightings.size == 5
 }
@@ -69,7 +69,7 @@ test "of a kill that's out of sight, she only hears a squeal" {
 test "a piglet that's killed too far back in the file is only heard, and given up at once" {
   var day = on_the_march()
   day.hunters = [Hunter { ..lurker(at(9, 8)), mood: :searching(3) }]
-  walk(edit day, "e", :raised)
+  walk(edit day, "d", :raised)
   expect day.kills[0].victim is :dash and day.news == [:heard_squeal, :gave_up([:dash])]
   expect not day.sightings.has(:dash)
 }
@@ -90,7 +90,7 @@ test "of two piglets on one square, a hunter takes the one that it saw" {
 test "a charge drives a hunter off, and costs strength" {
   var day = on_the_march()
   day.hunters = [lurker(at(16, 8))]
-  walk(edit day, "e", :raised)
+  walk(edit day, "d", :raised)
   expect day.news == [:drove_off(:leopard)] and day.strength == 1
   expect not day.hunters[0].is_dangerous()
 }
@@ -110,7 +110,7 @@ test "with no strength left, a charge is refused" {
   var day = on_the_march()
   (day.hunters, day.strength) = ([lurker(at(16, 8))], 0)
   before = copy day
-  walk(edit day, "e", :raised)
+  walk(edit day, "d", :raised)
   expect day == Day { ..before, news: [:too_weak_to_charge] }
 }
 
@@ -136,7 +136,7 @@ test "the day ends when everyone has eaten, drunk and gathered at the burrow" {
 
 test "only the piglets beside her eat" {
   var day = day_in_long_grass()
-  walk(edit day, "nnnnnneeeeeeeeeee", :raised)
+  walk(edit day, "wwwwwwddddddddddd", :raised)
   expect day.fed.size == 1
 }
 
@@ -155,7 +155,7 @@ test "a piglet that isn't beside her is left out" {
   for stop in [roots, water, at(34, 8)] { visit(edit day, stop) }
   day.turn_in()
   expect day.ending is none
-  walk(edit day, "eee", :lowered)
+  walk(edit day, "ddd", :lowered)
   expect day.ending is none
   day.turn_in()
   expect day.ending == :in_burrow and day.fate(:fig) is :left_out
@@ -164,7 +164,7 @@ test "a piglet that isn't beside her is left out" {
 test "she doesn't wait at the burrow for a piglet that must be dead" {
   var day = on_the_march()
   day.hunters = [lurker(at(13, 9))]
-  walk(edit day, "ee", :lowered)
+  walk(edit day, "dd", :lowered)
   day.hunters = []
   for stop in [at(12, 8), roots, water, day.burrow] { visit(edit day, stop) }
   expect day.ending == :in_burrow
@@ -193,7 +193,7 @@ test "with fewer squeals than missing piglets, she waits at the burrow for them 
 test "the day ends in the very step in which she finds the last living piglet at the burrow" {
   var day = with_one_squeal_for_two([], at(38, 8))
   (day.mother, day.fed, day.watered) = (at(36, 8), Set.of([Name.moss]), Set.of([Name.moss]))
-  walk(edit day, "e", :lowered)
+  walk(edit day, "d", :lowered)
   expect day.ending == :in_burrow and fates(day) == [:killed(:leopard), :safe]
 }
 
@@ -201,7 +201,7 @@ test "she gives up the dead before the hunters act, and hears of both" {
   var day = with_one_squeal_for_two([], at(7, 16))
   day.mother = at(5, 16)
   day.hunters = [Hunter { ..lurker(at(8, 16)), mood: :searching(3) }]
-  walk(edit day, "e", :lowered)
+  walk(edit day, "d", :lowered)
   expect day.news == [:gave_up([:fig]), :saw_kill(:moss, :leopard)] and day.ending == :no_piglets
 }
 

@@ -89,17 +89,22 @@ pub fn tangle(edit rng: Rng) -> Savanna {
   Savanna { land: country, start, roots, water, burrow, daylight: 60, hunters }
 }
 
-table move_for(letter: Char) -> Move {
-  'n'  => :walk(:north)
-  'e'  => :walk(:east)
-  's'  => :walk(:south)
-  'w'  => :walk(:west)
-  else => :wait
+// The small letter that the player presses to walk that way.
+pub table walking_key(direction: Direction) -> Str {
+  :north => "w"
+  :east  => "d"
+  :south => "s"
+  :west  => "a"
 }
 
-// Each letter is a point of the compass, and `.` waits.
-pub fn walk(edit day: Day, moves: Str, tail: Tail) {
-  for letter in moves.chars { day.play(move_for(letter), tail) }
+fn move_for(key: Str) -> Move {
+  if key == "." { return :wait }
+  :walk(Direction.all.first_where(way => walking_key(way) == key) else panic("it's one of wasd"))
+}
+
+// Plays a day's moves with no screen. They're spelled as the player's keys are: `wasd`, and `.`.
+pub fn walk(edit day: Day, keys: Str, tail: Tail) {
+  for key in keys.chars { day.play(move_for("{key}"), tail) }
 }
 
 // A hunter that lies where it is until it notices something.

@@ -38,7 +38,7 @@ test "each day has its own country, which the seed decides" {
 
 test "the last piglet comes to her side, and doesn't run to and fro behind the rest" {
   var journey = Journey.new(0)
-  walk(edit journey.today, "eeeenen..........", :raised)
+  walk(edit journey.today, "ddddwdw..........", :raised)
   expect journey.today.piglets.count(piglet => piglet.at.touches(journey.today.mother)) == 5
 }
 

@@ -2,18 +2,17 @@
 import ./app { App, Overlay }
 import ./day { Day }
 import ./grid { Cell }
-import ./helpers { at, day_in_long_grass, day_with_lions, finish_day, lurker }
+import ./helpers { at, day_in_long_grass, day_with_lions, finish_day, lurker, walking_key }
 import ./hunter { Hunter, Mood }
 import ./journey { Journey }
 import ./piglet { Name }
 import ./screens { news_line, press, square }
 
-// The keys for each direction: one that walks, and the three that march.
-table keys_for(direction: Direction) -> (Str, [Str; 3]) {
-  :north => ("w", ["W", "K", "\x1b[1;2A"])
-  :east  => ("d", ["D", "L", "\x1b[1;2C"])
-  :south => ("s", ["S", "J", "\x1b[1;2B"])
-  :west  => ("a", ["A", "H", "\x1b[1;2D"])
+table march_keys(direction: Direction) -> [Str; 3] {
+  :north => ["W", "K", "\x1b[1;2A"]
+  :east  => ["D", "L", "\x1b[1;2C"]
+  :south => ["S", "J", "\x1b[1;2B"]
+  :west  => ["A", "H", "\x1b[1;2D"]
 }
 
 fn game(today: Day) -> App { App { journey: Journey { seed: 1, day_number: 1, today } } }
@@ -46,13 +45,12 @@ test "each capital, and Shift with each arrow, marches to the map's edge" {
   (direction, steps) =
     each((Direction.north, 8), (Direction.east, 34), (Direction.south, 8), (Direction.west, 5))
 
-  (walk_key, march_keys) = keys_for(direction)
   var state = among([])
   state.journey.today.land.set(at(37, 8), :long_grass)
   var walker = copy state
   tail_key = each("", "_")
-  _ = press(edit state, "{tail_key}{each(march_keys)}")
-  _ = press(edit walker, "{tail_key}{walk_key.repeat(steps)}")
+  _ = press(edit state, "{tail_key}{each(march_keys(direction))}")
+  _ = press(edit walker, "{tail_key}{walking_key(direction).repeat(steps)}")
   expect state == walker and state.journey.today.mother.neighbor(direction) is none
 }
 
@@ -111,7 +109,7 @@ test "the march keys do nothing in the help, a dialog or the evening" {
   state.overlay = each(Overlay.all.map(overlay => some(overlay)) + [none])
   if state.overlay is none { finish_day(edit state.journey.today) }
   for direction in Direction.all {
-    for key in keys_for(direction).1 { expect_no_change(edit state, key) }
+    for key in march_keys(direction) { expect_no_change(edit state, key) }
   }
 }
 

@@ -2,11 +2,11 @@ import ./helpers { at, day_in_long_grass, lurker, walk }
 
 test "the head count falls when the tail drops, and comes back when it's raised" {
   var day = day_in_long_grass()
-  walk(edit day, "eeeeeeee", :raised)
+  walk(edit day, "dddddddd", :raised)
 
   // The last of a file is following, but too far back to be seen.
   expect day.piglets.all(piglet => piglet.is_following()) and Outlook.new(day).head_count() == 4
-  walk(edit day, "ee", :lowered)
+  walk(edit day, "dd", :lowered)
   expect Outlook.new(day).head_count() == 0 and Outlook.new(day).litter().size == 5
   walk(edit day, "......", :raised)
   expect Outlook.new(day).head_count() == 5
@@ -14,7 +14,7 @@ test "the head count falls when the tail drops, and comes back when it's raised"
 
 test "a piglet that's lying low is counted from the next square" {
   var day = day_in_long_grass([:fig])
-  walk(edit day, "eee", :raised)
+  walk(edit day, "ddd", :raised)
   walk(edit day, ".", :lowered)
   expect Outlook.new(day).in_sight
     == [SeenPiglet { name: :fig, at: at(7, 8), tail: :lowered, is_following: false }]
@@ -22,7 +22,7 @@ test "a piglet that's lying low is counted from the next square" {
 
 test "a missing piglet is remembered where it was seen, and not where it is" {
   var day = day_in_long_grass([:rue])
-  walk(edit day, "eeeeee", :raised)
+  walk(edit day, "dddddd", :raised)
   walk(edit day, "...", :lowered)
   expect day.piglets[0].at == at(7, 8)
   expect Outlook.new(day).missing
@@ -31,9 +31,9 @@ test "a missing piglet is remembered where it was seen, and not where it is" {
 
 test "the mark of a piglet that's following out of sight stays where she last saw it" {
   var day = day_in_long_grass()
-  walk(edit day, "eeeeeeee", :raised)
+  walk(edit day, "dddddddd", :raised)
   [mark] = Outlook.new(day).missing else panic("the last of the file is out of sight")
-  walk(edit day, "eee", :raised)
+  walk(edit day, "ddd", :raised)
   expect day.piglets.all(piglet => piglet.is_following())
   expect Outlook.new(day).missing == [MissingPiglet { ..mark, steps_ago: mark.steps_ago + 3 }]
 }

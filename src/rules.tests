@@ -5,7 +5,7 @@ import extra/tui
 import ./app { App, Overlay }
 import ./day { Day, Move, News }
 import ./grid { Cell, Direction }
-import ./helpers { lions_tangle, move_toward, stops, tangle }
+import ./helpers { lions_tangle, move_toward, stops, tangle, walking_key }
 import ./hunter { Hunter, Species }
 import ./journey { Journey }
 import ./land { Ground }
@@ -740,13 +740,6 @@ fn grew_late(before: Day, after: Day, walk: fn(Day) -> Size) -> Bool {
     and before.daylight - before.steps_taken > walk(before) + 20
 }
 
-table letter_to_walk(direction: Direction) -> Str {
-  :north => "w"
-  :east  => "d"
-  :south => "s"
-  :west  => "a"
-}
-
 // A slow model of a march: a careful player, who presses a small letter for each step.
 fn march_by_hand(edit state: App, direction: Direction) {
   loop {
@@ -763,7 +756,7 @@ fn march_by_hand(edit state: App, direction: Direction) {
       }
     }
 
-    _ = press(edit state, letter_to_walk(direction))
+    _ = press(edit state, walking_key(direction))
     after = state.journey.today
     if after.ending is not none or stops(after.land).has(after.mother) { return }
     if after.strength < before.strength or after.kills.size > before.kills.size { return }
@@ -790,7 +783,7 @@ test "a march key does just what a careful player would with the small letter" (
     direction = Direction.all[rng.below(4)]
     var state = game_at(after, edit rng)
     var model = copy state
-    _ = press(edit state, letter_to_walk(direction).upper_ascii())
+    _ = press(edit state, walking_key(direction).upper_ascii())
     march_by_hand(edit model, direction)
     expect state == model
   })
