@@ -2,14 +2,8 @@
 import extra/tui { Frame }
 import ./app { App }
 import ./helpers { at, day_in_long_grass }
-import ./journey { Journey }
-import ./palette
 import ./piglet { Name }
-import ./screens { news_line, press }
-
-fn has_red_clock(screen: Frame) -> Bool {
-  screen.runs()[0].any(run => run.text.contains("step") and run.style == palette.danger)
-}
+import ./screens { game, has_red_clock, news_line, press, status }
 
 fn expect_line(screen: Frame, steps_left: Int, line: Str) {
   expect screen.text().contains("Dark in {steps_left} steps") and news_line(screen) == line
@@ -78,7 +72,7 @@ test "the dusk warning names just the stops that are needed, on the burrow or of
   (today.mother, today.daylight) = (at(x, 8), 20)
   if is_fed { today.fed.extend(Name.all) }
   if is_watered { today.watered.extend(Name.all) }
-  var state = App { journey: Journey { seed: 1, day_number: 1, today } }
+  var state = game(today)
   expect_line(press(edit state, ""), 20, line)
 }
 
@@ -115,7 +109,7 @@ test "on the burrow, the hint says to wait only if she sees a piglet on its way"
   expect news_line(alone)
     == "You see nobody else following. Go and look, or press Enter to give up on them."
   followed = press(edit state, "_.")
-  expect followed.text().lines()[20].count("following") == 3
+  expect Name.all.count(name => status(followed, name) == "following") == 3
   expect news_line(followed)
     == "Wait here for them all, fed and watered, or press Enter to give up on the rest."
 }

@@ -6,20 +6,17 @@ import ./day
 import ./grid { Cell }
 import ./helpers { at, day_with_lions, finish_day, lurker }
 import ./hunter { Hunter }
-import ./journey { Journey }
 import ./savanna
-import ./screens { news_line, press, red_ground, square }
+import ./screens { game, news_line, press, red_ground, square }
 
 const lair = at(14, 8)
 const warning = "A lion! Lower your tail, creep away, and keep it down until the search is over."
 
-fn game(lairs: [Cell]) -> App {
-  App { journey: Journey { seed: 1, day_number: 2, today: day_with_lions(lairs) } }
-}
+fn with_lions(lairs: [Cell]) -> App { game(day_with_lions(lairs), day_number: 2) }
 
 // She has walked east to (10, 8), and the lion in `lair` is staring at her.
 fn stared_at() -> App {
-  var state = game([lair])
+  var state = with_lions([lair])
   _ = press(edit state, "dddddddd")
   state
 }
@@ -31,7 +28,7 @@ fn shows_a_lion(screen: Frame) -> Bool {
 fn App.lion(self) -> Hunter { @journey.today.hunters[0] }
 
 test "nothing shows of a lion until it stirs" {
-  var state = game([lair])
+  var state = with_lions([lair])
   unwary = press(edit state, "ddddddd")
   expect state.journey.today.mother == at(9, 8) and not shows_a_lion(unwary)
   expect news_line(unwary).starts_with("Lead them to the roots")
@@ -94,7 +91,7 @@ test "she hears a lion that she has found while it lies, and knows its lair from
 }
 
 test "passing a lion on either side looks the same, until the evening" {
-  var south = game([at(14, 13)]), north = game([at(14, 3)])
+  var south = with_lions([at(14, 13)]), north = with_lions([at(14, 3)])
   for _ in 0..24 {
     screen = press(edit south, "d")
     expect screen.runs() == press(edit north, "d").runs() and not shows_a_lion(screen)
@@ -106,7 +103,7 @@ test "passing a lion on either side looks the same, until the evening" {
 }
 
 test "the evening shows each lion once, and its lair, whether or not she found it" {
-  var state = game([lair, at(30, 2)])
+  var state = with_lions([lair, at(30, 2)])
   _ = press(edit state, "dddddddd_.")
   state.journey.today.hunters[1] = Hunter { ..Hunter.lion(at(30, 2)), at: at(33, 2) }
   state.journey.today.ending = :benighted
@@ -117,7 +114,7 @@ test "the evening shows each lion once, and its lair, whether or not she found i
 }
 
 test "a lion that kills beyond her hearing is only a squeal, until she comes near while it's up" {
-  var state = game([at(20, 8)])
+  var state = with_lions([at(20, 8)])
   state.journey.today.piglets[0].at = at(21, 8)
   squeal = press(edit state, "..")
   expect news_line(squeal) == "A piglet squeals. Fig must be dead." and not shows_a_lion(squeal)
@@ -130,7 +127,7 @@ test "a lion that kills beyond her hearing is only a squeal, until she comes nea
 }
 
 test "finding one lion tells her nothing of the other" {
-  var one = game([lair, at(4, 1)]), other = game([lair, at(30, 8)])
+  var one = with_lions([lair, at(4, 1)]), other = with_lions([lair, at(30, 8)])
   for key in "dddddddd_....".chars {
     expect press(edit one, "{key}").runs() == press(edit other, "{key}").runs()
   }
@@ -151,13 +148,13 @@ test "until the first step, the hint gives way to the number of lions" {
     (2, "Two lions lie somewhere in the long grass."),
   )
 
-  var state = game([lair, at(30, 8)][..count])
+  var state = with_lions([lair, at(30, 8)][..count])
   expect news_line(press(edit state, "")) == line and news_line(press(edit state, "__")) == line
   expect news_line(press(edit state, ".")).starts_with("Lead them to the roots")
 }
 
 test "the warning comes once for each lion, ahead of the dusk and of other hunters" {
-  var state = game([lair, at(16, 2)])
+  var state = with_lions([lair, at(16, 2)])
   state.journey.today.daylight = 30
   state.journey.today.hunters.insert(0, lurker(at(14, 10)))
   expect news_line(press(edit state, "dddddddd")) == warning
@@ -168,7 +165,7 @@ test "the warning comes once for each lion, ahead of the dusk and of other hunte
 }
 
 test "the warning gives way to a fight, and isn't given later" {
-  var state = game([lair])
+  var state = with_lions([lair])
   _ = press(edit state, "ddddddd")
   state.journey.today.hunters.insert(0, lurker(at(10, 8)))
   fought = press(edit state, "d")

@@ -1,7 +1,7 @@
 import ./app { App }
 import ./helpers { Patch, Spot, at, day_in_long_grass, land_with, lurker }
 import ./hunter { Hunter, Prey }
-import ./screens { press, red_ground, square }
+import ./screens { first_map_row, is_red, press, red_ground, square, style_at }
 
 test "the ground is red just where a hunter would notice her" (
   patches: List<Patch>,
@@ -30,27 +30,20 @@ test "the ground is bright where she can be seen from, and not where she can see
     and shade_at(known, at(8, 8), :raised) is :lit
 }
 
-// The style of a square's first letter, as it's drawn.
-fn style_at(frame: Frame, cell: Cell) -> Style {
-  frame.runs()[cell.y].flat_map(run => run.text.char_list().map(_ => run.style))[cell.x * 2]
-}
-
-fn background_at(frame: Frame, cell: Cell) -> tui.Color { style_at(frame, cell).background }
-
-fn is_red(color: tui.Color) -> Bool { color is :numbered(52 | 88) }
-
+// A screen with nothing but the map. The rest can't be drawn if thorns have closed off the burrow.
 fn drawn(today: Day, tail: Tail) -> Frame {
-  var frame = Frame.new((80, 17))
-  draw(edit frame, Outlook.new(today), tail)
-  frame
+  var map = Frame.new((80, 17)), screen = Frame.new((80, 24))
+  draw(edit map, Outlook.new(today), tail)
+  screen.put_frame(0, first_map_row, map)
+  screen
 }
 
 test "a stop is red while a hunter watches it" {
   var today = day_in_long_grass()
   today.land.set(at(8, 8), each(Ground.roots, Ground.water, Ground.burrow))
-  expect not is_red(background_at(drawn(today, :raised), at(8, 8)))
+  expect not is_red(style_at(drawn(today, :raised), at(8, 8)))
   today.hunters = [lurker(at(11, 8))]
-  expect is_red(background_at(drawn(today, :raised), at(8, 8)))
+  expect is_red(style_at(drawn(today, :raised), at(8, 8)))
 }
 
 test "ground of every kind is drawn red just where a hunter would see her" (
@@ -61,10 +54,10 @@ test "ground of every kind is drawn red just where a hunter would see her" (
   var today = day_in_long_grass([])
   today.land = land_with(patches, each(Ground.all.filter(ground => ground is not :thorns)))
   today.hunters = [lurker(lair.cell())]
-  frame = drawn(today, tail)
+  red = red_ground(drawn(today, tail))
   for cell in grid.all_cells.filter(cell => cell.distance_squared(lair.cell()) < 64) {
     if cell == lair.cell() or not today.land.is_walkable(cell) { continue }
-    expect is_red(background_at(frame, cell)) == sight.sees(today.land, lair.cell(), cell, tail)
+    expect red.has(cell) == sight.sees(today.land, lair.cell(), cell, tail)
   }
 }
 
@@ -93,10 +86,10 @@ test "on red ground, a following piglet, one on its own and a hunter each have t
   frame = drawn(today, :raised)
   (following, alone, hunter) =
     (style_at(frame, at(4, 8)), style_at(frame, at(6, 8)), style_at(frame, at(5, 10)))
-  expect is_red(following.background) and is_red(alone.background)
+  expect is_red(following) and is_red(alone)
 
   // The piglets are pink and yellow, and the hunter is white on a brighter red.
   expect (following.color, alone.color, hunter.color)
     == (:numbered(213), :numbered(226), :numbered(231))
-  expect hunter == palette.hunter and not is_red(hunter.background)
+  expect hunter == palette.hunter and not is_red(hunter)
 }

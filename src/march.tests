@@ -4,9 +4,8 @@ import ./day { Day }
 import ./grid { Cell }
 import ./helpers { at, day_in_long_grass, day_with_lions, finish_day, lurker, walking_key }
 import ./hunter { Hunter, Mood }
-import ./journey { Journey }
 import ./piglet { Name }
-import ./screens { news_line, press, square }
+import ./screens { game, news_line, press, square }
 
 table march_keys(direction: Direction) -> [Str; 3] {
   :north => ["W", "K", "\x1b[1;2A"]
@@ -14,8 +13,6 @@ table march_keys(direction: Direction) -> [Str; 3] {
   :south => ["S", "J", "\x1b[1;2B"]
   :west  => ["A", "H", "\x1b[1;2D"]
 }
-
-fn game(today: Day) -> App { App { journey: Journey { seed: 1, day_number: 1, today } } }
 
 // She starts at (5, 8), with no piglets to trail behind her but Fig.
 fn among(hunters: [Hunter]) -> App { game(Day { ..day_in_long_grass([:fig]), hunters }) }

@@ -1,8 +1,7 @@
 // Plays whole days with generated moves, and checks the rules in NOTES.md after every step.
 import random { Rng }
-import extra/term_ui as ui
-import extra/tui
-import ./app { App, Overlay }
+import extra/tui { Frame }
+import ./app { App }
 import ./day { Day, Move, News }
 import ./grid { Cell, Direction }
 import ./helpers { lions_tangle, move_toward, stops, tangle, walking_key }
@@ -10,12 +9,10 @@ import ./hunter { Hunter, Species }
 import ./journey { Journey }
 import ./land { Ground }
 import ./outlook { MissingPiglet, Outlook, SeenPiglet }
-import ./palette
 import ./piglet { Name, Piglet, can_follow }
 import ./savanna { Savanna }
-import ./screens { news_line, press }
+import ./screens { game, has_red_clock, is_red, news_line, press, screen_of, square, squares }
 import ./sight { Tail }
-import ./view
 import ./line
 
 // Random moves alone would seldom leave the first clearing, so a stretch can also head for a stop.
@@ -297,12 +294,6 @@ test "the mother knows just what she has seen and heard" (seed: Int, stretches: 
   })
 }
 
-fn screen(today: Day, overlay: Overlay? = none) -> List<List<tui.Run>> {
-  var state = App { journey: Journey { seed: 1, day_number: 1, today }, overlay }
-  var session = ui.Session.new((80, 24))
-  session.render((edit provider) => with ui.View = edit provider { view.show(edit state) }).runs()
-}
-
 test "the screen is the same wherever the unseen piglets are" (
   seed: Int,
   stretches: List<Stretch>,
@@ -315,7 +306,7 @@ test "the screen is the same wherever the unseen piglets are" (
       if not after.can_see(piglet) { piglet = Piglet.new(piglet.name, far_away) }
     }
 
-    expect screen(moved) == screen(after)
+    expect screen_of(moved).runs() == screen_of(after).runs()
   })
 }
 
@@ -338,24 +329,20 @@ test "the screen is the same whoever squealed, and counts only the piglets in si
       swap(edit piglet.name, edit kill.victim)
     }
 
-    shown = screen(after)
-    expect screen(other) == shown
-    expect screen(other, :confirm_turn_in) == screen(after, :confirm_turn_in)
+    shown = screen_of(after)
+    expect screen_of(other).runs() == shown.runs()
+    expect screen_of(other, :confirm_turn_in).runs() == screen_of(after, :confirm_turn_in).runs()
     count = after.piglets.count(piglet => after.shows(piglet, after.mother))
-    expect shown[0].map(run => run.text).join("").contains("Head count {count} of")
+    expect shown.text().lines()[0].contains("Head count {count} of")
   })
 }
 
-// The two characters that the map has for a square.
-fn square(shown: [List<tui.Run>], cell: Cell) -> List<Char> {
-  row = shown[cell.y + 1].map(run => run.text).join("").char_list()
-  copy row[cell.x * 2..cell.x * 2 + 2]
-}
-
 // Each letter has to be on its square, which has room for two.
-fn expect_on_map(shown: [List<tui.Run>], letters: [(Cell, Char)]) {
+fn expect_on_map(shown: Frame, letters: [(Cell, Char)]) {
   for (cell, letter) in letters {
-    if letters.count(other => other.0 == cell) <= 2 { expect square(shown, cell).has(letter) }
+    if letters.count(other => other.0 == cell) <= 2 {
+      expect square(shown, cell).contains("{letter}")
+    }
   }
 }
 
@@ -383,7 +370,7 @@ test "the map leaves out nothing that she knows, and in the evening nothing that
     marks = known.missing
       .filter(piglet => not animals.any(animal => animal.0 == piglet.last_seen))
       .map(piglet => (piglet.last_seen, initial(piglet.name.title).lower_ascii()))
-    expect_on_map(screen(after), animals + marks + uncovered(known.lairs, animals + marks))
+    expect_on_map(screen_of(after), animals + marks + uncovered(known.lairs, animals + marks))
 
     piglets = after.piglets.map(piglet => (piglet.at, initial(piglet.name.title)))
     kills = after.kills.map(kill => (kill.at, initial(kill.victim.title)))
@@ -399,17 +386,13 @@ test "the map leaves out nothing that she knows, and in the evening nothing that
       + piglets
       + kills
     lairs = uncovered(lions.map(lion => lion.came_from), figures + marks)
-    expect_on_map(screen(Day { ..after, ending: :benighted }), figures + lairs)
+    expect_on_map(screen_of(Day { ..after, ending: :benighted }), figures + lairs)
   })
 }
 
 // The marks of the lairs that have nothing else on their squares.
 fn uncovered(lairs: [Cell], figures: [(Cell, Char)]) -> List<(Cell, Char)> {
   lairs.filter(lair => not figures.any(figure => figure.0 == lair)).map(lair => (lair, '^'))
-}
-
-fn text_of(shown: [List<tui.Run>]) -> List<Text> {
-  shown.map(line => line.map(run => run.text).join("").trim())
 }
 
 // Most piglets have had each meal, so that one of them often makes the difference.
@@ -433,7 +416,7 @@ test "the turn-in dialog names just the piglets that would be lost, and says why
 
     // The burrow is put wherever she is, so that the piglets are caught in every formation.
     var today = Day { ..with_random_meals(after, edit rng), burrow: after.mother }
-    dialog = text_of(screen(today, :confirm_turn_in)).join("\n")
+    dialog = screen_of(today, :confirm_turn_in).text()
     today.turn_in()
     warnings = Name.all.filter_map(name => {
       reason = match try today.fate(name) {
@@ -454,8 +437,6 @@ test "the turn-in dialog names just the piglets that would be lost, and says why
 
 // The day with no news and no hunters to take the hint's place.
 fn at_peace(today: Day) -> Day { Day { ..today, news: [], hunters: [], found_lions: Map() } }
-
-const hint_row = 21
 
 // `is_coming` is whether she sees a following piglet that needs to reach her on this ground.
 table hint(ground: Ground, is_hungry: Bool, is_thirsty: Bool, is_coming: Bool) -> Str {
@@ -494,7 +475,7 @@ test "the hint asks for just the needed stops, and says to wait just for a pigle
       }
     })
 
-    said = text_of(screen(today))[hint_row]
+    said = news_line(screen_of(today))
     expect said.starts_with(hint(ground, is_hungry, is_thirsty, is_coming))
   })
 }
@@ -568,13 +549,12 @@ test "the dusk warning begins with 20 steps to spare beyond any walk that would 
     walk = steps_to_finish(today)
     warning = dusk_warning(today, walk)
     for spare in [20, 21, rng.between(1 - walk, 90)] {
-      shown = screen(Day { ..today, daylight: after.steps_taken + walk + spare })
-      said = text_of(shown)[hint_row]
+      shown = screen_of(Day { ..today, daylight: after.steps_taken + walk + spare })
+      said = news_line(shown)
       expect if spare <= 20 { said == warning } else { not said.contains("The light is going") }
 
       // The header's count of the daylight turns red at the same time.
-      clock = shown[0].last_where(run => run.text.contains("step")) else panic("it has a count")
-      expect (clock.style == palette.danger) == (spare <= 20)
+      expect has_red_clock(shown) == (spare <= 20)
     }
   })
 }
@@ -607,7 +587,7 @@ test "she knows of a lion just from the step that leaves it up and within her he
     expect Set.of(known.lairs) == Set.of(found.map(index => after.hunters[index].came_from))
     expect known.has_just_found_lion == (found.size > found_before)
     if known.has_just_found_lion and after.ending is none {
-      expect text_of(screen(after))[hint_row].starts_with("A lion!") == after.news.is_empty()
+      expect news_line(screen_of(after)).starts_with("A lion!") == after.news.is_empty()
     }
   })
 }
@@ -632,7 +612,7 @@ test "if she does as the advice on lions says, nothing that she hears runs witho
     lair = after.found_lions.keys().last() else return
     if after.ending is not none or after.found_lions[lair] != after.steps_taken { return }
     if not after.news.is_empty() { return }
-    var state = App { journey: Journey { seed: 1, day_number: 1, today: after } }
+    var state = game(after)
 
     // If the advice is reworded, have the rest of this test do what the new words say.
     expect news_line(press(edit state, "_"))
@@ -669,7 +649,9 @@ test "the screen is the same wherever a lion lies that she hasn't found" (
       if not after.found_lions.has(lair) { lion = Hunter.lion(lair) }
     }
 
-    if other != after and after.steps_taken % 3 == 0 { expect screen(other) == screen(after) }
+    if other != after and after.steps_taken % 3 == 0 {
+      expect screen_of(other).runs() == screen_of(after).runs()
+    }
   })
 }
 
@@ -707,18 +689,15 @@ fn is_red_ground(today: Day, cell: Cell, tail: Tail) -> Bool {
 // Checks both halves of every square. Where there's a hunter or a kill, which have colors of their
 // own, it checks just the letters of the family.
 fn expect_true_red(today: Day, tail: Tail) {
-  var state = App { journey: Journey { seed: 1, day_number: 1, today }, tail }
-  rows = press(edit state, "").runs().map(row => {
-    row.flat_map(run => run.text.char_list().map(letter => (letter, run.style.background)))
-  })
-
+  var state = App { ..game(today), tail }
+  map = squares(press(edit state, ""))
   family = ['@'] + today.piglets.map(piglet => initial(piglet.name.title))
   covered = today.hunters.map(hunter => hunter.at) + today.kills.map(kill => kill.at)
   for cell in grid.all_cells {
-    is_red = is_red_ground(today, cell, tail)
-    for (letter, background) in rows[cell.y + 1][cell.x * 2..][..2] {
-      if covered.has(cell) and not family.has(letter) { continue }
-      expect (background is :numbered(52 | 88)) == is_red
+    is_watched = is_red_ground(today, cell, tail)
+    for half in map[cell.index()] {
+      if covered.has(cell) and not family.has(half.letter) { continue }
+      expect is_red(half.style) == is_watched
     }
   }
 }
@@ -769,9 +748,7 @@ fn march_by_hand(edit state: App, direction: Direction) {
 }
 
 // The game at this point of a day, with either tail chosen.
-fn game_at(today: Day, edit rng: Rng) -> App {
-  App { journey: Journey { seed: 1, day_number: 1, today }, tail: Tail.all[rng.below(2)] }
-}
+fn game_at(today: Day, edit rng: Rng) -> App { App { ..game(today), tail: Tail.all[rng.below(2)] } }
 
 test "a march key does just what a careful player would with the small letter" (
   seed: Int,

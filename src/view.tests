@@ -1,71 +1,61 @@
-// A Session runs the view with no terminal.
 import ./app { Overlay }
 import ./day { Day, Ending, News }
 import ./helpers { at, day_in_long_grass, finish_day, lurker, visit }
 import ./hunter { Hunter }
 import ./journey { Journey }
 import ./piglet { Name }
+import ./screens { game, news_line, press, press_in, square, status }
 
-fn in_long_grass() -> App {
-  App { journey: Journey { seed: 1, day_number: 1, today: day_in_long_grass() } }
-}
-
-fn screen_after(edit state: App, keys: Str) -> Text {
-  var session = ui.Session.new((80, 24))
-  session.send_keys(keys)
-  session.render((edit provider) => with ui.View = edit provider { show(edit state) }).text()
-}
+fn in_long_grass() -> App { game(day_in_long_grass()) }
 
 test "arrows, WASD and HJKL all walk" {
   var state = in_long_grass()
-  screen = screen_after(edit state, each("\x1b[C\x1b[C\x1b[A", "ddw", "llk"))
+  screen = press(edit state, each("\x1b[C\x1b[C\x1b[A", "ddw", "llk"))
   expect state.journey.today.mother == at(7, 7)
-  expect screen.lines()[8].find('@') == 14
+  expect square(screen, at(7, 7)).starts_with("@")
 }
 
 test "Space chooses the tail for the next step, and takes no time" {
   // Dash would run to her square, and be drawn in place of her tail.
-  var state = in_long_grass()
-  state.journey.today = day_in_long_grass([:fig])
-  expect screen_after(edit state, " ").contains("@_")
+  var state = game(day_in_long_grass([:fig]))
+  expect press(edit state, "_").text().contains("@_")
   expect state.journey.today == day_in_long_grass([:fig])
-  _ = screen_after(edit state, ".")
+  _ = press(edit state, ".")
   expect state.journey.today.tail is :lowered
-  expect screen_after(edit state, " ").contains("@!")
+  expect press(edit state, "_").text().contains("@!")
 }
 
 test "the screen counts and draws only the piglets in sight" {
   var state = in_long_grass()
-  together = screen_after(edit state, "dddddddddd")
+  together = press(edit state, "dddddddddd").text()
   expect together.contains("Head count 4 of 5") and together.contains("R!")
-  scattered = screen_after(edit state, " ddd")
+  scattered = press(edit state, "_ddd").text()
   expect scattered.contains("Head count 0 of 5") and scattered.contains("unseen for 3")
   expect scattered.contains("r?") and not scattered.contains("R_")
 }
 
 test "the head count includes a piglet that's in sight and on its own" {
-  var state = in_long_grass()
-  state.journey.today = day_in_long_grass([:fig])
-  screen = screen_after(edit state, "ddd .")
+  var state = game(day_in_long_grass([:fig]))
+  screen = press(edit state, "ddd_.").text()
   expect screen.contains("Head count 1 of 1") and screen.contains("on its own")
 }
 
 test "a hunter shows as a rustle, which turns on a raised tail" {
   var state = in_long_grass()
   state.journey.today.hunters = [lurker(at(11, 8))]
-  expect screen_after(edit state, "").lines()[9][22..24] == "* "
-  spotted = screen_after(edit state, "dd")
+  expect square(press(edit state, ""), at(11, 8)) == "* "
+  spotted = press(edit state, "dd").text()
   expect spotted.contains("*!") and spotted.contains("A hunter has seen one of you!")
-  fought = screen_after(edit state, "dd")
+  fought = press(edit state, "dd").text()
   expect fought.contains("You drive off the leopard") and fought.contains("Strength ♥·")
 }
 
 test "the evening shows who is safe, and Enter begins the next day" {
   var state = in_long_grass()
   finish_day(edit state.journey.today)
-  night = screen_after(edit state, "dd. ")
+  night = press(edit state, "dd._").text()
   expect night.count("safe") == 5 and night.contains("5 piglets will set out")
-  expect screen_after(edit state, "\r").contains("Day 2 of 5   Head count 5 of 5")
+  expect press(edit state, "\r").text().contains("Day 2 of 5   Head count 5 of 5")
 }
 
 test "the last evening gives the score" {
@@ -74,16 +64,16 @@ test "the last evening gives the score" {
   _ = state.journey.today.piglets.pop()
   _ = state.journey.today.sightings.swap_remove(:dash)
   finish_day(edit state.journey.today)
-  expect screen_after(edit state, "\r").contains("You brought 4 of 5 piglets through.")
+  expect press(edit state, "\r").text().contains("You brought 4 of 5 piglets through.")
 }
 
 test "nightfall is announced, and then shows where the missing piglets were" {
   var state = in_long_grass()
-  dusk = screen_after(edit state, "dddddddddd ddd{".".repeat(136)}")
+  dusk = press(edit state, "dddddddddd_ddd{".".repeat(136)}").text()
   expect dusk.contains("Dark in 1 step")
     and dusk.contains("The burrow is 19 steps away, or 49 by way of both stops.")
   expect not dusk.contains("BR") and not dusk.contains("R_")
-  night = screen_after(edit state, ".")
+  night = press(edit state, ".").text()
   expect night.contains("Night falls") and night.contains("BR") and night.count("left out") == 5
 }
 
@@ -91,118 +81,114 @@ test "after a loss, r starts the same journey and n another" {
   var state = in_long_grass()
   state.journey.today.ending = :benighted
   key = each("r", "n")
-  expect screen_after(edit state, key).contains("Day 1 of 5")
+  expect press(edit state, key).text().contains("Day 1 of 5")
   expect (state.journey == Journey.new(1)) == (key == "r")
 }
 
 test "the roster marks the piglets that have eaten" {
   var state = in_long_grass()
   visit(edit state.journey.today, at(15, 2))
-  screen = screen_after(edit state, "")
+  screen = press(edit state, "").text()
   expect screen.lines()[18].count("%%") == 5 and screen.contains("still needs the water")
 }
 
 test "turning in early says who would be lost, and asks first" {
   var state = in_long_grass()
-  expect not screen_after(edit state, "\r").contains("Turn in")
+  expect not press(edit state, "\r").text().contains("Turn in")
   for stop in [at(15, 2), at(37, 8)] { visit(edit state.journey.today, stop) }
   before = copy state
-  expect screen_after(edit state, "\r").contains("Fig hasn't drunk, and will be lost.")
-  _ = screen_after(edit state, "a. n")
+  expect press(edit state, "\r").text().contains("Fig hasn't drunk, and will be lost.")
+  _ = press(edit state, "a._n")
   expect state == before
-  expect screen_after(edit state, "\ry").count("too thirsty") == 5
+  expect press(edit state, "\ry").text().count("too thirsty") == 5
 }
 
 test "the help fits the screen, and the game waits behind it" {
   var state = in_long_grass()
-  text = screen_after(edit state, "?dd")
+  text = press(edit state, "?dd").text()
   expect text.contains("FOLLOW MY TAIL")
     and text.contains("tail up or down")
     and not text.contains("…")
-  _ = screen_after(edit state, "\r")
+  _ = press(edit state, "\r")
   expect state == in_long_grass()
 }
 
 test "Tab turns the help's pages, and Enter starts the game from either" {
   var state = in_long_grass()
-  first = screen_after(edit state, "?")
+  first = press(edit state, "?").text()
   expect first.contains("tab more") and first.contains("it would see you")
-  second = screen_after(edit state, "\tdd")
+  second = press(edit state, "\tdd").text()
   for words in ["lion", "Ω", "^^", "give them all up for dead", "enter play"] {
     expect second.contains(words)
   }
 
   expect not second.contains("…")
-  if each(false, true) { expect screen_after(edit state, "\t") == first }
-  expect screen_after(edit state, "\r").contains("Head count") and state == in_long_grass()
+  if each(false, true) { expect press(edit state, "\t").text() == first }
+  expect press(edit state, "\r").text().contains("Head count") and state == in_long_grass()
 }
 
 test "q asks before it throws a journey away" {
   var state = in_long_grass(), session = ui.Session.new((80, 24))
   keys = each("q", "qn", "qny", "qy")
-  session.send_keys(keys)
-  _ = session.render((edit provider) => with ui.View = edit provider { show(edit state) })
+  _ = press_in(edit session, edit state, keys)
   expect session.has_quit() == (keys == "qy")
 }
 
 test "a window that's too small says so, and takes no steps" {
   var state = in_long_grass(), session = ui.Session.new(each((79, 24), (80, 23)))
-  session.send_keys("ddd")
-  frame = session.render((edit provider) => with ui.View = edit provider { show(edit state) })
+  frame = press_in(edit session, edit state, "ddd")
   expect frame.text().contains("needs 80 columns and 24 rows") and state == in_long_grass()
 }
 
 test "a prowling hunter shows which way it's going" {
   var state = in_long_grass()
   state.journey.today.hunters = [Hunter.new(:hyena, at(14, 8), at(14, 0))]
-  expect screen_after(edit state, "").contains("*↑")
+  expect press(edit state, "").text().contains("*↑")
 }
 
 test "a piglet on its mother's square is drawn beside her" {
   var state = in_long_grass()
-  expect screen_after(edit state, "ddddd.... ....").contains("@D")
+  expect press(edit state, "ddddd...._....").text().contains("@D")
 }
 
 test "a squeal stays beside the head count" {
   var state = in_long_grass()
-  _ = screen_after(edit state, "dddddddddd ddd")
+  _ = press(edit state, "dddddddddd_ddd")
   fig = state.journey.today.piglets[0].at
   state.journey.today.hunters = [lurker(at(fig.x, fig.y + 1))]
-  expect screen_after(edit state, "dd").contains("A piglet squeals")
-  expect screen_after(edit state, "dd").contains("Head count 0 of 5 (1 squeal)")
+  expect press(edit state, "dd").text().contains("A piglet squeals")
+  expect press(edit state, "dd").text().contains("Head count 0 of 5 (1 squeal)")
 }
 
 test "two piglets that were last seen on one square both have a mark there" {
   // With the tail down, Rue backs away from her side, and Dash runs up to the same square.
   var state = in_long_grass()
-  expect screen_after(edit state, "dddddddddd .....dd").lines()[9][28..30] == "rd"
+  expect square(press(edit state, "dddddddddd_.....dd"), at(14, 8)) == "rd"
 }
 
 test "the evening shows both of the piglets that lie on one square" {
   var state = in_long_grass()
-  night = screen_after(edit state, "dddddddddd {".".repeat(140)}")
+  night = press(edit state, "dddddddddd_{".".repeat(140)}")
   expect state.journey.today.piglets.count(piglet => piglet.at == at(8, 8)) == 2
-  expect night.lines()[9][16..18] == "BR"
+  expect square(night, at(8, 8)) == "BR"
 }
 
 test "in the evening, the place of a kill doesn't hide the mother" {
-  var state = in_long_grass()
-  state.journey.today = day_in_long_grass([:fig])
+  var state = game(day_in_long_grass([:fig]))
   state.journey.today.hunters = [lurker(at(2, 7))]
-  _ = screen_after(edit state, "..")
+  _ = press(edit state, "..")
   state.journey.today.hunters = []
   state.journey.today.mother = state.journey.today.kills[0].at
-  expect screen_after(edit state, "").contains("@F")
+  expect press(edit state, "").text().contains("@F")
 }
 
 test "a fight and a kill in one step are both reported" {
-  var state = in_long_grass()
-  state.journey.today = day_in_long_grass([:fig, :moss])
+  var state = game(day_in_long_grass([:fig, :moss]))
   state.journey.today.hunters = [
     lurker(at(6, 8)),
     Hunter { ..lurker(at(2, 7)), species: :cheetah, mood: :searching(3) },
   ]
-  news = screen_after(edit state, "d").lines()[21].lower_ascii()
+  news = news_line(press(edit state, "d")).lower_ascii()
   [kill] = state.journey.today.kills else panic("the cheetah was in reach")
   expect news.contains("leopard") and news.contains(kill.victim.name)
 }
@@ -220,15 +206,16 @@ test "no line of any screen is cut short" (
   dead = missing.filter(name => not told.any(item => item is :saw_kill(seen, _) and seen == name))
   if not dead.is_empty() { told.push(:gave_up(dead.keys())) }
   today = Day { ..day_in_long_grass(), news: told, ending }
-  var state = App { journey: Journey { seed, day_number: 1, today }, overlay }
-  expect not screen_after(edit state, "").contains("…")
+  var state = App { ..game(today), overlay }
+  state.journey.seed = seed
+  expect not press(edit state, "").text().contains("…")
 }
 
 // The keys that the README lists, and some that it doesn't.
-const some_keys = "wasdhjkl. \r?qynrx\t"
+const some_keys = "wasdhjkl._\r?qynrx\t"
 
 test "a key takes one step or answers a question, and otherwise changes nothing of the journey" (
-  presses: List<u8>,
+  picks: List<u8>,
 ) {
   // She stands on the burrow with hungry piglets, or has just brought them safely home.
   var state = in_long_grass()
@@ -238,8 +225,8 @@ test "a key takes one step or answers a question, and otherwise changes nothing 
     visit(edit state.journey.today, at(37, 8))
   }
 
-  for press in presses.first_items(40) {
-    key = some_keys.char_list()[press % some_keys.size]
+  for pick in picks.first_items(40) {
+    key = some_keys.char_list()[pick % some_keys.size]
     var expected = copy state.journey
     match (state.overlay, expected.stage(), key) {
       (none, :walking, 'w' | 'k') => expected.today.play(:walk(:north), state.tail)
@@ -254,31 +241,21 @@ test "a key takes one step or answers a question, and otherwise changes nothing 
       else => {}
     }
 
-    _ = screen_after(edit state, "{key}")
+    _ = press(edit state, "{key}")
     expect state.journey == expected
   }
 }
-
-// `_` stands for Space.
-fn press(edit state: App, keys: Str) -> Text { screen_after(edit state, keys.replace("_", " ")) }
-
-// What the roster says under a piglet's name.
-fn status(screen: Str, name: Name) -> Text {
-  screen.lines()[20].pad_end(80)[Int(name) * 16..][..16].trim()
-}
-
-fn news_line(screen: Str) -> Text { screen.lines()[21].trim() }
 
 const until_rue_and_dash_are_missing = "ddddsdsdsdsdsdsdsdsds...dwdwdwdwdwdwddww"
 
 test "after one squeal, she gives up the one piglet that she can't see" {
   var state = App.new(85)
   unsure = press(edit state, until_rue_and_dash_are_missing)
-  expect unsure.contains("Head count 3 of 5 (1 squeal)") and unsure.contains("d?")
+  expect unsure.text().contains("Head count 3 of 5 (1 squeal)") and unsure.text().contains("d?")
   expect status(unsure, :rue) == "unseen for 1" and status(unsure, :dash) == "unseen for 1"
   sure = press(edit state, "d")
-  expect sure.contains("Head count 4 of 4   Strength")
-  expect status(sure, :dash) == "gone" and not sure.contains("d?")
+  expect sure.text().contains("Head count 4 of 4   Strength")
+  expect status(sure, :dash) == "gone" and not sure.text().contains("d?")
   expect news_line(sure) == "You can see all the rest, so Dash must be dead."
 }
 
@@ -290,41 +267,43 @@ test "neither the hint nor the end of the day waits for a piglet that she has gi
   expect state.journey.stage() is :walking
   expect not Outlook.new(state.journey.today).is_at_her_side(:rue)
   night = press(edit state, ".")
-  expect state.journey.stage() is :evening and night.count("safe") == 4
-  expect status(night, :dash) == "lost to hyena" and night.contains("Dx")
+  expect state.journey.stage() is :evening and night.text().count("safe") == 4
+  expect status(night, :dash) == "lost to hyena" and night.text().contains("Dx")
 }
 
 test "a squeal that's accounted for doesn't count against the next piglet to go missing" {
   var state = App.new(45)
   unsure = press(edit state, "dddddssddddddssd_s")
-  expect unsure.contains("Head count 0 of 5 (1 squeal)") and not unsure.contains("gone")
+  expect unsure.text().contains("Head count 0 of 5 (1 squeal)")
+    and not unsure.text().contains("gone")
   sure = press(edit state, "_d")
-  expect sure.contains("Head count 4 of 4   Strength") and status(sure, :fig) == "gone"
+  expect sure.text().contains("Head count 4 of 4   Strength") and status(sure, :fig) == "gone"
   later = press(edit state, "_w")
-  expect later.contains("Head count 3 of 4   Strength")
+  expect later.text().contains("Head count 3 of 4   Strength")
   expect status(later, :burr) == "unseen for 1" and status(later, :fig) == "gone"
 }
 
 test "the journey ends when she has heard the last of them squeal" {
   var state = App.new(58)
   waiting = press(edit state, "dddwdwdwdwdwdwd_ddd{".".repeat(130)}")
-  expect waiting.contains("Head count 0 of 4 (3 squeals)") and state.journey.stage() is :walking
+  expect waiting.text().contains("Head count 0 of 4 (3 squeals)")
+    and state.journey.stage() is :walking
   night = press(edit state, ".")
   expect state.journey.stage() is :lost
-  expect night.contains("There's nobody left to follow your tail.")
-  expect night.count("lost to hyena") == 5
+  expect night.text().contains("There's nobody left to follow your tail.")
+  expect night.text().count("lost to hyena") == 5
 }
 
 test "turning in warns of the piglets that are in sight, but not at her side" {
   var state = App.new(83)
   arrived = press(edit state, "dddddddddddwdwd...dddsdsdsdsdsdsdsdsds...dddddddwdwdwdwd")
-  expect arrived.contains("Head count 5 of 5")
+  expect arrived.text().contains("Head count 5 of 5")
   dialog = press(edit state, "\r")
   for name in ["Fig", "Burr", "Rue"] {
-    expect dialog.contains("{name} isn't here, and will be lost.")
+    expect dialog.text().contains("{name} isn't here, and will be lost.")
   }
 
-  expect dialog.count("will be lost") == 3
+  expect dialog.text().count("will be lost") == 3
   _ = press(edit state, "y")
   expect state.journey.survivors() == [:moss, :dash]
 }
@@ -343,7 +322,7 @@ test "the hint asks for a stop that only an unseen piglet still needs" {
 test "far from the burrow, the dusk warning leaves time for the walk" {
   var state = App.new(0)
   early = press(edit state, ".".repeat(69))
-  expect early.contains("Dark in 76 steps")
+  expect early.text().contains("Dark in 76 steps")
   expect news_line(early).starts_with("Lead them to the roots")
   expect news_line(press(edit state, "."))
     == "The light is going. The burrow is 35 steps away, or 55 by way of both stops."
