@@ -1,9 +1,9 @@
 // The dusk warning and the hint, as the player sees them.
 import extra/tui { Frame }
 import ./app { App }
-import ./helpers { at, day_in_long_grass }
 import ./piglet { Name }
-import ./screens { game, has_red_clock, news_line, press, status }
+import ./testing/helpers { at, day_in_long_grass }
+import ./testing/screens { game, has_red_clock, news_line, press, status }
 
 fn expect_line(screen: Frame, steps_left: Int, line: Str) {
   expect screen.text().contains("Dark in {steps_left} steps") and news_line(screen) == line

@@ -1,4 +1,4 @@
-import ./helpers { at, day_in_long_grass, land_of, lurker, visit, walk }
+import ./testing/helpers { at, day_in_long_grass, land_of, lurker, visit, walk }
 
 // The mother is at (15, 8), and Fig, Moss, Burr, Rue and Dash are in a file to the west of her.
 fn on_the_march() -> Day {

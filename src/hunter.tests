@@ -1,4 +1,4 @@
-import ./helpers { Patch, Spot, at, land_of, land_with }
+import ./testing/helpers { Patch, Spot, at, land_of, land_with }
 
 fn hyena() -> Hunter { Hunter.new(:hyena, at(0, 0), at(0, 3)) }
 

@@ -1,4 +1,4 @@
-import ./helpers { finish_day, visit, walk }
+import ./testing/helpers { finish_day, visit, walk }
 
 test "a journey is won after five days" {
   var journey = Journey.new(1)

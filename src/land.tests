@@ -1,4 +1,4 @@
-import ./helpers { Patch, Spot, at, land_of, land_with }
+import ./testing/helpers { Patch, Spot, at, land_of, land_with }
 
 test "thorns and the edge can't be walked into" {
   land = land_of([".#"])

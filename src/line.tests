@@ -1,5 +1,5 @@
-import ./helpers { at, land_of }
 import ./piglet { Name }
+import ./testing/helpers { at, land_of }
 
 fn litter(cells: [Cell]) -> List<Piglet> {
   List.filled_by(cells.size, i => Piglet.new(Name.all[i], cells[i]))

@@ -4,10 +4,10 @@ import extra/tui { Frame }
 import ./app { App }
 import ./day
 import ./grid { Cell }
-import ./helpers { at, day_with_lions, finish_day, lurker }
 import ./hunter { Hunter }
 import ./savanna
-import ./screens { game, news_line, press, red_ground, square }
+import ./testing/helpers { at, day_with_lions, finish_day, lurker }
+import ./testing/screens { game, news_line, press, red_ground, square }
 
 const lair = at(14, 8)
 const warning = "A lion! Lower your tail, creep away, and keep it down until the search is over."

@@ -1,7 +1,7 @@
 import ./app { App }
-import ./helpers { Patch, Spot, at, day_in_long_grass, land_with, lurker }
 import ./hunter { Hunter, Prey }
-import ./screens { first_map_row, is_red, press, red_ground, square, style_at }
+import ./testing/helpers { Patch, Spot, at, day_in_long_grass, land_with, lurker }
+import ./testing/screens { first_map_row, is_red, press, red_ground, square, style_at }
 
 test "the ground is red just where a hunter would notice her" (
   patches: List<Patch>,

@@ -1,11 +1,10 @@
 // Marches, as the player sees them.
 import ./app { App, Overlay }
-import ./day { Day }
 import ./grid { Cell }
-import ./helpers { at, day_in_long_grass, day_with_lions, finish_day, lurker, walking_key }
 import ./hunter { Hunter, Mood }
 import ./piglet { Name }
-import ./screens { game, news_line, press, square }
+import ./testing/helpers { at, day_in_long_grass, day_with_lions, finish_day, lurker, walking_key }
+import ./testing/screens { game, news_line, press, square }
 
 table march_keys(direction: Direction) -> [Str; 3] {
   :north => ["W", "K", "\x1b[1;2A"]

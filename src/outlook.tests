@@ -1,4 +1,4 @@
-import ./helpers { at, day_in_long_grass, lurker, walk }
+import ./testing/helpers { at, day_in_long_grass, lurker, walk }
 
 test "the head count falls when the tail drops, and comes back when it's raised" {
   var day = day_in_long_grass()

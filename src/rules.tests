@@ -4,92 +4,29 @@ import extra/tui { Frame }
 import ./app { App }
 import ./day { Day, Move, News }
 import ./grid { Cell, Direction }
-import ./helpers { lions_tangle, move_toward, stops, tangle, walking_key }
 import ./hunter { Hunter, Species }
 import ./journey { Journey }
 import ./land { Ground }
 import ./outlook { MissingPiglet, Outlook, SeenPiglet }
 import ./piglet { Name, Piglet, can_follow }
 import ./savanna { Savanna }
-import ./screens { game, has_red_clock, is_red, news_line, press, screen_of, square, squares }
 import ./sight { Tail }
-import ./line
-
-// Random moves alone would seldom leave the first clearing, so a stretch can also head for a stop.
-type Course = any_way(Move) | to_stop(StopIndex)
-type StopIndex = Int where 0 <= it < 3
-type Length = Int where 1 <= it <= 12
-data Stretch { course: Course, tail: Tail, steps: Length }
-
-// Every run ends with a march across the map, so that even a short one meets the hunters.
-const march: List<Stretch> = List.filled_by(9, i => Stretch {
-  course: :to_stop(i / 3),
-  tail: if i % 3 == 1 { :lowered } else { :raised },
-  steps: if i % 3 == 1 { 2 } else { 12 },
-})
-
-// Plays one day on a real savanna and some in tangles. Calls `check` with the day before and after
-// each move.
-fn play(seed: Int, stretches: [Stretch], check: fn(Day, Day)) {
-  var rng = random.new(seed)
-  place = savanna.generate(edit rng, [:cheetah, :leopard, :hyena, :lion, :lion])
-  play_day(place, stretches + march, check)
-  for _ in 0..3 {
-    thicket = tangle(edit rng)
-    play_day(thicket, stretches + wandering(edit rng), check)
-  }
-
-  den = lions_tangle(edit rng)
-  play_day(den, stretches + wandering(edit rng), check)
+import ./testing/helpers { at, move_toward, stops, visit, walk, walking_key }
+import ./testing/models
+import ./testing/screens {
+  game, has_red_clock, is_red, news_line, press, screen_of, square, squares,
 }
-
-// Short walks and waits, with the tail going up and down.
-fn wandering(edit rng: Rng) -> List<Stretch> {
-  List.filled_by(30, _ => Stretch {
-    course: :any_way(if Direction.all.get(rng.below(5)) is some(way) { :walk(way) } else { :wait }),
-    tail: Tail.all[rng.below(2)],
-    steps: rng.between(1, 4),
-  })
-}
-
-fn play_day(place: Savanna, stretches: [Stretch], check: fn(Day, Day)) {
-  var today = Day.new(place, Name.all, day.full_strength)
-  for stretch in stretches {
-    for _ in 0..stretch.steps {
-      move = match stretch.course {
-        :any_way(chosen) => chosen
-        :to_stop(index) => move_toward(today, stops(today.land)[index])
-      }
-
-      before = copy today
-      today.play(move, stretch.tail)
-      if today.steps_taken > before.steps_taken { check(before, today) }
-      if today.ending is not none { return }
-    }
-  }
-}
-
-fn Day.find(self, name: Name) -> Piglet? { @piglets.first_where(piglet => piglet.name == name) }
-
-// The piglets as the hunters found them during a step, including those that were then killed.
-fn piglets_at_large(before: Day, after: Day) -> List<Piglet> {
-  var piglets = copy before.piglets
-  line.advance(edit piglets, after.land, after.mother, before.mother, after.tail)
-  piglets
-}
-
-// Whether a piglet shows from `eye`, going by NOTES.md: one on its own keeps its tail low.
-fn Day.shows(self, piglet: Piglet, eye: Cell) -> Bool {
-  sight.sees(@land, eye, piglet.at, if piglet.place_in_line is none { :lowered } else { @tail })
+import ./testing/whole_days {
+  Stretch, at_peace, piglet_named, piglets_at_large, play_days, with_random_meals,
 }
 
 test "no piglet follows through long grass while the tail is down" (
   seed: Int,
   stretches: List<Stretch>,
 ) {
-  play(seed, stretches, (before, after) => {
+  play_days(seed, stretches, (before, after) => {
     for piglet in before.piglets {
-      now = after.find(piglet.name) else continue
+      now = piglet_named(after, piglet.name) else continue
       is_hidden =
         after.land.at(piglet.at) is :long_grass or after.land.at(after.mother) is :long_grass
       if after.tail is :lowered and is_hidden { expect not now.is_following() }
@@ -142,10 +79,10 @@ test "a lost piglet is where a player would work out that it is" (
 ) {
   // Each piglet as it was when it last had a tail to follow, and the step on which that was.
   var parted = Map<Name, (Piglet, Int)>()
-  play(seed, stretches, (before, after) => {
+  play_days(seed, stretches, (before, after) => {
     for piglet in before.piglets {
       if piglet.is_following() { parted[piglet.name] = (piglet, before.steps_taken) }
-      now = after.find(piglet.name) else continue
+      now = piglet_named(after, piglet.name) else continue
       if now.is_following() { continue }
       (then, step) = parted[piglet.name]
       steps_lost = after.steps_taken - step
@@ -165,14 +102,14 @@ test "a lost piglet is where a player would work out that it is" (
 }
 
 test "nobody outruns their pace, or walks through thorns" (seed: Int, stretches: List<Stretch>) {
-  play(seed, stretches, (before, after) => {
+  play_days(seed, stretches, (before, after) => {
     walks_within = [(before.mother, after.mother, 1)]
       + List.filled_by(
         after.hunters.size,
         i => (before.hunters[i].at, after.hunters[i].at, Int(after.hunters[i].species.pace)),
       )
       + before.piglets.filter_map(piglet => {
-        now = try after.find(piglet.name)
+        now = try piglet_named(after, piglet.name)
         some((piglet.at, now.at, if now.is_following() { 2 } else { 1 }))
       })
 
@@ -186,10 +123,11 @@ test "a piglet vanishes only under a hunter that could see it" (
   seed: Int,
   stretches: List<Stretch>,
 ) {
-  play(seed, stretches, (before, after) => {
+  play_days(seed, stretches, (before, after) => {
     expect after.piglets.size + after.kills.size == 5
     for kill in after.kills[before.kills.size..] {
-      expect before.find(kill.victim) is not none and after.find(kill.victim) is none
+      expect piglet_named(before, kill.victim) is not none
+        and piglet_named(after, kill.victim) is none
       index = after.hunters.find_where(hunter => {
         hunter.species == kill.species and hunter.at == kill.at and hunter.mood == :retreating(16)
       }) else panic("it has a killer")
@@ -197,7 +135,7 @@ test "a piglet vanishes only under a hunter that could see it" (
       expect sight.sees(after.land, before.hunters[index].at, kill.at, after.tail)
       victim = piglets_at_large(before, after).first_where(piglet => piglet.name == kill.victim)
         else panic("it was alive")
-      expect victim.at == kill.at and after.shows(victim, before.hunters[index].at)
+      expect victim.at == kill.at and models.shows(after, victim, before.hunters[index].at)
       expect kill.at != after.mother
     }
   })
@@ -207,12 +145,13 @@ test "a hunter goes after a warthog just when it sees one, by that warthog's own
   seed: Int,
   stretches: List<Stretch>,
 ) {
-  play(seed, stretches, (before, after) => {
+  play_days(seed, stretches, (before, after) => {
     // A kill or a fight changes what there is to see, partway through the hunters' turn.
     if after.ending is not none or not after.news.is_empty() { return }
     for index, hunter in before.hunters {
-      var seen =
-        after.piglets.filter(piglet => after.shows(piglet, hunter.at)).map(piglet => piglet.at)
+      var seen = after.piglets
+        .filter(piglet => models.shows(after, piglet, hunter.at))
+        .map(piglet => piglet.at)
       if sight.sees(after.land, hunter.at, after.mother, after.tail) { seen.push(after.mother) }
       if after.hunters[index].quarry() is some(quarry) {
         expect seen.has(quarry)
@@ -232,11 +171,11 @@ test "she counts on every living piglet, and misses nobody once all of the missi
   seed: Int,
   stretches: List<Stretch>,
 ) {
-  play(seed, stretches, (_, after) => {
+  play_days(seed, stretches, (_, after) => {
     known = Outlook.new(after)
     for piglet in after.piglets { expect known.litter().has(piglet.name) }
     if known.missing.is_empty() { return }
-    expect known.missing.any(piglet => after.find(piglet.name) is not none)
+    expect known.missing.any(piglet => piglet_named(after, piglet.name) is not none)
   })
 }
 
@@ -254,12 +193,13 @@ fn Diary.draw_conclusion(edit self, step: Int) -> List<News> {
 
 test "the mother knows just what she has seen and heard" (seed: Int, stretches: List<Stretch>) {
   var diary = Diary {}
-  play(seed, stretches, (before, after) => {
+  play_days(seed, stretches, (before, after) => {
     if before.steps_taken == 0 {
       diary = Diary { entries: Map.of(before.piglets, piglet => (piglet.name, (piglet.at, 0))) }
     }
 
-    seen = piglets_at_large(before, after).filter(piglet => after.shows(piglet, after.mother))
+    seen =
+      piglets_at_large(before, after).filter(piglet => models.shows(after, piglet, after.mother))
     for piglet in seen { diary.entries[piglet.name] = (piglet.at, after.steps_taken) }
 
     var deaths = diary.draw_conclusion(after.steps_taken)
@@ -298,9 +238,9 @@ test "the screen is the same wherever the unseen piglets are" (
   seed: Int,
   stretches: List<Stretch>,
 ) {
-  play(seed, stretches, (_, after) => {
+  play_days(seed, stretches, (_, after) => {
     if after.ending is not none or after.steps_taken % 5 != 0 { return }
-    far_away = helpers.at(if after.mother.x < 20 { 39 } else { 0 }, 0)
+    far_away = at(if after.mother.x < 20 { 39 } else { 0 }, 0)
     var moved = copy after
     for edit piglet in moved.piglets {
       if not after.can_see(piglet) { piglet = Piglet.new(piglet.name, far_away) }
@@ -314,7 +254,7 @@ test "the screen is the same whoever squealed, and counts only the piglets in si
   seed: Int,
   stretches: List<Stretch>,
 ) {
-  play(seed, stretches, (_, after) => {
+  play_days(seed, stretches, (_, after) => {
     if after.ending is not none or not after.news.has(:heard_squeal) { return }
 
     // In the other day, the last of the dead lives, and another that's out of sight died instead.
@@ -322,9 +262,8 @@ test "the screen is the same whoever squealed, and counts only the piglets in si
     edit kill = other.kills.last_where(
       kill => not after.news.has(:saw_kill(kill.victim, kill.species))
     ) else panic("it squealed")
-    (kill.at, kill.species) =
-      (helpers.at(39, 16), if kill.species is :hyena { :leopard } else { :hyena })
-    if edit other.piglets.first_where(piglet => not after.shows(piglet, after.mother))
+    (kill.at, kill.species) = (at(39, 16), if kill.species is :hyena { :leopard } else { :hyena })
+    if edit other.piglets.first_where(piglet => not models.shows(after, piglet, after.mother))
         is some(piglet) {
       swap(edit piglet.name, edit kill.victim)
     }
@@ -332,7 +271,7 @@ test "the screen is the same whoever squealed, and counts only the piglets in si
     shown = screen_of(after)
     expect screen_of(other).runs() == shown.runs()
     expect screen_of(other, :confirm_turn_in).runs() == screen_of(after, :confirm_turn_in).runs()
-    count = after.piglets.count(piglet => after.shows(piglet, after.mother))
+    count = after.piglets.count(piglet => models.shows(after, piglet, after.mother))
     expect shown.text().lines()[0].contains("Head count {count} of")
   })
 }
@@ -360,7 +299,7 @@ test "the map leaves out nothing that she knows, and in the evening nothing that
   seed: Int,
   stretches: List<Stretch>,
 ) {
-  play(seed, stretches, (_, after) => {
+  play_days(seed, stretches, (_, after) => {
     if after.ending is not none or after.steps_taken % 5 != 0 { return }
     known = Outlook.new(after)
     adults =
@@ -395,23 +334,12 @@ fn uncovered(lairs: [Cell], figures: [(Cell, Char)]) -> List<(Cell, Char)> {
   lairs.filter(lair => not figures.any(figure => figure.0 == lair)).map(lair => (lair, '^'))
 }
 
-// Most piglets have had each meal, so that one of them often makes the difference.
-fn with_random_meals(today: Day, edit rng: Rng) -> Day {
-  var (fed, watered) = (Set<Name>(), Set<Name>())
-  for name in Name.all {
-    if rng.below(5) > 0 { fed.add(name) }
-    if rng.below(5) > 0 { watered.add(name) }
-  }
-
-  Day { ..today, fed, watered }
-}
-
 test "the turn-in dialog names just the piglets that would be lost, and says why" (
   seed: Int,
   stretches: List<Stretch>,
 ) {
   var rng = random.new(seed)
-  play(seed, stretches, (_, after) => {
+  play_days(seed, stretches, (_, after) => {
     if after.ending is not none or after.steps_taken % 3 != 0 { return }
 
     // The burrow is put wherever she is, so that the piglets are caught in every formation.
@@ -434,9 +362,6 @@ test "the turn-in dialog names just the piglets that would be lost, and says why
     expect dialog.count("will be lost") == warnings.size
   })
 }
-
-// The day with no news and no hunters to take the hint's place.
-fn at_peace(today: Day) -> Day { Day { ..today, news: [], hunters: [], found_lions: Map() } }
 
 // `is_coming` is whether she sees a following piglet that needs to reach her on this ground.
 table hint(ground: Ground, is_hungry: Bool, is_thirsty: Bool, is_coming: Bool) -> Str {
@@ -461,18 +386,20 @@ test "the hint asks for just the needed stops, and says to wait just for a pigle
 ) {
   var rng = random.new(seed)
   grounds = Ground.all.filter(ground => ground is not :thorns)
-  play(seed, stretches, (_, after) => {
+  play_days(seed, stretches, (_, after) => {
     if after.ending is not none or after.steps_taken % 3 != 0 { return }
     var today = Day { ..with_random_meals(at_peace(after), edit rng), daylight: 1000 }
     ground = grounds[rng.below(grounds.size)]
     today.land.set(today.mother, ground)
-    (is_hungry, is_thirsty) = needs(today)
+    (is_hungry, is_thirsty) = models.needs(today)
     is_coming = today.piglets.any(piglet => {
-      piglet.place_in_line is not none and today.shows(piglet, today.mother) and match ground {
-        :roots => not today.fed.has(piglet.name)
-        :water => not today.watered.has(piglet.name)
-        else => not piglet.at.touches(today.mother)
-      }
+      piglet.place_in_line is not none
+        and models.shows(today, piglet, today.mother)
+        and match ground {
+          :roots => not today.fed.has(piglet.name)
+          :water => not today.watered.has(piglet.name)
+          else => not piglet.at.touches(today.mother)
+        }
     })
 
     said = news_line(screen_of(today))
@@ -480,51 +407,9 @@ test "the hint asks for just the needed stops, and says to wait just for a pigle
   })
 }
 
-// Counts the steps by taking them, around any thorns.
-fn steps_home(today: Day) -> Size {
-  var here = today.mother, steps = 0
-  while here != today.burrow {
-    here = today.land.step_toward(here, today.burrow)
-    steps += 1
-  }
-
-  steps
-}
-
-// Whether a piglet that she's counting on is hungry, and whether one is thirsty.
-fn needs(today: Day) -> (Bool, Bool) {
-  (
-    today.sightings.any((name, _) => not today.fed.has(name)),
-    today.sightings.any((name, _) => not today.watered.has(name)),
-  )
-}
-
-// Tries every walk, a step at a time, until one is on the burrow with no stop left to make.
-fn steps_to_finish(today: Day) -> Size {
-  var walks: List<(Cell, (Bool, Bool))> = [(today.mother, needs(today))]
-  var tried = Set.of(walks), steps = 0
-  loop {
-    var longer = List<(Cell, (Bool, Bool))>()
-    for (cell, (is_hungry, is_thirsty)) in walks {
-      ground = today.land.at(cell)
-      left = (is_hungry and ground is not :roots, is_thirsty and ground is not :water)
-      if ground is :burrow and left == (false, false) { return steps }
-      for next in today.land.within_a_step(cell) {
-        if tried.has((next, left)) { continue }
-        tried.add((next, left))
-        longer.push((next, left))
-      }
-    }
-
-    expect not longer.is_empty()
-    walks = longer
-    steps += 1
-  }
-}
-
 fn dusk_warning(today: Day, walk: Size) -> Text {
-  away = "{steps_home(today).with_noun("step", "steps")} away"
-  way = match needs(today) {
+  away = "{models.steps_home(today).with_noun("step", "steps")} away"
+  way = match models.needs(today) {
     (false, false) => return "The light is going, and the burrow is {away}."
     (true, false) => "the roots"
     (false, true) => "the water"
@@ -543,10 +428,10 @@ test "the dusk warning begins with 20 steps to spare beyond any walk that would 
   stretches: List<Stretch>,
 ) {
   var rng = random.new(seed)
-  play(seed, stretches, (_, after) => {
+  play_days(seed, stretches, (_, after) => {
     if after.ending is not none or after.steps_taken % 10 != 0 { return }
     today = with_random_meals(at_peace(after), edit rng)
-    walk = steps_to_finish(today)
+    walk = models.steps_to_finish(today)
     warning = dusk_warning(today, walk)
     for spare in [20, 21, rng.between(1 - walk, 90)] {
       shown = screen_of(Day { ..today, daylight: after.steps_taken + walk + spare })
@@ -559,26 +444,19 @@ test "the dusk warning begins with 20 steps to spare beyond any walk that would 
   })
 }
 
-// Going by NOTES.md: a lion is lying if it's at home, with nothing on its mind.
-fn is_lying_lion(hunter: Hunter) -> Bool {
-  hunter.species is :lion
-    and hunter.at == hunter.came_from
-    and hunter.mood is :prowling | :resting(_)
-}
-
 test "she knows of a lion just from the step that leaves it up and within her hearing" (
   seed: Int,
   stretches: List<Stretch>,
 ) {
   // Their places in the day's list of hunters.
   var found = Set<Int>()
-  play(seed, stretches, (before, after) => {
+  play_days(seed, stretches, (before, after) => {
     if before.steps_taken == 0 { found = Set() }
     found_before = found.size
     var heard = List<Cell>()
     for index, hunter in after.hunters {
       if after.mother.distance_squared(hunter.at) > 150 { continue }
-      if hunter.species is :lion and not is_lying_lion(hunter) { found.add(index) }
+      if hunter.species is :lion and not models.is_lying_lion(hunter) { found.add(index) }
       if hunter.species is not :lion or found.has(index) { heard.push(hunter.at) }
     }
 
@@ -608,7 +486,7 @@ test "if she does as the advice on lions says, nothing that she hears runs witho
   seed: Int,
   stretches: List<Stretch>,
 ) {
-  play(seed, stretches, (_, after) => {
+  play_days(seed, stretches, (_, after) => {
     lair = after.found_lions.keys().last() else return
     if after.ending is not none or after.found_lions[lair] != after.steps_taken { return }
     if not after.news.is_empty() { return }
@@ -627,7 +505,7 @@ test "if she does as the advice on lions says, nothing that she hears runs witho
     _ = press(edit state, "_.")
     raised = state.journey.today
     for index, hunter in hidden.hunters {
-      if is_heard(hidden, hunter) { expect raised.hunters[index].mood is not :chasing(_) }
+      if models.is_heard(hidden, hunter) { expect raised.hunters[index].mood is not :chasing(_) }
     }
   })
 }
@@ -637,11 +515,11 @@ test "the screen is the same wherever a lion lies that she hasn't found" (
   stretches: List<Stretch>,
 ) {
   var rng = random.new(seed)
-  play(seed, stretches, (_, after) => {
+  play_days(seed, stretches, (_, after) => {
     if after.ending is not none { return }
     var other = copy after
     for edit lion in other.hunters {
-      if not is_lying_lion(lion) or after.found_lions.has(lion.at) { continue }
+      if not models.is_lying_lion(lion) or after.found_lions.has(lion.at) { continue }
 
       // If she could walk into it, a refused charge would give it away.
       expect not lion.at.touches(after.mother)
@@ -659,7 +537,7 @@ test "a lion keeps its lair, and one that's lying or walking home only stares" (
   seed: Int,
   stretches: List<Stretch>,
 ) {
-  play(seed, stretches, (before, after) => {
+  play_days(seed, stretches, (before, after) => {
     for index, lion in before.hunters {
       now = after.hunters[index]
       expect now.lair() == lion.lair()
@@ -672,15 +550,9 @@ test "a lion keeps its lair, and one that's lying or walking home only stares" (
   })
 }
 
-// Going by NOTES.md: those within about twelve squares, apart from lions that she hasn't found.
-fn is_heard(today: Day, hunter: Hunter) -> Bool {
-  today.mother.distance_squared(hunter.at) <= 150
-    and (hunter.species is not :lion or today.found_lions.has(hunter.came_from))
-}
-
 fn is_red_ground(today: Day, cell: Cell, tail: Tail) -> Bool {
   today.land.is_walkable(cell) and today.hunters.any(hunter => {
-    is_heard(today, hunter)
+    models.is_heard(today, hunter)
       and hunter.mood is not :retreating(_)
       and sight.sees(today.land, hunter.at, cell, tail)
   })
@@ -706,7 +578,7 @@ test "a square shows red just where a hunter that she hears would see her, which
   seed: Int,
   stretches: List<Stretch>,
 ) {
-  play(seed, stretches, (_, after) => {
+  play_days(seed, stretches, (_, after) => {
     if after.ending is not none or after.steps_taken % 5 != 0 { return }
     for tail in Tail.all { expect_true_red(after, tail) }
     expect_true_red(Day { ..after, ending: :benighted }, after.tail)
@@ -725,7 +597,7 @@ fn march_by_hand(edit state: App, direction: Direction) {
     before = copy state.journey.today
     next = before.mother.neighbor(direction) else return
     if before.land.at(next) is :thorns { return }
-    for hunter in before.hunters.filter(hunter => is_heard(before, hunter)) {
+    for hunter in before.hunters.filter(hunter => models.is_heard(before, hunter)) {
       match hunter.mood {
         :staring(_) | :chasing(_) | :stalking(_) | :searching(_) => return
         :prowling | :resting(_) => if sight.sees(before.land, hunter.at, next, state.tail) {
@@ -740,9 +612,15 @@ fn march_by_hand(edit state: App, direction: Direction) {
     if after.ending is not none or stops(after.land).has(after.mother) { return }
     if after.strength < before.strength or after.kills.size > before.kills.size { return }
     if after.sightings.size < before.sightings.size { return }
-    if grew_late(before, after, steps_to_finish) or grew_late(before, after, steps_home) { return }
+    if grew_late(before, after, models.steps_to_finish)
+        or grew_late(before, after, models.steps_home) {
+      return
+    }
+
     for index, hunter in after.hunters {
-      if is_heard(after, hunter) and not is_heard(before, before.hunters[index]) { return }
+      if models.is_heard(after, hunter) and not models.is_heard(before, before.hunters[index]) {
+        return
+      }
     }
   }
 }
@@ -755,7 +633,7 @@ test "a march key does just what a careful player would with the small letter" (
   stretches: List<Stretch>,
 ) {
   var rng = random.new(seed)
-  play(seed, stretches, (_, after) => {
+  play_days(seed, stretches, (_, after) => {
     if after.ending is not none or rng.below(8) != 0 { return }
     direction = Direction.all[rng.below(4)]
     var state = game_at(after, edit rng)
@@ -771,7 +649,7 @@ test "holding a march key never gets her into a fight, or sets a hunter running 
   stretches: List<Stretch>,
 ) {
   var rng = random.new(seed)
-  play(seed, stretches, (_, after) => {
+  play_days(seed, stretches, (_, after) => {
     if after.ending is not none or rng.below(4) != 0 { return }
     direction = Direction.all[rng.below(4)]
     var state = game_at(after, edit rng)
@@ -789,7 +667,7 @@ test "a mother who marches straight on with her tail up loses most of her piglet
   for seed in 0..10 {
     var trip = Journey.new(seed)
     loop {
-      for stop in stops(trip.today.land) { helpers.visit(edit trip.today, stop) }
+      for stop in stops(trip.today.land) { visit(edit trip.today, stop) }
       trip.today.turn_in()
       if trip.stage() is not :evening { break }
       trip.sleep()

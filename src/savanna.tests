@@ -1,6 +1,6 @@
 import ./day { Day }
-import ./helpers { at, stops, visit }
 import ./piglet { Name }
+import ./testing/helpers { at, stops, visit }
 
 fn from_seed(seed: Int) -> Savanna {
   var rng = random.new(seed)

@@ -1,5 +1,5 @@
-import ./helpers { Patch, Spot, at, land_of, land_with }
 import ./land { Ground }
+import ./testing/helpers { Patch, Spot, at, land_of, land_with }
 
 // Whether the first cell of a row can see the last.
 fn sees_along(row: Str, tail: Tail) -> Bool {

@@ -1,10 +1,10 @@
 import ./app { Overlay }
 import ./day { Day, Ending, News }
-import ./helpers { at, day_in_long_grass, finish_day, lurker, visit }
 import ./hunter { Hunter }
 import ./journey { Journey }
 import ./piglet { Name }
-import ./screens { game, news_line, press, press_in, square, status }
+import ./testing/helpers { at, day_in_long_grass, finish_day, lurker, visit }
+import ./testing/screens { game, news_line, press, press_in, square, status }
 
 fn in_long_grass() -> App { game(day_in_long_grass()) }
 

@@ -1,12 +1,12 @@
 // Ways to set a scene, which the other tests share.
 import random { Rng }
-import ./day { Day, Move }
-import ./grid { Cell, Direction }
-import ./hunter { Hunter, Species }
-import ./land { Ground, Land }
-import ./piglet { Name }
-import ./savanna { Savanna }
-import ./sight { Tail }
+import ../day { Day, Move }
+import ../grid { Cell, Direction }
+import ../hunter { Hunter, Species }
+import ../land { Ground, Land }
+import ../piglet { Name }
+import ../savanna { Savanna }
+import ../sight { Tail }
 
 pub fn at(x: grid.Column, y: grid.Row) -> Cell { Cell { x, y } }
 

@@ -1,13 +1,13 @@
 // The one way for a test to press keys and read the screen.
 import extra/term_ui as ui
 import extra/tui { Frame, Style }
-import ./app { App, Overlay }
-import ./day { Day }
-import ./grid { Cell }
-import ./journey { DayNumber, Journey }
-import ./palette
-import ./piglet { Name }
-import ./view
+import ../app { App, Overlay }
+import ../day { Day }
+import ../grid { Cell }
+import ../journey { DayNumber, Journey }
+import ../palette
+import ../piglet { Name }
+import ../view
 
 // The rows of a screen of 80 by 24, which begins with the header.
 pub const first_map_row = 1
