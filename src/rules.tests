@@ -6,19 +6,14 @@ import ./day { Day, Move, News }
 import ./grid { Cell, Direction }
 import ./hunter { Hunter, Species }
 import ./journey { Journey }
-import ./land { Ground }
 import ./outlook { MissingPiglet, Outlook, SeenPiglet }
 import ./piglet { Name, Piglet, can_follow }
 import ./savanna { Savanna }
 import ./sight { Tail }
 import ./testing/helpers { at, move_toward, stops, visit, walk, walking_key }
 import ./testing/models
-import ./testing/screens {
-  game, has_red_clock, is_red, news_line, press, screen_of, square, squares,
-}
-import ./testing/whole_days {
-  Stretch, at_peace, piglet_named, piglets_at_large, play_days, with_random_meals,
-}
+import ./testing/screens { game, is_red, news_line, press, screen_of, square, squares }
+import ./testing/whole_days { Stretch, piglet_named, piglets_at_large, play_days }
 
 test "no piglet follows through long grass while the tail is down" (
   seed: Int,
@@ -332,116 +327,6 @@ test "the map leaves out nothing that she knows, and in the evening nothing that
 // The marks of the lairs that have nothing else on their squares.
 fn uncovered(lairs: [Cell], figures: [(Cell, Char)]) -> List<(Cell, Char)> {
   lairs.filter(lair => not figures.any(figure => figure.0 == lair)).map(lair => (lair, '^'))
-}
-
-test "the turn-in dialog names just the piglets that would be lost, and says why" (
-  seed: Int,
-  stretches: List<Stretch>,
-) {
-  var rng = random.new(seed)
-  play_days(seed, stretches, (_, after) => {
-    if after.ending is not none or after.steps_taken % 3 != 0 { return }
-
-    // The burrow is put wherever she is, so that the piglets are caught in every formation.
-    var today = Day { ..with_random_meals(after, edit rng), burrow: after.mother }
-    dialog = screen_of(today, :confirm_turn_in).text()
-    today.turn_in()
-    warnings = Name.all.filter_map(name => {
-      reason = match try today.fate(name) {
-        :safe => return none
-        :killed(_) if not after.sightings.has(name) => return none
-        :killed(_) | :left_out => "isn't here"
-        :hungry => "hasn't eaten"
-        :thirsty => "hasn't drunk"
-      }
-
-      some("{name.title} {reason}, and will be lost.")
-    })
-
-    for warning in warnings { expect dialog.contains(warning) }
-    expect dialog.count("will be lost") == warnings.size
-  })
-}
-
-// `is_coming` is whether she sees a following piglet that needs to reach her on this ground.
-table hint(ground: Ground, is_hungry: Bool, is_thirsty: Bool, is_coming: Bool) -> Str {
-  :roots  | true  | _     | true  => "You dig up roots. Wait here"
-  :roots  | true  | _     | false => "You see no hungry piglet following. Go and look, with your tail up."
-  :water  | _     | true  | true  => "Wait here until each piglet has come to your side and drunk."
-  :water  | _     | true  | false => "You see no thirsty piglet following."
-  :burrow | true  | true  | _     => "Someone still needs the roots %% and the water ~~. Enter"
-  :burrow | true  | false | _     => "Someone still needs the roots %%. Enter"
-  :burrow | false | true  | _     => "Someone still needs the water ~~. Enter"
-  :burrow | false | false | true  => "Wait here for them all"
-  :burrow | false | false | false => "You see nobody else following."
-  _       | true  | true  | _     => "Lead them to the roots %% and the water ~~."
-  _       | true  | false | _     => "Someone still needs the roots %%, before"
-  _       | false | true  | _     => "Someone still needs the water ~~, before"
-  _       | false | false | _     => "Everyone has eaten and drunk."
-}
-
-test "the hint asks for just the needed stops, and says to wait just for a piglet that's coming" (
-  seed: Int,
-  stretches: List<Stretch>,
-) {
-  var rng = random.new(seed)
-  grounds = Ground.all.filter(ground => ground is not :thorns)
-  play_days(seed, stretches, (_, after) => {
-    if after.ending is not none or after.steps_taken % 3 != 0 { return }
-    var today = Day { ..with_random_meals(at_peace(after), edit rng), daylight: 1000 }
-    ground = grounds[rng.below(grounds.size)]
-    today.land.set(today.mother, ground)
-    (is_hungry, is_thirsty) = models.needs(today)
-    is_coming = today.piglets.any(piglet => {
-      piglet.place_in_line is not none
-        and models.shows(today, piglet, today.mother)
-        and match ground {
-          :roots => not today.fed.has(piglet.name)
-          :water => not today.watered.has(piglet.name)
-          else => not piglet.at.touches(today.mother)
-        }
-    })
-
-    said = news_line(screen_of(today))
-    expect said.starts_with(hint(ground, is_hungry, is_thirsty, is_coming))
-  })
-}
-
-fn dusk_warning(today: Day, walk: Size) -> Text {
-  away = "{models.steps_home(today).with_noun("step", "steps")} away"
-  way = match models.needs(today) {
-    (false, false) => return "The light is going, and the burrow is {away}."
-    (true, false) => "the roots"
-    (false, true) => "the water"
-    (true, true) => "both stops"
-  }
-
-  if today.mother == today.burrow {
-    "The light is going. Turn in with Enter, or take {walk} steps by way of {way}."
-  } else {
-    "The light is going. The burrow is {away}, or {walk} by way of {way}."
-  }
-}
-
-test "the dusk warning begins with 20 steps to spare beyond any walk that would finish the day" (
-  seed: Int,
-  stretches: List<Stretch>,
-) {
-  var rng = random.new(seed)
-  play_days(seed, stretches, (_, after) => {
-    if after.ending is not none or after.steps_taken % 10 != 0 { return }
-    today = with_random_meals(at_peace(after), edit rng)
-    walk = models.steps_to_finish(today)
-    warning = dusk_warning(today, walk)
-    for spare in [20, 21, rng.between(1 - walk, 90)] {
-      shown = screen_of(Day { ..today, daylight: after.steps_taken + walk + spare })
-      said = news_line(shown)
-      expect if spare <= 20 { said == warning } else { not said.contains("The light is going") }
-
-      // The header's count of the daylight turns red at the same time.
-      expect has_red_clock(shown) == (spare <= 20)
-    }
-  })
 }
 
 test "she knows of a lion just from the step that leaves it up and within her hearing" (

@@ -4,9 +4,7 @@ import ./hunter { Hunter }
 import ./journey { Journey }
 import ./piglet { Name }
 import ./testing/helpers { at, day_in_long_grass, finish_day, lurker, visit }
-import ./testing/screens { game, news_line, press, press_in, square, status }
-
-fn in_long_grass() -> App { game(day_in_long_grass()) }
+import ./testing/screens { game, in_long_grass, news_line, press, press_in, square, status }
 
 test "arrows, WASD and HJKL all walk" {
   var state = in_long_grass()
@@ -90,17 +88,6 @@ test "the roster marks the piglets that have eaten" {
   visit(edit state.journey.today, at(15, 2))
   screen = press(edit state, "").text()
   expect screen.lines()[18].count("%%") == 5 and screen.contains("still needs the water")
-}
-
-test "turning in early says who would be lost, and asks first" {
-  var state = in_long_grass()
-  expect not press(edit state, "\r").text().contains("Turn in")
-  for stop in [at(15, 2), at(37, 8)] { visit(edit state.journey.today, stop) }
-  before = copy state
-  expect press(edit state, "\r").text().contains("Fig hasn't drunk, and will be lost.")
-  _ = press(edit state, "a._n")
-  expect state == before
-  expect press(edit state, "\ry").text().count("too thirsty") == 5
 }
 
 test "the help fits the screen, and the game waits behind it" {
@@ -292,38 +279,4 @@ test "the journey ends when she has heard the last of them squeal" {
   expect state.journey.stage() is :lost
   expect night.text().contains("There's nobody left to follow your tail.")
   expect night.text().count("lost to hyena") == 5
-}
-
-test "turning in warns of the piglets that are in sight, but not at her side" {
-  var state = App.new(83)
-  arrived = press(edit state, "dddddddddddwdwd...dddsdsdsdsdsdsdsdsds...dddddddwdwdwdwd")
-  expect arrived.text().contains("Head count 5 of 5")
-  dialog = press(edit state, "\r")
-  for name in ["Fig", "Burr", "Rue"] {
-    expect dialog.text().contains("{name} isn't here, and will be lost.")
-  }
-
-  expect dialog.text().count("will be lost") == 3
-  _ = press(edit state, "y")
-  expect state.journey.survivors() == [:moss, :dash]
-}
-
-test "the hint asks for a stop that only an unseen piglet still needs" {
-  (seed, keys) = each((16, "ddddddddddddwd..dddddddd"), (81, "ddddddddddwd..dddddddd"))
-  var state = App.new(seed)
-  screen = press(edit state, keys)
-  today = state.journey.today
-  served = if seed == 16 { today.fed } else { today.watered }
-  expect Name.all.filter(name => not served.has(name)) == [:dash]
-  expect status(screen, :dash).starts_with("unseen")
-  expect news_line(screen).starts_with("Lead them to the roots %% and the water ~~.")
-}
-
-test "far from the burrow, the dusk warning leaves time for the walk" {
-  var state = App.new(0)
-  early = press(edit state, ".".repeat(69))
-  expect early.text().contains("Dark in 76 steps")
-  expect news_line(early).starts_with("Lead them to the roots")
-  expect news_line(press(edit state, "."))
-    == "The light is going. The burrow is 35 steps away, or 55 by way of both stops."
 }

@@ -8,6 +8,7 @@ import ../journey { DayNumber, Journey }
 import ../palette
 import ../piglet { Name }
 import ../view
+import ./helpers { day_in_long_grass }
 
 // The rows of a screen of 80 by 24, which begins with the header.
 pub const first_map_row = 1
@@ -18,6 +19,8 @@ const news_row = 21
 pub fn game(today: Day, day_number: DayNumber = 1) -> App {
   App { journey: Journey { seed: 1, day_number, today } }
 }
+
+pub fn in_long_grass() -> App { game(day_in_long_grass()) }
 
 // Returns the screen after these keys, in which `_` stands for Space.
 pub fn press(edit state: App, keys: Str) -> Frame {
@@ -76,3 +79,9 @@ pub fn status(screen: Frame, name: Name) -> Text {
 }
 
 pub fn news_line(screen: Frame) -> Text { screen.text().lines()[news_row].trim() }
+
+// Checks the clock and the news line. The clock is red just with the dusk warning.
+pub fn expect_line(screen: Frame, steps_left: Int, line: Str) {
+  expect screen.text().contains("Dark in {steps_left} steps") and news_line(screen) == line
+  expect has_red_clock(screen) == line.starts_with("The light is going")
+}

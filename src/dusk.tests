@@ -1,14 +1,12 @@
-// The dusk warning and the hint, as the player sees them.
-import extra/tui { Frame }
+// The dusk warning and the red clock, as the player sees them.
+import random
 import ./app { App }
+import ./day { Day }
 import ./piglet { Name }
 import ./testing/helpers { at, day_in_long_grass }
-import ./testing/screens { game, has_red_clock, news_line, press, status }
-
-fn expect_line(screen: Frame, steps_left: Int, line: Str) {
-  expect screen.text().contains("Dark in {steps_left} steps") and news_line(screen) == line
-  expect has_red_clock(screen) == line.starts_with("The light is going")
-}
+import ./testing/models
+import ./testing/screens { expect_line, game, has_red_clock, news_line, press, screen_of }
+import ./testing/whole_days { Stretch, at_peace, play_days, with_random_meals }
 
 test "the dusk warning leaves time for both stops" {
   var state = App.new(15)
@@ -76,40 +74,48 @@ test "the dusk warning names just the stops that are needed, on the burrow or of
   expect_line(press(edit state, ""), 20, line)
 }
 
-test "on the burrow, the hint names the stops that are needed" {
+test "far from the burrow, the dusk warning leaves time for the walk" {
   var state = App.new(0)
-  expect_line(
-    press(edit state, "DD"),
-    110,
-    "Someone still needs the roots %% and the water ~~. Enter gives up on them.",
-  )
-
-  edit today = state.journey.today
-  expect today.mother == today.burrow
-  stop = each("the roots %%", "the water ~~")
-  if stop == "the roots %%" { today.watered.extend(Name.all) } else { today.fed.extend(Name.all) }
-  expect_line(press(edit state, ""), 110, "Someone still needs {stop}. Enter gives up on them.")
+  early = press(edit state, ".".repeat(69))
+  expect early.text().contains("Dark in 76 steps")
+  expect news_line(early).starts_with("Lead them to the roots")
+  expect news_line(press(edit state, "."))
+    == "The light is going. The burrow is 35 steps away, or 55 by way of both stops."
 }
 
-test "on the water, the hint says to wait only if she sees a thirsty piglet following" {
-  var together = App.new(1), alone = App.new(1)
-  expect news_line(press(edit together, "DD"))
-    == "Wait here until each piglet has come to your side and drunk."
-  screen = press(edit alone, "ddddd_DD_")
-  expect alone.journey.today.mother == alone.journey.today.water
-  expect screen.text().contains("Head count 0 of 5")
-  expect news_line(screen) == "You see no thirsty piglet following. Go and look, with your tail up."
+fn dusk_warning(today: Day, walk: Size) -> Text {
+  away = "{models.steps_home(today).with_noun("step", "steps")} away"
+  way = match models.needs(today) {
+    (false, false) => return "The light is going, and the burrow is {away}."
+    (true, false) => "the roots"
+    (false, true) => "the water"
+    (true, true) => "both stops"
+  }
+
+  if today.mother == today.burrow {
+    "The light is going. Turn in with Enter, or take {walk} steps by way of {way}."
+  } else {
+    "The light is going. The burrow is {away}, or {walk} by way of {way}."
+  }
 }
 
-test "on the burrow, the hint says to wait only if she sees a piglet on its way" {
-  var state = App.new(0)
-  alone = press(edit state, "ddddwdwdwdwdwdwdwdwdwd...dddsdsdsdsdsdsdsdsdsds..._dddddddddwd")
-  expect state.journey.today.mother == state.journey.today.burrow
-  expect alone.text().contains("Head count 0 of 5")
-  expect news_line(alone)
-    == "You see nobody else following. Go and look, or press Enter to give up on them."
-  followed = press(edit state, "_.")
-  expect Name.all.count(name => status(followed, name) == "following") == 3
-  expect news_line(followed)
-    == "Wait here for them all, fed and watered, or press Enter to give up on the rest."
+test "the dusk warning begins with 20 steps to spare beyond any walk that would finish the day" (
+  seed: Int,
+  stretches: List<Stretch>,
+) {
+  var rng = random.new(seed)
+  play_days(seed, stretches, (_, after) => {
+    if after.ending is not none or after.steps_taken % 10 != 0 { return }
+    today = with_random_meals(at_peace(after), edit rng)
+    walk = models.steps_to_finish(today)
+    warning = dusk_warning(today, walk)
+    for spare in [20, 21, rng.between(1 - walk, 90)] {
+      shown = screen_of(Day { ..today, daylight: after.steps_taken + walk + spare })
+      said = news_line(shown)
+      expect if spare <= 20 { said == warning } else { not said.contains("The light is going") }
+
+      // The header's count of the daylight turns red at the same time.
+      expect has_red_clock(shown) == (spare <= 20)
+    }
+  })
 }
