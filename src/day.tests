@@ -1,4 +1,7 @@
+// A step of a day: moves, fights, kills, meals, and how the day ends.
 import ./testing/helpers { at, day_in_long_grass, land_of, lurker, visit, walk }
+import ./testing/models
+import ./testing/whole_days { Stretch, piglet_named, piglets_at_large, play_days }
 
 // The mother is at (15, 8), and Fig, Moss, Burr, Rue and Dash are in a file to the west of her.
 fn on_the_march() -> Day {
@@ -228,4 +231,44 @@ test "the day ends if her last piglet is killed out of sight" {
   day.hunters = [lurker(at(21, 8))]
   walk(edit day, "...", :raised)
   expect day.piglets.is_empty() and day.ending == :no_piglets
+}
+
+test "nobody outruns their pace, or walks through thorns" (seed: Int, stretches: List<Stretch>) {
+  play_days(seed, stretches, (before, after) => {
+    walks_within = [(before.mother, after.mother, 1)]
+      + List.filled_by(
+        after.hunters.size,
+        i => (before.hunters[i].at, after.hunters[i].at, Int(after.hunters[i].species.pace)),
+      )
+      + before.piglets.filter_map(piglet => {
+        now = try piglet_named(after, piglet.name)
+        some((piglet.at, now.at, if now.is_following() { 2 } else { 1 }))
+      })
+
+    for (from, to, pace) in walks_within {
+      expect after.land.routes_to(from).steps_from(to) is some(steps) and steps <= pace
+    }
+  })
+}
+
+test "a piglet vanishes only under a hunter that could see it" (
+  seed: Int,
+  stretches: List<Stretch>,
+) {
+  play_days(seed, stretches, (before, after) => {
+    expect after.piglets.size + after.kills.size == 5
+    for kill in after.kills[before.kills.size..] {
+      expect piglet_named(before, kill.victim) is not none
+        and piglet_named(after, kill.victim) is none
+      index = after.hunters.find_where(hunter => {
+        hunter.species == kill.species and hunter.at == kill.at and hunter.mood == :retreating(16)
+      }) else panic("it has a killer")
+
+      expect sight.sees(after.land, before.hunters[index].at, kill.at, after.tail)
+      victim = piglets_at_large(before, after).first_where(piglet => piglet.name == kill.victim)
+        else panic("it was alive")
+      expect victim.at == kill.at and models.shows(after, victim, before.hunters[index].at)
+      expect kill.at != after.mother
+    }
+  })
 }

@@ -1,4 +1,7 @@
+// What a hunter does, lions included.
 import ./testing/helpers { Patch, Spot, at, land_of, land_with }
+import ./testing/models
+import ./testing/whole_days { Stretch, play_days }
 
 fn hyena() -> Hunter { Hunter.new(:hyena, at(0, 0), at(0, 3)) }
 
@@ -169,4 +172,47 @@ test "a lion does just what a hyena would that was heading for its lair" (
   var twin = Hunter { ..lion, species: :hyena }
   expect lion.act(country, prey) == twin.act(country, prey)
   expect lion == Hunter { ..twin, species: :lion } and lion.lair() == lair.cell()
+}
+
+test "a hunter goes after a warthog just when it sees one, by that warthog's own tail" (
+  seed: Int,
+  stretches: List<Stretch>,
+) {
+  play_days(seed, stretches, (before, after) => {
+    // A kill or a fight changes what there is to see, partway through the hunters' turn.
+    if after.ending is not none or not after.news.is_empty() { return }
+    for index, hunter in before.hunters {
+      var seen = after.piglets
+        .filter(piglet => models.shows(after, piglet, hunter.at))
+        .map(piglet => piglet.at)
+      if sight.sees(after.land, hunter.at, after.mother, after.tail) { seen.push(after.mother) }
+      if after.hunters[index].quarry() is some(quarry) {
+        expect seen.has(quarry)
+      } else {
+        expect seen.is_empty() or not hunter.is_dangerous()
+
+        // It did just what it would have done in an empty country.
+        var alone = copy hunter
+        _ = alone.act(after.land, [])
+        expect after.hunters[index] == alone
+      }
+    }
+  })
+}
+
+test "a lion keeps its lair, and one that's lying or walking home only stares" (
+  seed: Int,
+  stretches: List<Stretch>,
+) {
+  play_days(seed, stretches, (before, after) => {
+    for index, lion in before.hunters {
+      now = after.hunters[index]
+      expect now.lair() == lion.lair()
+      if lion.species is not :lion or lion.mood is not :prowling | :resting(_) { continue }
+
+      // She may have charged it, and otherwise it goes nowhere but home.
+      expect now.at == lion.at or now.at == after.land.step_toward(lion.at, lion.came_from)
+      expect now.mood is :prowling | :resting(_) | :staring(_) or after.mother == lion.at
+    }
+  })
 }

@@ -1,4 +1,5 @@
-import ./testing/helpers { finish_day, visit, walk }
+// How one day leads to the next, and how a journey ends.
+import ./testing/helpers { finish_day, stops, visit }
 
 test "a journey is won after five days" {
   var journey = Journey.new(1)
@@ -36,12 +37,6 @@ test "each day has its own country, which the seed decides" {
   expect dawn(7, 2, Name.all, 2).land != dawn(7, 3, Name.all, 2).land
 }
 
-test "the last piglet comes to her side, and doesn't run to and fro behind the rest" {
-  var journey = Journey.new(0)
-  walk(edit journey.today, "ddddwdw..........", :raised)
-  expect journey.today.piglets.count(piglet => piglet.at.touches(journey.today.mother)) == 5
-}
-
 test "day 1 has no lion, days 2 to 4 have one, and day 5 has two" {
   days = List.filled_by(5, i => dawn(0, i + 1, Name.all, 2))
   expect days.map(today => today.hunters.map(hunter => hunter.species.name).join(" ")) == [
@@ -55,4 +50,22 @@ test "day 1 has no lion, days 2 to 4 have one, and day 5 has two" {
 
 test "the lairs don't depend on how the earlier days went" (seed: Int, number: DayNumber) {
   expect dawn(seed, number, Name.all, 2).hunters == dawn(seed, number, [:fig], 0).hunters
+}
+
+test "a mother who marches straight on with her tail up loses most of her piglets" {
+  var survivors = 0
+  for seed in 0..10 {
+    var trip = Journey.new(seed)
+    loop {
+      for stop in stops(trip.today.land) { visit(edit trip.today, stop) }
+      trip.today.turn_in()
+      if trip.stage() is not :evening { break }
+      trip.sleep()
+    }
+
+    expect trip.stage() is :won | :lost
+    survivors += trip.survivors().size
+  }
+
+  expect survivors <= 5
 }

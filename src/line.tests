@@ -1,5 +1,11 @@
+// How the piglets follow, gather, and act when they see no tail.
+import random
+import ./day { Day }
+import ./journey { Journey }
 import ./piglet { Name }
-import ./testing/helpers { at, land_of }
+import ./savanna { Savanna }
+import ./testing/helpers { at, land_of, move_toward, walk }
+import ./testing/whole_days { Stretch, piglet_named, play_days }
 
 fn litter(cells: [Cell]) -> List<Piglet> {
   List.filled_by(cells.size, i => Piglet.new(Name.all[i], cells[i]))
@@ -149,4 +155,91 @@ test "with her tail down, nobody huddles into the long grass" {
   var piglets = litter([at(1, 0), at(0, 0)])
   wait(edit piglets, land_of(["..."]), at(2, 0), :lowered)
   expect are_gathered(piglets, at(2, 0))
+}
+
+test "no piglet follows through long grass while the tail is down" (
+  seed: Int,
+  stretches: List<Stretch>,
+) {
+  play_days(seed, stretches, (before, after) => {
+    for piglet in before.piglets {
+      now = piglet_named(after, piglet.name) else continue
+      is_hidden =
+        after.land.at(piglet.at) is :long_grass or after.land.at(after.mother) is :long_grass
+      if after.tail is :lowered and is_hidden { expect not now.is_following() }
+    }
+  })
+}
+
+test "wherever she waits, she loses no piglet that sees her tail, and they come to her side" (
+  seed: Int,
+) {
+  var rng = random.new(seed)
+  place = Savanna { ..savanna.generate(edit rng, []), daylight: 1000 }
+  var today = Day.new(place, Name.all, day.full_strength)
+
+  // She walks from one thicket to another, since there's least room beside them.
+  thorns = grid.all_cells.filter(cell => not place.land.is_walkable(cell))
+  goals = grid.all_cells.filter(cell => {
+    place.land.is_walkable(cell) and thorns.any(thorn => thorn.touches(cell))
+  })
+
+  for _ in 0..3 {
+    goal = rng.choice(goals) else return
+    while today.mother != goal {
+      today.play(move_toward(today, goal), :raised)
+      if today.ending is not none { return }
+      for tail in Tail.all { expect_to_gather(today, tail) }
+    }
+  }
+}
+
+// With her tail down, long grass may lie between them. Then a piglet only has to go on following.
+fn expect_to_gather(before: Day, tail: Tail) {
+  var today = copy before
+  for waits in 1..=11 {
+    today.play(:wait, tail)
+    if waits < 10 or today.ending is not none { continue }
+    for index, piglet in today.piglets {
+      if can_follow(before.land, before.piglets[index].at, before.mother, tail) {
+        expect piglet.is_following()
+      }
+
+      if piglet.is_following() and tail is :raised { expect piglet.at.touches(today.mother) }
+    }
+  }
+}
+
+test "a lost piglet is where a player would work out that it is" (
+  seed: Int,
+  stretches: List<Stretch>,
+) {
+  // Each piglet as it was when it last had a tail to follow, and the step on which that was.
+  var parted = Map<Name, (Piglet, Int)>()
+  play_days(seed, stretches, (before, after) => {
+    for piglet in before.piglets {
+      if piglet.is_following() { parted[piglet.name] = (piglet, before.steps_taken) }
+      now = piglet_named(after, piglet.name) else continue
+      if now.is_following() { continue }
+      (then, step) = parted[piglet.name]
+      steps_lost = after.steps_taken - step
+      way_back = [then.at] + then.footprints.reversed()
+      match piglet.name {
+        :fig | :moss => expect now.at == then.at
+        :burr => expect now.at == way_back[min(min(steps_lost, 3), way_back.size - 1)]
+        :rue => expect now.at == way_back[min(min(steps_lost, 6), way_back.size - 1)]
+        :dash => {
+          routes = after.land.routes_to(then.last_sighting)
+          distance = routes.steps_from(then.at) else panic("it saw the place")
+          expect routes.steps_from(now.at) == max(distance - steps_lost, 0)
+        }
+      }
+    }
+  })
+}
+
+test "the last piglet comes to her side, and doesn't run to and fro behind the rest" {
+  var journey = Journey.new(0)
+  walk(edit journey.today, "ddddwdw..........", :raised)
+  expect journey.today.piglets.count(piglet => piglet.at.touches(journey.today.mother)) == 5
 }

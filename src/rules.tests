@@ -5,162 +5,13 @@ import ./app { App }
 import ./day { Day, Move, News }
 import ./grid { Cell, Direction }
 import ./hunter { Hunter, Species }
-import ./journey { Journey }
 import ./outlook { MissingPiglet, Outlook, SeenPiglet }
-import ./piglet { Name, Piglet, can_follow }
-import ./savanna { Savanna }
+import ./piglet { Name, Piglet }
 import ./sight { Tail }
-import ./testing/helpers { at, move_toward, stops, visit, walk, walking_key }
+import ./testing/helpers { at, move_toward, stops, walk, walking_key }
 import ./testing/models
 import ./testing/screens { game, is_red, news_line, press, screen_of, square, squares }
 import ./testing/whole_days { Stretch, piglet_named, piglets_at_large, play_days }
-
-test "no piglet follows through long grass while the tail is down" (
-  seed: Int,
-  stretches: List<Stretch>,
-) {
-  play_days(seed, stretches, (before, after) => {
-    for piglet in before.piglets {
-      now = piglet_named(after, piglet.name) else continue
-      is_hidden =
-        after.land.at(piglet.at) is :long_grass or after.land.at(after.mother) is :long_grass
-      if after.tail is :lowered and is_hidden { expect not now.is_following() }
-    }
-  })
-}
-
-test "wherever she waits, she loses no piglet that sees her tail, and they come to her side" (
-  seed: Int,
-) {
-  var rng = random.new(seed)
-  place = Savanna { ..savanna.generate(edit rng, []), daylight: 1000 }
-  var today = Day.new(place, Name.all, day.full_strength)
-
-  // She walks from one thicket to another, since there's least room beside them.
-  thorns = grid.all_cells.filter(cell => not place.land.is_walkable(cell))
-  goals = grid.all_cells.filter(cell => {
-    place.land.is_walkable(cell) and thorns.any(thorn => thorn.touches(cell))
-  })
-
-  for _ in 0..3 {
-    goal = rng.choice(goals) else return
-    while today.mother != goal {
-      today.play(move_toward(today, goal), :raised)
-      if today.ending is not none { return }
-      for tail in Tail.all { expect_to_gather(today, tail) }
-    }
-  }
-}
-
-// With her tail down, long grass may lie between them. Then a piglet only has to go on following.
-fn expect_to_gather(before: Day, tail: Tail) {
-  var today = copy before
-  for waits in 1..=11 {
-    today.play(:wait, tail)
-    if waits < 10 or today.ending is not none { continue }
-    for index, piglet in today.piglets {
-      if can_follow(before.land, before.piglets[index].at, before.mother, tail) {
-        expect piglet.is_following()
-      }
-
-      if piglet.is_following() and tail is :raised { expect piglet.at.touches(today.mother) }
-    }
-  }
-}
-
-test "a lost piglet is where a player would work out that it is" (
-  seed: Int,
-  stretches: List<Stretch>,
-) {
-  // Each piglet as it was when it last had a tail to follow, and the step on which that was.
-  var parted = Map<Name, (Piglet, Int)>()
-  play_days(seed, stretches, (before, after) => {
-    for piglet in before.piglets {
-      if piglet.is_following() { parted[piglet.name] = (piglet, before.steps_taken) }
-      now = piglet_named(after, piglet.name) else continue
-      if now.is_following() { continue }
-      (then, step) = parted[piglet.name]
-      steps_lost = after.steps_taken - step
-      way_back = [then.at] + then.footprints.reversed()
-      match piglet.name {
-        :fig | :moss => expect now.at == then.at
-        :burr => expect now.at == way_back[min(min(steps_lost, 3), way_back.size - 1)]
-        :rue => expect now.at == way_back[min(min(steps_lost, 6), way_back.size - 1)]
-        :dash => {
-          routes = after.land.routes_to(then.last_sighting)
-          distance = routes.steps_from(then.at) else panic("it saw the place")
-          expect routes.steps_from(now.at) == max(distance - steps_lost, 0)
-        }
-      }
-    }
-  })
-}
-
-test "nobody outruns their pace, or walks through thorns" (seed: Int, stretches: List<Stretch>) {
-  play_days(seed, stretches, (before, after) => {
-    walks_within = [(before.mother, after.mother, 1)]
-      + List.filled_by(
-        after.hunters.size,
-        i => (before.hunters[i].at, after.hunters[i].at, Int(after.hunters[i].species.pace)),
-      )
-      + before.piglets.filter_map(piglet => {
-        now = try piglet_named(after, piglet.name)
-        some((piglet.at, now.at, if now.is_following() { 2 } else { 1 }))
-      })
-
-    for (from, to, pace) in walks_within {
-      expect after.land.routes_to(from).steps_from(to) is some(steps) and steps <= pace
-    }
-  })
-}
-
-test "a piglet vanishes only under a hunter that could see it" (
-  seed: Int,
-  stretches: List<Stretch>,
-) {
-  play_days(seed, stretches, (before, after) => {
-    expect after.piglets.size + after.kills.size == 5
-    for kill in after.kills[before.kills.size..] {
-      expect piglet_named(before, kill.victim) is not none
-        and piglet_named(after, kill.victim) is none
-      index = after.hunters.find_where(hunter => {
-        hunter.species == kill.species and hunter.at == kill.at and hunter.mood == :retreating(16)
-      }) else panic("it has a killer")
-
-      expect sight.sees(after.land, before.hunters[index].at, kill.at, after.tail)
-      victim = piglets_at_large(before, after).first_where(piglet => piglet.name == kill.victim)
-        else panic("it was alive")
-      expect victim.at == kill.at and models.shows(after, victim, before.hunters[index].at)
-      expect kill.at != after.mother
-    }
-  })
-}
-
-test "a hunter goes after a warthog just when it sees one, by that warthog's own tail" (
-  seed: Int,
-  stretches: List<Stretch>,
-) {
-  play_days(seed, stretches, (before, after) => {
-    // A kill or a fight changes what there is to see, partway through the hunters' turn.
-    if after.ending is not none or not after.news.is_empty() { return }
-    for index, hunter in before.hunters {
-      var seen = after.piglets
-        .filter(piglet => models.shows(after, piglet, hunter.at))
-        .map(piglet => piglet.at)
-      if sight.sees(after.land, hunter.at, after.mother, after.tail) { seen.push(after.mother) }
-      if after.hunters[index].quarry() is some(quarry) {
-        expect seen.has(quarry)
-      } else {
-        expect seen.is_empty() or not hunter.is_dangerous()
-
-        // It did just what it would have done in an empty country.
-        var alone = copy hunter
-        _ = alone.act(after.land, [])
-        expect after.hunters[index] == alone
-      }
-    }
-  })
-}
 
 test "she counts on every living piglet, and misses nobody once all of the missing are dead" (
   seed: Int,
@@ -418,23 +269,6 @@ test "the screen is the same wherever a lion lies that she hasn't found" (
   })
 }
 
-test "a lion keeps its lair, and one that's lying or walking home only stares" (
-  seed: Int,
-  stretches: List<Stretch>,
-) {
-  play_days(seed, stretches, (before, after) => {
-    for index, lion in before.hunters {
-      now = after.hunters[index]
-      expect now.lair() == lion.lair()
-      if lion.species is not :lion or lion.mood is not :prowling | :resting(_) { continue }
-
-      // She may have charged it, and otherwise it goes nowhere but home.
-      expect now.at == lion.at or now.at == after.land.step_toward(lion.at, lion.came_from)
-      expect now.mood is :prowling | :resting(_) | :staring(_) or after.mother == lion.at
-    }
-  })
-}
-
 fn is_red_ground(today: Day, cell: Cell, tail: Tail) -> Bool {
   today.land.is_walkable(cell) and today.hunters.any(hunter => {
     models.is_heard(today, hunter)
@@ -545,22 +379,4 @@ test "holding a march key never gets her into a fight, or sets a hunter running 
     if today.steps_taken == after.steps_taken { return }
     expect today.hunters.all(hunter => hunter.mood != :chasing(today.mother))
   })
-}
-
-test "a mother who marches straight on with her tail up loses most of her piglets" {
-  var survivors = 0
-  for seed in 0..10 {
-    var trip = Journey.new(seed)
-    loop {
-      for stop in stops(trip.today.land) { visit(edit trip.today, stop) }
-      trip.today.turn_in()
-      if trip.stage() is not :evening { break }
-      trip.sleep()
-    }
-
-    expect trip.stage() is :won | :lost
-    survivors += trip.survivors().size
-  }
-
-  expect survivors <= 5
 }
