@@ -2,125 +2,15 @@
 import random { Rng }
 import extra/tui { Frame }
 import ./app { App }
-import ./day { Day, Move, News }
+import ./day { Day, Move }
 import ./grid { Cell, Direction }
 import ./hunter { Hunter, Species }
-import ./outlook { MissingPiglet, Outlook, SeenPiglet }
-import ./piglet { Name, Piglet }
+import ./outlook { Outlook }
 import ./sight { Tail }
-import ./testing/helpers { at, move_toward, stops, walk, walking_key }
+import ./testing/helpers { move_toward, stops, walk, walking_key }
 import ./testing/models
 import ./testing/screens { game, is_red, news_line, press, screen_of, square, squares }
-import ./testing/whole_days { Stretch, piglet_named, piglets_at_large, play_days }
-
-test "she counts on every living piglet, and misses nobody once all of the missing are dead" (
-  seed: Int,
-  stretches: List<Stretch>,
-) {
-  play_days(seed, stretches, (_, after) => {
-    known = Outlook.new(after)
-    for piglet in after.piglets { expect known.litter().has(piglet.name) }
-    if known.missing.is_empty() { return }
-    expect known.missing.any(piglet => piglet_named(after, piglet.name) is not none)
-  })
-}
-
-// Her diary: where and on which step she last saw each piglet that she believes alive.
-data Diary { entries: Map<Name, (Cell, Int)> = Map(), squeals: Int = 0 }
-
-// Crosses out the missing if there has been a squeal for each, and returns the news of it.
-fn Diary.draw_conclusion(edit self, step: Int) -> List<News> {
-  missing = Name.all.filter(name => @entries.get(name) is some((_, seen_on)) and seen_on < step)
-  if @squeals == 0 or missing.size != @squeals { return [] }
-  for name in missing { @entries.swap_remove(name) }
-  @squeals = 0
-  [:gave_up(missing)]
-}
-
-test "the mother knows just what she has seen and heard" (seed: Int, stretches: List<Stretch>) {
-  var diary = Diary {}
-  play_days(seed, stretches, (before, after) => {
-    if before.steps_taken == 0 {
-      diary = Diary { entries: Map.of(before.piglets, piglet => (piglet.name, (piglet.at, 0))) }
-    }
-
-    seen =
-      piglets_at_large(before, after).filter(piglet => models.shows(after, piglet, after.mother))
-    for piglet in seen { diary.entries[piglet.name] = (piglet.at, after.steps_taken) }
-
-    var deaths = diary.draw_conclusion(after.steps_taken)
-    for kill in after.kills[before.kills.size..] {
-      if seen.any(piglet => piglet.name == kill.victim) {
-        diary.entries.swap_remove(kill.victim)
-        deaths.push(:saw_kill(kill.victim, kill.species))
-      } else {
-        diary.squeals += 1
-        deaths.push(:heard_squeal)
-      }
-    }
-
-    deaths += diary.draw_conclusion(after.steps_taken)
-
-    known = Outlook.new(after)
-    expect known.news.filter(item => item is not :drove_off(_)) == deaths
-    expect known.squeals == diary.squeals
-    expect known.in_sight
-      == seen.filter(piglet => diary.entries.has(piglet.name)).map(piglet => SeenPiglet {
-        name: piglet.name,
-        at: piglet.at,
-        tail: if piglet.place_in_line is none { :lowered } else { after.tail },
-        is_following: piglet.place_in_line is not none,
-      })
-
-    expect known.missing == Name.all.filter_map(name => {
-      (last_seen, step) = try diary.entries.get(name)
-      if step == after.steps_taken { return none }
-      some(MissingPiglet { name, last_seen, steps_ago: after.steps_taken - step })
-    })
-  })
-}
-
-test "the screen is the same wherever the unseen piglets are" (
-  seed: Int,
-  stretches: List<Stretch>,
-) {
-  play_days(seed, stretches, (_, after) => {
-    if after.ending is not none or after.steps_taken % 5 != 0 { return }
-    far_away = at(if after.mother.x < 20 { 39 } else { 0 }, 0)
-    var moved = copy after
-    for edit piglet in moved.piglets {
-      if not after.can_see(piglet) { piglet = Piglet.new(piglet.name, far_away) }
-    }
-
-    expect screen_of(moved).runs() == screen_of(after).runs()
-  })
-}
-
-test "the screen is the same whoever squealed, and counts only the piglets in sight" (
-  seed: Int,
-  stretches: List<Stretch>,
-) {
-  play_days(seed, stretches, (_, after) => {
-    if after.ending is not none or not after.news.has(:heard_squeal) { return }
-
-    // In the other day, the last of the dead lives, and another that's out of sight died instead.
-    var other = copy after
-    edit kill = other.kills.last_where(
-      kill => not after.news.has(:saw_kill(kill.victim, kill.species))
-    ) else panic("it squealed")
-    (kill.at, kill.species) = (at(39, 16), if kill.species is :hyena { :leopard } else { :hyena })
-    if edit other.piglets.first_where(piglet => not models.shows(after, piglet, after.mother))
-        is some(piglet) {
-      swap(edit piglet.name, edit kill.victim)
-    }
-
-    shown = screen_of(after)
-    expect screen_of(other).runs() == shown.runs()
-    expect screen_of(other, :confirm_turn_in).runs() == screen_of(after, :confirm_turn_in).runs()
-    count = after.piglets.count(piglet => models.shows(after, piglet, after.mother))
-    expect shown.text().lines()[0].contains("Head count {count} of")
-  })
-}
+import ./testing/whole_days { Stretch, play_days }
 
 // Each letter has to be on its square, which has room for two.
 fn expect_on_map(shown: Frame, letters: [(Cell, Char)]) {

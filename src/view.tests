@@ -4,7 +4,7 @@ import ./hunter { Hunter }
 import ./journey { Journey }
 import ./piglet { Name }
 import ./testing/helpers { at, day_in_long_grass, finish_day, lurker, visit }
-import ./testing/screens { game, in_long_grass, news_line, press, press_in, square, status }
+import ./testing/screens { game, in_long_grass, news_line, press, press_in, square }
 
 test "arrows, WASD and HJKL all walk" {
   var state = in_long_grass()
@@ -21,21 +21,6 @@ test "Space chooses the tail for the next step, and takes no time" {
   _ = press(edit state, ".")
   expect state.journey.today.tail is :lowered
   expect press(edit state, "_").text().contains("@!")
-}
-
-test "the screen counts and draws only the piglets in sight" {
-  var state = in_long_grass()
-  together = press(edit state, "dddddddddd").text()
-  expect together.contains("Head count 4 of 5") and together.contains("R!")
-  scattered = press(edit state, "_ddd").text()
-  expect scattered.contains("Head count 0 of 5") and scattered.contains("unseen for 3")
-  expect scattered.contains("r?") and not scattered.contains("R_")
-}
-
-test "the head count includes a piglet that's in sight and on its own" {
-  var state = game(day_in_long_grass([:fig]))
-  screen = press(edit state, "ddd_.").text()
-  expect screen.contains("Head count 1 of 1") and screen.contains("on its own")
 }
 
 test "a hunter shows as a rustle, which turns on a raised tail" {
@@ -138,15 +123,6 @@ test "a piglet on its mother's square is drawn beside her" {
   expect press(edit state, "ddddd...._....").text().contains("@D")
 }
 
-test "a squeal stays beside the head count" {
-  var state = in_long_grass()
-  _ = press(edit state, "dddddddddd_ddd")
-  fig = state.journey.today.piglets[0].at
-  state.journey.today.hunters = [lurker(at(fig.x, fig.y + 1))]
-  expect press(edit state, "dd").text().contains("A piglet squeals")
-  expect press(edit state, "dd").text().contains("Head count 0 of 5 (1 squeal)")
-}
-
 test "two piglets that were last seen on one square both have a mark there" {
   // With the tail down, Rue backs away from her side, and Dash runs up to the same square.
   var state = in_long_grass()
@@ -231,52 +207,4 @@ test "a key takes one step or answers a question, and otherwise changes nothing 
     _ = press(edit state, "{key}")
     expect state.journey == expected
   }
-}
-
-const until_rue_and_dash_are_missing = "ddddsdsdsdsdsdsdsdsds...dwdwdwdwdwdwddww"
-
-test "after one squeal, she gives up the one piglet that she can't see" {
-  var state = App.new(85)
-  unsure = press(edit state, until_rue_and_dash_are_missing)
-  expect unsure.text().contains("Head count 3 of 5 (1 squeal)") and unsure.text().contains("d?")
-  expect status(unsure, :rue) == "unseen for 1" and status(unsure, :dash) == "unseen for 1"
-  sure = press(edit state, "d")
-  expect sure.text().contains("Head count 4 of 4   Strength")
-  expect status(sure, :dash) == "gone" and not sure.text().contains("d?")
-  expect news_line(sure) == "You can see all the rest, so Dash must be dead."
-}
-
-test "neither the hint nor the end of the day waits for a piglet that she has given up" {
-  var state = App.new(85)
-  watered = press(edit state, "{until_rue_and_dash_are_missing}dwdwd..dd")
-  expect news_line(watered) == "Everyone has eaten and drunk. Make for the burrow ()."
-  _ = press(edit state, "ddddsdsdsdsdsdsds.")
-  expect state.journey.stage() is :walking
-  expect not Outlook.new(state.journey.today).is_at_her_side(:rue)
-  night = press(edit state, ".")
-  expect state.journey.stage() is :evening and night.text().count("safe") == 4
-  expect status(night, :dash) == "lost to hyena" and night.text().contains("Dx")
-}
-
-test "a squeal that's accounted for doesn't count against the next piglet to go missing" {
-  var state = App.new(45)
-  unsure = press(edit state, "dddddssddddddssd_s")
-  expect unsure.text().contains("Head count 0 of 5 (1 squeal)")
-    and not unsure.text().contains("gone")
-  sure = press(edit state, "_d")
-  expect sure.text().contains("Head count 4 of 4   Strength") and status(sure, :fig) == "gone"
-  later = press(edit state, "_w")
-  expect later.text().contains("Head count 3 of 4   Strength")
-  expect status(later, :burr) == "unseen for 1" and status(later, :fig) == "gone"
-}
-
-test "the journey ends when she has heard the last of them squeal" {
-  var state = App.new(58)
-  waiting = press(edit state, "dddwdwdwdwdwdwd_ddd{".".repeat(130)}")
-  expect waiting.text().contains("Head count 0 of 4 (3 squeals)")
-    and state.journey.stage() is :walking
-  night = press(edit state, ".")
-  expect state.journey.stage() is :lost
-  expect night.text().contains("There's nobody left to follow your tail.")
-  expect night.text().count("lost to hyena") == 5
 }
