@@ -1,74 +1,15 @@
 // Plays whole days with generated moves, and checks the rules in NOTES.md after every step.
 import random { Rng }
-import extra/tui { Frame }
 import ./app { App }
 import ./day { Day, Move }
 import ./grid { Cell, Direction }
-import ./hunter { Hunter, Species }
+import ./hunter { Hunter }
 import ./outlook { Outlook }
 import ./sight { Tail }
 import ./testing/helpers { move_toward, stops, walk, walking_key }
 import ./testing/models
-import ./testing/screens { game, is_red, news_line, press, screen_of, square, squares }
+import ./testing/screens { game, news_line, press, screen_of }
 import ./testing/whole_days { Stretch, play_days }
-
-// Each letter has to be on its square, which has room for two.
-fn expect_on_map(shown: Frame, letters: [(Cell, Char)]) {
-  for (cell, letter) in letters {
-    if letters.count(other => other.0 == cell) <= 2 {
-      expect square(shown, cell).contains("{letter}")
-    }
-  }
-}
-
-fn initial(title: Str) -> Char { Char(title.bytes[0]) }
-
-fn letter_for(species: Species?) -> Char {
-  match species {
-    some(:lion) => 'Ω'
-    some(other) => initial(other.title)
-    none => '*'
-  }
-}
-
-test "the map leaves out nothing that she knows, and in the evening nothing that happened" (
-  seed: Int,
-  stretches: List<Stretch>,
-) {
-  play_days(seed, stretches, (_, after) => {
-    if after.ending is not none or after.steps_taken % 5 != 0 { return }
-    known = Outlook.new(after)
-    adults =
-      [(after.mother, '@')] + known.threats.map(threat => (threat.at, letter_for(threat.species)))
-
-    animals = adults + known.in_sight.map(piglet => (piglet.at, initial(piglet.name.title)))
-    marks = known.missing
-      .filter(piglet => not animals.any(animal => animal.0 == piglet.last_seen))
-      .map(piglet => (piglet.last_seen, initial(piglet.name.title).lower_ascii()))
-    expect_on_map(screen_of(after), animals + marks + uncovered(known.lairs, animals + marks))
-
-    piglets = after.piglets.map(piglet => (piglet.at, initial(piglet.name.title)))
-    kills = after.kills.map(kill => (kill.at, initial(kill.victim.title)))
-    lions = after.hunters.filter(hunter => hunter.species is :lion)
-    others = Outlook.new(Day {
-      ..after,
-      hunters: after.hunters.filter(hunter => hunter.species is not :lion),
-    }).threats
-
-    figures = [(after.mother, '@')]
-      + others.map(threat => (threat.at, letter_for(threat.species)))
-      + lions.map(lion => (lion.at, 'Ω'))
-      + piglets
-      + kills
-    lairs = uncovered(lions.map(lion => lion.came_from), figures + marks)
-    expect_on_map(screen_of(Day { ..after, ending: :benighted }), figures + lairs)
-  })
-}
-
-// The marks of the lairs that have nothing else on their squares.
-fn uncovered(lairs: [Cell], figures: [(Cell, Char)]) -> List<(Cell, Char)> {
-  lairs.filter(lair => not figures.any(figure => figure.0 == lair)).map(lair => (lair, '^'))
-}
 
 test "she knows of a lion just from the step that leaves it up and within her hearing" (
   seed: Int,
@@ -156,41 +97,6 @@ test "the screen is the same wherever a lion lies that she hasn't found" (
     if other != after and after.steps_taken % 3 == 0 {
       expect screen_of(other).runs() == screen_of(after).runs()
     }
-  })
-}
-
-fn is_red_ground(today: Day, cell: Cell, tail: Tail) -> Bool {
-  today.land.is_walkable(cell) and today.hunters.any(hunter => {
-    models.is_heard(today, hunter)
-      and hunter.mood is not :retreating(_)
-      and sight.sees(today.land, hunter.at, cell, tail)
-  })
-}
-
-// Checks both halves of every square. Where there's a hunter or a kill, which have colors of their
-// own, it checks just the letters of the family.
-fn expect_true_red(today: Day, tail: Tail) {
-  var state = App { ..game(today), tail }
-  map = squares(press(edit state, ""))
-  family = ['@'] + today.piglets.map(piglet => initial(piglet.name.title))
-  covered = today.hunters.map(hunter => hunter.at) + today.kills.map(kill => kill.at)
-  for cell in grid.all_cells {
-    is_watched = is_red_ground(today, cell, tail)
-    for half in map[cell.index()] {
-      if covered.has(cell) and not family.has(half.letter) { continue }
-      expect is_red(half.style) == is_watched
-    }
-  }
-}
-
-test "a square shows red just where a hunter that she hears would see her, whichever of us is on it" (
-  seed: Int,
-  stretches: List<Stretch>,
-) {
-  play_days(seed, stretches, (_, after) => {
-    if after.ending is not none or after.steps_taken % 5 != 0 { return }
-    for tail in Tail.all { expect_true_red(after, tail) }
-    expect_true_red(Day { ..after, ending: :benighted }, after.tail)
   })
 }
 

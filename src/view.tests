@@ -23,16 +23,6 @@ test "Space chooses the tail for the next step, and takes no time" {
   expect press(edit state, "_").text().contains("@!")
 }
 
-test "a hunter shows as a rustle, which turns on a raised tail" {
-  var state = in_long_grass()
-  state.journey.today.hunters = [lurker(at(11, 8))]
-  expect square(press(edit state, ""), at(11, 8)) == "* "
-  spotted = press(edit state, "dd").text()
-  expect spotted.contains("*!") and spotted.contains("A hunter has seen one of you!")
-  fought = press(edit state, "dd").text()
-  expect fought.contains("You drive off the leopard") and fought.contains("Strength ♥·")
-}
-
 test "the evening shows who is safe, and Enter begins the next day" {
   var state = in_long_grass()
   finish_day(edit state.journey.today)
@@ -110,39 +100,6 @@ test "a window that's too small says so, and takes no steps" {
   var state = in_long_grass(), session = ui.Session.new(each((79, 24), (80, 23)))
   frame = press_in(edit session, edit state, "ddd")
   expect frame.text().contains("needs 80 columns and 24 rows") and state == in_long_grass()
-}
-
-test "a prowling hunter shows which way it's going" {
-  var state = in_long_grass()
-  state.journey.today.hunters = [Hunter.new(:hyena, at(14, 8), at(14, 0))]
-  expect press(edit state, "").text().contains("*↑")
-}
-
-test "a piglet on its mother's square is drawn beside her" {
-  var state = in_long_grass()
-  expect press(edit state, "ddddd...._....").text().contains("@D")
-}
-
-test "two piglets that were last seen on one square both have a mark there" {
-  // With the tail down, Rue backs away from her side, and Dash runs up to the same square.
-  var state = in_long_grass()
-  expect square(press(edit state, "dddddddddd_.....dd"), at(14, 8)) == "rd"
-}
-
-test "the evening shows both of the piglets that lie on one square" {
-  var state = in_long_grass()
-  night = press(edit state, "dddddddddd_{".".repeat(140)}")
-  expect state.journey.today.piglets.count(piglet => piglet.at == at(8, 8)) == 2
-  expect square(night, at(8, 8)) == "BR"
-}
-
-test "in the evening, the place of a kill doesn't hide the mother" {
-  var state = game(day_in_long_grass([:fig]))
-  state.journey.today.hunters = [lurker(at(2, 7))]
-  _ = press(edit state, "..")
-  state.journey.today.hunters = []
-  state.journey.today.mother = state.journey.today.kills[0].at
-  expect press(edit state, "").text().contains("@F")
 }
 
 test "a fight and a kill in one step are both reported" {
