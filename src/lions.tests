@@ -2,12 +2,15 @@
 import random
 import extra/tui { Frame }
 import ./app { App }
-import ./day
+import ./day { Day, Move }
 import ./grid { Cell }
 import ./hunter { Hunter }
+import ./outlook { Outlook }
 import ./savanna
-import ./testing/helpers { at, day_with_lions, finish_day, lurker }
-import ./testing/screens { game, news_line, press, red_ground, square }
+import ./testing/helpers { at, day_with_lions, finish_day, lurker, move_toward }
+import ./testing/models
+import ./testing/screens { game, news_line, press, red_ground, screen_of, square }
+import ./testing/whole_days { Stretch, play_days }
 
 const lair = at(14, 8)
 const warning = "A lion! Lower your tail, creep away, and keep it down until the search is over."
@@ -212,4 +215,93 @@ test "Space shows that a searching lion would see her, before she raises her tai
   expect state.journey.today.mother == at(17, 11) and square(crept, at(21, 11)) == "*?"
   expect not red_ground(crept).has(at(17, 11))
   expect red_ground(press(edit state, "_")).has(at(17, 11))
+}
+
+test "she knows of a lion just from the step that leaves it up and within her hearing" (
+  seed: Int,
+  stretches: List<Stretch>,
+) {
+  // Their places in the day's list of hunters.
+  var found = Set<Int>()
+  play_days(seed, stretches, (before, after) => {
+    if before.steps_taken == 0 { found = Set() }
+    found_before = found.size
+    var heard = List<Cell>()
+    for index, hunter in after.hunters {
+      if after.mother.distance_squared(hunter.at) > 150 { continue }
+      if hunter.species is :lion and not models.is_lying_lion(hunter) { found.add(index) }
+      if hunter.species is not :lion or found.has(index) { heard.push(hunter.at) }
+    }
+
+    known = Outlook.new(after)
+    expect known.threats.map(threat => threat.at) == heard
+    expect Set.of(known.lairs) == Set.of(found.map(index => after.hunters[index].came_from))
+    expect known.has_just_found_lion == (found.size > found_before)
+    if known.has_just_found_lion and after.ending is none {
+      expect news_line(screen_of(after)).starts_with("A lion!") == after.news.is_empty()
+    }
+  })
+}
+
+// Going by the screen, where news or another lion would take the place of the line about a search.
+fn is_search_over(edit state: App) -> Bool {
+  said = news_line(press(edit state, ""))
+  state.journey.today.news.is_empty()
+    and not ["A hunter", "A lion!"].any(words => said.starts_with(words))
+}
+
+fn move_away(today: Day, from: Cell) -> Move {
+  ways = today.land.within_a_step(today.mother)
+  move_toward(today, ways.max_by(cell => cell.distance_squared(from)) else panic("she can wait"))
+}
+
+test "if she does as the advice on lions says, nothing that she hears runs without a stare" (
+  seed: Int,
+  stretches: List<Stretch>,
+) {
+  play_days(seed, stretches, (_, after) => {
+    latest = after.found_lions.keys().last() else return
+    if after.ending is not none or after.found_lions[latest] != after.steps_taken { return }
+    if not after.news.is_empty() { return }
+    var state = game(after)
+
+    // If the advice is reworded, have the rest of this test do what the new words say.
+    expect news_line(press(edit state, "_"))
+      == "A lion! Lower your tail, creep away, and keep it down until the search is over."
+    while not is_search_over(edit state) {
+      state.play(move_away(state.journey.today, latest))
+      if state.journey.today.news == [:too_weak_to_charge] { state.play(:wait) }
+      if state.journey.today.ending is not none { return }
+    }
+
+    hidden = copy state.journey.today
+    _ = press(edit state, "_.")
+    raised = state.journey.today
+    for index, hunter in hidden.hunters {
+      if models.is_heard(hidden, hunter) { expect raised.hunters[index].mood is not :chasing(_) }
+    }
+  })
+}
+
+test "the screen is the same wherever a lion lies that she hasn't found" (
+  seed: Int,
+  stretches: List<Stretch>,
+) {
+  var rng = random.new(seed)
+  play_days(seed, stretches, (_, after) => {
+    if after.ending is not none { return }
+    var other = copy after
+    for edit lion in other.hunters {
+      if not models.is_lying_lion(lion) or after.found_lions.has(lion.at) { continue }
+
+      // If she could walk into it, a refused charge would give it away.
+      expect not lion.at.touches(after.mother)
+      other_lair = grid.all_cells[rng.below(grid.all_cells.size)]
+      if not after.found_lions.has(other_lair) { lion = Hunter.lion(other_lair) }
+    }
+
+    if other != after and after.steps_taken % 3 == 0 {
+      expect screen_of(other).runs() == screen_of(after).runs()
+    }
+  })
 }

@@ -1,10 +1,15 @@
 // Marches, as the player sees them.
+import random { Rng }
 import ./app { App, Overlay }
 import ./grid { Cell }
 import ./hunter { Hunter, Mood }
 import ./piglet { Name }
-import ./testing/helpers { at, day_in_long_grass, day_with_lions, finish_day, lurker, walking_key }
+import ./testing/helpers {
+  at, day_in_long_grass, day_with_lions, finish_day, lurker, stops, walking_key,
+}
+import ./testing/models
 import ./testing/screens { game, news_line, press, square }
+import ./testing/whole_days { Stretch, play_days }
 
 table march_keys(direction: Direction) -> [Str; 3] {
   :north => ["W", "K", "\x1b[1;2A"]
@@ -207,4 +212,81 @@ test "the line of keys and both pages of help mention marching, and fit the scre
   screen = press(edit state, each("", "?", "?\t")).text()
   expect screen.lines()[23].contains("walk   shift march") and not screen.contains("…")
   expect screen.contains("To march, hold Shift") == (state.overlay == :more_help)
+}
+
+// Whether a step brought the time to spare beyond a walk down to 20 steps.
+fn grew_late(before: Day, after: Day, steps_needed: fn(Day) -> Size) -> Bool {
+  after.daylight - after.steps_taken <= steps_needed(after) + 20
+    and before.daylight - before.steps_taken > steps_needed(before) + 20
+}
+
+// A slow model of a march: a careful player, who presses a small letter for each step.
+fn march_by_hand(edit state: App, direction: Direction) {
+  loop {
+    before = copy state.journey.today
+    next = before.mother.neighbor(direction) else return
+    if before.land.at(next) is :thorns { return }
+    for hunter in before.hunters.filter(hunter => models.is_heard(before, hunter)) {
+      match hunter.mood {
+        :staring(_) | :chasing(_) | :stalking(_) | :searching(_) => return
+        :prowling | :resting(_) => if sight.sees(before.land, hunter.at, next, state.tail) {
+          return
+        }
+        :retreating(_) => {}
+      }
+    }
+
+    _ = press(edit state, walking_key(direction))
+    after = state.journey.today
+    if after.ending is not none or stops(after.land).has(after.mother) { return }
+    if after.strength < before.strength or after.kills.size > before.kills.size { return }
+    if after.sightings.size < before.sightings.size { return }
+    if grew_late(before, after, models.steps_to_finish)
+        or grew_late(before, after, models.steps_home) {
+      return
+    }
+
+    for index, hunter in after.hunters {
+      if models.is_heard(after, hunter) and not models.is_heard(before, before.hunters[index]) {
+        return
+      }
+    }
+  }
+}
+
+// The game at this point of a day, with either tail chosen.
+fn game_at(today: Day, edit rng: Rng) -> App { App { ..game(today), tail: Tail.all[rng.below(2)] } }
+
+test "a march key does just what a careful player would with the small letter" (
+  seed: Int,
+  stretches: List<Stretch>,
+) {
+  var rng = random.new(seed)
+  play_days(seed, stretches, (_, after) => {
+    if after.ending is not none or rng.below(8) != 0 { return }
+    direction = Direction.all[rng.below(4)]
+    var state = game_at(after, edit rng)
+    var model = copy state
+    _ = press(edit state, walking_key(direction).upper_ascii())
+    march_by_hand(edit model, direction)
+    expect state == model
+  })
+}
+
+test "holding a march key never gets her into a fight, or sets a hunter running at her" (
+  seed: Int,
+  stretches: List<Stretch>,
+) {
+  var rng = random.new(seed)
+  play_days(seed, stretches, (_, after) => {
+    if after.ending is not none or rng.below(4) != 0 { return }
+    direction = Direction.all[rng.below(4)]
+    var state = game_at(after, edit rng)
+    for _ in 0..5 { state.march(direction) }
+    today = state.journey.today
+    expect today.strength == after.strength and today.ending is not some(:killed(_))
+
+    if today.steps_taken == after.steps_taken { return }
+    expect today.hunters.all(hunter => hunter.mood != :chasing(today.mother))
+  })
 }
