@@ -1,4 +1,6 @@
 import ./hunter { Species }
+import ./testing/helpers { at, visit }
+import ./testing/screens { in_long_grass, press }
 
 // What one hunter may bring in a step.
 fn deeds(species: Species) -> List<List<News>> {
@@ -65,4 +67,11 @@ test "the news is no shorter than it has to be" {
   kills: List<News> = [:saw_kill(:moss, :cheetah), :saw_kill(:dash, :leopard)]
   expect report(kills + [:heard_squeal, :drove_off(:lion), :heard_squeal, dead])
     == "Fought lion. Cheetah/leopard got Moss/Dash. 2 squeals. Fig/Burr/Rue dead."
+}
+
+test "the roster marks the piglets that have eaten" {
+  var state = in_long_grass()
+  visit(edit state.journey.today, at(15, 2))
+  screen = press(edit state, "").text()
+  expect screen.lines()[18].count("%%") == 5 and screen.contains("still needs the water")
 }

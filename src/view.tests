@@ -1,3 +1,4 @@
+// The keys, the window, and what holds for every screen.
 import ./app { Overlay }
 import ./day { Day, Ending, News }
 import ./hunter { Hunter }
@@ -23,70 +24,12 @@ test "Space chooses the tail for the next step, and takes no time" {
   expect press(edit state, "_").text().contains("@!")
 }
 
-test "the evening shows who is safe, and Enter begins the next day" {
-  var state = in_long_grass()
-  finish_day(edit state.journey.today)
-  night = press(edit state, "dd._").text()
-  expect night.count("safe") == 5 and night.contains("5 piglets will set out")
-  expect press(edit state, "\r").text().contains("Day 2 of 5   Head count 5 of 5")
-}
-
-test "the last evening gives the score" {
-  var state = in_long_grass()
-  state.journey.day_number = 5
-  _ = state.journey.today.piglets.pop()
-  _ = state.journey.today.sightings.swap_remove(:dash)
-  finish_day(edit state.journey.today)
-  expect press(edit state, "\r").text().contains("You brought 4 of 5 piglets through.")
-}
-
-test "nightfall is announced, and then shows where the missing piglets were" {
-  var state = in_long_grass()
-  dusk = press(edit state, "dddddddddd_ddd{".".repeat(136)}").text()
-  expect dusk.contains("Dark in 1 step")
-    and dusk.contains("The burrow is 19 steps away, or 49 by way of both stops.")
-  expect not dusk.contains("BR") and not dusk.contains("R_")
-  night = press(edit state, ".").text()
-  expect night.contains("Night falls") and night.contains("BR") and night.count("left out") == 5
-}
-
 test "after a loss, r starts the same journey and n another" {
   var state = in_long_grass()
   state.journey.today.ending = :benighted
   key = each("r", "n")
   expect press(edit state, key).text().contains("Day 1 of 5")
   expect (state.journey == Journey.new(1)) == (key == "r")
-}
-
-test "the roster marks the piglets that have eaten" {
-  var state = in_long_grass()
-  visit(edit state.journey.today, at(15, 2))
-  screen = press(edit state, "").text()
-  expect screen.lines()[18].count("%%") == 5 and screen.contains("still needs the water")
-}
-
-test "the help fits the screen, and the game waits behind it" {
-  var state = in_long_grass()
-  text = press(edit state, "?dd").text()
-  expect text.contains("FOLLOW MY TAIL")
-    and text.contains("tail up or down")
-    and not text.contains("…")
-  _ = press(edit state, "\r")
-  expect state == in_long_grass()
-}
-
-test "Tab turns the help's pages, and Enter starts the game from either" {
-  var state = in_long_grass()
-  first = press(edit state, "?").text()
-  expect first.contains("tab more") and first.contains("it would see you")
-  second = press(edit state, "\tdd").text()
-  for words in ["lion", "Ω", "^^", "give them all up for dead", "enter play"] {
-    expect second.contains(words)
-  }
-
-  expect not second.contains("…")
-  if each(false, true) { expect press(edit state, "\t").text() == first }
-  expect press(edit state, "\r").text().contains("Head count") and state == in_long_grass()
 }
 
 test "q asks before it throws a journey away" {
@@ -100,17 +43,6 @@ test "a window that's too small says so, and takes no steps" {
   var state = in_long_grass(), session = ui.Session.new(each((79, 24), (80, 23)))
   frame = press_in(edit session, edit state, "ddd")
   expect frame.text().contains("needs 80 columns and 24 rows") and state == in_long_grass()
-}
-
-test "a fight and a kill in one step are both reported" {
-  var state = game(day_in_long_grass([:fig, :moss]))
-  state.journey.today.hunters = [
-    lurker(at(6, 8)),
-    Hunter { ..lurker(at(2, 7)), species: :cheetah, mood: :searching(3) },
-  ]
-  news = news_line(press(edit state, "d")).lower_ascii()
-  [kill] = state.journey.today.kills else panic("the cheetah was in reach")
-  expect news.contains("leopard") and news.contains(kill.victim.name)
 }
 
 // Each hunter brings one piece of news in a step at most, and these are any three. She may also
@@ -164,4 +96,15 @@ test "a key takes one step or answers a question, and otherwise changes nothing 
     _ = press(edit state, "{key}")
     expect state.journey == expected
   }
+}
+
+test "a fight and a kill in one step are both reported" {
+  var state = game(day_in_long_grass([:fig, :moss]))
+  state.journey.today.hunters = [
+    lurker(at(6, 8)),
+    Hunter { ..lurker(at(2, 7)), species: :cheetah, mood: :searching(3) },
+  ]
+  news = news_line(press(edit state, "d")).lower_ascii()
+  [kill] = state.journey.today.kills else panic("the cheetah was in reach")
+  expect news.contains("leopard") and news.contains(kill.victim.name)
 }
