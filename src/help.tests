@@ -1,5 +1,6 @@
 // The two pages of help.
-import ./testing/screens { in_long_grass, press }
+import ./app { App }
+import ./testing/screens { in_long_grass, press, press_in }
 
 test "the help fits the screen, and the game waits behind it" {
   var state = in_long_grass()
@@ -23,4 +24,11 @@ test "Tab turns the help's pages, and Enter starts the game from either" {
   expect not second.contains("…")
   if each(false, true) { expect press(edit state, "\t").text() == first }
   expect press(edit state, "\r").text().contains("Head count") and state == in_long_grass()
+}
+
+test "Escape, Space, ? and q each close the opening help, and do nothing else" {
+  var state = App { ..App.new(0), overlay: :help }, session = ui.Session.new((80, 24))
+  screen = press_in(edit session, edit state, each("\x1b", "_", "?", "q")).text()
+  expect screen.contains("Dark in 145 steps") and screen.contains("TAIL UP")
+  expect state == App.new(0) and not session.has_quit()
 }

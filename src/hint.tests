@@ -4,6 +4,7 @@ import ./app { App }
 import ./day { Day }
 import ./land { Ground }
 import ./piglet { Name }
+import ./testing/helpers { at }
 import ./testing/models
 import ./testing/screens { expect_line, news_line, press, screen_of, status }
 import ./testing/whole_days { Stretch, at_peace, play_days, with_random_meals }
@@ -21,6 +22,16 @@ test "on the burrow, the hint names the stops that are needed" {
   stop = each("the roots %%", "the water ~~")
   if stop == "the roots %%" { today.watered.extend(Name.all) } else { today.fed.extend(Name.all) }
   expect_line(press(edit state, ""), 110, "Someone still needs {stop}. Enter gives up on them.")
+}
+
+test "on the roots, the hint says to go and look if the only follower has eaten" {
+  var state = App.new(46)
+  screen = press(edit state, "D_d")
+  today = state.journey.today
+  expect today.mother == at(13, 13) and today.mother == today.roots
+  expect screen.text().contains("Head count 1 of 5")
+  expect status(screen, :rue) == "following" and today.fed.has(:rue)
+  expect news_line(screen) == "You see no hungry piglet following. Go and look, with your tail up."
 }
 
 test "on the water, the hint says to wait only if she sees a thirsty piglet following" {

@@ -116,6 +116,15 @@ test "the evening shows each lion once, and its lair, whether or not she found i
   expect night.text().count("Ω") == 2 and not night.text().contains("*")
 }
 
+test "in the evening, a lion that she never found turns no ground red, even under a piglet" {
+  var state = with_lions([lair])
+  state.journey.today.piglets[0].at = at(17, 8)
+  night = press(edit state, ".".repeat(150))
+  expect night.text().contains("Night falls")
+  expect square(night, lair) == "Ω " and square(night, at(17, 8)) == "F_"
+  expect red_ground(night).is_empty()
+}
+
 test "a lion that kills beyond her hearing is only a squeal, until she comes near while it's up" {
   var state = with_lions([at(20, 8)])
   state.journey.today.piglets[0].at = at(21, 8)

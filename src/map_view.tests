@@ -1,11 +1,12 @@
 // What the map draws on each square, and in which colors, by day and in the evening.
 import ./app { App }
 import ./hunter { Hunter, Prey, Species }
+import ./piglet { Name }
 import ./testing/helpers { Patch, Spot, at, day_in_long_grass, land_with, lurker }
 import ./testing/models
 import ./testing/screens {
-  first_map_row, game, in_long_grass, is_red, press, red_ground, screen_of, square, squares,
-  style_at,
+  first_map_row, game, in_long_grass, is_red, news_line, press, red_ground, screen_of, square,
+  squares, status, style_at,
 }
 import ./testing/whole_days { Stretch, play_days }
 
@@ -234,4 +235,29 @@ test "a square shows red just where a hunter that she hears would see her, which
     for tail in Tail.all { expect_true_red(after, tail) }
     expect_true_red(Day { ..after, ending: :benighted }, after.tail)
   })
+}
+
+test "the map shows the last 20 squares of her track, under the piglets" {
+  var state = App.new(0)
+  screen = press(edit state, "DD")
+  today = state.journey.today
+  expect today.mother == at(37, 12) and today.track.has(at(16, 12))
+  for x in 17..=31 { expect square(screen, at(x, 12)) == "::" }
+  for x in 32..=36 { expect square(screen, at(x, 12)).ends_with("!") }
+  expect today.land.at(at(16, 12)) is :long_grass | :short_grass
+  expect look(today.land.at(at(16, 12))).glyphs.has(square(screen, at(16, 12)))
+}
+
+test "a grey hunter covers the red of a square that another hunter watches" {
+  var state = App.new(0)
+  night = press(edit state, "ddddwdwdwdwdwdwdwdwdwd...dddsdsdsdsdsdsdsdsdsds...dddddddddwd.._.")
+  expect Name.all.all(name => status(night, name) == "safe") and state.tail is :lowered
+  morning = press(edit state, "\r").text()
+  expect morning.contains("Day 2 of 5") and morning.contains("TAIL UP")
+  screen = press(edit state, "...DSwww")
+  today = state.journey.today
+  expect today.mother == at(23, 4) and news_line(screen) == "The lion carries off Rue."
+  expect square(screen, at(23, 7)) == "*~" and style_at(screen, at(23, 7)) == palette.leaving
+  expect is_red_ground(today, at(23, 7), :raised)
+  expect red_ground(screen).has(at(22, 7)) and red_ground(screen).has(at(24, 7))
 }

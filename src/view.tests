@@ -39,6 +39,29 @@ test "q asks before it throws a journey away" {
   expect session.has_quit() == (keys == "qy")
 }
 
+test "Escape closes either dialog, and the day goes on" {
+  var state = App.new(0)
+  before = press(edit state, "DD")
+  (key, question) = each(("\r", "Turn in for the night?"), ("q", "Quit?"))
+  expect press(edit state, key).text().contains(question)
+  after = press(edit state, "\x1b")
+  expect after.runs() == before.runs() and after.text().contains("Dark in 110 steps")
+  expect state.overlay is none and state.journey.stage() is :walking
+}
+
+test "in a larger window, the game is at the top and in the middle" {
+  var state = App.new(0), session = ui.Session.new((100, 30))
+  lines = press_in(edit session, edit state, "").text().lines()
+  expect lines[0].starts_with("{" ".repeat(10)}Day 1 of 5")
+  expect lines[23].starts_with("{" ".repeat(10)}arrows walk")
+}
+
+test "in a window that's too small, q quits at once" {
+  var state = App.new(0), session = ui.Session.new((79, 24))
+  _ = press_in(edit session, edit state, "q")
+  expect session.has_quit()
+}
+
 test "a window that's too small says so, and takes no steps" {
   var state = in_long_grass(), session = ui.Session.new(each((79, 24), (80, 23)))
   frame = press_in(edit session, edit state, "ddd")
