@@ -69,7 +69,7 @@ test "the hint asks for a stop that only an unseen piglet still needs" {
 }
 
 // `is_coming` is whether she sees a following piglet that needs to reach her on this ground.
-table hint(ground: Ground, is_hungry: Bool, is_thirsty: Bool, is_coming: Bool) -> Str {
+table expected_hint(ground: Ground, is_hungry: Bool, is_thirsty: Bool, is_coming: Bool) -> Str {
   :roots  | true  | _     | true  => "You dig up roots. Wait here"
   :roots  | true  | _     | false => "You see no hungry piglet following. Go and look, with your tail up."
   :water  | _     | true  | true  => "Wait here until each piglet has come to your side and drunk."
@@ -108,6 +108,6 @@ test "the hint asks for just the needed stops, and says to wait just for a pigle
     })
 
     said = news_line(screen_of(today))
-    expect said.starts_with(hint(ground, is_hungry, is_thirsty, is_coming))
+    expect said.starts_with(expected_hint(ground, is_hungry, is_thirsty, is_coming))
   })
 }

@@ -1,10 +1,11 @@
 // The lines of text above and below the map.
 import extra/term_ui as ui
 import extra/tui { Run, Style }
-import ./day { Day, News }
+import ./day { News }
 import ./grid
+import ./hint
 import ./journey { DayNumber }
-import ./outlook { Outlook, SeenPiglet }
+import ./outlook { Outlook }
 import ./palette { paint }
 import ./piglet { Name, Nature }
 import ./sight { Tail }
@@ -108,7 +109,7 @@ pub fn news_line(known: Outlook) {
     lions = if known.lion_count == 1 { "A lion lies" } else { "Two lions lie" }
     ui.label("{lions} somewhere in the long grass.", style: palette.warning)
   } else {
-    ui.label(errand(known))
+    ui.label(hint.text(known))
   }
 }
 
@@ -127,92 +128,6 @@ fn dusk_warning(known: Outlook) -> Text {
   } else {
     "The light is going. The burrow is {distance} away, or {walk} by way of {stops}."
   }
-}
-
-// What the family still has to do today.
-fn errand(known: Outlook) -> Text {
-  // It says to wait just when she sees a following piglet that needs to reach her there.
-  claim result.contains("Wait")
-    == any piglet in known.in_sight { piglet.is_following and needs_to_reach_her(known, piglet) }
-
-  followers = known.in_sight.filter(piglet => piglet.is_following)
-  match (known.land.at(known.mother), known.needed_stops()) {
-    (:roots, :roots | :both) => if followers.any(piglet => not known.fed.has(piglet.name)) {
-      "You dig up roots. Wait here until each piglet has come to your side and eaten."
-    } else {
-      "You see no hungry piglet following. Go and look, with your tail up."
-    }
-    (:water, :water | :both) => if followers.any(piglet => not known.watered.has(piglet.name)) {
-      "Wait here until each piglet has come to your side and drunk."
-    } else {
-      "You see no thirsty piglet following. Go and look, with your tail up."
-    }
-    (:burrow, :neither) => if followers.any(piglet => not piglet.at.touches(known.mother)) {
-      "Wait here for them all, fed and watered, or press Enter to give up on the rest."
-    } else {
-      "You see nobody else following. Go and look, or press Enter to give up on them."
-    }
-    (:burrow, :both) => "Someone still needs the roots %% and the water ~~. Enter gives up on them."
-    (:burrow, :roots) => "Someone still needs the roots %%. Enter gives up on them."
-    (:burrow, :water) => "Someone still needs the water ~~. Enter gives up on them."
-    (_, :both) => "Lead them to the roots %% and the water ~~. Hunters can see the red ground."
-    (_, :roots) => "Someone still needs the roots %%, before you make for the burrow ()."
-    (_, :water) => "Someone still needs the water ~~, before you make for the burrow ()."
-    (_, :neither) => "Everyone has eaten and drunk. Make for the burrow ()."
-  }
-}
-
-// Whether a piglet would get something by coming to her side: its meal, its drink, or a place in
-// the burrow once everyone has had both.
-spec fn needs_to_reach_her(known: Outlook, piglet: SeenPiglet) -> Bool {
-  match known.land.at(known.mother) {
-    :roots => not known.fed.has(piglet.name)
-    :water => not known.watered.has(piglet.name)
-    :burrow => not piglet.at.touches(known.mother)
-      and every name in known.litter() { known.fed.has(name) and known.watered.has(name) }
-    :long_grass | :short_grass | :thorns => false
-  }
-}
-
-// A line for each piglet that would be lost if the day ended now.
-pub fn cost_of_turning_in(known: Outlook) -> List<Text> {
-  claim every name in known.litter() {
-    (known.is_at_her_side(name) and known.fed.has(name) and known.watered.has(name))
-      or is_warned_of(result, name)
-  }
-
-  known.litter().filter_map(name => {
-    if not known.is_at_her_side(name) { return some("{name.title} isn't here, and will be lost.") }
-    if not known.fed.has(name) { return some("{name.title} hasn't eaten, and will be lost.") }
-    if not known.watered.has(name) { return some("{name.title} hasn't drunk, and will be lost.") }
-    none
-  })
-}
-
-// The dialog has a line for each piglet that's lost by turning in, unless she knew that it was
-// dead. Nothing calls this: its claim is the proof.
-pub fn warns_of_every_loss(today: Day, name: Name) -> ProofOnly<Bool> {
-  claim if today.has_true_tally() and today.ending is none and today.mother == today.burrow {
-    result
-  }
-
-  known = Outlook.new(today)
-  warnings = cost_of_turning_in(known)
-  var night = copy today
-  night.turn_in()
-  fate = night.fate(name) else return proof_only(true)
-  prove if known.is_at_her_side(name) {
-    any piglet in today.piglets { piglet.name == name and piglet.at.touches(today.mother) }
-  }
-
-  is_known_dead = fate is :killed(_) and not today.sightings.has(name)
-  proof_only(fate is :safe or is_known_dead or is_warned_of(warnings, name))
-}
-
-spec fn is_warned_of(lines: [Text], name: Name) -> Bool {
-  lines.has("{name.title} isn't here, and will be lost.")
-    or lines.has("{name.title} hasn't eaten, and will be lost.")
-    or lines.has("{name.title} hasn't drunk, and will be lost.")
 }
 
 // Each pair is a key and what it does.

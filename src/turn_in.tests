@@ -1,8 +1,6 @@
 // The dialog that says who would be lost by turning in.
 import random
 import ./app { App }
-import ./day { Day }
-import ./piglet { Name }
 import ./testing/helpers { at, visit }
 import ./testing/screens { in_long_grass, press, screen_of }
 import ./testing/whole_days { Stretch, play_days, with_random_meals }

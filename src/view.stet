@@ -9,6 +9,7 @@ import ./help
 import ./map_view
 import ./outlook { Outlook }
 import ./panels
+import ./turn_in
 
 table keys_for(direction: Direction) -> [Key; 3] {
   :north => [:up, :char('w'), :char('k')]
@@ -83,7 +84,7 @@ fn help_screen(edit state: App) {
 
 fn confirm_turn_in(edit state: App) {
   known = Outlook.new(state.journey.today)
-  if confirm(edit state, "Turn in for the night?", panels.cost_of_turning_in(known)) {
+  if confirm(edit state, "Turn in for the night?", turn_in.warnings(known)) {
     state.journey.today.turn_in()
   }
 }
