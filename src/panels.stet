@@ -1,16 +1,15 @@
 // The lines of text above and below the map.
 import extra/term_ui as ui
 import extra/tui { Run, Style }
-import ./day { News }
-import ./grid
+import ./day
 import ./hint
 import ./journey { DayNumber }
+import ./news
 import ./outlook { Outlook }
 import ./palette { paint }
 import ./piglet { Name, Nature }
 import ./sight { Tail }
 
-const line_width = grid.columns * 2
 const roster_column_width = 16
 
 pub fn header(known: Outlook, day_number: DayNumber) {
@@ -93,7 +92,7 @@ pub fn tail_line(tail: Tail) {
 // What has just happened, or else what most needs the player's attention.
 pub fn news_line(known: Outlook) {
   if not known.news.is_empty() {
-    ui.label(report(known.news), style: palette.danger)
+    ui.label(news.report(known.news), style: palette.danger)
   } else if known.has_just_found_lion {
     ui.label(
       "A lion! Lower your tail, creep away, and keep it down until the search is over.",
@@ -140,83 +139,5 @@ pub fn keys(bindings: [(Str, Str)]) {
 
   ui.styled_text(runs)
 }
-
-// A step's news on one line. The more there is, the fewer words each piece gets.
-fn report(news: [News]) -> Text {
-  if news is [only] { return headline(only) }
-  line = news.map(item => brief(item)).join(" ")
-  if line.size <= line_width { return line }
-  shorter = news.map(item => terse(item)).join(" ")
-  if shorter.size <= line_width { shorter } else { digest(news) }
-}
-
-fn headline(news: News) -> Text {
-  match news {
-    :drove_off(species) => "You drive off the {species.name} with your tusks, and it hurts."
-    :too_weak_to_charge => "You're too badly hurt to charge."
-    :saw_kill(name, species) => "The {species.name} carries off {name.title}."
-    :heard_squeal => "A piglet squeals, somewhere out of sight."
-    :gave_up(names) => "You can see all the rest, so {listed(names)} must be dead."
-  }
-}
-
-// Any three of these fit on a line, unless she gives someone up.
-fn brief(news: News) -> Text {
-  match news {
-    :drove_off(species) => "You beat off the {species.name}."
-    :too_weak_to_charge => "You can't charge."
-    :saw_kill(name, species) => "The {species.name} takes {name.title}."
-    :heard_squeal => "A piglet squeals."
-    :gave_up(names) => "{listed(names)} must be dead."
-  }
-}
-
-// These leave room to name the piglets that she gives up, even if three hunters strike.
-fn terse(news: News) -> Text {
-  match news {
-    :drove_off(species) => "Fought {species.name}."
-    :too_weak_to_charge => "Can't charge."
-    :saw_kill(name, species) => "{species.title} got {name.title}."
-    :heard_squeal => "A squeal."
-    :gave_up(names) => "{titles(names)} dead."
-  }
-}
-
-// One sentence for each kind of news, which leaves room even if five hunters strike. The killers
-// and their victims are in the same order, as in "Hyena/lion got Fig/Rue."
-fn digest(news: [News]) -> Text {
-  var (killers, victims, foes, dead) = (List<Text>(), List<Text>(), List<Text>(), List<Text>())
-  var squeals = 0
-  for item in news {
-    match item {
-      :drove_off(species) => foes.push(species.name)
-      :too_weak_to_charge => panic("a refused charge is the only news of its move")
-      :saw_kill(name, species) => {
-        killers.push(if killers.is_empty() { species.title } else { species.name })
-        victims.push(name.title)
-      }
-      :heard_squeal => squeals += 1
-      :gave_up(names) => dead += names.map(name => name.title)
-    }
-  }
-
-  var sentences = List<Text>()
-  if not foes.is_empty() { sentences.push("Fought {foes.join("/")}.") }
-  if not victims.is_empty() {
-    sentences.push("{killers.join("/")} got {victims.join("/")}.")
-  }
-
-  if squeals > 0 { sentences.push("{squeals.with_noun("squeal", "squeals")}.") }
-  if not dead.is_empty() { sentences.push("{dead.join("/")} dead.") }
-  sentences.join(" ")
-}
-
-// As in "Fig, Moss and Rue".
-fn listed(names: [Name]) -> Text {
-  if names.size < 2 { return titles(names) }
-  "{titles(names[..names.size - 1])} and {names[names.size - 1].title}"
-}
-
-fn titles(names: [Name]) -> Text { names.map(name => name.title).join(", ") }
 
 fn run(text: Str, style: Style) -> Run { Run { text, style } }

@@ -1,11 +1,10 @@
 // The keys, the window, and what holds for every screen.
 import ./app { Overlay }
 import ./day { Day, Ending, News }
-import ./hunter { Hunter }
 import ./journey { Journey }
 import ./piglet { Name }
-import ./testing/helpers { at, day_in_long_grass, finish_day, lurker, visit }
-import ./testing/screens { game, in_long_grass, news_line, press, press_in, square }
+import ./testing/helpers { at, day_in_long_grass, finish_day, visit }
+import ./testing/screens { game, in_long_grass, press, press_in, square }
 
 test "arrows, WASD and HJKL all walk" {
   var state = in_long_grass()
@@ -119,15 +118,4 @@ test "a key takes one step or answers a question, and otherwise changes nothing 
     _ = press(edit state, "{key}")
     expect state.journey == expected
   }
-}
-
-test "a fight and a kill in one step are both reported" {
-  var state = game(day_in_long_grass([:fig, :moss]))
-  state.journey.today.hunters = [
-    lurker(at(6, 8)),
-    Hunter { ..lurker(at(2, 7)), species: :cheetah, mood: :searching(3) },
-  ]
-  news = news_line(press(edit state, "d")).lower_ascii()
-  [kill] = state.journey.today.kills else panic("the cheetah was in reach")
-  expect news.contains("leopard") and news.contains(kill.victim.name)
 }
