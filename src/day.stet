@@ -25,7 +25,6 @@ pub data Kill { victim: Name, at: Cell, species: Species }
 // Something that the mother noticed, or worked out.
 pub type News =
   | drove_off(Species)
-  | too_weak_to_charge
   | saw_kill(Name, Species)
   | heard_squeal
   | gave_up(List<Name>)  // These must be dead, since she has heard a squeal for each.
@@ -62,8 +61,10 @@ pub data Day {
   sightings: Map<Name, Sighting> = Map(),
   // The lair of each lion that she has found, and the step on which she found it.
   found_lions: Map<Cell, Size> = Map(),
-  // What the last move brought.
+  // What the last step brought.
   news: List<News> = [],
+  // Whether, since that step, she has tried to charge with no strength left.
+  is_charge_refused: Bool = false,
   ending: Ending? = none,
 }
 
@@ -134,7 +135,7 @@ pub fn Day.play(edit self, move: Move, tail: Tail) {
   claim if (old self).allows(move) {
     @tail == tail and @steps_taken == old @steps_taken + 1
   } else {
-    identical(self, Day { ..old self, news: @news })
+    identical(self, Day { ..old self, is_charge_refused: @is_charge_refused })
   }
 
   // The piglets move as the line does, and only a hunter that saw one and reached it can take it.
@@ -206,10 +207,8 @@ pub fn Day.play(edit self, move: Move, tail: Tail) {
 
   opponent =
     @hunters.find_where(hunter => hunter.is_dangerous() and hunter.at == to and to != came_from)
-  if opponent is not none and @strength == 0 {
-    @news = [:too_weak_to_charge]
-    return
-  }
+  @is_charge_refused = opponent is not none and @strength == 0
+  if @is_charge_refused { return }
 
   @news.clear()
   @steps_taken += 1

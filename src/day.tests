@@ -114,14 +114,14 @@ test "with no strength left, a charge is refused" {
   (day.hunters, day.strength) = ([lurker(at(16, 8))], 0)
   before = copy day
   walk(edit day, "d", :raised)
-  expect day == Day { ..before, news: [:too_weak_to_charge] }
+  expect day == Day { ..before, is_charge_refused: true }
 }
 
 test "waiting is never a charge, even with a hunter on her own square" {
   var day = on_the_march()
   (day.hunters, day.strength) = ([lurker(day.mother)], 0)
   walk(edit day, ".", :raised)
-  expect day.steps_taken == 11 and day.news.is_empty()
+  expect day.steps_taken == 11 and day.news.is_empty() and not day.is_charge_refused
 }
 
 const roots = at(15, 2)

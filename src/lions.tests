@@ -279,7 +279,7 @@ test "if she does as the advice on lions says, nothing that she hears runs witho
       == "A lion! Lower your tail, creep away, and keep it down until the search is over."
     while not is_search_over(edit state) {
       state.play(move_away(state.journey.today, latest))
-      if state.journey.today.news == [:too_weak_to_charge] { state.play(:wait) }
+      if state.journey.today.is_charge_refused { state.play(:wait) }
       if state.journey.today.ending is not none { return }
     }
 

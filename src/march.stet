@@ -25,6 +25,7 @@ pub fn is_last_step(before: Day, after: Day) -> Bool {
   (knew, knows) = (Outlook.new(before), Outlook.new(after))
   after.land.at(after.mother) is :roots | :water | :burrow
     or not after.news.is_empty()
+    or after.is_charge_refused
     or hears_another
     or (knows.is_late() and not knew.is_late())
     or (knows.is_late_for_burrow() and not knew.is_late_for_burrow())

@@ -96,6 +96,12 @@ test "a lion that she hasn't found doesn't stop a march until it stares" {
   expect square(press(edit state, ""), at(14, 8)) == "*!"
 }
 
+test "a refused charge ends a march, though it takes no time" {
+  var state = game(Day { ..day_with_lions([at(3, 8)]), strength: 0 })
+  expect_stop(edit state, "D", at(2, 8), 150)
+  expect news_line(press(edit state, "")) == "You're too badly hurt to charge."
+}
+
 test "a march stops short of what a found lion would see from its lair" {
   var state = game(day_with_lions([at(14, 8)]))
   expect square(press(edit state, "dddddddd_......aa"), at(14, 8)) == "* "

@@ -17,7 +17,6 @@ pub fn report(news: [News]) -> Text {
 fn sentence_if_alone(news: News) -> Text {
   match news {
     :drove_off(species) => "You drive off the {species.name} with your tusks, and it hurts."
-    :too_weak_to_charge => "You're too badly hurt to charge."
     :saw_kill(name, species) => "The {species.name} carries off {name.title}."
     :heard_squeal => "A piglet squeals, somewhere out of sight."
     :gave_up(names) => "You can see all the rest, so {listed(names)} must be dead."
@@ -28,7 +27,6 @@ fn sentence_if_alone(news: News) -> Text {
 fn sentence_if_several(news: News) -> Text {
   match news {
     :drove_off(species) => "You beat off the {species.name}."
-    :too_weak_to_charge => "You can't charge."
     :saw_kill(name, species) => "The {species.name} takes {name.title}."
     :heard_squeal => "A piglet squeals."
     :gave_up(names) => "{listed(names)} must be dead."
@@ -39,7 +37,6 @@ fn sentence_if_several(news: News) -> Text {
 fn sentence_if_crowded(news: News) -> Text {
   match news {
     :drove_off(species) => "Fought {species.name}."
-    :too_weak_to_charge => "Can't charge."
     :saw_kill(name, species) => "{species.title} got {name.title}."
     :heard_squeal => "A squeal."
     :gave_up(names) => "{titles(names)} dead."
@@ -54,7 +51,6 @@ fn line_of_last_resort(news: [News]) -> Text {
   for item in news {
     match item {
       :drove_off(species) => foes.push(species.name)
-      :too_weak_to_charge => panic("a refused charge is the only news of its move")
       :saw_kill(name, species) => {
         killers.push(if killers.is_empty() { species.title } else { species.name })
         victims.push(name.title)

@@ -1,4 +1,5 @@
 // That the news line tells all of a step's news, in as many words as will fit.
+import ./day { Day }
 import ./hunter { Hunter, Species }
 import ./testing/helpers { at, day_in_long_grass, lurker }
 import ./testing/screens { game, news_line, press }
@@ -12,7 +13,6 @@ fn deeds(species: Species) -> List<List<News>> {
 fn key_words(news: News) -> List<Text> {
   match news {
     :drove_off(species) => [species.name]
-    :too_weak_to_charge => ["charge"]
     :saw_kill(name, species) => [name.name, species.name]
     :heard_squeal => ["squeal"]
     :gave_up(names) => names.map(name => name.name) + ["dead"]
@@ -79,4 +79,13 @@ test "a fight and a kill in one step are both reported" {
   news = news_line(press(edit state, "d")).lower_ascii()
   [kill] = state.journey.today.kills else panic("the cheetah was in reach")
   expect news.contains("leopard") and news.contains(kill.victim.name)
+}
+
+test "a refused charge takes the place of the last step's news, until she takes another step" {
+  var state = game(Day { ..day_in_long_grass([:fig]), strength: 0, news: [:heard_squeal] })
+  state.journey.today.land.set(at(5, 7), :thorns)
+  state.journey.today.hunters = [lurker(at(6, 8))]
+  expect news_line(press(edit state, "d")) == "You're too badly hurt to charge."
+  expect news_line(press(edit state, "w_")) == "You're too badly hurt to charge."
+  expect news_line(press(edit state, ".")) == "A hunter has seen one of you!"
 }

@@ -31,6 +31,7 @@ pub data Outlook {
   lion_count: Size,
   is_dawn: Bool,
   news: List<News>,
+  is_charge_refused: Bool,
   // How many kills she has heard, without knowing which of the missing they were.
   squeals: Size,
 }
@@ -129,6 +130,7 @@ fn piece_together(day: Day, seen: [Piglet], squeals: Size) -> Outlook {
     lion_count: day.hunters.count(hunter => hunter.species is :lion),
     is_dawn: day.steps_taken == 0,
     news: day.news,
+    is_charge_refused: day.is_charge_refused,
     squeals,
   }
 }

@@ -91,7 +91,9 @@ pub fn tail_line(tail: Tail) {
 
 // What has just happened, or else what most needs the player's attention.
 pub fn news_line(known: Outlook) {
-  if not known.news.is_empty() {
+  if known.is_charge_refused {
+    ui.label("You're too badly hurt to charge.", style: palette.danger)
+  } else if not known.news.is_empty() {
     ui.label(news.report(known.news), style: palette.danger)
   } else if known.has_just_found_lion {
     ui.label(

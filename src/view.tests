@@ -68,7 +68,7 @@ test "a window that's too small says so, and takes no steps" {
 }
 
 // Each hunter brings one piece of news in a step at most, and these are any three. She may also
-// give up some of the piglets that the rest of the news doesn't name. panels.tests has all five.
+// give up some of the piglets that the rest of the news doesn't name. news.tests has all five.
 test "no line of any screen is cut short" (
   seed: Int,
   news: List<News>,
@@ -79,7 +79,7 @@ test "no line of any screen is cut short" (
   var told = copy news.filter(item => item is not :gave_up(_)).first_items(3)
   dead = missing.filter(name => not told.any(item => item is :saw_kill(seen, _) and seen == name))
   if not dead.is_empty() { told.push(:gave_up(dead.keys())) }
-  today = Day { ..day_in_long_grass(), news: told, ending }
+  today = Day { ..day_in_long_grass(), news: told, is_charge_refused: each(false, true), ending }
   var state = App { ..game(today), overlay }
   state.journey.seed = seed
   expect not press(edit state, "").text().contains("…")

@@ -123,7 +123,7 @@ pub fn move_toward(day: Day, goal: Cell) -> Move {
 pub fn visit(edit day: Day, goal: Cell) {
   while day.ending is none and day.mother != goal {
     day.play(move_toward(day, goal), :raised)
-    if day.news == [:too_weak_to_charge] { day.play(:wait, :raised) }
+    if day.is_charge_refused { day.play(:wait, :raised) }
   }
 
   walk(edit day, "......", :raised)
