@@ -68,6 +68,32 @@ pub fn Land.routes_to(self, goal: Cell) -> Routes {
   routes
 }
 
+// The length of a shortest walk between two cells, or none if there's no way.
+pub fn Land.find_walk_length(self, from: Cell, to: Cell) -> Size? {
+  claim if result is some(length) { @is_shortest_walk(from, to, length) }
+
+  routes = @routes_to(to)
+  length = try routes.steps_from(from)
+  prove if @is_walkable(to) { @can_walk(from, to, length) } by {
+    counts_a_walk(self, routes, to, from, length)
+  }
+
+  prove every steps: Size {
+    if @is_walkable(from) and @can_walk(from, to, steps) { length <= steps }
+  } by {
+    counts_the_shortest(self, routes, to, from, steps)
+  }
+
+  length
+}
+
+// The same, on a savanna, where there's always a way.
+pub fn Land.walk_length(self, from: Cell, to: Cell) -> Size {
+  claim @is_shortest_walk(from, to, result)
+
+  @find_walk_length(from, to) else panic("thorns close nothing off")
+}
+
 // Returns the next cell on a shortest way to `goal`, keeping to the straightest of them. It's
 // `from` itself at the goal, or if there's no way there.
 pub fn Land.step_toward(self, from: Cell, goal: Cell) -> Cell {
@@ -124,6 +150,14 @@ pub fn Land.walk_toward(self, from: Cell, goal: Cell, steps: Size) -> Cell {
   }
 
   here
+}
+
+// Whether there's a walk of this length, and none that's shorter. It asks nothing of a walk that
+// would end or begin in thorns.
+pub spec fn Land.is_shortest_walk(self, from: Cell, to: Cell, length: Int) -> Bool {
+  (not @is_walkable(to) or @can_walk(from, to, length)) and every steps: Size {
+    if @is_walkable(from) and @can_walk(from, to, steps) { length <= steps }
+  }
 }
 
 // Whether any way from `from` to the goal is this many steps shorter from `to`.

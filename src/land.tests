@@ -9,6 +9,7 @@ test "thorns and the edge can't be walked into" {
 test "a route goes around thorns" {
   land = land_of([".#.", ".#.", "..."])
   expect land.routes_to(at(2, 0)).steps_from(at(0, 0)) == 6
+  expect land.walk_length(at(0, 0), at(2, 0)) == 6
   expect land.step_toward(at(0, 0), at(2, 0)) == at(0, 1)
 }
 
@@ -20,6 +21,7 @@ test "of two equally short ways, the straighter is taken" {
 test "there's no route out of a closed corner" {
   land = land_of([".#", "#."])
   expect land.routes_to(at(5, 5)).steps_from(at(0, 0)) is none
+  expect land.find_walk_length(at(0, 0), at(5, 5)) is none
   expect land.step_toward(at(0, 0), at(5, 5)) == at(0, 0)
 }
 

@@ -44,7 +44,7 @@ spec fn Routes.is_spreading(self, queue: [(Cell, Size)], front: Int) -> Bool {
 }
 
 // A count is the length of a real walk to the goal.
-pub proof fn counts_a_walk(land: Land, routes: Routes, goal: Cell, cell: Cell, count: Int) {
+proof fn counts_a_walk(land: Land, routes: Routes, goal: Cell, cell: Cell, count: Int) {
   require routes.is_right(goal, land), land.is_walkable(goal), routes.steps_from(cell) == count
   claim land.can_walk(cell, goal, count)
   decreases count
@@ -60,7 +60,7 @@ pub proof fn counts_a_walk(land: Land, routes: Routes, goal: Cell, cell: Cell, c
 }
 
 // No walk to the goal is shorter than the count, and a cell with no count has no walk.
-pub proof fn counts_the_shortest(land: Land, routes: Routes, goal: Cell, cell: Cell, steps: Int) {
+proof fn counts_the_shortest(land: Land, routes: Routes, goal: Cell, cell: Cell, steps: Int) {
   require routes.is_right(goal, land),
     land.is_walkable(cell),
     steps >= 0,

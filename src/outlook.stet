@@ -211,42 +211,22 @@ pub fn Outlook.needed_stops(self) -> NeededStops {
   }
 }
 
-pub fn Outlook.steps_to_burrow(self) -> Size { @steps_between(@mother, @burrow) }
+pub fn Outlook.steps_to_burrow(self) -> Size { @land.walk_length(@mother, @burrow) }
 
 // The shortest walk to the burrow by way of every needed stop. It ignores hunters.
 pub fn Outlook.steps_to_finish(self) -> Size {
   match @needed_stops() {
     :neither => @steps_to_burrow()
-    :roots => @steps_between(@mother, @roots) + @steps_between(@roots, @burrow)
-    :water => @steps_between(@mother, @water) + @steps_between(@water, @burrow)
+    :roots => @land.walk_length(@mother, @roots) + @land.walk_length(@roots, @burrow)
+    :water => @land.walk_length(@mother, @water) + @land.walk_length(@water, @burrow)
     :both => min(@steps_by_way_of(@roots, @water), @steps_by_way_of(@water, @roots))
   }
 }
 
 fn Outlook.steps_by_way_of(self, first: Cell, second: Cell) -> Size {
-  @steps_between(@mother, first) + @steps_between(first, second) + @steps_between(second, @burrow)
-}
-
-fn Outlook.steps_between(self, from: Cell, to: Cell) -> Size {
-  claim if @land.is_walkable(from) and @land.is_walkable(to) {
-    @land.can_walk(from, to, result) and every steps: Size {
-      if @land.can_walk(from, to, steps) { result <= steps }
-    }
-  }
-
-  routes = @land.routes_to(to)
-  length = routes.steps_from(from) else panic("thorns close nothing off")
-  prove if @land.is_walkable(to) { @land.can_walk(from, to, length) } by {
-    land.counts_a_walk(@land, routes, to, from, length)
-  }
-
-  prove every steps: Size {
-    if @land.is_walkable(from) and @land.can_walk(from, to, steps) { length <= steps }
-  } by {
-    land.counts_the_shortest(@land, routes, to, from, steps)
-  }
-
-  length
+  @land.walk_length(@mother, first)
+    + @land.walk_length(first, second)
+    + @land.walk_length(second, @burrow)
 }
 
 // Whether the dusk warning has begun.

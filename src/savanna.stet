@@ -102,9 +102,9 @@ fn without_lions(edit rng: Rng, species: [Species]) -> Savanna {
     hunters.push(place_hunter(edit rng, land, kind, [roots, water, burrow]))
   }
 
-  daylight = walk_length(land, start, first)
-    + walk_length(land, first, second)
-    + walk_length(land, second, burrow)
+  daylight = land.walk_length(start, first)
+    + land.walk_length(first, second)
+    + land.walk_length(second, burrow)
     + spare_daylight
   Savanna { land, start, roots, water, burrow, daylight, hunters }
 }
@@ -118,25 +118,6 @@ pub spec fn Savanna.can_tour(self, first: Cell, second: Cell, steps: Int) -> Boo
         and outward + across <= steps
     }
   }
-}
-
-fn walk_length(country: Land, from: Cell, to: Cell) -> Size {
-  claim if country.is_walkable(to) { country.can_walk(from, to, result) }
-
-  distance(country, from, to) else panic("thorns close nothing off")
-}
-
-// The length of the shortest walk, or none if there's no way.
-fn distance(country: Land, from: Cell, to: Cell) -> Size? {
-  claim if result is some(steps) and country.is_walkable(to) { country.can_walk(from, to, steps) }
-
-  routes = country.routes_to(to)
-  length = try routes.steps_from(from)
-  prove if country.is_walkable(to) { country.can_walk(from, to, length) } by {
-    land.counts_a_walk(country, routes, to, from, length)
-  }
-
-  length
 }
 
 fn place_hunter(edit rng: Rng, land: Land, species: Species, stops: [Cell]) -> Hunter {

@@ -100,9 +100,9 @@ fn Savanna.has_tour(self, first: Cell, second: Cell) -> Bool {
   }
 
   if [@start, first, second, @burrow].any(cell => not @land.is_walkable(cell)) { return false }
-  outward = distance(@land, @start, first) else return false
-  across = distance(@land, first, second) else return false
-  homeward = distance(@land, second, @burrow) else return false
+  outward = @land.find_walk_length(@start, first) else return false
+  across = @land.find_walk_length(first, second) else return false
+  homeward = @land.find_walk_length(second, @burrow) else return false
   if outward + across + homeward + spare_daylight > @daylight { return false }
   proof land.with_time_to_spare(@land, second, @burrow, homeward, @daylight - 90 - outward - across)
   true
