@@ -83,7 +83,7 @@ test "far from the burrow, the dusk warning leaves time for the walk" {
     == "The light is going. The burrow is 35 steps away, or 55 by way of both stops."
 }
 
-fn dusk_warning(today: Day, walk: Size) -> Text {
+fn expected_warning(today: Day, walk: Size) -> Text {
   away = "{models.steps_home(today).with_noun("step", "steps")} away"
   way = match models.needs(today) {
     (false, false) => return "The light is going, and the burrow is {away}."
@@ -108,11 +108,11 @@ test "the dusk warning begins with 20 steps to spare beyond any walk that would 
     if after.ending is not none or after.steps_taken % 10 != 0 { return }
     today = with_random_meals(at_peace(after), edit rng)
     walk = models.steps_to_finish(today)
-    warning = dusk_warning(today, walk)
+    expected = expected_warning(today, walk)
     for spare in [20, 21, rng.between(1 - walk, 90)] {
       shown = screen_of(Day { ..today, daylight: after.steps_taken + walk + spare })
       said = news_line(shown)
-      expect if spare <= 20 { said == warning } else { not said.contains("The light is going") }
+      expect if spare <= 20 { said == expected } else { not said.contains("The light is going") }
 
       // The header's count of the daylight turns red at the same time.
       expect has_red_clock(shown) == (spare <= 20)

@@ -1,6 +1,7 @@
 // When a march stops. It goes only by what the mother knows, since a stop for anything else would
 // give away a hidden lion.
 import ./day { Day, Move }
+import ./dusk
 import ./grid { Direction }
 import ./outlook { Outlook }
 import ./sight { Tail }
@@ -27,8 +28,8 @@ pub fn is_last_step(before: Day, after: Day) -> Bool {
     or not after.news.is_empty()
     or after.is_charge_refused
     or hears_another
-    or (knows.is_late() and not knew.is_late())
-    or (knows.is_late_for_burrow() and not knew.is_late_for_burrow())
+    or (dusk.is_late(knows) and not dusk.is_late(knew))
+    or (dusk.is_late_for_burrow(knows) and not dusk.is_late_for_burrow(knew))
     or after.ending is not none
 }
 

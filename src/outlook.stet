@@ -7,9 +7,6 @@ import ./land { Land }
 import ./piglet { Name, Piglet }
 import ./sight { Tail }
 
-// The player is warned when there are only this many steps to spare.
-const dusk_warning = 20
-
 pub data Outlook {
   land: Land,
   mother: Cell,
@@ -209,62 +206,6 @@ pub fn Outlook.needed_stops(self) -> NeededStops {
     (false, true) => :water
     (true, true) => :both
   }
-}
-
-pub fn Outlook.steps_to_burrow(self) -> Size { @land.walk_length(@mother, @burrow) }
-
-// The shortest walk to the burrow by way of every needed stop. It ignores hunters.
-pub fn Outlook.steps_to_finish(self) -> Size {
-  match @needed_stops() {
-    :neither => @steps_to_burrow()
-    :roots => @land.walk_length(@mother, @roots) + @land.walk_length(@roots, @burrow)
-    :water => @land.walk_length(@mother, @water) + @land.walk_length(@water, @burrow)
-    :both => min(@steps_by_way_of(@roots, @water), @steps_by_way_of(@water, @roots))
-  }
-}
-
-fn Outlook.steps_by_way_of(self, first: Cell, second: Cell) -> Size {
-  @land.walk_length(@mother, first)
-    + @land.walk_length(first, second)
-    + @land.walk_length(second, @burrow)
-}
-
-// Whether the dusk warning has begun.
-pub fn Outlook.is_late(self) -> Bool {
-  // She's warned just when no walk would finish the day with more than 20 steps to spare.
-  claim if every cell in [@mother, @roots, @water, @burrow] { @land.is_walkable(cell) } {
-    result == not @can_finish(@daylight_left - 21)
-  }
-
-  @daylight_left <= @steps_to_finish() + dusk_warning
-}
-
-// Whether she can reach the burrow in this many steps, by way of each stop that anyone needs.
-spec fn Outlook.can_finish(self, steps: Int) -> Bool {
-  are_all_fed = every name in @litter() { @fed.has(name) }
-  are_all_watered = every name in @litter() { @watered.has(name) }
-  match (are_all_fed, are_all_watered) {
-    (true, true) => @can_go_by(@mother, @mother, steps)
-    (false, true) => @can_go_by(@mother, @roots, steps)
-    (true, false) => @can_go_by(@mother, @water, steps)
-    (false, false) => @can_go_by(@roots, @water, steps) or @can_go_by(@water, @roots, steps)
-  }
-}
-
-// Whether she can reach the burrow in this many steps, by way of two squares in turn.
-spec fn Outlook.can_go_by(self, first: Cell, second: Cell, steps: Int) -> Bool {
-  any outward: Size {
-    @land.can_walk(@mother, first, outward) and any across: Size {
-      @land.can_walk(first, second, across) and any homeward: Size {
-        @land.can_walk(second, @burrow, homeward) and outward + across + homeward <= steps
-      }
-    }
-  }
-}
-
-// Whether it's late even for the walk straight to the burrow.
-pub fn Outlook.is_late_for_burrow(self) -> Bool {
-  @daylight_left <= @steps_to_burrow() + dusk_warning
 }
 
 pub fn Outlook.head_count(self) -> Size { @in_sight.size }

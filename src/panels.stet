@@ -2,6 +2,7 @@
 import extra/term_ui as ui
 import extra/tui { Run, Style }
 import ./day
+import ./dusk
 import ./hint
 import ./journey { DayNumber }
 import ./news
@@ -30,7 +31,7 @@ pub fn header(known: Outlook, day_number: DayNumber) {
     run("   Dark in ", palette.plain),
     run(
       known.daylight_left.with_noun("step", "steps"),
-      if known.is_late() { palette.danger } else { palette.plain },
+      if dusk.is_late(known) { palette.danger } else { palette.plain },
     ),
   ])
 }
@@ -104,30 +105,13 @@ pub fn news_line(known: Outlook) {
     ui.label("A hunter has seen one of you!", style: palette.danger)
   } else if known.threats.any(threat => threat.alarm is :suspicious) {
     ui.label("A hunter is searching where it last saw one of you.", style: palette.warning)
-  } else if known.is_late() {
-    ui.label(dusk_warning(known), style: palette.warning)
+  } else if dusk.is_late(known) {
+    ui.label(dusk.warning(known), style: palette.warning)
   } else if known.is_dawn and known.lion_count > 0 {
     lions = if known.lion_count == 1 { "A lion lies" } else { "Two lions lie" }
     ui.label("{lions} somewhere in the long grass.", style: palette.warning)
   } else {
     ui.label(hint.text(known))
-  }
-}
-
-fn dusk_warning(known: Outlook) -> Text {
-  distance = known.steps_to_burrow().with_noun("step", "steps")
-  stops = match known.needed_stops() {
-    :neither => return "The light is going, and the burrow is {distance} away."
-    :roots => "the roots"
-    :water => "the water"
-    :both => "both stops"
-  }
-
-  walk = known.steps_to_finish()
-  if known.mother == known.burrow {
-    "The light is going. Turn in with Enter, or take {walk} steps by way of {stops}."
-  } else {
-    "The light is going. The burrow is {distance} away, or {walk} by way of {stops}."
   }
 }
 
