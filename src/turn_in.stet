@@ -34,6 +34,12 @@ pub fn warns_of_every_loss(today: Day, name: Name) -> ProofOnly<Bool> {
     any piglet in today.piglets { piglet.name == name and piglet.at.touches(today.mother) }
   }
 
+  // She's counting on every piglet that isn't known to be dead, so it's warned of unless it's well.
+  prove if today.has_true_tally() and fate is not :killed(_) { today.sightings.has(name) }
+  prove if today.sightings.has(name) { known.litter().has(name) }
+  prove if today.has_true_tally() and known.is_at_her_side(name) { fate is not :killed(_) }
+  prove if night.ending == :in_burrow and known.is_at_her_side(name) { fate is not :left_out }
+
   is_known_dead = fate is :killed(_) and not today.sightings.has(name)
   proof_only(fate is :safe or is_known_dead or is_warned_of(lines, name))
 }
