@@ -4,7 +4,7 @@ import ./testing/models
 import ./testing/whole_days { Stretch, piglet_named, piglets_at_large, play_days }
 
 // The mother is at (15, 8), and Fig, Moss, Burr, Rue and Dash are in a file to the west of her.
-fn on_the_march() -> Day {
+fn in_single_file() -> Day {
   var day = day_in_long_grass()
   walk(edit day, "dddddddddd", :raised)
   day.piglets.sort_by(piglet => -piglet.at.x)
@@ -22,14 +22,14 @@ test "walking into thorns takes no time, and shows no tail" {
 }
 
 test "a piglet's raised tail gives it away, though its mother is out of range" {
-  var day = on_the_march()
+  var day = in_single_file()
   day.hunters = [lurker(at(9, 4))]
   walk(edit day, "d", :raised)
   expect day.hunters[0].quarry() == at(11, 8)
 }
 
 test "with the tail down, a hunter two squares away notices nobody" {
-  var day = on_the_march()
+  var day = in_single_file()
   day.hunters = [lurker(at(13, 6))]
   walk(edit day, "..........", :lowered)
   expect day.hunters[0].mood is :resting(_) and day.piglets.size == 5
@@ -52,7 +52,7 @@ test "the mother shields a piglet that's on her own square" {
 }
 
 test "a hunter takes one piglet and leaves, and the mother knows if she saw it" {
-  var day = on_the_march()
+  var day = in_single_file()
   day.hunters = [lurker(at(13, 10))]
   walk(edit day, "dd", :raised)
   expect day.news == [:saw_kill(:rue, :leopard)]
@@ -62,7 +62,7 @@ test "a hunter takes one piglet and leaves, and the mother knows if she saw it" 
 }
 
 test "of a kill that's out of sight, she only hears a squeal" {
-  var day = on_the_march()
+  var day = in_single_file()
   day.hunters = [lurker(at(13, 9))]
   walk(edit day, "dd", :lowered)
   expect day.news == [:heard_squeal] and day.kills[0].victim is :moss
@@ -70,7 +70,7 @@ test "of a kill that's out of sight, she only hears a squeal" {
 }
 
 test "a piglet that's killed too far back in the file is only heard, and given up at once" {
-  var day = on_the_march()
+  var day = in_single_file()
   day.hunters = [Hunter { ..lurker(at(9, 8)), mood: :searching(3) }]
   walk(edit day, "d", :raised)
   expect day.kills[0].victim is :dash and day.news == [:heard_squeal, :gave_up([:dash])]
@@ -91,7 +91,7 @@ test "of two piglets on one square, a hunter takes the one that it saw" {
 }
 
 test "a charge drives a hunter off, and costs strength" {
-  var day = on_the_march()
+  var day = in_single_file()
   day.hunters = [lurker(at(16, 8))]
   walk(edit day, "d", :raised)
   expect day.news == [:drove_off(:leopard)] and day.strength == 1
@@ -110,7 +110,7 @@ test "she fights off a hunter that reaches her, while she has the strength" {
 }
 
 test "with no strength left, a charge is refused" {
-  var day = on_the_march()
+  var day = in_single_file()
   (day.hunters, day.strength) = ([lurker(at(16, 8))], 0)
   before = copy day
   walk(edit day, "d", :raised)
@@ -118,7 +118,7 @@ test "with no strength left, a charge is refused" {
 }
 
 test "waiting is never a charge, even with a hunter on her own square" {
-  var day = on_the_march()
+  var day = in_single_file()
   (day.hunters, day.strength) = ([lurker(day.mother)], 0)
   walk(edit day, ".", :raised)
   expect day.steps_taken == 11 and day.news.is_empty() and not day.is_charge_refused
@@ -165,7 +165,7 @@ test "a piglet that isn't beside her is left out" {
 }
 
 test "she doesn't wait at the burrow for a piglet that must be dead" {
-  var day = on_the_march()
+  var day = in_single_file()
   day.hunters = [lurker(at(13, 9))]
   walk(edit day, "dd", :lowered)
   day.hunters = []

@@ -176,8 +176,8 @@ pub fn Hunter.act(edit self, land: Land, prey: [Prey]) -> Cell? {
   none
 }
 
-// A warthog that a hunter can't see makes no difference to anything that it does. Nothing calls
-// this: its claim is the proof.
+// A warthog that a hunter can't see makes no difference to anything that it does. The game never
+// calls this: its claim is the proof, and a test tries it on generated input too.
 pub fn Hunter.ignores_the_unseen(self, land: Land, prey: [Prey]) -> Bool {
   claim result
 

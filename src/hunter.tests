@@ -31,9 +31,9 @@ test "it stares at a raised tail for one step, and then runs it down" {
 test "it stares first, wherever it is on its beat and however long it has rested" {
   var hunter = hyena()
   for _ in 0..each(0..15) { _ = hunter.act(Land.new(), []) }
-  lair = hunter.at
+  place = hunter.at
   expect hunter.meets(1, :raised) is none
-  expect hunter.mood == :staring(at(1, 0)) and hunter.at == lair
+  expect hunter.mood == :staring(at(1, 0)) and hunter.at == place
 }
 
 test "a cheetah prowls two squares at a step, and runs three" {

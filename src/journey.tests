@@ -52,7 +52,7 @@ test "the lairs don't depend on how the earlier days went" (seed: Int, number: D
   expect dawn(seed, number, Name.all, 2).hunters == dawn(seed, number, [:fig], 0).hunters
 }
 
-test "a mother who marches straight on with her tail up loses most of her piglets" {
+test "a mother who walks straight on with her tail up loses most of her piglets" {
   var survivors = 0
   for seed in 0..10 {
     var trip = Journey.new(seed)

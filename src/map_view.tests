@@ -12,17 +12,17 @@ import ./testing/whole_days { Stretch, play_days }
 
 test "the ground is red just where a hunter would notice her" (
   patches: List<Patch>,
-  lair: Spot,
+  eye: Spot,
   tail: Tail,
   is_leaving: Bool,
 ) {
   var today = day_in_long_grass()
   today.land = land_with(patches, each(:long_grass, :short_grass))
-  today.hunters = [lurker(lair.cell())]
+  today.hunters = [lurker(eye.cell())]
   if is_leaving { today.hunters[0].retreat() }
   known = Outlook.new(today)
-  for cell in grid.all_cells.filter(cell => cell.distance_squared(lair.cell()) < 64) {
-    var hunter = Hunter { ..today.hunters[0], heading_for: lair.cell() }
+  for cell in grid.all_cells.filter(cell => cell.distance_squared(eye.cell()) < 64) {
+    var hunter = Hunter { ..today.hunters[0], heading_for: eye.cell() }
     _ = hunter.act(today.land, [Prey { at: cell, tail }])
     expect (shade_at(known, cell, tail) is :watched) == (hunter.quarry() == cell)
   }
@@ -55,16 +55,16 @@ test "a stop is red while a hunter watches it" {
 
 test "ground of every kind is drawn red just where a hunter would see her" (
   patches: List<Patch>,
-  lair: Spot,
+  eye: Spot,
   tail: Tail,
 ) {
   var today = day_in_long_grass([])
   today.land = land_with(patches, each(Ground.all.filter(ground => ground is not :thorns)))
-  today.hunters = [lurker(lair.cell())]
+  today.hunters = [lurker(eye.cell())]
   red = red_ground(drawn(today, tail))
-  for cell in grid.all_cells.filter(cell => cell.distance_squared(lair.cell()) < 64) {
-    if cell == lair.cell() or not today.land.is_walkable(cell) { continue }
-    expect red.has(cell) == sight.sees(today.land, lair.cell(), cell, tail)
+  for cell in grid.all_cells.filter(cell => cell.distance_squared(eye.cell()) < 64) {
+    if cell == eye.cell() or not today.land.is_walkable(cell) { continue }
+    expect red.has(cell) == sight.sees(today.land, eye.cell(), cell, tail)
   }
 }
 

@@ -33,9 +33,9 @@ const first_hunter_column = 14
 // A beat is long, so that a hunter passes by and is then gone for a good while.
 const shortest_beat = 24
 
-// A hunter rests at least this far from every stop, as a squared distance, so that it can't keep
-// one closed.
-const lair_distance = 45
+// A hunter rests at each end of its beat. Those are at least this far from every stop, as a squared
+// distance, so that it can't keep one closed.
+const beat_end_clearance = 45
 
 pub fn generate(edit rng: Rng, species: [Species]) -> Savanna {
   // Each stop is there, and a walk by way of them all leaves 90 steps of daylight.
@@ -121,14 +121,14 @@ pub spec fn Savanna.can_tour(self, first: Cell, second: Cell, steps: Int) -> Boo
 }
 
 fn place_hunter(edit rng: Rng, land: Land, species: Species, stops: [Cell]) -> Hunter {
-  lairs = grid.all_cells.filter(cell => {
-    land.is_walkable(cell) and stops.all(stop => stop.distance_squared(cell) >= lair_distance)
+  beat_ends = grid.all_cells.filter(cell => {
+    land.is_walkable(cell) and stops.all(stop => stop.distance_squared(cell) >= beat_end_clearance)
   })
 
-  starts = lairs.filter(cell => cell.x >= first_hunter_column)
-  from = rng.choice(starts) else panic("the stops leave room for a lair")
-  ends = lairs.filter(cell => cell.steps_to(from) >= shortest_beat)
-  to = rng.choice(ends) else panic("some corner is far from any start")
+  starts = beat_ends.filter(cell => cell.x >= first_hunter_column)
+  from = rng.choice(starts) else panic("the stops leave room for a beat")
+  far_ends = beat_ends.filter(cell => cell.steps_to(from) >= shortest_beat)
+  to = rng.choice(far_ends) else panic("some corner is far from any start")
   Hunter.new(species, from, to)
 }
 

@@ -14,8 +14,8 @@ pub type StopIndex = Int where 0 <= it < 3
 pub type Length = Int where 1 <= it <= 12
 pub data Stretch { course: Course, tail: Tail, steps: Length }
 
-// Every run ends with a march across the map, so that even a short one meets the hunters.
-const march: List<Stretch> = List.filled_by(9, i => Stretch {
+// Every run ends with a walk across the map, so that even a short one meets the hunters.
+const crossing: List<Stretch> = List.filled_by(9, i => Stretch {
   course: :to_stop(i / 3),
   tail: if i % 3 == 1 { :lowered } else { :raised },
   steps: if i % 3 == 1 { 2 } else { 12 },
@@ -26,7 +26,7 @@ const march: List<Stretch> = List.filled_by(9, i => Stretch {
 pub fn play_days(seed: Int, stretches: [Stretch], check: fn(Day, Day)) {
   var rng = random.new(seed)
   place = savanna.generate(edit rng, [:cheetah, :leopard, :hyena, :lion, :lion])
-  play_day(place, stretches + march, check)
+  play_day(place, stretches + crossing, check)
   for _ in 0..3 {
     thicket = tangle(edit rng)
     play_day(thicket, stretches + wandering(edit rng), check)
