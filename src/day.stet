@@ -153,11 +153,7 @@ pub fn Day.play(edit self, move: Move, tail: Tail) {
 
   // One that's after nobody could see nobody, and has done what it would in an empty country.
   claim if (old self).allows(move) and @ending is none {
-    every i in 0..@hunters.size {
-      if @hunters[i].is_idle() {
-        @is_blind((old @hunters)[i]) and @hunters[i] == (old @hunters)[i].left_alone(@land)
-      }
-    }
+    every i in 0..@hunters.size { @is_idle_fairly(@hunters[i], (old @hunters)[i]) }
   }
 
   // A piglet that's out of her sight isn't marked, named as a hunter's victim or fed. She forgets
@@ -231,11 +227,7 @@ pub fn Day.play(edit self, move: Move, tail: Tail) {
   @move_hunters()
   prove every i in 0..waiting.size { waiting[i] == (old @hunters)[i] or not @hunters[i].is_idle() }
   prove if @ending is none {
-    every i in 0..@hunters.size {
-      if @hunters[i].is_idle() {
-        @is_blind((old @hunters)[i]) and @hunters[i] == (old @hunters)[i].left_alone(@land)
-      }
-    }
+    every i in 0..@hunters.size { @is_idle_fairly(@hunters[i], (old @hunters)[i]) }
   }
 
   spec listened = self
@@ -362,11 +354,7 @@ fn Day.move_hunters(edit self) {
   }
 
   claim if @ending is none {
-    every i in 0..@hunters.size {
-      if @hunters[i].is_idle() {
-        @is_blind((old @hunters)[i]) and @hunters[i] == (old @hunters)[i].left_alone(@land)
-      }
-    }
+    every i in 0..@hunters.size { @is_idle_fairly(@hunters[i], (old @hunters)[i]) }
   }
 
   for index in 0..@hunters.size {
@@ -383,11 +371,7 @@ fn Day.move_hunters(edit self) {
       @is_quarry_fair(@hunters[i], (old @hunters)[i].at, old @piglets)
     }
 
-    invariant every i in 0..index {
-      if @hunters[i].is_idle() {
-        @is_blind((old @hunters)[i]) and @hunters[i] == (old @hunters)[i].left_alone(@land)
-      }
-    }
+    invariant every i in 0..index { @is_idle_fairly(@hunters[i], (old @hunters)[i]) }
 
     if @ending is not none { return }
     spec before = self
@@ -412,9 +396,7 @@ fn Day.move_hunter(edit self, index: Size) {
     @piglets.has(piglet) or @could_take(piglet, eye_before, @hunters[index].at)
   }
 
-  claim if @hunters[index].is_idle() {
-    @is_blind((old @hunters)[index]) and @hunters[index] == (old @hunters)[index].left_alone(@land)
-  }
+  claim @is_idle_fairly(@hunters[index], (old @hunters)[index])
 
   (prey, eye) = (@prey(), @hunters[index].at)
   pounce = @hunters[index].act(@land, prey) else return

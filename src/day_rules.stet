@@ -93,6 +93,12 @@ pub spec fn Day.is_blind(self, hunter: Hunter) -> Bool {
       and every piglet in @piglets { not @is_in_view(hunter.at, piglet) })
 }
 
+// Whether a hunter that has ended its turn idle was blind `before` it, and did just what it would
+// have done in an empty country. It asks nothing of one that isn't idle.
+pub spec fn Day.is_idle_fairly(self, hunter: Hunter, before: Hunter) -> Bool {
+  not hunter.is_idle() or (@is_blind(before) and hunter == before.left_alone(@land))
+}
+
 // Whether a hunter that went from `eye` to `end` saw the piglet and reached it, away from its
 // mother.
 pub spec fn Day.could_take(self, piglet: Piglet, eye: Cell, end: Cell) -> Bool {
