@@ -138,48 +138,24 @@ pub fn Day.play(edit self, move: Move, tail: Tail) {
     identical(self, Day { ..old self, is_charge_refused: @is_charge_refused })
   }
 
-  // The piglets move as the line does, and only a hunter that saw one and reached it can take it.
+  // The piglets move as the line does. `moved` has them as they then are, before any is taken.
   claim if (old self).allows(move)
       and line.advanced(old @piglets, @land, @mother, old @mother, tail) returns moved {
+    // A hunter takes only a piglet that it saw and reached, and has its eyes only on what it saw.
     @has_lost_only_prey(moved, old @hunters)
+      and (@ending is not none or @has_only_fair_quarries(moved, old @hunters))
+      // She learns nothing of an unseen piglet, and gives up the missing by the squeals alone.
+      and @learns_only_of_the_seen(moved, old self)
+      and (not (old self).has_true_tally() or @goes_by_the_squeals(moved, old self))
   }
 
-  // A hunter has its eyes only on a warthog that it could see.
-  claim if (old self).allows(move)
-      and @ending is none
-      and line.advanced(old @piglets, @land, @mother, old @mother, tail) returns moved {
-    every i in 0..@hunters.size { @is_quarry_fair(@hunters[i], (old @hunters)[i].at, moved) }
-  }
-
-  // One that's after nobody could see nobody, and has done what it would in an empty country.
-  claim if (old self).allows(move) and @ending is none {
-    every i in 0..@hunters.size { @is_idle_fairly(@hunters[i], (old @hunters)[i]) }
-  }
-
-  // A piglet that's out of her sight isn't marked, named as a hunter's victim or fed. She forgets
-  // it only by giving it up, which is in the news.
-  claim if (old self).allows(move)
-      and line.advanced(old @piglets, @land, @mother, old @mother, tail) returns moved {
-    (every name: Name {
-      @is_noted_fairly(name, moved, old @sightings) or @has_given_up(name)
-    })
-      and @names_only_the_seen(moved, [])
-      and @feeds_only_the_seen(moved, old self)
-  }
-
-  claim if old @ending is none and @ending == :no_piglets { @sightings.is_empty() }
+  // A hunter that's after nobody could see nobody, and has done what it would in an empty country.
+  claim if (old self).allows(move) and @ending is none { @has_only_fair_idlers(old @hunters) }
 
   // She never gives up a piglet that's alive, and never misses only the dead.
   claim if (old self).has_true_tally() { @has_true_tally() }
   claim if (old self).has_true_tally() and (old self).allows(move) { @misses_the_living() }
-
-  // Whether she gives up the missing depends on how many they are and on the squeals, and on
-  // nothing else.
-  claim if (old self).has_true_tally()
-      and (old self).allows(move)
-      and line.advanced(old @piglets, @land, @mother, old @mother, tail) returns moved {
-    @goes_by_the_squeals(moved, old self)
-  }
+  claim if old @ending is none and @ending == :no_piglets { @sightings.is_empty() }
 
   // She finds just the lions that the step leaves up and within her hearing, and forgets none.
   claim if (old self).allows(move) { @has_found_the_risen(old @found_lions) }
@@ -226,9 +202,10 @@ pub fn Day.play(edit self, move: Move, tail: Tail) {
 
   @move_hunters()
   prove every i in 0..waiting.size { waiting[i] == (old @hunters)[i] or not @hunters[i].is_idle() }
-  prove if @ending is none {
-    every i in 0..@hunters.size { @is_idle_fairly(@hunters[i], (old @hunters)[i]) }
-  }
+  prove if @ending is none { @has_only_fair_idlers(old @hunters) }
+
+  // The hunters' turns tell her nothing of the unseen either. Saying so makes the proof quicker.
+  prove @learns_only_of_the_seen(looked.piglets, old self)
 
   spec listened = self
   @give_up_the_dead()
@@ -347,15 +324,9 @@ fn Day.move_hunters(edit self) {
     if (old @hunters)[i].mood == :retreating(16) { not @hunters[i].is_dangerous() }
   }
 
-  claim if @ending is none {
-    every i in 0..@hunters.size {
-      @is_quarry_fair(@hunters[i], (old @hunters)[i].at, old @piglets)
-    }
-  }
+  claim if @ending is none { @has_only_fair_quarries(old @piglets, old @hunters) }
 
-  claim if @ending is none {
-    every i in 0..@hunters.size { @is_idle_fairly(@hunters[i], (old @hunters)[i]) }
-  }
+  claim if @ending is none { @has_only_fair_idlers(old @hunters) }
 
   for index in 0..@hunters.size {
     invariant every i in index..@hunters.size { @hunters[i] == (old @hunters)[i] }

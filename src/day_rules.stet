@@ -86,6 +86,12 @@ pub spec fn Day.is_quarry_fair(self, hunter: Hunter, eye: Cell, piglets: [Piglet
     or any piglet in piglets { piglet.at == cell and @is_in_view(eye, piglet) }
 }
 
+// The same, of every hunter. `hunters` has them as they were before their turns.
+pub spec fn Day.has_only_fair_quarries(self, piglets: [Piglet], hunters: [Hunter]) -> Bool {
+  hunters.size == @hunters.size
+    and every i in 0..hunters.size { @is_quarry_fair(@hunters[i], hunters[i].at, piglets) }
+}
+
 // Whether a hunter is retreating, or else sees none of the warthogs.
 pub spec fn Day.is_blind(self, hunter: Hunter) -> Bool {
   not hunter.is_dangerous()
@@ -97,6 +103,12 @@ pub spec fn Day.is_blind(self, hunter: Hunter) -> Bool {
 // have done in an empty country. It asks nothing of one that isn't idle.
 pub spec fn Day.is_idle_fairly(self, hunter: Hunter, before: Hunter) -> Bool {
   not hunter.is_idle() or (@is_blind(before) and hunter == before.left_alone(@land))
+}
+
+// The same, of every hunter. `hunters` has them as they were before their turns.
+pub spec fn Day.has_only_fair_idlers(self, hunters: [Hunter]) -> Bool {
+  hunters.size == @hunters.size
+    and every i in 0..hunters.size { @is_idle_fairly(@hunters[i], hunters[i]) }
 }
 
 // Whether a hunter that went from `eye` to `end` saw the piglet and reached it, away from its
@@ -209,6 +221,16 @@ pub spec fn Day.feeds_only_the_seen(self, piglets: [Piglet], before: Day) -> Boo
     (@fed.has(name) == before.fed.has(name) and @watered.has(name) == before.watered.has(name))
       or @sees_named(piglets, name)
   }
+}
+
+// Whether, since `before`, no piglet that's out of her sight has been marked, named as a hunter's
+// victim or fed. She may forget one only by giving it up, which is in the news.
+pub spec fn Day.learns_only_of_the_seen(self, piglets: [Piglet], before: Day) -> Bool {
+  (every name: Name {
+    @is_noted_fairly(name, piglets, before.sightings) or @has_given_up(name)
+  })
+    and @names_only_the_seen(piglets, [])
+    and @feeds_only_the_seen(piglets, before)
 }
 
 // Whether a kill is on record, and the mother has learned just what she saw or heard of it.
