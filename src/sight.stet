@@ -11,26 +11,25 @@ const raised_tail_range_in_grass = 20
 
 // Whether an animal at `eye` can see one at `target`, which carries its tail this way.
 pub fn sees(land: Land, eye: Cell, target: Cell, tail: Tail) -> Bool {
-  // Nothing can hide from the next square, and nothing shows from seven squares away.
-  claim if eye.touches(target) { result }
-  claim if (eye.x - target.x).abs() >= 7 or (eye.y - target.y).abs() >= 7 { not result }
-
-  // With its tail down, an animal in long grass is hidden from everywhere else.
-  claim if tail is :lowered and land.at(target) is :long_grass { result == eye.touches(target) }
-
-  // Beyond the next square, thorns hide even a raised tail. Nothing else hides one that's within
-  // four and a half squares.
-  claim if not eye.touches(target) and has_thorns_between(land, eye, target) { not result }
-  claim if tail is :raised and eye.distance_squared(target) <= 20 {
-    result or has_thorns_between(land, eye, target)
-  }
-
   // The whole rule. The numbers are written out, so that a change to the constants is noticed.
   claim result
     == (eye.touches(target)
       or (eye.distance_squared(target) <= 42
         and not has_thorns_between(land, eye, target)
         and shows_over_grass(land, eye, target, tail)))
+
+  // These follow from it. They stay because they don't lean on the sums that it shares with the
+  // code, so a slip that was made in both would still be caught.
+
+  // Nothing shows from seven squares away, whatever `distance_squared` says.
+  claim if (eye.x - target.x).abs() >= 7 or (eye.y - target.y).abs() >= 7 { not result }
+
+  // However the grass is counted, it hides a lowered tail in it beyond the next square, and never
+  // hides a raised one within four and a half.
+  claim if tail is :lowered and land.at(target) is :long_grass { result == eye.touches(target) }
+  claim if tail is :raised and eye.distance_squared(target) <= 20 {
+    result or has_thorns_between(land, eye, target)
+  }
 
   if eye.touches(target) { return true }
   distance = eye.distance_squared(target)
