@@ -197,7 +197,7 @@ pub fn Day.play(edit self, move: Move, tail: Tail) {
   // For the proof: only a hunter that she charged has changed so far, and it's still leaving.
   spec waiting = @hunters
   prove every i in 0..waiting.size {
-    waiting[i] == (old @hunters)[i] or waiting[i].mood == :retreating(16)
+    waiting[i] == (old @hunters)[i] or waiting[i].is_starting_retreat()
   }
 
   @move_hunters()
@@ -321,7 +321,7 @@ fn Day.move_hunters(edit self) {
   claim every item in old @news { @news.has(item) }
   claim @ending == old @ending or @ending is some(:killed(_))
   claim every i in 0..@hunters.size {
-    if (old @hunters)[i].mood == :retreating(16) { not @hunters[i].is_dangerous() }
+    if (old @hunters)[i].is_starting_retreat() { not @hunters[i].is_dangerous() }
   }
 
   claim if @ending is none { @has_only_fair_quarries(old @piglets, old @hunters) }

@@ -48,7 +48,9 @@ pub spec fn Day.misses_the_living(self) -> Bool {
     or any name: Name { @is_missing(name) and @is_alive(name) }
 }
 
-// Whether a hunter is the lion of this lair, and is within her hearing and not lying there.
+// Whether a hunter is the lion of this lair, and is within her hearing and not lying there. She
+// hears about twelve squares, or 150 as a squared distance. That's written out, so that a change to
+// `hearing_range` is noticed.
 pub spec fn Day.is_given_away(self, hunter: Hunter, lair: Cell) -> Bool {
   hunter.species is :lion
     and hunter.heading_for == lair

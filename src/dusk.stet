@@ -7,7 +7,8 @@ const late_margin = 20
 
 // Whether the dusk warning has begun.
 pub fn is_late(known: Outlook) -> Bool {
-  // She's warned just when no walk would finish the day with more than 20 steps to spare.
+  // She's warned just when no walk would finish the day with more than 20 steps to spare, which
+  // is 21 or more. The number is written out, so that a change to `late_margin` is noticed.
   claim if every cell in [known.mother, known.roots, known.water, known.burrow] {
     known.land.is_walkable(cell)
   } {

@@ -196,6 +196,9 @@ pub fn Hunter.left_alone(self, land: Land) -> Hunter {
 // Whether it's neither after a warthog nor leaving one.
 pub spec fn Hunter.is_idle(self) -> Bool { @quarry() is none and @is_dangerous() }
 
+// A retreat lasts 16 steps. That's written out, so that a change to `retreat_steps` is noticed.
+pub spec fn Hunter.is_starting_retreat(self) -> Bool { @mood == :retreating(16) }
+
 // The paces are written out, so that a change to the table is noticed.
 pub spec fn Hunter.has_walked_from(self, before: Hunter, land: Land) -> Bool {
   @species == before.species
@@ -214,7 +217,7 @@ spec fn Hunter.has_beat_of(self, other: Hunter) -> Bool {
 // Sends it off to the further end of its beat, after a kill or a beating.
 pub fn Hunter.retreat(edit self) {
   claim @at == old @at and @species == old @species and @has_beat_of(old self)
-  claim @mood == :retreating(16) and @at.steps_to(@heading_for) >= @at.steps_to(@came_from)
+  claim @is_starting_retreat() and @at.steps_to(@heading_for) >= @at.steps_to(@came_from)
 
   if @at.steps_to(@came_from) > @at.steps_to(@heading_for) { @turn_around() }
   @mood = :retreating(retreat_steps)

@@ -42,8 +42,8 @@ pub fn generate(edit rng: Rng, species: [Species]) -> Savanna {
   claim result.land.at(result.roots) is :roots
     and result.land.at(result.water) is :water
     and result.land.at(result.burrow) is :burrow
-  claim result.can_tour(result.roots, result.water, result.daylight - 90)
-    or result.can_tour(result.water, result.roots, result.daylight - 90)
+  claim result.can_tour(result.roots, result.water, result.steps_allowed())
+    or result.can_tour(result.water, result.roots, result.steps_allowed())
 
   // So does a walk that keeps out of sight of every lion's lair.
   claim result.has_safe_walk()
@@ -68,8 +68,8 @@ fn without_lions(edit rng: Rng, species: [Species]) -> Savanna {
   claim result.land.at(result.roots) is :roots
     and result.land.at(result.water) is :water
     and result.land.at(result.burrow) is :burrow
-  claim result.can_tour(result.roots, result.water, result.daylight - 90)
-    or result.can_tour(result.water, result.roots, result.daylight - 90)
+  claim result.can_tour(result.roots, result.water, result.steps_allowed())
+    or result.can_tour(result.water, result.roots, result.steps_allowed())
 
   // The family starts clear of thorns.
   claim every cell: Cell {
@@ -108,6 +108,10 @@ fn without_lions(edit rng: Rng, species: [Species]) -> Savanna {
     + spare_daylight
   Savanna { land, start, roots, water, burrow, daylight, hunters }
 }
+
+// The longest that a walk can be, and still leave 90 steps of daylight to spare. The number is
+// written out, so that a change to `spare_daylight` is noticed.
+pub spec fn Savanna.steps_allowed(self) -> Int { @daylight - 90 }
 
 // Whether the burrow can be reached from the start in this many steps, by way of two stops.
 pub spec fn Savanna.can_tour(self, first: Cell, second: Cell, steps: Int) -> Bool {

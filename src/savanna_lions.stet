@@ -96,7 +96,7 @@ fn Savanna.safe_ground(self) -> Land {
 // Whether the burrow can be reached by way of two stops, with the usual daylight to spare.
 fn Savanna.has_tour(self, first: Cell, second: Cell) -> Bool {
   claim if result {
-    @land.is_walkable(@start) and @can_tour(first, second, @daylight - 90)
+    @land.is_walkable(@start) and @can_tour(first, second, @steps_allowed())
   }
 
   if [@start, first, second, @burrow].any(cell => not @land.is_walkable(cell)) { return false }
@@ -104,7 +104,13 @@ fn Savanna.has_tour(self, first: Cell, second: Cell) -> Bool {
   across = @land.find_walk_length(first, second) else return false
   homeward = @land.find_walk_length(second, @burrow) else return false
   if outward + across + homeward + spare_daylight > @daylight { return false }
-  proof land.with_time_to_spare(@land, second, @burrow, homeward, @daylight - 90 - outward - across)
+  proof land.with_time_to_spare(
+    @land,
+    second,
+    @burrow,
+    homeward,
+    @steps_allowed() - outward - across,
+  )
   true
 }
 

@@ -4,8 +4,8 @@ part of savanna
 // Whether a walk by way of both stops leaves 90 steps to spare, and keeps out of the lions' sight.
 pub spec fn Savanna.has_safe_walk(self) -> Bool {
   @is_safe(@start)
-    and (@can_creep_by(@roots, @water, @daylight - 90)
-      or @can_creep_by(@water, @roots, @daylight - 90))
+    and (@can_creep_by(@roots, @water, @steps_allowed())
+      or @can_creep_by(@water, @roots, @steps_allowed()))
 }
 
 // Whether no lion would see a raised tail on a square from its lair.
@@ -47,8 +47,8 @@ proof fn creeps_the_tour(place: Savanna, country: Land) {
 
   spec copied = Savanna { ..place, land: country }
   claim if country.is_walkable(place.start)
-      and (copied.can_tour(place.roots, place.water, place.daylight - 90)
-        or copied.can_tour(place.water, place.roots, place.daylight - 90)) {
+      and (copied.can_tour(place.roots, place.water, place.steps_allowed())
+        or copied.can_tour(place.water, place.roots, place.steps_allowed())) {
     place.has_safe_walk()
   }
 
@@ -79,8 +79,8 @@ proof fn creeps(place: Savanna, country: Land, from: Cell, to: Cell, steps: Int)
 // A safe walk is a walk.
 proof fn walks_the_safe_walk(place: Savanna) {
   require place.has_safe_walk()
-  claim place.can_tour(place.roots, place.water, place.daylight - 90)
-    or place.can_tour(place.water, place.roots, place.daylight - 90)
+  claim place.can_tour(place.roots, place.water, place.steps_allowed())
+    or place.can_tour(place.water, place.roots, place.steps_allowed())
 
   prove every from: Cell {
     every to: Cell {
