@@ -3,7 +3,7 @@ import extra/tui { Frame, Run, Style }
 import ./day { Day }
 import ./grid { Cell, Direction }
 import ./land { Ground }
-import ./outlook { Alarm, Outlook, SeenPiglet }
+import ./outlook { Alarm, Outlook, SeenPiglet, Threat }
 import ./palette { paint }
 import ./sight { Tail }
 
@@ -73,7 +73,7 @@ table tail_glyph(tail: Tail) -> Str {
 // `tail` is how the mother will hold her tail on the next step.
 pub fn draw(edit frame: Frame, known: Outlook, tail: Tail) {
   draw_country(edit frame, known, tail)
-  draw_figures(edit frame, known, tail, figures(known, tail))
+  draw_figures(edit frame, known, tail, figures(known, known.threats, tail))
 }
 
 // Once the day is over, the map adds the piglets that she couldn't see, the places of the kills,
@@ -82,7 +82,10 @@ pub fn draw_evening(edit frame: Frame, today: Day) {
   require today.ending is not none
 
   known = Outlook { ..Outlook.new(today), lairs: today.hunters.filter_map(hunter => hunter.lair()) }
-  revealed = Outlook { ..known, threats: outlook.threats_at_evening(today) }
+
+  // Every lion is drawn, but they stay out of `known`, since the ground is red only for the hunters
+  // that she hears.
+  animals = figures(known, outlook.threats_at_evening(today), today.tail)
   hidden = today.piglets
     .filter(piglet => not today.can_see(piglet))
     .map(piglet => piglet_figure(SeenPiglet.new(piglet, today.tail)))
@@ -94,7 +97,7 @@ pub fn draw_evening(edit frame: Frame, today: Day) {
   })
 
   draw_country(edit frame, known, today.tail)
-  draw_figures(edit frame, known, today.tail, figures(revealed, today.tail) + hidden + kills)
+  draw_figures(edit frame, known, today.tail, animals + hidden + kills)
 }
 
 // What the animals are drawn over: the ground with its lairs, and where she last saw the missing
@@ -140,8 +143,8 @@ fn Figure.style_over_ground(self, known: Outlook, tail: Tail) -> Style {
   paint((color, red), bold: @style.bold)
 }
 
-// The animals that she knows of, with those that matter most first.
-fn figures(known: Outlook, tail: Tail) -> List<Figure> {
+// The mother, these hunters and the piglets in her sight, with those that matter most first.
+fn figures(known: Outlook, threats: [Threat], tail: Tail) -> List<Figure> {
   var all: List<Figure> = [
     Figure {
       at: known.mother,
@@ -151,7 +154,7 @@ fn figures(known: Outlook, tail: Tail) -> List<Figure> {
       color_on_red: palette.mother_on_red,
     },
   ]
-  for threat in known.threats {
+  for threat in threats {
     all.push(Figure {
       at: threat.at,
       letter: if threat.species is some(species) { species.letter } else { "*" },
