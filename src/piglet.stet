@@ -72,7 +72,7 @@ pub fn can_follow(land: Land, eye: Cell, leader: Cell, tail: Tail) -> Bool {
 
 // Takes a step after one of the tails in `line`, which begins with the mother's.
 pub fn Piglet.follow(edit self, land: Land, line: [Leader], tail: Tail, formation: Formation) {
-  require line.any(leader => can_follow(land, @at, leader.seen_at, tail))
+  proved require line.any(leader => can_follow(land, @at, leader.seen_at, tail))
   claim @place_in_line == line.size and @name == old @name and @steps_retraced == 0
 
   // Its move is worked out from the tails that it could see, and from no other in the line.
