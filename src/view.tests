@@ -4,7 +4,19 @@ import ./day { Day, Ending, News }
 import ./journey { Journey }
 import ./piglet { Name }
 import ./testing/helpers { at, day_in_long_grass, finish_day, visit }
-import ./testing/screens { game, in_long_grass, press, press_in, square }
+import ./testing/screens { game, in_long_grass, news_line, press, press_in, square }
+
+test "the README's example runs as it's shown" {
+  var state = App { ..App.new(1), overlay: :help }
+  screen = press(edit state, "\rDD")
+  lines = screen.text().lines()
+  expect lines[0] == "Day 1 of 5   Head count 5 of 5   Strength ♥♥   Dark in 123 steps"
+  expect lines[2].contains("*←") and lines[5].contains("::D!B!M!F!R!@!")
+  expect news_line(screen) == "Wait here until each piglet has come to your side and drunk."
+  later = press(edit state, "....")
+  expect later.text().lines()[18].count("~~") == 5
+  expect news_line(later) == "A hunter has seen one of you!"
+}
 
 test "arrows, WASD and HJKL all walk" {
   var state = in_long_grass()
