@@ -90,19 +90,19 @@ A march is ordinary steps, one after another, with your tail as you've chosen it
 - On a slow connection, an arrow key that arrives in pieces can be read as a capital, and start a march.
 
 ## What is proved, and what is only tested
-`stet prove` checks the proofs, and `stet test --scripts` runs the tests. Each proof is about one move, one march or the making of one country, and none rules out a crash. Many of the tests play whole days with generated moves.
+`stet prove` checks the proofs, and `stet test --scripts` runs the tests. No proof reaches beyond one move, one march or the making of one country, and none rules out a crash. Many of the tests play whole days with generated moves.
 
 **Sight.** It's proved that piglets, hunters and the head count all go by the one rule of sight. That the red and bright ground show it rightly is only tested.
 
-**Piglets.** It's proved that a piglet follows just when it sees your tail or that of a sibling ahead of it, that it steers only by tails that it saw, and that otherwise it acts on its nature. Which nature each has, which squares a follower picks, and that they all gather when you wait are only tested.
+**Piglets.** It's proved that a piglet follows just when it sees your tail or that of a sibling ahead of it, that it steers only by tails that it saw, and that otherwise it acts on its nature. Which nature each has, which squares a follower picks, and that they all gather when you wait with your tail up are only tested.
 
-**Hunters.** It's proved that a hunter goes for the nearest warthog that it sees, unless it's retreating, and that unseen warthogs make no difference to it. It never pounces unless it was on the alert already, so a lion that's lying or walking home stares first. Nobody outruns their pace or walks through thorns, and a piglet vanishes only if a hunter saw it and reached it. How long a hunter rests and searches, and that a lion walks home, are only tested.
+**Hunters.** It's proved of one hunter's turn that it goes for the nearest warthog that it sees, unless it's retreating, and that unseen warthogs make no difference to it. It never pounces unless it was on the alert already, so a lion that's lying or walking home stares first. Of a whole move, it's proved that nobody outruns their pace or walks through thorns, and that a piglet vanishes only if a hunter saw it and reached it. How long a hunter rests and searches, and that a lion walks home, are only tested.
 
 **What you know.** It's proved that what you know doesn't depend on where an unseen piglet is, on which one squealed, or on where an unfound lion lies, though what the other animals do can hint at them. You find a lion just when it's up and within your hearing. You never give up a living piglet, and you give up the missing just when there has been a squeal for each. Which other hunters you hear is only tested, and so is that you're never beside an unfound lion, where a charge would give it away.
 
 **The country.** It's proved that each day has a walk by way of both stops to the burrow, with 90 steps to spare, on which no lion would see your raised tail from its lair. That walk is yours alone, and ignores the prowling hunters, so a journey may not be winnable without a loss. The proof rests on a check, made for every country, that thorns close off no stop. That the check never fails, where the lions lie, and that one is left out only if no square will do are only tested.
 
-**Advice.** It's proved that the hint says to wait just when you see a following piglet that needs to reach you there, and that it counts as late just when no walk would finish the day with more than 20 steps to spare. Turning in has a warning for each piglet that would be lost, unless you know that it's dead. The other hints, the walks that the dusk warning gives, the advice on lions, and that no safe piglet is warned of are only tested.
+**Advice.** It's proved that the hint says to wait just when you see a following piglet that needs to reach you there, and that it counts as late just when no walk would finish the day with more than 20 steps to spare. Turning in has a warning for each piglet that would be lost, unless you know that it's dead. The other hints, that the dusk warning shows when it's late and gives the right walks, the advice on lions, and that no safe piglet is warned of are only tested.
 
 **Marching.** It's proved that a march leaves the game as its single steps would. It takes no step while you hear a hunter on the alert, or into thorns, off the map, or into the sight of a hunter that you hear and that isn't retreating. Otherwise it sets off. Its other stops, and that it goes on until one of them, are only tested.
 
